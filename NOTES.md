@@ -1,0 +1,19 @@
+# Notes
+
+## Open questions about the spec
+- **Is a distance squared?** A distance between whole-number points is seldom a whole number, so it
+  can only be exact if it's squared. Answers give the squared distance, and the margin is the
+  runner-up's squared distance minus the winner's.
+- **What do the weights weigh?** They're taken to be one for each coordinate, and to multiply its
+  squared error. A full weight matrix isn't accepted.
+- **What if the vectors aren't independent?** They're refused, even if the bounds leave only a few
+  combinations. So are two scoops of a single ingredient, since those are parallel.
+
+## Rules that must always hold
+1. Every count that I get back is a whole number within the bounds that I set for it.
+2. If my input is whole numbers, each distance that I get back is exact, however large it is.
+3. No combination is listed twice, and the nearest comes first.
+4. The winner is never farther away than the real answer, rounded and clamped to my bounds.
+5. No combination within my bounds is left out in favor of one that's farther away.
+6. The margin is how much farther the runner-up is than the winner.
+7. A problem that makes no sense is refused with the reason, and never gets a made-up answer.
