@@ -1,0 +1,29 @@
+// The whole numbers that one count may be.
+
+import big { Integer }
+
+// Both ends are included, and an end that's left out is open.
+pub data Bounds { low: Int? = none, high: Int? = none }
+
+pub spec fn Bounds.allows(self, count: Int) -> Bool {
+  (if @low is some(low) { low <= count }) and (if @high is some(high) { count <= high })
+}
+
+pub fn Bounds.is_empty(self) -> Bool { @low is some(low) and @high is some(high) and low > high }
+
+pub fn Bounds.has(self, count: Integer) -> Bool {
+  claim result == @allows(count.value())
+
+  if @low is some(low) and count.sub_int(low).sign() < 0 { return false }
+  if @high is some(high) and count.sub_int(high).sign() > 0 { return false }
+  true
+}
+
+// Returns the allowed count that's nearest to this one.
+pub fn Bounds.clamp(self, take count: Integer) -> Integer {
+  claim @is_empty() or @allows(result.value())
+
+  if @low is some(low) and count.sub_int(low).sign() < 0 { return Integer.from_int(low) }
+  if @high is some(high) and count.sub_int(high).sign() > 0 { return Integer.from_int(high) }
+  count
+}

@@ -1,0 +1,19 @@
+// Why a problem got no answer. A number in a case is a position in the list concerned, from 0.
+pub type Error =
+  | wrong_vector_size(Int)
+  | wrong_number_of_weights
+  | wrong_number_of_bounds
+  | negative_weight(Int)
+  | empty_bounds(Int)
+
+pub Error is Shown {
+  fn text(self) -> Text {
+    match self {
+      :wrong_vector_size(at) => "vector {at} isn't the same size as the target"
+      :wrong_number_of_weights => "there must be one weight for each coordinate, or none at all"
+      :wrong_number_of_bounds => "there must be bounds for each vector, or none at all"
+      :negative_weight(at) => "weight {at} is negative"
+      :empty_bounds(at) => "the low bound of count {at} is above its high bound"
+    }
+  }
+}
