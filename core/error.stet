@@ -5,6 +5,7 @@ pub type Error =
   | wrong_number_of_bounds
   | negative_weight(Int)
   | empty_bounds(Int)
+  | dependent(Int)
 
 pub Error is Shown {
   fn text(self) -> Text {
@@ -14,6 +15,7 @@ pub Error is Shown {
       :wrong_number_of_bounds => "there must be bounds for each vector, or none at all"
       :negative_weight(at) => "weight {at} is negative"
       :empty_bounds(at) => "the low bound of count {at} is above its high bound"
+      :dependent(at) => "vector {at} is zero or a combination of the others, where it has weight"
     }
   }
 }

@@ -1,0 +1,43 @@
+// Small helpers for arithmetic on big integers.
+
+import big { Integer }
+
+pub fn zero() -> Integer { Integer.from_int(0) }
+
+pub fn one() -> Integer { Integer.from_int(1) }
+
+// Divides, and rounds down.
+pub fn quotient(dividend: Integer, divisor: Integer) -> Integer {
+  dividend.div_rounded(divisor, :floor) else panic("every divisor is a volume, which is positive")
+}
+
+// Divides, and rounds to the nearest whole number. A half goes away from zero.
+pub fn nearest(dividend: Integer, divisor: Integer) -> Integer {
+  dividend.div_rounded(divisor, :half_up) else panic("every divisor is a volume, which is positive")
+}
+
+pub fn dot(a: [Integer], b: [Integer]) -> Integer {
+  require a.size == b.size
+
+  var total = zero()
+  for i, x in a { total = total.add(x.mul(b[i])) }
+  total
+}
+
+// Adds up the rows, each multiplied by its count. Every row has `size` items.
+pub fn combine(rows: [List<Integer>], counts: [Integer], size: Size) -> List<Integer> {
+  require rows.size == counts.size
+
+  var total = List.filled(size, zero())
+  for i, count in counts {
+    if not count.is_zero() { add_multiple(edit total, rows[i], count) }
+  }
+
+  total
+}
+
+pub fn add_multiple(edit total: [Integer], row: [Integer], times: Integer) {
+  require total.size == row.size
+
+  for i, x in row { total[i] = total[i].add(x.mul(times)) }
+}
