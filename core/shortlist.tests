@@ -1,0 +1,32 @@
+import ./bounds { Bounds }
+import ./helpers { problem_of, whole }
+
+type Count = Int where -6 <= it <= 6
+type Capacity = Int where 1 <= it <= 5
+
+// Steps of 2 toward a target of 1, so that the counts 0 and 1 tie, as do -1 and 2.
+fn shortlist_of(capacity: Int) -> Shortlist {
+  Shortlist.new(problem_of([[2]], [1], bounds: [Bounds { low: -4, high: 4 }]), capacity, whole([3]))
+}
+
+test "it holds the nearest of the allowed offers, each once" (
+  capacity: Capacity,
+  offers: List<Count>,
+) {
+  var shortlist = shortlist_of(capacity)
+  for count in offers { shortlist.offer(whole([count])) }
+
+  nearest_first = [0, 1, -1, 2, -2, 3, -3, 4, -4]
+  expected = nearest_first.filter(count => count == 3 or offers.has(count))
+  held = shortlist.entries.map(entry => entry.counts)
+  expect held == expected.first_items(capacity).map(count => whole([count]))
+}
+
+test "the radius is open until the list is full, and then shrinks" {
+  var shortlist = shortlist_of(2)
+  expect shortlist.squared_radius() is none
+  shortlist.offer(whole([2]))
+  expect shortlist.squared_radius()?.to_int() == 25
+  shortlist.offer(whole([1]))
+  expect shortlist.squared_radius()?.to_int() == 9
+}
