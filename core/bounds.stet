@@ -27,3 +27,8 @@ pub fn Bounds.clamp(self, take count: Integer) -> Integer {
   if @high is some(high) and count.sub_int(high).sign() > 0 { return Integer.from_int(high) }
   count
 }
+
+// Returns the count if it's allowed.
+pub fn Bounds.only(self, take count: Integer) -> Integer? {
+  if @has(count) { count } else { none }
+}

@@ -48,6 +48,14 @@ pub fn Problem.allows(self, counts: [Integer]) -> Bool {
   true
 }
 
+// Moves each count that's out of bounds to the bound that it's past.
+pub fn Problem.clamp(self, counts: [Integer]) -> List<Integer> {
+  require counts.size == @bounds.size
+  claim @is_allowed(result)
+
+  List.filled_by(counts.size, i => @bounds[i].clamp(counts[i]))
+}
+
 // Adds up, over the coordinates, the weight times the square of what the combination misses by.
 pub fn Problem.squared_distance(self, counts: [Integer]) -> Integer {
   require counts.size == @vectors.size

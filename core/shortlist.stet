@@ -49,10 +49,11 @@ pub fn Shortlist.offer(edit self, take counts: List<Integer>) {
   @entries.truncate(@capacity)
 }
 
-// The squared distance past which an offer is useless. There's none until the list is full.
-pub fn Shortlist.squared_radius(self) -> read Integer? {
-  if @entries.size < @capacity { return none }
-  @entries[@entries.size - 1].squared_distance
+// Whether a squared distance, given as a fraction, is too far to earn a place. One that ties with
+// the last entry may still earn it.
+pub fn Shortlist.rules_out(self, numerator: Integer, denominator: Integer) -> Bool {
+  @entries.size == @capacity
+    and numerator.compare(@entries[@entries.size - 1].squared_distance.mul(denominator)) > 0
 }
 
 // Ties go by the first count that differs, so that the answers don't depend on the search's order.

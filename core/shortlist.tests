@@ -22,11 +22,15 @@ test "it holds the nearest of the allowed offers, each once" (
   expect held == expected.first_items(capacity).map(count => whole([count]))
 }
 
+fn rules_out_half_of(shortlist: Shortlist, doubled: Int) -> Bool {
+  shortlist.rules_out(Integer.from_int(doubled), Integer.from_int(2))
+}
+
 test "the radius is open until the list is full, and then shrinks" {
   var shortlist = shortlist_of(2)
-  expect shortlist.squared_radius() is none
+  expect not rules_out_half_of(shortlist, Int.max_value())
   shortlist.offer(whole([2]))
-  expect shortlist.squared_radius()?.to_int() == 25
+  expect not rules_out_half_of(shortlist, 2 * 25) and rules_out_half_of(shortlist, 2 * 25 + 1)
   shortlist.offer(whole([1]))
-  expect shortlist.squared_radius()?.to_int() == 9
+  expect not rules_out_half_of(shortlist, 2 * 9) and rules_out_half_of(shortlist, 2 * 9 + 1)
 }
