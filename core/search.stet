@@ -56,6 +56,8 @@ fn Search.explore(edit self, open: Size, spent: Integer, edit shortlist: Shortli
     if shortlist.rules_out(spent_below, @basis.volumes[level]) { return }
 
     @counts[level] = count
+
+    // allow(deep-input): It goes one call deeper for each vector.
     @explore(level, spent_below, edit shortlist)
   }
 }

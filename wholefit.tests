@@ -1,0 +1,58 @@
+const skewed: List<List<Int>> = [[5, 4], [3, 1]]
+
+fn counts_of<Distance: Owned>(fit: Fit<Distance>) -> List<List<Int>> {
+  fit.answers.map(answer => answer.counts)
+}
+
+test "it returns the winner, the runner-up, the margin and what rounding gives" {
+  fit = solve(skewed, [12, 10])
+  expect counts_of(fit) == [[3, -1], [2, 1]]
+  expect fit.best().squared_distance.to_int() == 1
+  expect fit.margin?.to_int() == 1
+  expect fit.rounded == Answer { counts: [3, 0], squared_distance: Integer.from_int(13) }
+}
+
+test "weights and bounds change the winner" {
+  expect solve(skewed, [12, 9], weights: [9, 1]).best().counts == [3, -1]
+  expect solve(skewed, [12, 9], weights: [1, 9]).best().counts == [2, 1]
+  expect solve(skewed, [12, 10], bounds: [Bounds {}, Bounds { low: 0 }]).best().counts == [2, 1]
+}
+
+test "there's a margin even if only the winner is kept" {
+  fit = solve(skewed, [12, 10], keep: 1)
+  expect counts_of(fit) == [[3, -1]] and fit.margin?.to_int() == 1
+}
+
+test "a tie has a margin of zero" { expect solve([[2]], [1]).margin?.to_int() == 0 }
+
+test "a lone combination has no margin" {
+  fit = solve([[2]], [1], bounds: [Bounds { low: 7, high: 7 }], keep: Int.max_value())
+  expect counts_of(fit) == [[7]] and fit.margin is none
+}
+
+test "with no vectors, the only combination is the empty one" {
+  fit = solve([], [3, 4])
+  expect counts_of(fit) == [[]] and fit.best().squared_distance.to_int() == 25
+}
+
+test "a difference of 1 decides between distances of 2^124" {
+  fit = solve([[0, 1]], [1 << 62, 5], keep: 3)
+  expect counts_of(fit) == [[5], [4], [6]]
+  expect fit.answers[1].squared_distance == Integer.from_int(2).pow(124).add_int(1)
+}
+
+test "a count that doesn't fit in an Int is refused only if it would be returned" {
+  least = Int.min_value()
+  expect solve([[-1]], [least]) fails :count_too_large
+  expect solve([[1]], [least]) fails :count_too_large
+  expect solve([[1]], [least], keep: 1).best().counts == [least]
+}
+
+test "the rounded answer may be too large while the winner isn't" {
+  fit = solve([[-1, 0], [1 << 62, 1]], [0, 4], bounds: [Bounds {}, Bounds { low: 0, high: 0 }])
+  expect fit.best().counts == [0, 0] and fit.rounded is none
+}
+
+test "asking for no answers is refused" {
+  expect solve(skewed, [12, 10], keep: each(0, -1)) fails :nothing_to_keep
+}
