@@ -1,0 +1,63 @@
+import big { Integer }
+import random { Rng }
+import wholefit { Bounds }
+import ./model { Case }
+
+fn small(number: Integer) -> Int { number.to_int() else panic("the cases are small") }
+
+fn expect_same_as_model(case: Case, keep: Int) {
+  fit = wholefit.solve(case.vectors, case.target, case.weights, case.bounds, keep) catch e {
+    expect e is :dependent(_) and not case.is_independent()
+    return
+  }
+
+  expect case.is_independent()
+  expect fit.answers.size == min(keep, case.combination_count() else keep)
+
+  found = fit.answers.map(answer => (small(answer.squared_distance), answer.counts))
+  runner_up = found[0].0 + (fit.margin.map(margin => small(margin)) else 0)
+  expected = case.all_within(max(found[found.size - 1].0, runner_up))
+  expect found == expected.first_items(keep)
+  expect (fit.margin is none) == (case.combination_count() == 1)
+  if fit.margin is not none { expect expected[1].0 == runner_up }
+
+  rounded = fit.rounded else panic("the cases are small")
+  expect rounded.counts == case.rounded()
+  expect small(rounded.squared_distance) == case.squared_distance(case.rounded())
+}
+
+// Small entries make ties, zero weights and dependent vectors common.
+fn random_case(edit rng: Rng, size: Int, largest: Int, take bounds: List<Bounds>) -> Case {
+  axes = size + rng.below(2)
+  Case {
+    vectors: List.filled_by(size, _ => List.filled_by(axes, _ => rng.between(-largest, largest))),
+    target: List.filled_by(axes, _ => rng.between(-3 * largest, 3 * largest)),
+    weights: List.filled_by(axes, _ => if rng.chance(0.05) { 0 } else { rng.between(1, 3) }),
+    bounds,
+  }
+}
+
+fn closed_bounds(edit rng: Rng, widest: Int) -> Bounds {
+  low = rng.between(-widest, 1)
+  Bounds { low, high: low + rng.between(0, widest) }
+}
+
+test "up to five bounded counts match trying every combination" (seed: u32) {
+  var rng = random.new(seed)
+  size = rng.between(1, 5)
+  bounds = List.filled_by(size, _ => closed_bounds(edit rng, if size <= 3 { 12 } else { 4 }))
+  expect_same_as_model(random_case(edit rng, size, rng.between(1, 20), bounds), rng.between(1, 8))
+}
+
+test "open and half-open bounds match trying every combination within reach" (seed: u32) {
+  var rng = random.new(seed)
+  size = rng.between(1, 3)
+  bounds = List.filled_by(size, _ => {
+    closed = closed_bounds(edit rng, 6)
+    kinds = [Bounds {}, Bounds {}, Bounds { low: closed.low }, Bounds { high: closed.high }, closed]
+    kinds[rng.below(kinds.size)]
+  })
+
+  largest = if size <= 2 { 9 } else { 2 }
+  expect_same_as_model(random_case(edit rng, size, largest, bounds), rng.between(1, 8))
+}
