@@ -10,6 +10,7 @@ pub module
 
 import big { Integer }
 import ./core/bounds
+import ./core/decimals
 import ./core/error
 import ./core/problem { Problem }
 import ./core/search
@@ -28,7 +29,7 @@ pub data Fit<Distance: Owned> {
   // for a tie, and none if the bounds allow only one combination.
   margin: Distance?,
   // What rounding the real answer and clamping it to the bounds would have given, for comparison.
-  // It's none if one of its counts doesn't fit in an Int.
+  // It's none if a count or its distance is too large for its type.
   rounded: Answer<Distance>?,
 } where answers.size >= 1
 
@@ -48,6 +49,30 @@ pub fn solve(
 ) -> Fit<Integer> fails Error {
   problem = Problem.new(vectors.map(vector => widen(vector)), widen(target), widen(weights), bounds)
   fit_of(problem, keep)
+}
+
+// The same as `solve`, for numbers that needn't be whole. Each is read as the decimal that it
+// prints as, so 0.1 is exactly a tenth. The search is still exact, and each distance and the margin
+// is rounded once, at the end.
+pub fn solve_real(
+  vectors: [List<F64>],
+  target: [F64],
+  weights: [F64] = [],
+  bounds: [Bounds] = [],
+  keep: Int = 2,
+) -> Fit<F64> fails Error {
+  var places = decimals.places_needed(target)
+  for vector in vectors { places = max(places, decimals.places_needed(vector)) }
+  weight_places = decimals.places_needed(weights)
+
+  problem = Problem.new(
+    vectors.map(vector => decimals.shifted(vector, places)),
+    decimals.shifted(target, places),
+    decimals.shifted(weights, weight_places),
+    bounds,
+  )
+
+  real_fit(fit_of(problem, keep), 2 * places + weight_places)
 }
 
 fn widen(numbers: [Int]) -> List<Integer> { numbers.map(number => Integer.from_int(number)) }
@@ -76,4 +101,27 @@ fn answer_of(entry: Entry) -> Answer<Integer>? {
   var counts = List<Int>()
   for count in entry.counts { counts.push(try count.to_int()) }
   Answer { counts, squared_distance: entry.squared_distance }
+}
+
+// Divides every distance by 10^places.
+fn real_fit(fit: Fit<Integer>, places: Size) -> Fit<F64> fails Error {
+  var answers = List<Answer<F64>>()
+  for answer in fit.answers {
+    answers.push(real_answer(answer, places) else fail :distance_too_large)
+  }
+
+  var margin: F64? = none
+  if fit.margin is some(exact) {
+    margin = decimals.unshifted(exact, places) else fail :distance_too_large
+  }
+
+  rounded = if fit.rounded is some(answer) { real_answer(answer, places) } else { none }
+  Fit { answers, margin, rounded }
+}
+
+fn real_answer(answer: Answer<Integer>, places: Size) -> Answer<F64>? {
+  Answer {
+    counts: answer.counts,
+    squared_distance: try decimals.unshifted(answer.squared_distance, places),
+  }
 }

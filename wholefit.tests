@@ -56,3 +56,34 @@ test "the rounded answer may be too large while the winner isn't" {
 test "asking for no answers is refused" {
   expect solve(skewed, [12, 10], keep: each(0, -1)) fails :nothing_to_keep
 }
+
+test "decimals give the answers of the whole numbers that they're a scaled copy of" {
+  fit = solve_real([[0.5, 0.4], [0.3, 0.1]], [1.2, 1.0], weights: [0.5, 0.5])
+  expect counts_of(fit) == [[3, -1], [2, 1]]
+  expect fit.answers.map(answer => answer.squared_distance) == [0.005, 0.01]
+  expect fit.margin == 0.005 and fit.rounded?.squared_distance == 0.065
+}
+
+test "three tenths are exactly 0.3" {
+  expect solve_real([[0.1]], [0.3]).best() == Answer { counts: [3], squared_distance: 0.0 }
+  expect solve_real([[0.1, 0.3], [0.3, 0.9]], [1.0, 1.0]) fails :dependent(1)
+}
+
+test "the order and the margin are exact where the distances round to the same float" {
+  fit = solve_real([[0.0, 1.0]], [1e30, 5.25], keep: 3)
+  expect counts_of(fit) == [[5], [6], [4]] and fit.margin == 0.5
+  expect fit.answers[0].squared_distance == fit.answers[2].squared_distance
+}
+
+test "infinities and NaN are refused wherever they are" {
+  bad = each(F64.nan(), F64.infinity(), -F64.infinity())
+  expect solve_real([[bad]], [1.0]) fails :not_finite
+  expect solve_real([[1.0]], [bad]) fails :not_finite
+  expect solve_real([[1.0]], [1.0], [bad]) fails :not_finite
+}
+
+test "results that don't fit their types are refused" {
+  expect solve_real([[1e-300]], [1.0]) fails :count_too_large
+  expect solve_real([[0.0, 1.0]], [1e200, 0.0]) fails :distance_too_large
+  expect solve_real([[1e200]], [0.0], keep: 1) fails :distance_too_large
+}

@@ -6,8 +6,10 @@ pub type Error =
   | negative_weight(Int)
   | empty_bounds(Int)
   | dependent(Int)
+  | not_finite
   | nothing_to_keep
   | count_too_large
+  | distance_too_large
 
 pub Error is Shown {
   fn text(self) -> Text {
@@ -18,8 +20,10 @@ pub Error is Shown {
       :negative_weight(at) => "weight {at} is negative"
       :empty_bounds(at) => "the low bound of count {at} is above its high bound"
       :dependent(at) => "vector {at} is zero or a combination of the others, where it has weight"
+      :not_finite => "a number is infinite or NaN"
       :nothing_to_keep => "keep must be at least 1"
       :count_too_large => "one of the closest combinations has a count that doesn't fit in an Int"
+      :distance_too_large => "a squared distance or the margin doesn't fit in a float"
     }
   }
 }
