@@ -4,7 +4,10 @@
 // A *level* is a position in the new order. A vector's *orthogonal part* is what's left of it after
 // taking away all that the vectors at lower levels can express.
 
+part reduction
+
 import big { Integer }
+import ./bounds { Bounds }
 import ./error { Error }
 import ./exact
 import ./gram { Gram }

@@ -44,3 +44,27 @@ test "what the real answer misses by is at right angles to every vector" (
   expect problem.vectors.all(vector => exact.dot(vector, miss).is_zero())
   expect exact.dot(miss, miss) == basis.leftover.mul(real.denominator)
 }
+
+test "reduction finds the unit vectors that two nearly parallel ones hide" {
+  most = Int.max_value()
+  var basis = basis_of([[most, most - 1], [most - 1, most - 2]], [0, 0])
+  basis.reduce([Bounds {}, Bounds {}])
+  expect basis.volumes == whole([1, 1, 1])
+}
+
+test "reduction keeps the real answer, and the meaning of each bounded count" (
+  columns: [[i8; 4]; 4],
+  target: [i8; 4],
+  is_bounded: [Bool; 4],
+) {
+  vectors = columns.map(column => column.map(x => Int(x)))
+  var basis = basis_of(vectors, target.map(x => Int(x))) catch _ { return }
+  before = basis.real_answer()
+  basis.reduce(is_bounded.map(bounded => if bounded { Bounds { low: 0 } } else { Bounds {} }))
+  expect basis.real_answer() == before
+
+  counts = whole([2, 30, 500, 7000])
+  for level, origin in basis.origins {
+    if is_bounded[origin] { expect basis.given_counts(counts)[origin] == counts[level] }
+  }
+}

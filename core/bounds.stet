@@ -11,6 +11,8 @@ pub spec fn Bounds.allows(self, count: Int) -> Bool {
 
 pub fn Bounds.is_empty(self) -> Bool { @low is some(low) and @high is some(high) and low > high }
 
+pub fn Bounds.is_open(self) -> Bool { @low is none and @high is none }
+
 pub fn Bounds.has(self, count: Integer) -> Bool {
   claim result == @allows(count.value())
 

@@ -27,6 +27,7 @@ pub fn nearest(problem: Problem, capacity: Int) -> Shortlist {
 type Search { basis: Basis, bounds: List<Bounds>, counts: List<Integer> }
 
 fn Search.new(take basis: Basis, given_bounds: [Bounds]) -> Search {
+  basis.reduce(given_bounds)
   Search {
     bounds: basis.origins.map(origin => given_bounds[origin]),
     counts: List.filled(basis.size(), exact.zero()),

@@ -61,3 +61,20 @@ test "open and half-open bounds match trying every combination within reach" (se
   largest = if size <= 2 { 9 } else { 2 }
   expect_same_as_model(random_case(edit rng, size, largest, bounds), rng.between(1, 8))
 }
+
+// Adding one vector to another leaves the same points within reach, so the distances can't change.
+test "skewing the vectors, far past what the model can search, changes no distance" (seed: u32) {
+  var rng = random.new(seed)
+  case = random_case(edit rng, 3, 2, List.filled(3, Bounds {}))
+  if not case.is_independent() { return }
+
+  var skewed = copy case.vectors
+  for step in 0..6 {
+    (changed, added, times) = (step % 3, (step + 2) % 3, rng.between(-200, 200))
+    for axis in 0..case.target.size { skewed[changed][axis] += times * skewed[added][axis] }
+  }
+
+  fit = wholefit.solve(skewed, case.target, case.weights, keep: 6)
+  distances = fit.answers.map(answer => small(answer.squared_distance))
+  expect distances == case.all_within(distances[5]).first_items(6).map(pair => pair.0)
+}
