@@ -50,7 +50,7 @@ pub fn Basis.new(gram: Gram) -> Basis fails Error {
   }
 
   Basis {
-    recipes: origins.map(origin => List.filled_by(size, i => Integer.from_int(Int(i == origin)))),
+    recipes: origins.map(origin => exact.unit(size, origin)),
     origins,
     volumes,
     shares: List.filled_by(size + 1, i => copy matrix[i][..i]),

@@ -16,11 +16,19 @@ pub fn nearest(dividend: Integer, divisor: Integer) -> Integer {
   dividend.div_rounded(divisor, :half_up) else panic("every divisor is a volume, which is positive")
 }
 
+// A row of zeros, but for a 1 at this position.
+pub fn unit(size: Size, at: Int) -> List<Integer> {
+  List.filled_by(size, i => Integer.from_int(Int(i == at)))
+}
+
 pub fn dot(a: [Integer], b: [Integer]) -> Integer {
   require a.size == b.size
 
   var total = zero()
-  for i, x in a { total = total.add(x.mul(b[i])) }
+  for i, x in a {
+    if not x.is_zero() { total = total.add(x.mul(b[i])) }
+  }
+
   total
 }
 

@@ -16,3 +16,22 @@ pub fn Gram.of(problem: Problem) -> Gram {
 
 // The number of vectors, which is also the target's row.
 pub fn Gram.size(self) -> Size { @products.size - 1 }
+
+// Fixes the counts that are given, by dropping their vectors and moving the target to make up.
+pub fn Gram.fixing(self, counts: [Integer?]) -> Gram {
+  require counts.size == @size()
+
+  var rows = List<List<Integer>>()
+  for i, count in counts {
+    if count is none { rows.push(exact.unit(@products.size, i)) }
+  }
+
+  rows.push(counts.map(count => count?.neg() else exact.zero()) + [exact.one()])
+  @of_combinations(rows)
+}
+
+// Each row is so many of each vector and of the target. The last row becomes the new target.
+fn Gram.of_combinations(self, rows: [List<Integer>]) -> Gram {
+  against_each = rows.map(row => exact.combine(@products, row, @products.size))
+  Gram { products: rows.map(a => against_each.map(b => exact.dot(a, b))) }
+}

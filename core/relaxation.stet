@@ -1,0 +1,65 @@
+// The closest that real counts can get to the target while they stay within their bounds. No whole
+// counts can do better, which makes it a floor for the search.
+
+import big { Integer }
+import ./basis { Basis, RealCounts }
+import ./bounds { Bounds }
+import ./exact
+import ./gram { Gram }
+
+// The squared distance is `leftover` over the counts' denominator.
+pub data Relaxation { counts: RealCounts, leftover: Integer }
+
+// Guesses which counts are pinned to a bound, solves for the others, and corrects the guess. The
+// vectors have to be independent.
+pub fn Relaxation.new(gram: Gram, bounds: [Bounds]) -> Relaxation {
+  var pins = List<Integer?>.filled(bounds.size, none), fewest_wrong = Int.max_value()
+  loop {
+    guess = solve_with(gram, pins)
+    better = List.filled_by(pins.size, i => better_pin(gram, guess.counts, i, pins[i], bounds[i]))
+    wrong = List.filled_by(pins.size, i => i).filter(i => better[i] != pins[i])
+    first_wrong = wrong.first() else return guess
+
+    // Correcting every pin at once is quick, but can go in circles. Correcting only the first is
+    // Murty's rule, which can't.
+    if wrong.size < fewest_wrong {
+      fewest_wrong = wrong.size
+      pins = better
+    } else {
+      pins[first_wrong] = better[first_wrong]
+    }
+  }
+}
+
+fn solve_with(gram: Gram, pins: [Integer?]) -> Relaxation {
+  basis = Basis.new(gram.fixing(pins)) catch _ {
+    panic("any part of an independent set is independent")
+  }
+
+  var counts = basis.real_answer()
+  for i, pin in pins {
+    if pin is some(bound) { counts.numerators.insert(i, bound.mul(counts.denominator)) }
+  }
+
+  Relaxation { counts, leftover: basis.leftover }
+}
+
+// A free count gets pinned to the bound that it's past. A pinned one is freed if the distance falls
+// in a direction that its bounds allow.
+fn better_pin(gram: Gram, counts: RealCounts, i: Int, pin: Integer?, bounds: Bounds) -> Integer? {
+  if pin is some(bound) {
+    slope = exact.dot(gram.products[i], counts.numerators + [counts.denominator.neg()]).sign()
+    return if slope != 0 and bounds.has(bound.sub_int(slope)) { none } else { pin }
+  }
+
+  numerator = counts.numerators[i]
+  if bounds.low is some(low) and numerator.compare(counts.denominator.mul_int(low)) < 0 {
+    return Integer.from_int(low)
+  }
+
+  if bounds.high is some(high) and numerator.compare(counts.denominator.mul_int(high)) > 0 {
+    return Integer.from_int(high)
+  }
+
+  none
+}
