@@ -30,6 +30,12 @@ pub fn Gram.fixing(self, counts: [Integer?]) -> Gram {
   @of_combinations(rows)
 }
 
+// The products of other vectors, each made of so many of these, and the same target.
+pub fn Gram.recombined(self, recipes: [List<Integer>]) -> Gram {
+  rows = recipes.map(recipe => recipe + [exact.zero()])
+  @of_combinations(rows + [exact.unit(@products.size, @size())])
+}
+
 // Each row is so many of each vector and of the target. The last row becomes the new target.
 fn Gram.of_combinations(self, rows: [List<Integer>]) -> Gram {
   against_each = rows.map(row => exact.combine(@products, row, @products.size))

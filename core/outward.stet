@@ -34,6 +34,11 @@ pub Outward is Iterator {
   }
 }
 
+// Skips the counts that are farther out than this one, on its side of the center.
+pub fn Outward.stop_at(edit self, count: Integer) {
+  if count.shl(1).compare(@doubled_center) <= 0 { @below = none } else { @above = none }
+}
+
 fn Outward.is_below_nearer(self) -> Bool {
   below = @below else return false
   above = @above else return true

@@ -21,3 +21,10 @@ test "with no bounds, it zigzags" {
   var walk = walk_from(-13, 10, Bounds {})
   for expected in [-1, -2, 0, -3, 1] { expect walk.next()?.to_int() == expected }
 }
+
+test "stopping one side leaves the other to go on" {
+  var walk = walk_from(1, 4, Bounds { low: -2, high: 2 })
+  last = each(0, 1)
+  walk.stop_at(Integer.from_int(last))
+  expect (take walk).filter_map(n => n.to_int()) == if last == 0 { [1, 2] } else { [0, -1, -2] }
+}

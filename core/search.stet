@@ -1,6 +1,10 @@
 // The sphere decoder, in the order of Schnorr and Euchner. It chooses a count for each level from
 // the top down. Each choice adds to the distance a part that no lower level can take back, so a
 // branch is dropped as soon as it leaves the shortlist's radius.
+//
+// That test is cheap, but it supposes that the lower levels can make up all the rest. If their
+// bounds stop them, as when the target is out of reach, it drops almost nothing. So a branch that
+// takes long is started again with a costly test that knows the bounds.
 
 import big { Integer }
 import ./basis { Basis }
@@ -9,6 +13,7 @@ import ./exact
 import ./gram { Gram }
 import ./outward { Outward }
 import ./problem { Problem }
+import ./relaxation { Relaxation }
 import ./shortlist { Shortlist }
 
 // Returns the nearest `capacity` combinations, or all of them if the bounds allow fewer.
@@ -16,19 +21,28 @@ pub fn nearest(problem: Problem, capacity: Int) -> Shortlist {
   proved require capacity >= 1
   claim if succeeds { result.problem == problem and result.capacity == capacity }
 
-  basis = Basis.new(Gram.of(problem))
+  gram = Gram.of(problem)
+  basis = Basis.new(gram)
   var shortlist = Shortlist.new(problem, capacity, problem.clamp(basis.real_answer().rounded()))
-  var search = Search.new(basis, problem.bounds)
+  var search = Search.new(gram, basis, problem.bounds)
   search.explore(basis.size(), basis.leftover, edit shortlist)
   shortlist
 }
 
-// The bounds and the counts are in the order of the levels.
-type Search { basis: Basis, bounds: List<Bounds>, counts: List<Integer> }
+// The products, the bounds and the counts are in the order of the levels.
+type Search {
+  basis: Basis,
+  gram: Gram,
+  bounds: List<Bounds>,
+  counts: List<Integer>,
+  // How many counts have been tried.
+  steps: Int = 0,
+}
 
-fn Search.new(take basis: Basis, given_bounds: [Bounds]) -> Search {
+fn Search.new(gram: Gram, take basis: Basis, given_bounds: [Bounds]) -> Search {
   basis.reduce(given_bounds)
   Search {
+    gram: gram.recombined(basis.recipes),
     bounds: basis.origins.map(origin => given_bounds[origin]),
     counts: List.filled(basis.size(), exact.zero()),
     basis,
@@ -41,26 +55,68 @@ fn Search.explore(edit self, open: Size, spent: Integer, edit shortlist: Shortli
   decreases open
   claim shortlist.problem == old shortlist.problem and shortlist.capacity == old shortlist.capacity
 
+  if @explore_quickly(open, spent, @deadline(open), edit shortlist) { return }
+
+  level = open - 1
+  center = @center(level)
+  best = @relaxation(open).counts
+  var walk = Outward.new(best.numerators[level], best.denominator, @bounds[level])
+  while walk.next() is some(count) {
+    @steps += 1
+    @counts[level] = count
+
+    // The floor is convex in this count and lowest where the walk began, so it only rises from
+    // here.
+    floor = @relaxation(level)
+    if shortlist.rules_out(floor.leftover, floor.counts.denominator) {
+      walk.stop_at(count)
+    } else {
+      // allow(deep-input): It goes one call deeper for each vector.
+      @explore(level, @spent_with(level, count, center, spent), edit shortlist)
+    }
+  }
+}
+
+// Does the same by the cheap test alone. Returns false if the steps reached the deadline first.
+fn Search.explore_quickly(
+  edit self,
+  open: Size,
+  spent: Integer,
+  deadline: Int?,
+  edit shortlist: Shortlist,
+) -> Bool {
+  decreases open
+  claim shortlist.problem == old shortlist.problem and shortlist.capacity == old shortlist.capacity
+
   if open == 0 {
     shortlist.offer(@basis.given_counts(@counts))
-    return
+    return true
   }
 
   level = open - 1
   center = @center(level)
-  carried = spent.mul(@basis.volumes[level])
   for count in Outward.new(center, @basis.volumes[open], @bounds[level]) {
-    miss = count.mul(@basis.volumes[open]).sub(center)
-    spent_below = exact.quotient(carried.add(miss.mul(miss)), @basis.volumes[open])
+    if deadline is some(last) and @steps >= last { return false }
+    @steps += 1
 
     // The remaining counts are at least as far from the center, so they're out of reach too.
-    if shortlist.rules_out(spent_below, @basis.volumes[level]) { return }
+    spent_below = @spent_with(level, count, center, spent)
+    if shortlist.rules_out(spent_below, @basis.volumes[level]) { break }
 
     @counts[level] = count
 
     // allow(deep-input): It goes one call deeper for each vector.
-    @explore(level, spent_below, edit shortlist)
+    if not @explore_quickly(level, spent_below, deadline, edit shortlist) { return false }
   }
+
+  true
+}
+
+// The step at which to give up on the cheap test, which is when it has cost about as much as a few
+// relaxations. There's none if no lower level has bounds, since the two tests then agree.
+fn Search.deadline(self, open: Size) -> Int? {
+  if @bounds.first_items(max(open - 1, 0)).all(range => range.is_open()) { return none }
+  @steps + open * open * open
 }
 
 // The best real count for this level, given the counts above it, times volumes[level + 1].
@@ -72,4 +128,21 @@ fn Search.center(self, level: Int) -> Integer {
   }
 
   center
+}
+
+// What's spent for the levels below this one, once it has this count.
+fn Search.spent_with(self, level: Int, count: Integer, center: Integer, spent: Integer) -> Integer {
+  miss = count.mul(@basis.volumes[level + 1]).sub(center)
+  exact.quotient(spent.mul(@basis.volumes[level]).add(miss.mul(miss)), @basis.volumes[level + 1])
+}
+
+// The best that real counts can do at the open levels, within their bounds.
+fn Search.relaxation(self, open: Size) -> Relaxation {
+  fixed = List<Integer?>.filled_by(@counts.size, level => if level < open {
+    none
+  } else {
+    @counts[level]
+  })
+
+  Relaxation.new(@gram.fixing(fixed), @bounds[..open])
 }

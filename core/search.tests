@@ -21,3 +21,11 @@ test "ties go by the first count that differs" {
   shortlist = nearest(problem_of([[2, 0], [0, 2]], [1, 1]), 3)
   expect counts_of(shortlist) == [[0, 0], [0, 1], [1, 0]]
 }
+
+// By the cheap test alone, this would try about 10^18 counts.
+test "a target far out of reach gets the nearest corner" {
+  vectors: List<List<Int>> = [[3, 1, 1, 1], [1, 4, 1, 1], [1, 1, 5, 1], [1, 1, 1, 6]]
+  problem =
+    problem_of(vectors, List.filled(4, -1_000_000), bounds: List.filled(4, Bounds { low: 0 }))
+  expect counts_of(nearest(problem, 3)) == [[0, 0, 0, 0], [1, 0, 0, 0], [0, 1, 0, 0]]
+}

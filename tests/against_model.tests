@@ -78,3 +78,12 @@ test "skewing the vectors, far past what the model can search, changes no distan
   distances = fit.answers.map(answer => small(answer.squared_distance))
   expect distances == case.all_within(distances[5]).first_items(6).map(pair => pair.0)
 }
+
+test "targets out of reach match trying every combination" (seed: u32) {
+  var rng = random.new(seed)
+  size = rng.between(2, 4)
+  bounds = List.filled_by(size, _ => closed_bounds(edit rng, if size <= 3 { 25 } else { 9 }))
+  var case = random_case(edit rng, size, 9, bounds)
+  case.target = case.target.map(x => x * rng.between(1, 30))
+  expect_same_as_model(case, rng.between(1, 8))
+}
