@@ -40,15 +40,19 @@ pub fn Fit.best(self) -> read Answer<Distance> { @answers[0] }
 //
 // Each coordinate's squared miss is multiplied by its weight, and each count stays within its
 // bounds. Leave out the weights to make them all 1, and the bounds to allow any whole numbers.
+//
+// A step is one count tried for one vector. If the search needs more than `max_steps`, it fails
+// with :out_of_steps, and doesn't return answers that might not be the closest.
 pub fn solve(
   vectors: [List<Int>],
   target: [Int],
   weights: [Int] = [],
   bounds: [Bounds] = [],
   keep: Int = 2,
+  max_steps: Int? = none,
 ) -> Fit<Integer> fails Error {
   problem = Problem.new(vectors.map(vector => widen(vector)), widen(target), widen(weights), bounds)
-  fit_of(problem, keep)
+  fit_of(problem, keep, max_steps)
 }
 
 // The same as `solve`, for numbers that needn't be whole. Each is read as the decimal that it
@@ -60,6 +64,7 @@ pub fn solve_real(
   weights: [F64] = [],
   bounds: [Bounds] = [],
   keep: Int = 2,
+  max_steps: Int? = none,
 ) -> Fit<F64> fails Error {
   var places = decimals.places_needed(target)
   for vector in vectors { places = max(places, decimals.places_needed(vector)) }
@@ -72,16 +77,16 @@ pub fn solve_real(
     bounds,
   )
 
-  real_fit(fit_of(problem, keep), 2 * places + weight_places)
+  real_fit(fit_of(problem, keep, max_steps), 2 * places + weight_places)
 }
 
 fn widen(numbers: [Int]) -> List<Integer> { numbers.map(number => Integer.from_int(number)) }
 
-fn fit_of(problem: Problem, keep: Int) -> Fit<Integer> fails Error {
+fn fit_of(problem: Problem, keep: Int, max_steps: Int?) -> Fit<Integer> fails Error {
   if keep < 1 { fail :nothing_to_keep }
 
   // The margin needs a runner-up, even if the caller doesn't.
-  shortlist = search.nearest(problem, max(keep, 2))
+  shortlist = search.nearest(problem, max(keep, 2), max_steps)
   entries = shortlist.entries
 
   var answers = List<Answer<Integer>>()

@@ -87,3 +87,18 @@ test "results that don't fit their types are refused" {
   expect solve_real([[0.0, 1.0]], [1e200, 0.0]) fails :distance_too_large
   expect solve_real([[1e200]], [0.0], keep: 1) fails :distance_too_large
 }
+
+test "a search that's cut short fails, and one that isn't gives the full answer" (max_steps: i8) {
+  fit = solve(skewed, [12, 10], keep: 5, max_steps: max_steps) catch e {
+    expect e is :out_of_steps and max_steps < 20
+    return
+  }
+
+  expect max_steps >= 5 and fit == solve(skewed, [12, 10], keep: 5)
+}
+
+test "max_steps ends a search that would take hours" {
+  // All 2^40 corners of a cube are equally far from its middle.
+  cube = List.filled_by(40, i => List.filled_by(40, axis => Int(axis == i) * 2))
+  expect solve(cube, List.filled(40, 1), max_steps: 1000) fails :out_of_steps
+}

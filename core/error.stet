@@ -10,6 +10,7 @@ pub type Error =
   | nothing_to_keep
   | count_too_large
   | distance_too_large
+  | out_of_steps
 
 pub Error is Shown {
   fn text(self) -> Text {
@@ -24,6 +25,7 @@ pub Error is Shown {
       :nothing_to_keep => "keep must be at least 1"
       :count_too_large => "one of the closest combinations has a count that doesn't fit in an Int"
       :distance_too_large => "a squared distance or the margin doesn't fit in a float"
+      :out_of_steps => "the search needs more than max_steps steps"
     }
   }
 }

@@ -9,6 +9,7 @@
 import big { Integer }
 import ./basis { Basis }
 import ./bounds { Bounds }
+import ./error { Error }
 import ./exact
 import ./gram { Gram }
 import ./outward { Outward }
@@ -17,14 +18,14 @@ import ./relaxation { Relaxation }
 import ./shortlist { Shortlist }
 
 // Returns the nearest `capacity` combinations, or all of them if the bounds allow fewer.
-pub fn nearest(problem: Problem, capacity: Int) -> Shortlist {
+pub fn nearest(problem: Problem, capacity: Int, max_steps: Int? = none) -> Shortlist {
   proved require capacity >= 1
   claim if succeeds { result.problem == problem and result.capacity == capacity }
 
   gram = Gram.of(problem)
   basis = Basis.new(gram)
   var shortlist = Shortlist.new(problem, capacity, problem.clamp(basis.real_answer().rounded()))
-  var search = Search.new(gram, basis, problem.bounds)
+  var search = Search.new(gram, basis, problem.bounds, max_steps)
   search.explore(basis.size(), basis.leftover, edit shortlist)
   shortlist
 }
@@ -37,15 +38,17 @@ type Search {
   counts: List<Integer>,
   // How many counts have been tried.
   steps: Int = 0,
+  max_steps: Int?,
 }
 
-fn Search.new(gram: Gram, take basis: Basis, given_bounds: [Bounds]) -> Search {
+fn Search.new(gram: Gram, take basis: Basis, given_bounds: [Bounds], max_steps: Int?) -> Search {
   basis.reduce(given_bounds)
   Search {
     gram: gram.recombined(basis.recipes),
     bounds: basis.origins.map(origin => given_bounds[origin]),
     counts: List.filled(basis.size(), exact.zero()),
     basis,
+    max_steps,
   }
 }
 
@@ -62,7 +65,7 @@ fn Search.explore(edit self, open: Size, spent: Integer, edit shortlist: Shortli
   best = @relaxation(open).counts
   var walk = Outward.new(best.numerators[level], best.denominator, @bounds[level])
   while walk.next() is some(count) {
-    @steps += 1
+    @take_step()
     @counts[level] = count
 
     // The floor is convex in this count and lowest where the walk began, so it only rises from
@@ -97,7 +100,7 @@ fn Search.explore_quickly(
   center = @center(level)
   for count in Outward.new(center, @basis.volumes[open], @bounds[level]) {
     if deadline is some(last) and @steps >= last { return false }
-    @steps += 1
+    @take_step()
 
     // The remaining counts are at least as far from the center, so they're out of reach too.
     spent_below = @spent_with(level, count, center, spent)
@@ -110,6 +113,11 @@ fn Search.explore_quickly(
   }
 
   true
+}
+
+fn Search.take_step(edit self) fails Error {
+  if @max_steps is some(most) and @steps >= most { fail :out_of_steps }
+  @steps += 1
 }
 
 // The step at which to give up on the cheap test, which is when it has cost about as much as a few
