@@ -13,8 +13,8 @@ import ./core/bounds
 import ./core/decimals
 import ./core/error
 import ./core/problem { Problem }
-import ./core/search
 import ./core/shortlist { Entry }
+import ./core/solver
 
 pub type Bounds = bounds.Bounds
 pub type Error = error.Error
@@ -86,7 +86,7 @@ fn fit_of(problem: Problem, keep: Int, max_steps: Int?) -> Fit<Integer> fails Er
   if keep < 1 { fail :nothing_to_keep }
 
   // The margin needs a runner-up, even if the caller doesn't.
-  shortlist = search.nearest(problem, max(keep, 2), max_steps)
+  shortlist = solver.nearest(problem, max(keep, 2), max_steps)
   entries = shortlist.entries
 
   var answers = List<Answer<Integer>>()

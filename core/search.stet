@@ -9,54 +9,36 @@
 import big { Integer }
 import ./basis { Basis }
 import ./bounds { Bounds }
-import ./error { Error }
 import ./exact
 import ./gram { Gram }
 import ./outward { Outward }
-import ./problem { Problem }
 import ./relaxation { Relaxation }
 import ./shortlist { Shortlist }
+import ./steps { Steps }
 
-// Returns the nearest `capacity` combinations, or all of them if the bounds allow fewer.
-pub fn nearest(problem: Problem, capacity: Int, max_steps: Int? = none) -> Shortlist {
-  proved require capacity >= 1
-  claim if succeeds { result.problem == problem and result.capacity == capacity }
+// Offers the shortlist every combination that could earn a place on it. The products and the basis
+// are those of the shortlist's problem.
+pub fn run(gram: Gram, take basis: Basis, edit shortlist: Shortlist, edit steps: Steps) {
+  basis.reduce(shortlist.problem.bounds)
+  var search = Search {
+    basis,
+    gram: gram.recombined(basis.recipes),
+    bounds: basis.origins.map(origin => shortlist.problem.bounds[origin]),
+    counts: List.filled(basis.size(), exact.zero()),
+    steps,
+  }
 
-  gram = Gram.of(problem)
-  basis = Basis.new(gram)
-  var shortlist = Shortlist.new(problem, capacity, problem.clamp(basis.real_answer().rounded()))
-  var search = Search.new(gram, basis, problem.bounds, max_steps)
   search.explore(basis.size(), basis.leftover, edit shortlist)
-  shortlist
+  steps = search.steps
 }
 
 // The products, the bounds and the counts are in the order of the levels.
-type Search {
-  basis: Basis,
-  gram: Gram,
-  bounds: List<Bounds>,
-  counts: List<Integer>,
-  // How many counts have been tried.
-  steps: Int = 0,
-  max_steps: Int?,
-}
-
-fn Search.new(gram: Gram, take basis: Basis, given_bounds: [Bounds], max_steps: Int?) -> Search {
-  basis.reduce(given_bounds)
-  Search {
-    gram: gram.recombined(basis.recipes),
-    bounds: basis.origins.map(origin => given_bounds[origin]),
-    counts: List.filled(basis.size(), exact.zero()),
-    basis,
-    max_steps,
-  }
-}
+type Search { basis: Basis, gram: Gram, bounds: List<Bounds>, counts: List<Integer>, steps: Steps }
 
 // Tries the counts of the lowest `open` levels, with those above them as they are now. `spent` is
 // the squared distance that the open levels can't make up, times the volume that they span.
 fn Search.explore(edit self, open: Size, spent: Integer, edit shortlist: Shortlist) {
   decreases open
-  claim shortlist.problem == old shortlist.problem and shortlist.capacity == old shortlist.capacity
 
   if @explore_quickly(open, spent, @deadline(open), edit shortlist) { return }
 
@@ -65,7 +47,7 @@ fn Search.explore(edit self, open: Size, spent: Integer, edit shortlist: Shortli
   best = @relaxation(open).counts
   var walk = Outward.new(best.numerators[level], best.denominator, @bounds[level])
   while walk.next() is some(count) {
-    @take_step()
+    @steps.advance()
     @counts[level] = count
 
     // The floor is convex in this count and lowest where the walk began, so it only rises from
@@ -89,7 +71,6 @@ fn Search.explore_quickly(
   edit shortlist: Shortlist,
 ) -> Bool {
   decreases open
-  claim shortlist.problem == old shortlist.problem and shortlist.capacity == old shortlist.capacity
 
   if open == 0 {
     shortlist.offer(@basis.given_counts(@counts))
@@ -99,8 +80,8 @@ fn Search.explore_quickly(
   level = open - 1
   center = @center(level)
   for count in Outward.new(center, @basis.volumes[open], @bounds[level]) {
-    if deadline is some(last) and @steps >= last { return false }
-    @take_step()
+    if deadline is some(last) and @steps.taken >= last { return false }
+    @steps.advance()
 
     // The remaining counts are at least as far from the center, so they're out of reach too.
     spent_below = @spent_with(level, count, center, spent)
@@ -115,16 +96,11 @@ fn Search.explore_quickly(
   true
 }
 
-fn Search.take_step(edit self) fails Error {
-  if @max_steps is some(most) and @steps >= most { fail :out_of_steps }
-  @steps += 1
-}
-
 // The step at which to give up on the cheap test, which is when it has cost about as much as a few
 // relaxations. There's none if no lower level has bounds, since the two tests then agree.
 fn Search.deadline(self, open: Size) -> Int? {
   if @bounds.first_items(max(open - 1, 0)).all(range => range.is_open()) { return none }
-  @steps + open * open * open
+  @steps.taken + open * open * open
 }
 
 // The best real count for this level, given the counts above it, times volumes[level + 1].

@@ -87,3 +87,14 @@ test "targets out of reach match trying every combination" (seed: u32) {
   case.target = case.target.map(x => x * rng.between(1, 30))
   expect_same_as_model(case, rng.between(1, 8))
 }
+
+test "similar vectors with roomy bounds match trying every combination" (seed: u32) {
+  var rng = random.new(seed)
+  size = rng.between(2, 3)
+  bounds = List.filled_by(size, _ => Bounds { low: -rng.between(8, 13), high: rng.between(8, 13) })
+  var case = random_case(edit rng, size, 3, bounds)
+  case.vectors = case.vectors.map(vector => vector.map(x => x + 100))
+  halfway = rng.between(-150, 150)
+  case.target = case.target.map(x => x / 3 + halfway)
+  expect_same_as_model(case, rng.between(1, 8))
+}

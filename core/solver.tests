@@ -29,3 +29,22 @@ test "a target far out of reach gets the nearest corner" {
     problem_of(vectors, List.filled(4, -1_000_000), bounds: List.filled(4, Bounds { low: 0 }))
   expect counts_of(nearest(problem, 3)) == [[0, 0, 0, 0], [1, 0, 0, 0], [0, 1, 0, 0]]
 }
+
+test "generous bounds on nearly parallel vectors take only a few steps" {
+  vectors: List<List<Int>> = [[1_000_000, 1], [1_000_001, 1]]
+  bounds = List.filled(2, Bounds { low: -1_000_000_000, high: 1_000_000_000 })
+  shortlist = nearest(problem_of(vectors, [3_000_002, 3], bounds: bounds), 2, max_steps: 50)
+  expect counts_of(shortlist) == [[1, 2], [-1_000_000, 1_000_002]]
+}
+
+test "a bound that was left out is put back when an answer breaks it" {
+  vectors: List<List<Int>> = [[100, 1], [101, 1]]
+  bounds = List.filled(2, Bounds { low: -50, high: 50 })
+  shortlist = nearest(problem_of(vectors, [302, 3], bounds: bounds), 3)
+  expect counts_of(shortlist) == [[1, 2], [0, 3], [2, 1]]
+}
+
+test "a capacity beyond what wide bounds allow gets all that they do" {
+  problem = problem_of([[3]], [100], bounds: [Bounds { low: 0, high: 99 }])
+  expect nearest(problem, Int.max_value()).entries.size == 100
+}

@@ -1,0 +1,65 @@
+// Decides what to search. Vectors with bounds can't be reduced, so a generous bound that changes no
+// answer could still make the search a million times slower. Such bounds are left out at first, and
+// put back if an answer breaks them. The nearest combinations under looser bounds are also the
+// nearest under the real ones, so long as they all keep to the real ones.
+
+import ./basis { Basis }
+import ./bounds { Bounds }
+import ./gram { Gram }
+import ./problem { Problem }
+import ./relaxation { Relaxation }
+import ./search
+import ./shortlist { Shortlist }
+import ./steps { Steps }
+
+// A bound that's nearer than this to the best real count is likely to matter. Any value is correct.
+const least_room = 8
+
+// Returns the nearest `capacity` combinations, or all of them if the bounds allow fewer.
+pub fn nearest(problem: Problem, capacity: Int, max_steps: Int? = none) -> Shortlist {
+  proved require capacity >= 1
+  claim if succeeds { result.problem == problem and result.capacity == capacity }
+
+  gram = Gram.of(problem)
+  basis = Basis.new(gram)
+  rounded = basis.real_answer().rounded()
+
+  // With less room than the capacity, leaving out a bound could turn a few combinations into a
+  // great many.
+  var bounds = tight_bounds(gram, problem.bounds, max(least_room, capacity))
+  var steps = Steps.new(max_steps)
+  loop {
+    looser = Problem.new(problem.vectors, problem.target, problem.weights, bounds)
+    var found = Shortlist.new(looser, capacity, looser.clamp(rounded))
+    search.run(gram, basis, edit found, edit steps)
+
+    if broken_bound(problem, found) is some(i) {
+      bounds[i] = problem.bounds[i]
+      continue
+    }
+
+    var shortlist = Shortlist.new(problem, capacity, problem.clamp(rounded))
+    for entry in found.entries { shortlist.offer(entry.counts) }
+    return shortlist
+  }
+}
+
+// Opens the bounds that leave this much room on both sides of the best real count.
+fn tight_bounds(gram: Gram, bounds: [Bounds], room: Int) -> List<Bounds> {
+  best = Relaxation.new(gram, bounds).counts.rounded()
+  List.filled_by(bounds.size, i => {
+    is_roomy = bounds[i].has(best[i].sub_int(room)) and bounds[i].has(best[i].add_int(room))
+    if is_roomy { Bounds {} } else { bounds[i] }
+  })
+}
+
+// The first count that's out of bounds in the nearest entry that has one.
+fn broken_bound(problem: Problem, found: Shortlist) -> Int? {
+  for entry in found.entries {
+    for i, count in entry.counts {
+      if not problem.bounds[i].has(count) { return i }
+    }
+  }
+
+  none
+}
