@@ -7,6 +7,8 @@ part of basis
 // Subtracting one vector from another changes the count of the one that's subtracted, and no other.
 // So only vectors without bounds are subtracted, and the bounded counts keep their meaning.
 pub fn Basis.reduce(edit self, bounds: [Bounds]) {
+  @lower_unbounded(bounds)
+
   var level = 1
   while level < @size() {
     for lower in reverse 0..level {
@@ -21,6 +23,16 @@ pub fn Basis.reduce(edit self, bounds: [Bounds]) {
     } else {
       level += 1
     }
+  }
+}
+
+// Moves the vectors without bounds below the others, since only a lower vector is subtracted.
+fn Basis.lower_unbounded(edit self, bounds: [Bounds]) {
+  var lowered = 0
+  for start in 0..@size() {
+    if not bounds[@origins[start]].is_open() { continue }
+    for level in reverse lowered + 1..start + 1 { @swap_down(level, @volume_if_swapped(level)) }
+    lowered += 1
   }
 }
 

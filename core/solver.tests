@@ -48,3 +48,14 @@ test "a capacity beyond what wide bounds allow gets all that they do" {
   problem = problem_of([[3]], [100], bounds: [Bounds { low: 0, high: 99 }])
   expect nearest(problem, Int.max_value()).entries.size == 100
 }
+
+test "one vector without bounds is enough to shorten the similar ones that have them" {
+  vectors: List<List<Int>> = [
+    [10_000, 10_001, 10_003],
+    [10_002, 10_000, 10_001],
+    [10_001, 10_004, 10_002],
+  ]
+  bounds = [Bounds { low: 0 }, Bounds { low: 0 }, Bounds {}]
+  shortlist = nearest(problem_of(vectors, [5000, 5000, 5000], bounds: bounds), 2, max_steps: 200)
+  expect shortlist.entries.size == 2
+}
