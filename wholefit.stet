@@ -8,11 +8,13 @@
 
 pub module
 
+part promises, lemmas
+
 import big { Integer }
 import ./core/bounds
 import ./core/decimals
 import ./core/error
-import ./core/problem { Problem }
+import ./core/problem { Problem, values }
 import ./core/shortlist { Entry }
 import ./core/solver
 
@@ -51,8 +53,28 @@ pub fn solve(
   keep: Int = 2,
   max_steps: Int? = none,
 ) -> Fit<Integer> fails Error {
+  claim if not is_well_formed(vectors, target, weights, bounds) or keep < 1 { fails }
+  claim if succeeds {
+    1 <= result.answers.size <= keep and is_distinct(result.answers)
+  }
+
+  claim if succeeds { is_nearest_first(result.answers) and margin_is_right(result) }
+  claim if succeeds {
+    every answer in result.answers {
+      is_within(answer.counts, bounds, vectors.size) and is_exact(answer, vectors, target, weights)
+    }
+  }
+
+  claim if succeeds and result.rounded is some(rounded) {
+    is_within(rounded.counts, bounds, vectors.size)
+      and is_exact(rounded, vectors, target, weights)
+      and result.answers[0].squared_distance.value() <= rounded.squared_distance.value()
+  }
+
   problem = Problem.new(vectors.map(vector => widen(vector)), widen(target), widen(weights), bounds)
-  fit_of(problem, keep, max_steps)
+  fit = fit_of(problem, keep, max_steps)
+  proof fit_is_exact(fit, problem, vectors, target, weights)
+  fit
 }
 
 // The same as `solve`, for numbers that needn't be whole. Each is read as the decimal that it
@@ -66,6 +88,14 @@ pub fn solve_real(
   keep: Int = 2,
   max_steps: Int? = none,
 ) -> Fit<F64> fails Error {
+  claim if succeeds {
+    1 <= result.answers.size <= keep and is_distinct(result.answers)
+  }
+
+  claim if succeeds {
+    every answer in result.answers { is_within(answer.counts, bounds, vectors.size) }
+  }
+
   var places = decimals.places_needed(target)
   for vector in vectors { places = max(places, decimals.places_needed(vector)) }
   weight_places = decimals.places_needed(weights)
@@ -80,9 +110,27 @@ pub fn solve_real(
   real_fit(fit_of(problem, keep, max_steps), 2 * places + weight_places)
 }
 
-fn widen(numbers: [Int]) -> List<Integer> { numbers.map(number => Integer.from_int(number)) }
+fn widen(numbers: [Int]) -> List<Integer> {
+  claim result.size == numbers.size and every i, number in numbers { result[i].value() == number }
+
+  numbers.map(number => Integer.from_int(number))
+}
 
 fn fit_of(problem: Problem, keep: Int, max_steps: Int?) -> Fit<Integer> fails Error {
+  claim if succeeds {
+    1 <= result.answers.size <= keep and is_distinct(result.answers)
+  }
+
+  claim if succeeds { is_nearest_first(result.answers) and margin_is_right(result) }
+  claim if succeeds {
+    every answer in result.answers { solves(answer, problem) }
+  }
+
+  claim if succeeds and result.rounded is some(rounded) {
+    solves(rounded, problem)
+      and result.answers[0].squared_distance.value() <= rounded.squared_distance.value()
+  }
+
   if keep < 1 { fail :nothing_to_keep }
 
   // The margin needs a runner-up, even if the caller doesn't.
@@ -90,8 +138,16 @@ fn fit_of(problem: Problem, keep: Int, max_steps: Int?) -> Fit<Integer> fails Er
   entries = shortlist.entries
 
   var answers = List<Answer<Integer>>()
-  for entry in entries.first_items(keep) {
+  for at, entry in entries.first_items(keep) {
+    invariant answers.size == at and every i, answer in answers { stands_for(answer, entries[i]) }
+
     answers.push(answer_of(entry) else fail :count_too_large)
+  }
+
+  prove every j in 0..answers.size {
+    every i in 0..j { answers[i].counts != answers[j].counts }
+  } by {
+    equal_by_values(entries[i].counts, entries[j].counts)
   }
 
   Fit {
@@ -103,6 +159,8 @@ fn fit_of(problem: Problem, keep: Int, max_steps: Int?) -> Fit<Integer> fails Er
 
 // Returns none if a count doesn't fit in an Int.
 fn answer_of(entry: Entry) -> Answer<Integer>? {
+  claim if result is some(answer) { stands_for(answer, entry) }
+
   var counts = List<Int>()
   for count in entry.counts { counts.push(try count.to_int()) }
   Answer { counts, squared_distance: entry.squared_distance }
@@ -110,6 +168,11 @@ fn answer_of(entry: Entry) -> Answer<Integer>? {
 
 // Divides every distance by 10^places.
 fn real_fit(fit: Fit<Integer>, places: Size) -> Fit<F64> fails Error {
+  claim if succeeds { result.answers.size == fit.answers.size }
+  claim if succeeds {
+    every i, answer in result.answers { answer.counts == fit.answers[i].counts }
+  }
+
   var answers = List<Answer<F64>>()
   for answer in fit.answers {
     answers.push(real_answer(answer, places) else fail :distance_too_large)

@@ -21,6 +21,17 @@ pub fn Problem.new(
   take weights: List<Integer>,
   take bounds: List<Bounds>,
 ) -> Problem fails Error {
+  claim if succeeds {
+    result.vectors == old vectors and result.target == old target
+  }
+
+  claim if succeeds and not (old weights).is_empty() { result.weights == old weights }
+  claim if succeeds and (old weights).is_empty() {
+    every weight in result.weights { weight.value() == 1 }
+  }
+
+  claim if succeeds and not (old bounds).is_empty() { result.bounds == old bounds }
+
   if vectors.find_where(vector => vector.size != target.size) is some(at) {
     fail :wrong_vector_size(at)
   }
@@ -38,7 +49,7 @@ pub fn Problem.new(
 
 // Whether there's one count for each vector, and each is within its bounds.
 pub fn Problem.allows(self, counts: [Integer]) -> Bool {
-  claim result == @is_allowed(counts)
+  claim result == @is_allowed(values(counts))
 
   if counts.size != @bounds.size { return false }
   for i, count in counts {
@@ -51,7 +62,7 @@ pub fn Problem.allows(self, counts: [Integer]) -> Bool {
 // Moves each count that's out of bounds to the bound that it's past.
 pub fn Problem.clamp(self, counts: [Integer]) -> List<Integer> {
   require counts.size == @bounds.size
-  claim @is_allowed(result)
+  claim @is_allowed(values(result))
 
   List.filled_by(counts.size, i => @bounds[i].clamp(counts[i]))
 }
@@ -59,11 +70,11 @@ pub fn Problem.clamp(self, counts: [Integer]) -> List<Integer> {
 // Adds up, over the coordinates, the weight times the square of what the combination misses by.
 pub fn Problem.squared_distance(self, counts: [Integer]) -> Integer {
   require counts.size == @vectors.size
-  claim result.value() == @weighted_misses(counts)
+  claim result.value() == @weighted_misses(values(counts))
 
   var total = Integer.from_int(0)
   for axis, wanted in @target {
-    invariant total.value() == range_list(0, axis).sum(done => @weighted_miss(counts, done))
+    invariant total.value() == range_list(0, axis).sum(done => @weighted_miss(values(counts), done))
 
     miss = @reached(counts, axis).sub(wanted)
     total = total.add(@weights[axis].mul(miss.mul(miss)))
@@ -75,12 +86,12 @@ pub fn Problem.squared_distance(self, counts: [Integer]) -> Integer {
 // One coordinate of the point where a combination lands.
 fn Problem.reached(self, counts: [Integer], axis: Int) -> Integer {
   require counts.size == @vectors.size, 0 <= axis < @target.size
-  claim result.value() == @coordinate(counts, axis)
+  claim result.value() == @coordinate(values(counts), axis)
 
   var total = Integer.from_int(0)
   for i, count in counts {
     invariant total.value()
-      == range_list(0, i).sum(k => counts[k].value() * @vectors[k][axis].value())
+      == range_list(0, i).sum(k => values(counts)[k] * @vectors[k][axis].value())
 
     total = total.add(count.mul(@vectors[i][axis]))
   }
@@ -90,25 +101,27 @@ fn Problem.reached(self, counts: [Integer], axis: Int) -> Integer {
 
 // The claims above are written in terms of these definitions.
 
-pub spec fn Problem.is_allowed(self, counts: [Integer]) -> Bool {
-  counts.size == @bounds.size and every i, count in counts { @bounds[i].allows(count.value()) }
+pub spec fn values(numbers: [Integer]) -> [Int] { numbers.map(number => number.value()) }
+
+pub spec fn Problem.is_allowed(self, counts: [Int]) -> Bool {
+  counts.size == @bounds.size and every i, count in counts { @bounds[i].allows(count) }
 }
 
-pub spec fn Problem.weighted_misses(self, counts: [Integer]) -> Int {
+pub spec fn Problem.weighted_misses(self, counts: [Int]) -> Int {
   require counts.size == @vectors.size
 
   range_list(0, @target.size).sum(axis => @weighted_miss(counts, axis))
 }
 
-pub spec fn Problem.weighted_miss(self, counts: [Integer], axis: Int) -> Int {
+pub spec fn Problem.weighted_miss(self, counts: [Int], axis: Int) -> Int {
   require counts.size == @vectors.size, 0 <= axis < @target.size
 
   miss = @coordinate(counts, axis) - @target[axis].value()
   @weights[axis].value() * (miss * miss)
 }
 
-pub spec fn Problem.coordinate(self, counts: [Integer], axis: Int) -> Int {
+pub spec fn Problem.coordinate(self, counts: [Int], axis: Int) -> Int {
   require counts.size == @vectors.size, 0 <= axis < @target.size
 
-  range_list(0, counts.size).sum(k => counts[k].value() * @vectors[k][axis].value())
+  range_list(0, counts.size).sum(k => counts[k] * @vectors[k][axis].value())
 }

@@ -3,7 +3,7 @@
 // offers.
 
 import big { Integer }
-import ./problem { Problem }
+import ./problem { Problem, values }
 
 pub data Entry { counts: List<Integer>, squared_distance: Integer }
 
@@ -28,7 +28,7 @@ pub fn Shortlist.new(
   capacity: Int,
   take counts: List<Integer>,
 ) -> Shortlist {
-  proved require capacity >= 1 and problem.is_allowed(counts)
+  proved require capacity >= 1 and problem.is_allowed(values(counts))
 
   baseline = Entry { squared_distance: problem.squared_distance(counts), counts }
   Shortlist { problem, capacity, baseline, entries: [baseline] }
@@ -68,5 +68,5 @@ fn comes_before(a: [Integer], b: [Integer]) -> Bool {
 pub spec fn Entry.distance(self) -> Int { @squared_distance.value() }
 
 pub spec fn Entry.is_true_of(self, problem: Problem) -> Bool {
-  problem.is_allowed(@counts) and @distance() == problem.weighted_misses(@counts)
+  problem.is_allowed(values(@counts)) and @distance() == problem.weighted_misses(values(@counts))
 }
