@@ -33,10 +33,6 @@ proof fn fit_is_exact(
   }
 
   claim if fit.rounded is some(rounded) { is_exact(rounded, vectors, target, weights) }
-
-  if fit.rounded is some(rounded) {
-    same_distance(problem, vectors, target, weights, rounded.counts)
-  }
 }
 
 proof fn same_distance(
