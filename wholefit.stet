@@ -53,7 +53,12 @@ pub fn solve(
   keep: Int = 2,
   max_steps: Int? = none,
 ) -> Fit<Integer> fails Error {
-  claim if not is_well_formed(vectors, target, weights, bounds) or keep < 1 { fails }
+  claim if not is_well_formed(vectors, target, weights, bounds) or keep < 1 {
+    fails
+  } else {
+    succeeds or fails :dependent(_) or fails :count_too_large or fails :out_of_steps
+  }
+
   claim if succeeds {
     1 <= result.answers.size <= keep and is_distinct(result.answers)
   }

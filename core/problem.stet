@@ -47,6 +47,12 @@ pub fn Problem.new(
   Problem { vectors, target, weights, bounds }
 }
 
+pub fn Problem.with_bounds(self, take bounds: List<Bounds>) -> Problem {
+  require bounds.size == @bounds.size, bounds.all(range => not range.is_empty())
+
+  Problem { ..self, bounds }
+}
+
 // Whether there's one count for each vector, and each is within its bounds.
 pub fn Problem.allows(self, counts: [Integer]) -> Bool {
   claim result == @is_allowed(values(counts))

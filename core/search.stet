@@ -39,6 +39,7 @@ type Search { basis: Basis, gram: Gram, bounds: List<Bounds>, counts: List<Integ
 // the squared distance that the open levels can't make up, times the volume that they span.
 fn Search.explore(edit self, open: Size, spent: Integer, edit shortlist: Shortlist) {
   decreases open
+  claim succeeds or fails :out_of_steps
 
   if @explore_quickly(open, spent, @deadline(open), edit shortlist) { return }
 
@@ -71,6 +72,7 @@ fn Search.explore_quickly(
   edit shortlist: Shortlist,
 ) -> Bool {
   decreases open
+  claim succeeds or fails :out_of_steps
 
   if open == 0 {
     shortlist.offer(@basis.given_counts(@counts))

@@ -19,6 +19,7 @@ const least_room = 8
 pub fn nearest(problem: Problem, capacity: Int, max_steps: Int? = none) -> Shortlist {
   proved require capacity >= 1
   claim if succeeds { result.problem == problem and result.capacity == capacity }
+  claim succeeds or fails :dependent(_) or fails :out_of_steps
 
   gram = Gram.of(problem)
   basis = Basis.new(gram)
@@ -29,7 +30,7 @@ pub fn nearest(problem: Problem, capacity: Int, max_steps: Int? = none) -> Short
   var bounds = tight_bounds(gram, problem.bounds, max(least_room, capacity))
   var steps = Steps.new(max_steps)
   loop {
-    looser = Problem.new(problem.vectors, problem.target, problem.weights, bounds)
+    looser = problem.with_bounds(bounds)
     var found = Shortlist.new(looser, capacity, looser.clamp(rounded))
     search.run(gram, basis, edit found, edit steps)
 
