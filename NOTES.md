@@ -17,3 +17,13 @@
 5. No combination within my bounds is left out in favor of one that's farther away.
 6. The margin is how much farther the runner-up is than the winner.
 7. A problem that makes no sense is refused with the reason, and never gets a made-up answer.
+
+## Other rules
+- Combinations that tie are listed by the first count that differs, the lower first. That also
+  decides which of them are kept.
+- The simply rounded answer takes a half away from zero.
+- Independence is judged on the coordinates whose weight isn't 0.
+- With no vectors, the one answer is the empty combination.
+- A float that's a whole number is taken at its exact value, even if it prints with fewer digits.
+- If an answer to be returned has a count that doesn't fit in an Int, the call fails. So does one
+  whose squared distance or margin is too large for a float. One that's too small is given as 0.
