@@ -1,0 +1,99 @@
+// Compares solve_real with the model. Each case is drawn as whole thousandths, so the model never
+// sees a float, and then written as the floats that a caller would type.
+
+import random { Rng }
+import wholefit { Answer, Bounds }
+import ./model { Case }
+
+// The case's vectors and target are in units of 10^exponent, and its weights in 10^weight_exponent.
+data Scaled { case: Case, exponent: Int, weight_exponent: Int }
+
+fn floats(numbers: [Int], exponent: Int) -> List<F64> {
+  numbers.map(number => F64.from_decimal(number, exponent))
+}
+
+fn Scaled.distance(self, whole: Int) -> F64 {
+  F64.from_decimal(whole, 2 * @exponent + @weight_exponent)
+}
+
+fn Scaled.answer(self, counts: [Int]) -> Answer<F64> {
+  Answer { counts, squared_distance: @distance(@case.squared_distance(counts)) }
+}
+
+fn expect_same_as_model(scaled: Scaled, keep: Int) {
+  case = scaled.case
+  fit = wholefit.solve_real(
+    case.vectors.map(vector => floats(vector, scaled.exponent)),
+    floats(case.target, scaled.exponent),
+    floats(case.weights, scaled.weight_exponent),
+    case.bounds,
+    keep,
+  ) catch e {
+    expect e is :dependent(_) and not case.is_independent()
+    return
+  }
+
+  expect case.is_independent()
+
+  all = case.all_within(Int.max_value())
+  expect fit.answers == all.first_items(keep).map(pair => scaled.answer(pair.1))
+  expect fit.margin == all.get(1).map(second => scaled.distance(second.0 - all[0].0))
+  expect fit.rounded == scaled.answer(case.rounded())
+  expect fit.answers.map(answer => answer.squared_distance).is_sorted()
+  expect fit.best().squared_distance <= scaled.answer(case.rounded()).squared_distance
+}
+
+// Each list has its own limit on decimal places, so any one of them may be the one that needs most.
+fn thousandths(edit rng: Rng, size: Size, low: Int, high: Int) -> List<Int> {
+  most_places = rng.between(0, 3)
+  List.filled_by(size, _ => {
+    per_one = 10.pow(rng.between(0, most_places))
+    rng.between(low * per_one, high * per_one) * (1000 / per_one)
+  })
+}
+
+fn random_case(edit rng: Rng) -> Case {
+  size = rng.between(1, 3)
+  axes = size + rng.below(2)
+  Case {
+    vectors: List.filled_by(size, _ => thousandths(edit rng, axes, -3, 3)),
+    target: thousandths(edit rng, axes, -9, 9),
+    weights: thousandths(edit rng, axes, 0, 3),
+    bounds: List.filled_by(size, _ => {
+      low = rng.between(-5, 1)
+      Bounds { low, high: low + rng.between(0, 7) }
+    }),
+  }
+}
+
+test "mixed decimal places match trying every combination" (seed: u32) {
+  var rng = random.new(seed)
+  scaled = Scaled { case: random_case(edit rng), exponent: -3, weight_exponent: -3 }
+  expect_same_as_model(scaled, rng.between(1, 6))
+}
+
+// The smallest of these have distances that a float can only hold as 0.
+test "tiny and large numbers match trying every combination" (seed: u32) {
+  var rng = random.new(seed)
+  case = random_case(edit rng)
+  scaled = Scaled { case, exponent: rng.between(-130, 11), weight_exponent: rng.between(-130, 11) }
+  expect_same_as_model(scaled, rng.between(1, 6))
+}
+
+test "weights that are left out are all 1, however many places the rest has" (seed: u32) {
+  var rng = random.new(seed)
+  case = random_case(edit rng)
+  vectors = case.vectors.map(vector => floats(vector, -3))
+  target = floats(case.target, -3)
+  ones = target.map(_ => 1.0)
+  weighted = wholefit.solve_real(vectors, target, ones) catch :dependent(_) { return }
+  expect wholefit.solve_real(vectors, target) == weighted
+}
+
+test "the smallest float can decide the winner beside a huge one" {
+  fit = wholefit.solve_real([[2.0, 1.0, 0.0]], [1.0, 0.5, 1e150], [1.0, 5e-324, 1.0])
+  expect fit.answers.map(answer => answer.counts) == [[0], [1]] and fit.margin == 0.0
+
+  nudged = wholefit.solve_real([[2.0, 1.0, 0.0]], [1.0, 0.6, 1e150], [1.0, 5e-324, 1.0])
+  expect nudged.answers.map(answer => answer.counts) == [[1], [0]]
+}
