@@ -2,19 +2,9 @@
 
 part of wholefit
 
-pub spec fn is_well_formed(
-  vectors: [List<Int>],
-  target: [Int],
-  weights: [Int],
-  bounds: [Bounds],
-) -> Bool {
-  (every vector in vectors { vector.size == target.size })
-    and (weights.size == 0 or weights.size == target.size)
-    and (every weight in weights { weight >= 0 })
-    and (bounds.size == 0 or bounds.size == vectors.size)
-    and every range in bounds {
-      if range.low is some(low) and range.high is some(high) { low <= high }
-    }
+// The counts are within their bounds, and the squared distance is exactly theirs.
+pub spec fn is_exact(answer: Answer<Integer>, asked: Question) -> Bool {
+  asked.allows(answer.counts) and answer.squared_distance.value() == asked.distance(answer.counts)
 }
 
 // There's a count for each vector, and each is within its bounds if it has any.
@@ -45,30 +35,4 @@ pub spec fn margin_is_right(fit: Fit<Integer>) -> Bool {
       margin.value()
         == fit.answers[1].squared_distance.value() - fit.answers[0].squared_distance.value()
     }
-}
-
-// The answer's squared distance is the weighted sum of the squares of what it misses by.
-pub spec fn is_exact(
-  answer: Answer<Integer>,
-  vectors: [List<Int>],
-  target: [Int],
-  weights: [Int],
-) -> Bool {
-  answer.squared_distance.value() == range_list(0, target.size)
-    .sum(axis => weighted_miss(answer.counts, vectors, target, weights, axis))
-}
-
-pub spec fn weighted_miss(
-  counts: [Int],
-  vectors: [List<Int>],
-  target: [Int],
-  weights: [Int],
-  axis: Int,
-) -> Int {
-  miss = coordinate(counts, vectors, axis) - (target.get(axis) else 0)
-  (weights.get(axis) else 1) * (miss * miss)
-}
-
-pub spec fn coordinate(counts: [Int], vectors: [List<Int>], axis: Int) -> Int {
-  range_list(0, counts.size).sum(k => counts[k] * (vectors.get(k)?.get(axis) else 0))
 }

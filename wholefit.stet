@@ -14,12 +14,15 @@ import big { Integer }
 import ./core/bounds
 import ./core/decimals
 import ./core/error
-import ./core/problem { Problem, values }
+import ./core/exact { rows_of, values }
+import ./core/problem { Problem }
+import ./core/question
 import ./core/shortlist { Entry }
 import ./core/solver
 
 pub type Bounds = bounds.Bounds
 pub type Error = error.Error
+pub type Question = question.Question
 
 // A combination, with one count for each vector in the order that they were given.
 pub data Answer<Distance: Owned> { counts: List<Int>, squared_distance: Distance }
@@ -53,7 +56,9 @@ pub fn solve(
   keep: Int = 2,
   max_steps: Int? = none,
 ) -> Fit<Integer> fails Error {
-  claim if not is_well_formed(vectors, target, weights, bounds) or keep < 1 {
+  spec asked = Question.of(vectors, target, weights, bounds)
+
+  claim if not asked.is_well_formed() or keep < 1 {
     fails
   } else {
     succeeds or fails :dependent(_) or fails :count_too_large or fails :out_of_steps
@@ -65,21 +70,17 @@ pub fn solve(
 
   claim if succeeds { is_nearest_first(result.answers) and margin_is_right(result) }
   claim if succeeds {
-    every answer in result.answers {
-      is_within(answer.counts, bounds, vectors.size) and is_exact(answer, vectors, target, weights)
-    }
+    every answer in result.answers { is_exact(answer, asked) }
   }
 
   claim if succeeds and result.rounded is some(rounded) {
-    is_within(rounded.counts, bounds, vectors.size)
-      and is_exact(rounded, vectors, target, weights)
+    is_exact(rounded, asked)
       and result.answers[0].squared_distance.value() <= rounded.squared_distance.value()
   }
 
   problem = Problem.new(vectors.map(vector => widen(vector)), widen(target), widen(weights), bounds)
-  fit = fit_of(problem, keep, max_steps)
-  proof fit_is_exact(fit, problem, vectors, target, weights)
-  fit
+  prove problem.question() == asked
+  fit_of(problem, keep, max_steps)
 }
 
 // The same as `solve`, for numbers that needn't be whole. Each is read as the decimal that it
@@ -128,11 +129,11 @@ fn fit_of(problem: Problem, keep: Int, max_steps: Int?) -> Fit<Integer> fails Er
 
   claim if succeeds { is_nearest_first(result.answers) and margin_is_right(result) }
   claim if succeeds {
-    every answer in result.answers { solves(answer, problem) }
+    every answer in result.answers { is_exact(answer, problem.question()) }
   }
 
   claim if succeeds and result.rounded is some(rounded) {
-    solves(rounded, problem)
+    is_exact(rounded, problem.question())
       and result.answers[0].squared_distance.value() <= rounded.squared_distance.value()
   }
 

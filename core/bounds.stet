@@ -9,6 +9,10 @@ pub spec fn Bounds.allows(self, count: Int) -> Bool {
   (if @low is some(low) { low <= count }) and (if @high is some(high) { count <= high })
 }
 
+pub spec fn Bounds.allows_nothing(self) -> Bool {
+  @low is some(low) and @high is some(high) and high < low
+}
+
 pub fn Bounds.is_empty(self) -> Bool { @low is some(low) and @high is some(high) and low > high }
 
 pub fn Bounds.is_open(self) -> Bool { @low is none and @high is none }

@@ -2,9 +2,21 @@
 
 import big { Integer }
 
+// What big integers are worth, for claims.
+pub spec fn values(numbers: [Integer]) -> List<Int> { numbers.map(number => number.value()) }
+
+pub spec fn rows_of(rows: [List<Integer>]) -> List<List<Int>> { rows.map(row => values(row)) }
+
 pub fn zero() -> Integer { Integer.from_int(0) }
 
 pub fn one() -> Integer { Integer.from_int(1) }
+
+// The same as `number.sign()`, which has no claim about the number's value.
+pub fn sign(number: Integer) -> Int {
+  claim result == if number.value() < 0 { -1 } else if number.value() == 0 { 0 } else { 1 }
+
+  number.compare(zero())
+}
 
 // Divides, and rounds down.
 pub fn quotient(dividend: Integer, divisor: Integer) -> Integer {

@@ -3,6 +3,8 @@
 import big { Integer }
 import ./bounds { Bounds }
 import ./error { Error }
+import ./exact { rows_of, values }
+import ./question { Question, coordinate, item }
 
 pub type Problem {
   pub readonly vectors: List<List<Integer>>,
@@ -12,7 +14,17 @@ pub type Problem {
 }
   claim @weights.size == @target.size and @bounds.size == @vectors.size
   claim every vector in @vectors { vector.size == @target.size }
+  claim every weight in @weights { weight.value() >= 0 }
   claim every range in @bounds { not range.is_empty() }
+
+pub spec fn Problem.question(self) -> Question {
+  Question {
+    vectors: rows_of(@vectors),
+    target: values(@target),
+    weights: values(@weights),
+    bounds: @bounds,
+  }
+}
 
 // With no weights, each coordinate weighs 1. With no bounds, each count may be any whole number.
 pub fn Problem.new(
@@ -21,16 +33,11 @@ pub fn Problem.new(
   take weights: List<Integer>,
   take bounds: List<Bounds>,
 ) -> Problem fails Error {
-  claim if succeeds {
-    result.vectors == old vectors and result.target == old target
-  }
+  spec asked =
+    Question.of(rows_of(old vectors), values(old target), values(old weights), old bounds)
 
-  claim if succeeds and not (old weights).is_empty() { result.weights == old weights }
-  claim if succeeds and (old weights).is_empty() {
-    every weight in result.weights { weight.value() == 1 }
-  }
-
-  claim if succeeds and not (old bounds).is_empty() { result.bounds == old bounds }
+  claim succeeds == asked.is_well_formed()
+  claim if succeeds { result.question() == asked }
 
   if vectors.find_where(vector => vector.size != target.size) is some(at) {
     fail :wrong_vector_size(at)
@@ -38,7 +45,7 @@ pub fn Problem.new(
 
   if weights.is_empty() { weights = List.filled(target.size, Integer.from_int(1)) }
   if weights.size != target.size { fail :wrong_number_of_weights }
-  if weights.find_where(weight => weight.sign() < 0) is some(at) { fail :negative_weight(at) }
+  if weights.find_where(weight => exact.sign(weight) < 0) is some(at) { fail :negative_weight(at) }
 
   if bounds.is_empty() { bounds = List.filled(vectors.size, Bounds {}) }
   if bounds.size != vectors.size { fail :wrong_number_of_bounds }
@@ -55,7 +62,7 @@ pub fn Problem.with_bounds(self, take bounds: List<Bounds>) -> Problem {
 
 // Whether there's one count for each vector, and each is within its bounds.
 pub fn Problem.allows(self, counts: [Integer]) -> Bool {
-  claim result == @is_allowed(values(counts))
+  claim result == @question().allows(values(counts))
 
   if counts.size != @bounds.size { return false }
   for i, count in counts {
@@ -68,7 +75,7 @@ pub fn Problem.allows(self, counts: [Integer]) -> Bool {
 // Moves each count that's out of bounds to the bound that it's past.
 pub fn Problem.clamp(self, counts: [Integer]) -> List<Integer> {
   require counts.size == @bounds.size
-  claim @is_allowed(values(result))
+  claim @question().allows(values(result))
 
   List.filled_by(counts.size, i => @bounds[i].clamp(counts[i]))
 }
@@ -76,13 +83,16 @@ pub fn Problem.clamp(self, counts: [Integer]) -> List<Integer> {
 // Adds up, over the coordinates, the weight times the square of what the combination misses by.
 pub fn Problem.squared_distance(self, counts: [Integer]) -> Integer {
   require counts.size == @vectors.size
-  claim result.value() == @weighted_misses(values(counts))
+  claim result.value() == @question().distance(values(counts))
 
   var total = Integer.from_int(0)
   for axis, wanted in @target {
-    invariant total.value() == range_list(0, axis).sum(done => @weighted_miss(values(counts), done))
+    invariant total.value()
+      == range_list(0, axis).sum(done => @question().weighted_miss(values(counts), 1, done))
 
     miss = @reached(counts, axis).sub(wanted)
+    prove @question().weighted_miss(values(counts), 1, axis)
+      == @weights[axis].value() * (miss.value() * miss.value())
     total = total.add(@weights[axis].mul(miss.mul(miss)))
   }
 
@@ -92,42 +102,15 @@ pub fn Problem.squared_distance(self, counts: [Integer]) -> Integer {
 // One coordinate of the point where a combination lands.
 fn Problem.reached(self, counts: [Integer], axis: Int) -> Integer {
   require counts.size == @vectors.size, 0 <= axis < @target.size
-  claim result.value() == @coordinate(values(counts), axis)
+  claim result.value() == coordinate(rows_of(@vectors), values(counts), axis)
 
   var total = Integer.from_int(0)
   for i, count in counts {
     invariant total.value()
-      == range_list(0, i).sum(k => values(counts)[k] * @vectors[k][axis].value())
+      == range_list(0, i).sum(k => item(values(counts), k) * item(rows_of(@vectors)[k], axis))
 
     total = total.add(count.mul(@vectors[i][axis]))
   }
 
   total
-}
-
-// The claims above are written in terms of these definitions.
-
-pub spec fn values(numbers: [Integer]) -> [Int] { numbers.map(number => number.value()) }
-
-pub spec fn Problem.is_allowed(self, counts: [Int]) -> Bool {
-  counts.size == @bounds.size and every i, count in counts { @bounds[i].allows(count) }
-}
-
-pub spec fn Problem.weighted_misses(self, counts: [Int]) -> Int {
-  require counts.size == @vectors.size
-
-  range_list(0, @target.size).sum(axis => @weighted_miss(counts, axis))
-}
-
-pub spec fn Problem.weighted_miss(self, counts: [Int], axis: Int) -> Int {
-  require counts.size == @vectors.size, 0 <= axis < @target.size
-
-  miss = @coordinate(counts, axis) - @target[axis].value()
-  @weights[axis].value() * (miss * miss)
-}
-
-pub spec fn Problem.coordinate(self, counts: [Int], axis: Int) -> Int {
-  require counts.size == @vectors.size, 0 <= axis < @target.size
-
-  range_list(0, counts.size).sum(k => counts[k] * @vectors[k][axis].value())
 }

@@ -3,7 +3,8 @@
 // offers.
 
 import big { Integer }
-import ./problem { Problem, values }
+import ./exact { values }
+import ./problem { Problem }
 
 pub data Entry { counts: List<Integer>, squared_distance: Integer }
 
@@ -28,7 +29,7 @@ pub fn Shortlist.new(
   capacity: Int,
   take counts: List<Integer>,
 ) -> Shortlist {
-  proved require capacity >= 1 and problem.is_allowed(values(counts))
+  proved require capacity >= 1 and problem.question().allows(values(counts))
 
   baseline = Entry { squared_distance: problem.squared_distance(counts), counts }
   Shortlist { problem, capacity, baseline, entries: [baseline] }
@@ -68,5 +69,6 @@ fn comes_before(a: [Integer], b: [Integer]) -> Bool {
 pub spec fn Entry.distance(self) -> Int { @squared_distance.value() }
 
 pub spec fn Entry.is_true_of(self, problem: Problem) -> Bool {
-  problem.is_allowed(values(@counts)) and @distance() == problem.weighted_misses(values(@counts))
+  problem.question().allows(values(@counts))
+    and @distance() == problem.question().distance(values(@counts))
 }

@@ -1,0 +1,60 @@
+// What the caller asked, in numbers that have no limit. Every claim about an answer comes down to
+// these definitions. None of this is compiled, and none of it calls the code that it judges.
+
+import ./bounds { Bounds }
+
+pub spec data Question {
+  vectors: List<List<Int>>,
+  target: List<Int>,
+  weights: List<Int>,
+  bounds: List<Bounds>,
+}
+
+// Fills in the weights and the bounds, if they were left out.
+pub spec fn Question.of(
+  vectors: [List<Int>],
+  target: [Int],
+  weights: [Int],
+  bounds: [Bounds],
+) -> Question {
+  Question {
+    vectors,
+    target,
+    weights: if weights.size == 0 { target.map(_ => 1) } else { weights },
+    bounds: if bounds.size == 0 { vectors.map(_ => Bounds {}) } else { bounds },
+  }
+}
+
+pub spec fn Question.is_well_formed(self) -> Bool {
+  (every vector in @vectors { vector.size == @target.size })
+    and @weights.size == @target.size
+    and (every weight in @weights { weight >= 0 })
+    and @bounds.size == @vectors.size
+    and every range in @bounds { not range.allows_nothing() }
+}
+
+// There's a count for each vector, and each is within its bounds.
+pub spec fn Question.allows(self, counts: [Int]) -> Bool {
+  counts.size == @bounds.size and every i, count in counts { @bounds[i].allows(count) }
+}
+
+// The squared distance: the weighted sum of the squares of what a combination misses by.
+pub spec fn Question.distance(self, counts: [Int]) -> Int { @scaled_distance(counts, 1) }
+
+// The squared distance from `scale` times the target. For real counts that are fractions over
+// `scale`, it's their squared distance times the square of `scale`.
+pub spec fn Question.scaled_distance(self, counts: [Int], scale: Int) -> Int {
+  range_list(0, @target.size).sum(axis => @weighted_miss(counts, scale, axis))
+}
+
+pub spec fn Question.weighted_miss(self, counts: [Int], scale: Int, axis: Int) -> Int {
+  miss = coordinate(@vectors, counts, axis) - scale * item(@target, axis)
+  item(@weights, axis) * (miss * miss)
+}
+
+// One coordinate of the point where a combination lands.
+pub spec fn coordinate(vectors: [List<Int>], counts: [Int], axis: Int) -> Int {
+  range_list(0, vectors.size).sum(k => item(counts, k) * item(vectors[k], axis))
+}
+
+pub spec fn item(numbers: [Int], at: Int) -> Int { numbers.get(at) else 0 }
