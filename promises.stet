@@ -2,6 +2,16 @@
 
 part of wholefit
 
+// What the error says is true of the call.
+pub spec fn is_true_reason(error: Error, asked: Question, keep: Int, max_steps: Int?) -> Bool {
+  match error {
+    :nothing_to_keep => keep < 1
+    :out_of_steps => max_steps is not none
+    :dependent(_) | :count_too_large => true
+    else => asked.has_flaw(error)
+  }
+}
+
 // The counts are within their bounds, and the squared distance is exactly theirs.
 pub spec fn is_exact(answer: Answer<Integer>, asked: Question) -> Bool {
   asked.allows(answer.counts) and answer.squared_distance.value() == asked.distance(answer.counts)

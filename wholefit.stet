@@ -58,12 +58,8 @@ pub fn solve(
 ) -> Fit<Integer> fails Error {
   spec asked = Question.of(vectors, target, weights, bounds)
 
-  claim if not asked.is_well_formed() or keep < 1 {
-    fails
-  } else {
-    succeeds or fails :dependent(_) or fails :count_too_large or fails :out_of_steps
-  }
-
+  claim if succeeds { asked.is_well_formed() }
+  claim if fails Error(error) { is_true_reason(error, asked, keep, max_steps) }
   claim if succeeds {
     1 <= result.answers.size <= keep and is_distinct(result.answers)
   }
@@ -123,6 +119,7 @@ fn widen(numbers: [Int]) -> List<Integer> {
 }
 
 fn fit_of(problem: Problem, keep: Int, max_steps: Int?) -> Fit<Integer> fails Error {
+  claim if fails Error(error) { is_true_reason(error, problem.question(), keep, max_steps) }
   claim if succeeds {
     1 <= result.answers.size <= keep and is_distinct(result.answers)
   }

@@ -38,6 +38,7 @@ pub fn Problem.new(
 
   claim succeeds == asked.is_well_formed()
   claim if succeeds { result.question() == asked }
+  claim if fails Error(error) { asked.has_flaw(error) }
 
   if vectors.find_where(vector => vector.size != target.size) is some(at) {
     fail :wrong_vector_size(at)

@@ -2,6 +2,7 @@
 // these definitions. None of this is compiled, and none of it calls the code that it judges.
 
 import ./bounds { Bounds }
+import ./error { Error }
 
 pub spec data Question {
   vectors: List<List<Int>>,
@@ -31,6 +32,18 @@ pub spec fn Question.is_well_formed(self) -> Bool {
     and (every weight in @weights { weight >= 0 })
     and @bounds.size == @vectors.size
     and every range in @bounds { not range.allows_nothing() }
+}
+
+// The error is about the question's form, and what it says is true.
+pub spec fn Question.has_flaw(self, error: Error) -> Bool {
+  match error {
+    :wrong_vector_size(at) => @vectors.get(at) is some(vector) and vector.size != @target.size
+    :wrong_number_of_weights => @weights.size != @target.size
+    :wrong_number_of_bounds => @bounds.size != @vectors.size
+    :negative_weight(at) => @weights.get(at) is some(weight) and weight < 0
+    :empty_bounds(at) => @bounds.get(at) is some(range) and range.allows_nothing()
+    else => false
+  }
 }
 
 // There's a count for each vector, and each is within its bounds.

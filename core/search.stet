@@ -19,6 +19,9 @@ import ./steps { Steps }
 // Offers the shortlist every combination that could earn a place on it. The products and the basis
 // are those of the shortlist's problem.
 pub fn run(gram: Gram, take basis: Basis, edit shortlist: Shortlist, edit steps: Steps) {
+  claim steps.limit == old steps.limit
+  claim succeeds or (fails :out_of_steps and steps.limit is not none)
+
   basis.reduce(shortlist.problem.bounds)
   var search = Search {
     basis,
@@ -39,7 +42,8 @@ type Search { basis: Basis, gram: Gram, bounds: List<Bounds>, counts: List<Integ
 // the squared distance that the open levels can't make up, times the volume that they span.
 fn Search.explore(edit self, open: Size, spent: Integer, edit shortlist: Shortlist) {
   decreases open
-  claim succeeds or fails :out_of_steps
+  claim @steps.limit == old @steps.limit
+  claim succeeds or (fails :out_of_steps and @steps.limit is not none)
 
   if @explore_quickly(open, spent, @deadline(open), edit shortlist) { return }
 
@@ -72,7 +76,8 @@ fn Search.explore_quickly(
   edit shortlist: Shortlist,
 ) -> Bool {
   decreases open
-  claim succeeds or fails :out_of_steps
+  claim @steps.limit == old @steps.limit
+  claim succeeds or (fails :out_of_steps and @steps.limit is not none)
 
   if open == 0 {
     shortlist.offer(@basis.given_counts(@counts))

@@ -19,7 +19,7 @@ const least_room = 8
 pub fn nearest(problem: Problem, capacity: Int, max_steps: Int? = none) -> Shortlist {
   proved require capacity >= 1
   claim if succeeds { result.problem == problem and result.capacity == capacity }
-  claim succeeds or fails :dependent(_) or fails :out_of_steps
+  claim succeeds or fails :dependent(_) or (fails :out_of_steps and max_steps is not none)
 
   gram = Gram.of(problem)
   basis = Basis.new(gram)

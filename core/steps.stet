@@ -2,7 +2,7 @@
 
 import ./error { Error }
 
-pub type Steps { pub readonly taken: Int, limit: Int? }
+pub type Steps { pub readonly taken: Int, pub readonly limit: Int? }
 
 pub fn Steps.new(limit: Int?) -> Steps { Steps { taken: 0, limit } }
 
