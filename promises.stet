@@ -29,6 +29,12 @@ pub spec fn is_distinct<Distance: Owned>(answers: [Answer<Distance>]) -> Bool {
   }
 }
 
+pub spec fn is_in_order(answers: [Answer<Integer>], asked: Question) -> Bool {
+  every j in 0..answers.size {
+    every i in 0..j { asked.prefers(answers[i].counts, answers[j].counts) }
+  }
+}
+
 pub spec fn is_nearest_first(answers: [Answer<Integer>]) -> Bool {
   every j in 0..answers.size {
     every i in 0..j {

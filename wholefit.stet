@@ -65,6 +65,7 @@ pub fn solve(
   }
 
   claim if succeeds { is_nearest_first(result.answers) and margin_is_right(result) }
+  claim if succeeds { is_in_order(result.answers, asked) }
   claim if succeeds {
     every answer in result.answers { is_exact(answer, asked) }
   }
@@ -125,6 +126,7 @@ fn fit_of(problem: Problem, keep: Int, max_steps: Int?) -> Fit<Integer> fails Er
   }
 
   claim if succeeds { is_nearest_first(result.answers) and margin_is_right(result) }
+  claim if succeeds { is_in_order(result.answers, problem.question()) }
   claim if succeeds {
     every answer in result.answers { is_exact(answer, problem.question()) }
   }
@@ -145,12 +147,6 @@ fn fit_of(problem: Problem, keep: Int, max_steps: Int?) -> Fit<Integer> fails Er
     invariant answers.size == at and every i, answer in answers { stands_for(answer, entries[i]) }
 
     answers.push(answer_of(entry) else fail :count_too_large)
-  }
-
-  prove every j in 0..answers.size {
-    every i in 0..j { answers[i].counts != answers[j].counts }
-  } by {
-    equal_by_values(entries[i].counts, entries[j].counts)
   }
 
   Fit {

@@ -11,6 +11,9 @@ pub spec data Question {
   bounds: List<Bounds>,
 }
 
+// Any counts at all, for a claim's `every` and `any`. They needn't fit in an Int.
+pub spec data Combination { counts: List<Int> }
+
 // Fills in the weights and the bounds, if they were left out.
 pub spec fn Question.of(
   vectors: [List<Int>],
@@ -52,7 +55,24 @@ pub spec fn Question.allows(self, counts: [Int]) -> Bool {
 }
 
 // The squared distance: the weighted sum of the squares of what a combination misses by.
-pub spec fn Question.distance(self, counts: [Int]) -> Int { @scaled_distance(counts, 1) }
+pub spec fn Question.distance(self, counts: [Int]) -> Int {
+  opaque
+
+  @scaled_distance(counts, 1)
+}
+
+// The order of the answers: the nearer first, and in a tie, by the first count that differs.
+pub spec fn Question.prefers(self, a: [Int], b: [Int]) -> Bool {
+  @distance(a) < @distance(b) or (@distance(a) == @distance(b) and wins_tie(a, b))
+}
+
+pub spec fn wins_tie(a: [Int], b: [Int]) -> Bool {
+  opaque
+
+  any at in 0..a.size {
+    item(a, at) < item(b, at) and every i in 0..at { item(a, i) == item(b, i) }
+  }
+}
 
 // The squared distance from `scale` times the target. For real counts that are fractions over
 // `scale`, it's their squared distance times the square of `scale`.

@@ -5,6 +5,7 @@
 import big { Integer }
 import ./exact { values }
 import ./problem { Problem }
+import ./question { item, wins_tie }
 
 pub data Entry { counts: List<Integer>, squared_distance: Integer }
 
@@ -19,9 +20,7 @@ pub type Shortlist {
   claim @baseline.is_true_of(@problem) and every entry in @entries { entry.is_true_of(@problem) }
   claim @entries[0].distance() <= @baseline.distance()
   claim every j in 0..@entries.size {
-    every i in 0..j {
-      @entries[i].distance() <= @entries[j].distance() and @entries[i].counts != @entries[j].counts
-    }
+    every i in 0..j { @entries[i].is_ahead_of(@entries[j]) }
   }
 
 pub fn Shortlist.new(
@@ -39,14 +38,19 @@ pub fn Shortlist.new(
 pub fn Shortlist.offer(edit self, take counts: List<Integer>) {
   if not @problem.allows(counts) { return }
 
-  distance = @problem.squared_distance(counts)
-  first_tie = @entries.partition_point(entry => entry.squared_distance.compare(distance) < 0)
-  past_ties = @entries.partition_point(entry => entry.squared_distance.compare(distance) <= 0)
-  ties = @entries[first_tie..past_ties]
-  if ties.any(tie => tie.counts == counts) { return }
+  offered = Entry { squared_distance: @problem.squared_distance(counts), counts }
+  at = @entries.partition_point(entry => entry.compare(offered) < 0)
+  if @entries.get(at) is some(entry) and entry.compare(offered) == 0 { return }
 
-  at = first_tie + ties.count(tie => comes_before(tie.counts, counts))
-  @entries.insert(at, Entry { counts, squared_distance: distance })
+  prove every i in 0..at { @entries[i].is_ahead_of(offered) } by {
+    ahead_is_transitive(@entries[i], @entries[at - 1], offered)
+  }
+
+  prove every i in at..@entries.size { offered.is_ahead_of(@entries[i]) } by {
+    ahead_is_transitive(offered, @entries[at], @entries[i])
+  }
+
+  @entries.insert(at, offered)
   @entries.truncate(@capacity)
 }
 
@@ -58,12 +62,36 @@ pub fn Shortlist.rules_out(self, numerator: Integer, denominator: Integer) -> Bo
 }
 
 // Ties go by the first count that differs, so that the answers don't depend on the search's order.
-fn comes_before(a: [Integer], b: [Integer]) -> Bool {
-  for i, count in a {
-    if count != b[i] { return count.compare(b[i]) < 0 }
+fn Entry.compare(self, other: Entry) -> Int {
+  proved require @counts.size == other.counts.size
+  claim if result < 0 { @is_ahead_of(other) }
+  claim if result > 0 { other.is_ahead_of(self) }
+  claim if result == 0 { values(@counts) == values(other.counts) }
+
+  by_distance = @squared_distance.compare(other.squared_distance)
+  if by_distance != 0 { return by_distance }
+
+  for at, count in @counts {
+    invariant every i in 0..at { item(values(@counts), i) == item(values(other.counts), i) }
+
+    by_count = count.compare(other.counts[at])
+    prove item(values(@counts), at) == count.value()
+    prove item(values(other.counts), at) == other.counts[at].value()
+    if by_count != 0 { return by_count }
   }
 
-  false
+  0
+}
+
+pub spec fn Entry.is_ahead_of(self, other: Entry) -> Bool {
+  @distance() < other.distance()
+    or (@distance() == other.distance() and wins_tie(values(@counts), values(other.counts)))
+}
+
+proof fn ahead_is_transitive(a: Entry, b: Entry, c: Entry) {
+  claim if a.is_ahead_of(b) and b.is_ahead_of(c) and a.counts.size == b.counts.size {
+    a.is_ahead_of(c)
+  }
 }
 
 pub spec fn Entry.distance(self) -> Int { @squared_distance.value() }
