@@ -52,3 +52,21 @@ pub spec fn margin_is_right(fit: Fit<Integer>) -> Bool {
         == fit.answers[1].squared_distance.value() - fit.answers[0].squared_distance.value()
     }
 }
+
+pub spec fn fits_in_ints(counts: [Int]) -> Bool {
+  every count in counts { Int.min_value() <= count <= Int.max_value() }
+}
+
+// The winner is no farther away than the real answer, rounded and clamped to the bounds. That's
+// also what `rounded` holds, unless one of its counts doesn't fit in an Int.
+pub spec fn beats_rounding(fit: Fit<Integer>, asked: Question) -> Bool {
+  any simple: Combination {
+    asked.is_simply_rounded(simple.counts)
+      and asked.distance(fit.answers[0].counts) <= asked.distance(simple.counts)
+      and if fit.rounded is some(rounded) {
+        rounded.counts == simple.counts
+      } else {
+        not fits_in_ints(simple.counts)
+      }
+  }
+}

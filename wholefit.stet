@@ -16,9 +16,11 @@ import ./core/decimals
 import ./core/error
 import ./core/exact { rows_of, values }
 import ./core/problem { Problem }
-import ./core/question
+import ./core/question { Combination }
 import ./core/shortlist { Entry }
 import ./core/solver
+
+pub type Fractions = question.Fractions
 
 pub type Bounds = bounds.Bounds
 pub type Error = error.Error
@@ -66,6 +68,7 @@ pub fn solve(
 
   claim if succeeds { is_nearest_first(result.answers) and margin_is_right(result) }
   claim if succeeds { is_in_order(result.answers, asked) }
+  claim if succeeds { beats_rounding(result, asked) }
   claim if succeeds {
     every answer in result.answers { is_exact(answer, asked) }
   }
@@ -127,6 +130,7 @@ fn fit_of(problem: Problem, keep: Int, max_steps: Int?) -> Fit<Integer> fails Er
 
   claim if succeeds { is_nearest_first(result.answers) and margin_is_right(result) }
   claim if succeeds { is_in_order(result.answers, problem.question()) }
+  claim if succeeds { beats_rounding(result, problem.question()) }
   claim if succeeds {
     every answer in result.answers { is_exact(answer, problem.question()) }
   }
@@ -149,6 +153,8 @@ fn fit_of(problem: Problem, keep: Int, max_steps: Int?) -> Fit<Integer> fails Er
     answers.push(answer_of(entry) else fail :count_too_large)
   }
 
+  spec simple = Combination { counts: values(shortlist.baseline.counts) }
+  prove problem.question().is_simply_rounded(simple.counts)
   Fit {
     answers,
     margin: entries.get(1).map(second => second.squared_distance.sub(entries[0].squared_distance)),
@@ -159,6 +165,7 @@ fn fit_of(problem: Problem, keep: Int, max_steps: Int?) -> Fit<Integer> fails Er
 // Returns none if a count doesn't fit in an Int.
 fn answer_of(entry: Entry) -> Answer<Integer>? {
   claim if result is some(answer) { stands_for(answer, entry) }
+  claim if result is none { not fits_in_ints(values(entry.counts)) }
 
   var counts = List<Int>()
   for count in entry.counts { counts.push(try count.to_int()) }

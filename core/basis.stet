@@ -11,6 +11,7 @@ import ./bounds { Bounds }
 import ./error { Error }
 import ./exact
 import ./gram { Gram }
+import ./real_counts { RealCounts }
 
 pub type Basis {
   // For each level, the vector that's there, as so many of each given vector.
@@ -26,9 +27,6 @@ pub type Basis {
   // The squared distance that no real combination can make up, times the last volume.
   pub readonly leftover: Integer,
 }
-
-// Real counts, as fractions with one positive denominator.
-pub data RealCounts { numerators: List<Integer>, denominator: Integer }
 
 // Each level gets the vector with the shortest orthogonal part of those that remain. That leaves
 // the long parts for the top levels, where the search starts, so that it has few counts to try
@@ -102,8 +100,4 @@ pub fn Basis.real_answer(self) -> RealCounts {
   }
 
   RealCounts { numerators: @given_counts(numerators), denominator }
-}
-
-pub fn RealCounts.rounded(self) -> List<Integer> {
-  @numerators.map(numerator => exact.nearest(numerator, @denominator))
 }

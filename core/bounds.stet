@@ -1,6 +1,7 @@
 // The whole numbers that one count may be.
 
 import big { Integer }
+import ./exact
 
 // Both ends are included, and an end that's left out is open.
 pub data Bounds { low: Int? = none, high: Int? = none }
@@ -13,6 +14,12 @@ pub spec fn Bounds.allows_nothing(self) -> Bool {
   @low is some(low) and @high is some(high) and high < low
 }
 
+pub spec fn Bounds.nearest_to(self, count: Int) -> Int {
+  if @low is some(low) and count < low { return low }
+  if @high is some(high) and count > high { return high }
+  count
+}
+
 pub fn Bounds.is_empty(self) -> Bool { @low is some(low) and @high is some(high) and low > high }
 
 pub fn Bounds.is_open(self) -> Bool { @low is none and @high is none }
@@ -20,17 +27,18 @@ pub fn Bounds.is_open(self) -> Bool { @low is none and @high is none }
 pub fn Bounds.has(self, count: Integer) -> Bool {
   claim result == @allows(count.value())
 
-  if @low is some(low) and count.sub_int(low).sign() < 0 { return false }
-  if @high is some(high) and count.sub_int(high).sign() > 0 { return false }
+  if @low is some(low) and exact.sign(count.sub_int(low)) < 0 { return false }
+  if @high is some(high) and exact.sign(count.sub_int(high)) > 0 { return false }
   true
 }
 
 // Returns the allowed count that's nearest to this one.
 pub fn Bounds.clamp(self, take count: Integer) -> Integer {
   claim @is_empty() or @allows(result.value())
+  claim result.value() == @nearest_to((old count).value())
 
-  if @low is some(low) and count.sub_int(low).sign() < 0 { return Integer.from_int(low) }
-  if @high is some(high) and count.sub_int(high).sign() > 0 { return Integer.from_int(high) }
+  if @low is some(low) and exact.sign(count.sub_int(low)) < 0 { return Integer.from_int(low) }
+  if @high is some(high) and exact.sign(count.sub_int(high)) > 0 { return Integer.from_int(high) }
   count
 }
 

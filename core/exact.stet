@@ -1,6 +1,8 @@
 // Small helpers for arithmetic on big integers.
 
 import big { Integer }
+import ./linear
+import ./question { item, nearest_whole }
 
 // What big integers are worth, for claims.
 pub spec fn values(numbers: [Integer]) -> List<Int> { numbers.map(number => number.value()) }
@@ -25,6 +27,10 @@ pub fn quotient(dividend: Integer, divisor: Integer) -> Integer {
 
 // Divides, and rounds to the nearest whole number. A half goes away from zero.
 pub fn nearest(dividend: Integer, divisor: Integer) -> Integer {
+  claim if divisor.value() > 0 {
+    result.value() == nearest_whole(dividend.value(), divisor.value())
+  }
+
   dividend.div_rounded(divisor, :half_up) else panic("every divisor is a volume, which is positive")
 }
 
@@ -35,9 +41,12 @@ pub fn unit(size: Size, at: Int) -> List<Integer> {
 
 pub fn dot(a: [Integer], b: [Integer]) -> Integer {
   require a.size == b.size
+  claim result.value() == linear.dot(values(a), values(b), a.size)
 
   var total = zero()
   for i, x in a {
+    invariant total.value() == linear.dot(values(a), values(b), i)
+
     if not x.is_zero() { total = total.add(x.mul(b[i])) }
   }
 
@@ -47,9 +56,14 @@ pub fn dot(a: [Integer], b: [Integer]) -> Integer {
 // Adds up the rows, each multiplied by its count. Every row has `size` items.
 pub fn combine(rows: [List<Integer>], counts: [Integer], size: Size) -> List<Integer> {
   require rows.size == counts.size
+  claim values(result) == linear.combined(rows_of(rows), values(counts), size)
 
   var total = List.filled(size, zero())
   for i, count in counts {
+    invariant total.size == size and every axis, x in total {
+      x.value() == range_list(0, i).sum(k => item(values(counts), k) * item(rows_of(rows)[k], axis))
+    }
+
     if not count.is_zero() { add_multiple(edit total, rows[i], count) }
   }
 
@@ -58,6 +72,9 @@ pub fn combine(rows: [List<Integer>], counts: [Integer], size: Size) -> List<Int
 
 pub fn add_multiple(edit total: [Integer], row: [Integer], times: Integer) {
   require total.size == row.size
+  claim every i, x in total {
+    x.value() == (old total)[i].value() + times.value() * row[i].value()
+  }
 
   for i, x in row { total[i] = total[i].add(x.mul(times)) }
 }

@@ -1,17 +1,44 @@
 // The weighted inner products of some vectors and a target. Every distance follows from them, so
 // the work that starts from here doesn't depend on the number of coordinates.
 
+part proofs/gram
+
 import big { Integer }
-import ./exact
+import ./exact { rows_of, values }
+import ./linear { applied, combined, diagonal, form }
 import ./problem { Problem }
+import ./question { Fractions, Question, item }
+import ./real_counts { RealCounts }
 
 // A symmetric matrix, with a row for each vector and a last one for the target.
 pub type Gram { pub readonly products: List<List<Integer>> } where products.size >= 1
+  claim every row in @products { row.size == @products.size }
+  claim linear.is_symmetric(@matrix()) and linear.is_semidefinite(@matrix())
 
 pub fn Gram.of(problem: Problem) -> Gram {
+  claim result.measures(problem.question())
+
   rows = problem.vectors + [problem.target]
   weighted = rows.map(row => List.filled_by(row.size, axis => row[axis].mul(problem.weights[axis])))
-  Gram { products: weighted.map(a => rows.map(b => exact.dot(a, b))) }
+  products = weighted.map(a => rows.map(b => exact.dot(a, b)))
+
+  spec asked = problem.question()
+  prove rows_of(rows) == asked.vectors + [asked.target]
+  prove every i, a in rows {
+    every j, b in rows {
+      products[i][j].value() == form(diagonal(asked.weights), values(a), values(b))
+    }
+  } by {
+    prove products[i][j].value() == linear.dot(values(weighted[i]), values(b), asked.weights.size)
+    prove every axis, weight in asked.weights {
+      item(values(weighted[i]), axis) == weight * item(values(a), axis)
+    }
+
+    weighted_dot(asked.weights, values(weighted[i]), values(a), values(b))
+  }
+
+  proof products_measure(rows_of(products), asked)
+  Gram { products }
 }
 
 // The number of vectors, which is also the target's row.
@@ -38,6 +65,64 @@ pub fn Gram.recombined(self, recipes: [List<Integer>]) -> Gram {
 
 // Each row is so many of each vector and of the target. The last row becomes the new target.
 fn Gram.of_combinations(self, rows: [List<Integer>]) -> Gram {
+  claim linear.are_products(result.matrix(), @matrix(), rows_of(rows))
+
   against_each = rows.map(row => exact.combine(@products, row, @products.size))
-  Gram { products: rows.map(a => against_each.map(b => exact.dot(a, b))) }
+  products = rows.map(a => against_each.map(b => exact.dot(a, b)))
+
+  prove every i, a in rows {
+    every j, b in rows {
+      products[i][j].value() == form(@matrix(), values(a), values(b))
+    }
+  } by {
+    linear.symmetric_rows(@matrix(), values(b))
+    prove values(against_each[j]) == applied(@matrix(), values(b))
+    prove products[i][j].value() == linear.dot(values(a), values(against_each[j]), @products.size)
+  }
+
+  proof linear.products_are_sound(rows_of(products), @matrix(), rows_of(rows))
+  Gram { products }
+}
+
+// Whether no real counts land closer than these, which is when the distance has no slope there.
+pub fn Gram.is_lowest_at(self, real: RealCounts) -> Bool {
+  require real.numerators.size == @size()
+  claim every asked: Question {
+    if result and @measures(asked) { asked.is_real_answer(real.fractions()) }
+  } by {
+    if result and @measures(asked) { flat_is_lowest(self, asked, real.fractions()) }
+  }
+
+  exact.sign(real.denominator) > 0 and @slopes(real)[..@size()].all(slope => slope.is_zero())
+}
+
+// How fast the distance grows with each count, times a positive factor. The last is the target's.
+fn Gram.slopes(self, real: RealCounts) -> List<Integer> {
+  claim values(result)
+    == applied(@matrix(), lifted(values(real.numerators), real.denominator.value()))
+
+  point = real.numerators + [real.denominator.neg()]
+  prove values(point) == lifted(values(real.numerators), real.denominator.value())
+  @products.map(row => exact.dot(row, point))
+}
+
+// The claims above are written in terms of these definitions.
+
+pub spec fn Gram.matrix(self) -> List<List<Int>> { rows_of(@products) }
+
+// What a combination misses by, as so many of each vector and of the target.
+pub spec fn lifted(counts: [Int], scale: Int) -> List<Int> { counts + [-scale] }
+
+pub spec fn Gram.scaled_distance(self, counts: [Int], scale: Int) -> Int {
+  form(@matrix(), lifted(counts, scale), lifted(counts, scale))
+}
+
+// These products give the same distances as the question does.
+pub spec fn Gram.measures(self, asked: Question) -> Bool {
+  @products.size == asked.vectors.size + 1 and every real: Fractions {
+    if real.numerators.size == asked.vectors.size {
+      @scaled_distance(real.numerators, real.denominator)
+        == asked.scaled_distance(real.numerators, real.denominator)
+    }
+  }
 }

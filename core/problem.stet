@@ -77,6 +77,7 @@ pub fn Problem.allows(self, counts: [Integer]) -> Bool {
 pub fn Problem.clamp(self, counts: [Integer]) -> List<Integer> {
   require counts.size == @bounds.size
   claim @question().allows(values(result))
+  claim values(result) == @question().clamped(values(counts))
 
   List.filled_by(counts.size, i => @bounds[i].clamp(counts[i]))
 }

@@ -14,6 +14,9 @@ pub spec data Question {
 // Any counts at all, for a claim's `every` and `any`. They needn't fit in an Int.
 pub spec data Combination { counts: List<Int> }
 
+// Real counts. Fractions are enough, since the real answer to a whole-number question is one.
+pub spec data Fractions { numerators: List<Int>, denominator: Int }
+
 // Fills in the weights and the bounds, if they were left out.
 pub spec fn Question.of(
   vectors: [List<Int>],
@@ -83,6 +86,46 @@ pub spec fn Question.scaled_distance(self, counts: [Int], scale: Int) -> Int {
 pub spec fn Question.weighted_miss(self, counts: [Int], scale: Int, axis: Int) -> Int {
   miss = coordinate(@vectors, counts, axis) - scale * item(@target, axis)
   item(@weights, axis) * (miss * miss)
+}
+
+// No real counts land closer than these, whatever the bounds.
+pub spec fn Question.is_real_answer(self, real: Fractions) -> Bool {
+  opaque
+
+  real.numerators.size == @vectors.size and real.denominator > 0 and every other: Fractions {
+    if other.numerators.size == @vectors.size and other.denominator > 0 {
+      @scaled_distance(real.numerators, real.denominator) * (other.denominator * other.denominator)
+        <= @scaled_distance(other.numerators, other.denominator)
+          * (real.denominator * real.denominator)
+    }
+  }
+}
+
+// These counts are the real answer, rounded and then clamped to the bounds.
+pub spec fn Question.is_simply_rounded(self, counts: [Int]) -> Bool {
+  opaque
+
+  any real: Fractions { @is_real_answer(real) and counts == @clamped(real.rounded()) }
+}
+
+pub spec fn Question.clamped(self, counts: [Int]) -> List<Int> {
+  range_list(0, @bounds.size).map(i => @bounds[i].nearest_to(item(counts, i)))
+}
+
+pub spec fn Fractions.rounded(self) -> List<Int> {
+  @numerators.map(numerator => nearest_whole(numerator, @denominator))
+}
+
+// A half goes away from zero.
+pub spec fn nearest_whole(numerator: Int, denominator: Int) -> Int {
+  opaque
+
+  if denominator <= 0 { return 0 }
+  if numerator >= 0 {
+    (2 * numerator + denominator) / (2 * denominator)
+  } else {
+    -((-2 * numerator + denominator) / (2 * denominator))
+  }
 }
 
 // One coordinate of the point where a combination lands.

@@ -2,10 +2,11 @@
 // counts can do better, which makes it a floor for the search.
 
 import big { Integer }
-import ./basis { Basis, RealCounts }
+import ./basis { Basis }
 import ./bounds { Bounds }
 import ./exact
 import ./gram { Gram }
+import ./real_counts { RealCounts }
 
 // The squared distance is `leftover` over the counts' denominator.
 pub data Relaxation { counts: RealCounts, leftover: Integer }

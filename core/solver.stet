@@ -5,6 +5,7 @@
 
 import ./basis { Basis }
 import ./bounds { Bounds }
+import ./exact { values }
 import ./gram { Gram }
 import ./problem { Problem }
 import ./relaxation { Relaxation }
@@ -19,11 +20,17 @@ const least_room = 8
 pub fn nearest(problem: Problem, capacity: Int, max_steps: Int? = none) -> Shortlist {
   proved require capacity >= 1
   claim if succeeds { result.problem == problem and result.capacity == capacity }
+  claim if succeeds {
+    problem.question().is_simply_rounded(values(result.baseline.counts))
+  }
+
   claim succeeds or fails :dependent(_) or (fails :out_of_steps and max_steps is not none)
 
   gram = Gram.of(problem)
   basis = Basis.new(gram)
-  rounded = basis.real_answer().rounded()
+  real = basis.real_answer()
+  if not gram.is_lowest_at(real) { panic("the real answer isn't the closest") }
+  rounded = real.rounded()
 
   // With less room than the capacity, leaving out a bound could turn a few combinations into a
   // great many.

@@ -1,0 +1,12 @@
+import ./helpers { problem_of, whole }
+
+fn real_of(numerators: [Int], denominator: Int) -> RealCounts {
+  RealCounts { numerators: whole(numerators), denominator: Integer.from_int(denominator) }
+}
+
+test "only the real answer passes as the lowest point" {
+  gram = Gram.of(problem_of([[5, 4], [3, 1]], [12, 10]))
+  expect gram.is_lowest_at(real_of([18, -2], 7)) and gram.is_lowest_at(real_of([36, -4], 14))
+  expect not gram.is_lowest_at(real_of([18, -1], 7))
+  expect not gram.is_lowest_at(real_of([-18, 2], -7)) and not gram.is_lowest_at(real_of([0, 0], 0))
+}

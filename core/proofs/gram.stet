@@ -1,0 +1,80 @@
+part of gram
+
+proof fn weighted_dot(weights: [Int], weighted: [Int], a: [Int], b: [Int]) {
+  require every axis, weight in weights { item(weighted, axis) == weight * item(a, axis) }
+  claim linear.dot(weighted, b, weights.size) == form(diagonal(weights), a, b)
+
+  linear.form_of_diagonal(weights, a, b)
+}
+
+proof fn products_measure(products: [List<Int>], asked: Question) {
+  require asked.is_well_formed()
+  require linear.are_products(products, diagonal(asked.weights), asked.vectors + [asked.target])
+  claim linear.is_symmetric(products), linear.is_semidefinite(products)
+  claim every real: Fractions {
+    if real.numerators.size == asked.vectors.size {
+      form(
+        products,
+        lifted(real.numerators, real.denominator),
+        lifted(real.numerators, real.denominator),
+      ) == asked.scaled_distance(real.numerators, real.denominator)
+    }
+  } by {
+    same_distance(products, asked, real.numerators, real.denominator)
+  }
+
+  linear.diagonal_is_sound(asked.weights)
+  linear.products_are_sound(products, diagonal(asked.weights), asked.vectors + [asked.target])
+}
+
+proof fn same_distance(products: [List<Int>], asked: Question, counts: [Int], scale: Int) {
+  require asked.is_well_formed()
+  require linear.are_products(products, diagonal(asked.weights), asked.vectors + [asked.target])
+  claim if counts.size == asked.vectors.size {
+    form(products, lifted(counts, scale), lifted(counts, scale))
+      == asked.scaled_distance(counts, scale)
+  }
+
+  if counts.size == asked.vectors.size {
+    spec rows = asked.vectors + [asked.target]
+    spec point = lifted(counts, scale)
+    spec miss = combined(rows, point, asked.target.size)
+    linear.diagonal_is_sound(asked.weights)
+    linear.form_of_products(products, diagonal(asked.weights), rows, point, point)
+    linear.form_of_diagonal(asked.weights, miss, miss)
+    prove every axis in 0..asked.target.size {
+      item(miss, axis)
+        == question.coordinate(asked.vectors, counts, axis) - scale * item(asked.target, axis)
+    }
+
+    prove every axis, weight in asked.weights {
+      weight * (item(miss, axis) * item(miss, axis)) == asked.weighted_miss(counts, scale, axis)
+    }
+  }
+}
+
+proof fn flat_is_lowest(gram: Gram, asked: Question, real: Fractions) {
+  spec start = lifted(real.numerators, real.denominator)
+
+  require gram.measures(asked), real.numerators.size == asked.vectors.size, real.denominator > 0
+  require every i in 0..asked.vectors.size { applied(gram.matrix(), start)[i] == 0 }
+
+  claim asked.is_real_answer(real)
+
+  prove every other: Fractions {
+    if other.numerators.size == asked.vectors.size and other.denominator > 0 {
+      asked.scaled_distance(real.numerators, real.denominator)
+          * (other.denominator * other.denominator)
+        <= asked.scaled_distance(other.numerators, other.denominator)
+          * (real.denominator * real.denominator)
+    }
+  } by {
+    linear.no_lower_than_start(
+      gram.matrix(),
+      start,
+      real.denominator,
+      lifted(other.numerators, other.denominator),
+      other.denominator,
+    )
+  }
+}
