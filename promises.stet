@@ -7,7 +7,8 @@ pub spec fn is_true_reason(error: Error, asked: Question, keep: Int, max_steps: 
   match error {
     :nothing_to_keep => keep < 1
     :out_of_steps => max_steps is not none
-    :dependent(_) | :count_too_large => true
+    :dependent(at) => asked.is_dependent(at)
+    :count_too_large => true
     else => asked.has_flaw(error)
   }
 }

@@ -11,6 +11,7 @@ import ./bounds { Bounds }
 import ./error { Error }
 import ./exact
 import ./gram { Gram }
+import ./question { Question }
 import ./real_counts { RealCounts }
 
 pub type Basis {
@@ -32,16 +33,27 @@ pub type Basis {
 // the long parts for the top levels, where the search starts, so that it has few counts to try
 // there.
 pub fn Basis.new(gram: Gram) -> Basis fails Error {
+  claim succeeds or fails :dependent(_)
+  claim if fails :dependent(at) {
+    every asked: Question {
+      if gram.measures(asked) { asked.is_dependent(at) }
+    }
+  }
+
   size = gram.size()
   var matrix = copy gram.products, origins = List.filled_by(size, i => i)
   var volumes: List<Integer> = [exact.one()]
   for level in 0..size {
     shortest = shortest_from(matrix, level)
-    if matrix[shortest][shortest].is_zero() { fail :dependent(origins[shortest]) }
-
     origins.swap(level, shortest)
     matrix.swap(level, shortest)
     for edit row in matrix { row.swap(level, shortest) }
+
+    if matrix[level][level].is_zero() {
+      counts = idle_counts(matrix, volumes, origins, level)
+      if not gram.shows_dependent(counts, origins[level]) { panic("the vector isn't dependent") }
+      fail :dependent(origins[level])
+    }
 
     eliminate(edit matrix, level, volumes[level])
     volumes.push(matrix[level][level])
@@ -66,6 +78,20 @@ fn shortest_from(matrix: [List<Integer>], level: Int) -> Int {
   shortest
 }
 
+// The vector at this level has no orthogonal part, so the lower ones can cancel it. Returns the
+// counts that do so.
+fn idle_counts(
+  matrix: [List<Integer>],
+  volumes: [Integer],
+  origins: [Int],
+  level: Size,
+) -> List<Integer> {
+  var counts = List.filled(origins.size, exact.zero())
+  for lower, count in closest_counts(matrix, volumes, level) { counts[origins[lower]] = count }
+  counts[origins[level]] = volumes[level].neg()
+  counts
+}
+
 // Takes this level's orthogonal part out of all later rows. It's one step of Bareiss's elimination,
 // whose divisions leave no remainder.
 fn eliminate(edit matrix: List<List<Integer>>, level: Int, volume_below: Integer) {
@@ -87,17 +113,21 @@ pub fn Basis.given_counts(self, counts: [Integer]) -> List<Integer> {
 
 // The real counts of the given vectors that land closest to the target, whatever the bounds.
 pub fn Basis.real_answer(self) -> RealCounts {
-  size = @size()
-  denominator = @volumes[size]
-  var numerators = List.filled(size, exact.zero())
-  for level in reverse 0..size {
-    var wanted = @shares[size][level].mul(denominator)
-    for above in level + 1..size {
-      wanted = wanted.sub(@shares[above][level].mul(numerators[above]))
+  numerators = closest_counts(@shares, @volumes, @size())
+  RealCounts { numerators: @given_counts(numerators), denominator: @volumes[@size()] }
+}
+
+// The real counts of the levels below `top` that land closest to its vector, times volumes[top].
+fn closest_counts(shares: [List<Integer>], volumes: [Integer], top: Size) -> List<Integer> {
+  var numerators = List.filled(top, exact.zero())
+  for level in reverse 0..top {
+    var wanted = shares[top][level].mul(volumes[top])
+    for above in level + 1..top {
+      wanted = wanted.sub(shares[above][level].mul(numerators[above]))
     }
 
-    numerators[level] = exact.quotient(wanted, @volumes[level + 1])
+    numerators[level] = exact.quotient(wanted, volumes[level + 1])
   }
 
-  RealCounts { numerators: @given_counts(numerators), denominator }
+  numerators
 }

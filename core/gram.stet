@@ -7,7 +7,7 @@ import big { Integer }
 import ./exact { rows_of, values }
 import ./linear { applied, combined, diagonal, form }
 import ./problem { Problem }
-import ./question { Fractions, Question, item }
+import ./question { Combination, Fractions, Question, item }
 import ./real_counts { RealCounts }
 
 // A symmetric matrix, with a row for each vector and a last one for the target.
@@ -96,14 +96,40 @@ pub fn Gram.is_lowest_at(self, real: RealCounts) -> Bool {
   exact.sign(real.denominator) > 0 and @slopes(real)[..@size()].all(slope => slope.is_zero())
 }
 
+// Whether these counts show that a vector is dependent, by using it and yet landing at the origin.
+pub fn Gram.shows_dependent(self, counts: [Integer], at: Int) -> Bool {
+  require counts.size == @size(), 0 <= at < @size()
+  claim every asked: Question {
+    if result and @measures(asked) { asked.is_dependent(at) }
+  }
+
+  length = @scaled_distance_of(RealCounts { numerators: counts, denominator: exact.zero() })
+
+  spec idle = Combination { counts: values(counts) }
+  spec real = Fractions { numerators: idle.counts, denominator: 0 }
+  prove length.value() == @scaled_distance(real.numerators, real.denominator)
+  length.is_zero() and not counts[at].is_zero()
+}
+
+fn Gram.scaled_distance_of(self, real: RealCounts) -> Integer {
+  claim result.value() == @scaled_distance(values(real.numerators), real.denominator.value())
+
+  exact.dot(point_of(real), @slopes(real))
+}
+
 // How fast the distance grows with each count, times a positive factor. The last is the target's.
 fn Gram.slopes(self, real: RealCounts) -> List<Integer> {
   claim values(result)
     == applied(@matrix(), lifted(values(real.numerators), real.denominator.value()))
 
-  point = real.numerators + [real.denominator.neg()]
-  prove values(point) == lifted(values(real.numerators), real.denominator.value())
+  point = point_of(real)
   @products.map(row => exact.dot(row, point))
+}
+
+fn point_of(real: RealCounts) -> List<Integer> {
+  claim values(result) == lifted(values(real.numerators), real.denominator.value())
+
+  real.numerators + [real.denominator.neg()]
 }
 
 // The claims above are written in terms of these definitions.

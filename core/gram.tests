@@ -10,3 +10,10 @@ test "only the real answer passes as the lowest point" {
   expect not gram.is_lowest_at(real_of([18, -1], 7))
   expect not gram.is_lowest_at(real_of([-18, 2], -7)) and not gram.is_lowest_at(real_of([0, 0], 0))
 }
+
+test "counts show a vector to be dependent only if they use it and land at the origin" {
+  gram = Gram.of(problem_of([[2, 0], [0, 1], [3, 0]], [1, 1]))
+  expect gram.shows_dependent(whole([3, 0, -2]), each(0, 2))
+  expect not gram.shows_dependent(whole([3, 0, -2]), 1)
+  expect not gram.shows_dependent(whole([3, 0, -1]), 0)
+}

@@ -88,6 +88,18 @@ pub spec fn Question.weighted_miss(self, counts: [Int], scale: Int, axis: Int) -
   item(@weights, axis) * (miss * miss)
 }
 
+// Some counts land at the origin, wherever there's weight, though this vector's count isn't 0. So
+// it's zero, or a real combination of the others.
+pub spec fn Question.is_dependent(self, at: Int) -> Bool {
+  opaque
+
+  any idle: Combination {
+    idle.counts.size == @vectors.size
+      and item(idle.counts, at) != 0
+      and @scaled_distance(idle.counts, 0) == 0
+  }
+}
+
 // No real counts land closer than these, whatever the bounds.
 pub spec fn Question.is_real_answer(self, real: Fractions) -> Bool {
   opaque

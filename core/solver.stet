@@ -25,6 +25,7 @@ pub fn nearest(problem: Problem, capacity: Int, max_steps: Int? = none) -> Short
   }
 
   claim succeeds or fails :dependent(_) or (fails :out_of_steps and max_steps is not none)
+  claim if fails :dependent(at) { problem.question().is_dependent(at) }
 
   gram = Gram.of(problem)
   basis = Basis.new(gram)

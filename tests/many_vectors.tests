@@ -124,3 +124,26 @@ fn side_by_side(a: Case, b: Case) -> Case {
     bounds: a.bounds + b.bounds,
   }
 }
+
+test "the vector that's named as dependent is one of those that make each other so" (seed: u32) {
+  var rng = random.new(seed)
+  size = rng.between(8, 24)
+  var case = noisy_case(edit rng, List.filled(size, Bounds {}), 0, 3)
+
+  // One of a few vectors becomes a combination of the rest of them, or zero if it's alone.
+  guilty = rng.sample(List.filled_by(size, i => i), rng.between(1, 4))
+  case.vectors[guilty[0]] = case.target.map(_ => 0)
+  for other in guilty[1..] {
+    times = rng.between(1, 5)
+    for axis in 0..case.target.size {
+      case.vectors[guilty[0]][axis] += times * case.vectors[other][axis]
+    }
+  }
+
+  _ = wholefit.solve(case.vectors, case.target, case.weights) catch :dependent(at) {
+    expect guilty.has(at)
+    return
+  }
+
+  panic("dependent vectors got an answer")
+}
