@@ -13,12 +13,10 @@ import ./exact
 import ./gram { Gram }
 import ./question { Question }
 import ./real_counts { RealCounts }
+import ./recipes { Recipes }
 
 pub type Basis {
-  // For each level, the vector that's there, as so many of each given vector.
-  pub readonly recipes: List<List<Integer>>,
-  // For each level, the given vector whose bounds apply to its count.
-  pub readonly origins: List<Int>,
+  pub readonly recipes: Recipes,
   // volumes[k] is the squared volume that the lowest k vectors span. So the orthogonal part at
   // level k has the squared length volumes[k + 1] / volumes[k].
   pub readonly volumes: List<Integer>,
@@ -33,6 +31,10 @@ pub type Basis {
 // the long parts for the top levels, where the search starts, so that it has few counts to try
 // there.
 pub fn Basis.new(gram: Gram) -> Basis fails Error {
+  claim if succeeds {
+    result.size() == gram.size() and result.recipes.mixed.size == 0
+  }
+
   claim succeeds or fails :dependent(_)
   claim if fails :dependent(at) {
     every asked: Question {
@@ -41,18 +43,19 @@ pub fn Basis.new(gram: Gram) -> Basis fails Error {
   }
 
   size = gram.size()
-  var matrix = copy gram.products, origins = List.filled_by(size, i => i)
+  var matrix = copy gram.products, recipes = Recipes.new(size)
   var volumes: List<Integer> = [exact.one()]
   for level in 0..size {
     shortest = shortest_from(matrix, level)
-    origins.swap(level, shortest)
+    recipes.swap(level, shortest)
     matrix.swap(level, shortest)
     for edit row in matrix { row.swap(level, shortest) }
 
     if matrix[level][level].is_zero() {
-      counts = idle_counts(matrix, volumes, origins, level)
-      if not gram.shows_dependent(counts, origins[level]) { panic("the vector isn't dependent") }
-      fail :dependent(origins[level])
+      at = recipes.origins[level]
+      counts = recipes.given_counts(idle_counts(matrix, volumes, level))
+      if not gram.shows_dependent(counts, at) { panic("the vector isn't dependent") }
+      fail :dependent(at)
     }
 
     eliminate(edit matrix, level, volumes[level])
@@ -60,8 +63,7 @@ pub fn Basis.new(gram: Gram) -> Basis fails Error {
   }
 
   Basis {
-    recipes: origins.map(origin => exact.unit(size, origin)),
-    origins,
+    recipes,
     volumes,
     shares: List.filled_by(size + 1, i => copy matrix[i][..i]),
     leftover: matrix[size][size],
@@ -79,16 +81,10 @@ fn shortest_from(matrix: [List<Integer>], level: Int) -> Int {
 }
 
 // The vector at this level has no orthogonal part, so the lower ones can cancel it. Returns the
-// counts that do so.
-fn idle_counts(
-  matrix: [List<Integer>],
-  volumes: [Integer],
-  origins: [Int],
-  level: Size,
-) -> List<Integer> {
-  var counts = List.filled(origins.size, exact.zero())
-  for lower, count in closest_counts(matrix, volumes, level) { counts[origins[lower]] = count }
-  counts[origins[level]] = volumes[level].neg()
+// count for each level that does so.
+fn idle_counts(matrix: [List<Integer>], volumes: [Integer], level: Size) -> List<Integer> {
+  var counts = closest_counts(matrix, volumes, level) + [volumes[level].neg()]
+  counts.grow_to(matrix.size - 1, exact.zero())
   counts
 }
 
@@ -104,17 +100,12 @@ fn eliminate(edit matrix: List<List<Integer>>, level: Int, volume_below: Integer
   }
 }
 
-pub fn Basis.size(self) -> Size { @origins.size }
-
-// Turns a count for each level into a count for each given vector.
-pub fn Basis.given_counts(self, counts: [Integer]) -> List<Integer> {
-  exact.combine(@recipes, counts, @size())
-}
+pub fn Basis.size(self) -> Size { @recipes.rows.size }
 
 // The real counts of the given vectors that land closest to the target, whatever the bounds.
 pub fn Basis.real_answer(self) -> RealCounts {
   numerators = closest_counts(@shares, @volumes, @size())
-  RealCounts { numerators: @given_counts(numerators), denominator: @volumes[@size()] }
+  RealCounts { numerators: @recipes.given_counts(numerators), denominator: @volumes[@size()] }
 }
 
 // The real counts of the levels below `top` that land closest to its vector, times volumes[top].

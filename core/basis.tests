@@ -7,7 +7,7 @@ fn basis_of(vectors: [List<Int>], target: [Int], weights: [Int] = []) -> Basis {
 test "the shortest orthogonal part gets the lowest level" {
   // The third vector is the longest, but little of it is left once the second is taken away.
   basis = basis_of([[0, 3, 0], [2, 0, 0], [9, 0, 1]], [0, 0, 0])
-  expect basis.origins == [1, 2, 0]
+  expect basis.recipes.origins == [1, 2, 0]
   expect basis.volumes == whole([1, 4, 4, 36])
 }
 
@@ -64,7 +64,9 @@ test "reduction keeps the real answer, and the meaning of each bounded count" (
   expect basis.real_answer() == before
 
   counts = whole([2, 30, 500, 7000])
-  for level, origin in basis.origins {
-    if is_bounded[origin] { expect basis.given_counts(counts)[origin] == counts[level] }
+  for level, origin in basis.recipes.origins {
+    if is_bounded[origin] {
+      expect basis.recipes.given_counts(counts)[origin] == counts[level]
+    }
   }
 }

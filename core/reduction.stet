@@ -7,12 +7,15 @@ part of basis
 // Subtracting one vector from another changes the count of the one that's subtracted, and no other.
 // So only vectors without bounds are subtracted, and the bounded counts keep their meaning.
 pub fn Basis.reduce(edit self, bounds: [Bounds]) {
+  claim @size() == (old self).size()
+  claim if (old self).recipes.mixed.size == 0 { @recipes.respects(bounds) }
+
   @lower_unbounded(bounds)
 
   var level = 1
   while level < @size() {
     for lower in reverse 0..level {
-      if bounds[@origins[lower]].is_open() { @shorten(level, lower) }
+      if bounds[@recipes.origins[lower]].is_open() { @shorten(level, lower) }
     }
 
     // Each swap takes at least 1% off a volume, which is a positive whole number, so this ends.
@@ -30,7 +33,7 @@ pub fn Basis.reduce(edit self, bounds: [Bounds]) {
 fn Basis.lower_unbounded(edit self, bounds: [Bounds]) {
   var lowered = 0
   for start in 0..@size() {
-    if not bounds[@origins[start]].is_open() { continue }
+    if not bounds[@recipes.origins[start]].is_open() { continue }
     for level in reverse lowered + 1..start + 1 { @swap_down(level, @volume_if_swapped(level)) }
     lowered += 1
   }
@@ -47,7 +50,7 @@ fn Basis.shorten(edit self, level: Int, lower: Int) {
     lower,
     (row, other) => exact.add_multiple(edit row[..lower], other, times),
   )
-  @recipes.edit_two(level, lower, (row, other) => exact.add_multiple(edit row, other, times))
+  @recipes.add(level, lower, times)
 }
 
 // What volumes[level] would be if this level's vector changed places with the one below it.
@@ -62,7 +65,6 @@ fn Basis.volume_if_swapped(self, level: Int) -> Integer {
 fn Basis.swap_down(edit self, level: Int, take new_volume: Integer) {
   below = level - 1
   @recipes.swap(level, below)
-  @origins.swap(level, below)
 
   // The two vectors trade their shares of the lower levels. The share between them stays the same.
   share = @shares[level].remove(below)

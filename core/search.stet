@@ -25,8 +25,8 @@ pub fn run(gram: Gram, take basis: Basis, edit shortlist: Shortlist, edit steps:
   basis.reduce(shortlist.problem.bounds)
   var search = Search {
     basis,
-    gram: gram.recombined(basis.recipes),
-    bounds: basis.origins.map(origin => shortlist.problem.bounds[origin]),
+    gram: gram.recombined(basis.recipes.rows),
+    bounds: basis.recipes.origins.map(origin => shortlist.problem.bounds[origin]),
     counts: List.filled(basis.size(), exact.zero()),
     steps,
   }
@@ -80,7 +80,7 @@ fn Search.explore_quickly(
   claim succeeds or (fails :out_of_steps and @steps.limit is not none)
 
   if open == 0 {
-    shortlist.offer(@basis.given_counts(@counts))
+    shortlist.offer(@basis.recipes.given_counts(@counts))
     return true
   }
 
