@@ -25,6 +25,16 @@ pub fn quotient(dividend: Integer, divisor: Integer) -> Integer {
   dividend.div_rounded(divisor, :floor) else panic("every divisor is a volume, which is positive")
 }
 
+// Divides by a factor of the dividend.
+pub fn divide(dividend: Integer, divisor: Integer) -> Integer {
+  claim result.value() * divisor.value() == dividend.value()
+
+  division =
+    dividend.div_rem_truncated(divisor) else panic("every divisor is a volume, which is positive")
+  if not division.remainder.is_zero() { panic("Bareiss's divisions leave no remainder") }
+  division.quotient
+}
+
 // Divides, and rounds to the nearest whole number. A half goes away from zero.
 pub fn nearest(dividend: Integer, divisor: Integer) -> Integer {
   claim if divisor.value() > 0 {

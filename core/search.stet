@@ -12,9 +12,11 @@ import ./bounds { Bounds }
 import ./exact
 import ./gram { Gram }
 import ./outward { Outward }
+import ./recipes { Recipes }
 import ./relaxation { Relaxation }
 import ./shortlist { Shortlist }
 import ./steps { Steps }
+import ./triangle { Triangle }
 
 // Offers the shortlist every combination that could earn a place on it. The products and the basis
 // are those of the shortlist's problem.
@@ -24,19 +26,25 @@ pub fn run(gram: Gram, take basis: Basis, edit shortlist: Shortlist, edit steps:
 
   basis.reduce(shortlist.problem.bounds)
   var search = Search {
-    basis,
-    gram: gram.recombined(basis.recipes.rows),
+    recipes: basis.recipes,
+    triangle: Triangle.of(gram.recombined(basis.recipes.rows)),
     bounds: basis.recipes.origins.map(origin => shortlist.problem.bounds[origin]),
     counts: List.filled(basis.size(), exact.zero()),
     steps,
   }
 
-  search.explore(basis.size(), basis.leftover, edit shortlist)
+  search.explore(basis.size(), search.triangle.leftover, edit shortlist)
   steps = search.steps
 }
 
 // The products, the bounds and the counts are in the order of the levels.
-type Search { basis: Basis, gram: Gram, bounds: List<Bounds>, counts: List<Integer>, steps: Steps }
+type Search {
+  recipes: Recipes,
+  triangle: Triangle,
+  bounds: List<Bounds>,
+  counts: List<Integer>,
+  steps: Steps,
+}
 
 // Tries the counts of the lowest `open` levels, with those above them as they are now. `spent` is
 // the squared distance that the open levels can't make up, times the volume that they span.
@@ -48,7 +56,7 @@ fn Search.explore(edit self, open: Size, spent: Integer, edit shortlist: Shortli
   if @explore_quickly(open, spent, @deadline(open), edit shortlist) { return }
 
   level = open - 1
-  center = @center(level)
+  center = @triangle.center(level, @counts)
   best = @relaxation(open).counts
   var walk = Outward.new(best.numerators[level], best.denominator, @bounds[level])
   while walk.next() is some(count) {
@@ -62,7 +70,7 @@ fn Search.explore(edit self, open: Size, spent: Integer, edit shortlist: Shortli
       walk.stop_at(count)
     } else {
       // allow(deep-input): It goes one call deeper for each vector.
-      @explore(level, @spent_with(level, count, center, spent), edit shortlist)
+      @explore(level, @triangle.spent_with(level, count, center, spent), edit shortlist)
     }
   }
 }
@@ -80,19 +88,19 @@ fn Search.explore_quickly(
   claim succeeds or (fails :out_of_steps and @steps.limit is not none)
 
   if open == 0 {
-    shortlist.offer(@basis.recipes.given_counts(@counts))
+    shortlist.offer(@recipes.given_counts(@counts))
     return true
   }
 
   level = open - 1
-  center = @center(level)
-  for count in Outward.new(center, @basis.volumes[open], @bounds[level]) {
+  center = @triangle.center(level, @counts)
+  for count in Outward.new(center, @triangle.volumes[open], @bounds[level]) {
     if deadline is some(last) and @steps.taken >= last { return false }
     @steps.advance()
 
     // The remaining counts are at least as far from the center, so they're out of reach too.
-    spent_below = @spent_with(level, count, center, spent)
-    if shortlist.rules_out(spent_below, @basis.volumes[level]) { break }
+    spent_below = @triangle.spent_with(level, count, center, spent)
+    if shortlist.rules_out(spent_below, @triangle.volumes[level]) { break }
 
     @counts[level] = count
 
@@ -110,23 +118,6 @@ fn Search.deadline(self, open: Size) -> Int? {
   @steps.taken + open * open * open
 }
 
-// The best real count for this level, given the counts above it, times volumes[level + 1].
-fn Search.center(self, level: Int) -> Integer {
-  size = @basis.size()
-  var center = copy @basis.shares[size][level]
-  for above in level + 1..size {
-    center = center.sub(@basis.shares[above][level].mul(@counts[above]))
-  }
-
-  center
-}
-
-// What's spent for the levels below this one, once it has this count.
-fn Search.spent_with(self, level: Int, count: Integer, center: Integer, spent: Integer) -> Integer {
-  miss = count.mul(@basis.volumes[level + 1]).sub(center)
-  exact.quotient(spent.mul(@basis.volumes[level]).add(miss.mul(miss)), @basis.volumes[level + 1])
-}
-
 // The best that real counts can do at the open levels, within their bounds.
 fn Search.relaxation(self, open: Size) -> Relaxation {
   fixed = List<Integer?>.filled_by(@counts.size, level => if level < open {
@@ -135,5 +126,5 @@ fn Search.relaxation(self, open: Size) -> Relaxation {
     @counts[level]
   })
 
-  Relaxation.new(@gram.fixing(fixed), @bounds[..open])
+  Relaxation.new(@triangle.gram.fixing(fixed), @bounds[..open])
 }
