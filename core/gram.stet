@@ -4,6 +4,7 @@
 part proofs/gram
 
 import big { Integer }
+import ./bounds { Bounds }
 import ./exact { rows_of, values }
 import ./linear { applied, combined, diagonal, form }
 import ./problem { Problem }
@@ -14,6 +15,10 @@ import ./real_counts { RealCounts }
 pub type Gram { pub readonly products: List<List<Integer>> } where products.size >= 1
   claim every row in @products { row.size == @products.size }
   claim linear.is_symmetric(@matrix()) and linear.is_semidefinite(@matrix())
+
+// A squared distance, times the square of its counts' denominator, and the sign of its slope along
+// the first count that was held still.
+pub data Floor { distance: Integer, slope: Int }
 
 pub fn Gram.of(problem: Problem) -> Gram {
   claim result.measures(problem.question())
@@ -96,6 +101,53 @@ pub fn Gram.is_lowest_at(self, real: RealCounts) -> Bool {
   exact.sign(real.denominator) > 0 and @slopes(real)[..@size()].all(slope => slope.is_zero())
 }
 
+// The squared distance at these real counts, if it's the least that the first few can make it
+// within their bounds while the rest stay as they are. That's when no move that they're allowed
+// goes downhill.
+pub fn Gram.floor_at(self, real: RealCounts, bounds: [Bounds]) -> Floor? {
+  require bounds.size < @size(), real.numerators.size == @size()
+  claim if result is some(floor) {
+    real.denominator.value() > 0 and every other: Combination {
+      if is_uphill(other.counts, real.fractions(), bounds, floor.slope) {
+        floor.distance.value()
+          <= @scaled_distance(other.counts, 1)
+            * (real.denominator.value() * real.denominator.value())
+      }
+    }
+  }
+
+  if exact.sign(real.denominator) <= 0 { return none }
+
+  slopes = @slopes(real)
+  for i, range in bounds {
+    invariant every done in 0..i {
+      is_stuck(real.fractions(), done, bounds[done], slopes[done].value())
+    }
+
+    slope = exact.sign(slopes[i])
+    if slope == 0 { continue }
+
+    downhill_end = try if slope > 0 { range.low } else { range.high }
+    if real.numerators[i].compare(real.denominator.mul_int(downhill_end)) != 0 { return none }
+  }
+
+  floor = Floor {
+    distance: exact.dot(point_of(real), slopes),
+    slope: exact.sign(slopes[bounds.size]),
+  }
+
+  prove every other: Combination {
+    if is_uphill(other.counts, real.fractions(), bounds, floor.slope) {
+      floor.distance.value()
+        <= @scaled_distance(other.counts, 1) * (real.denominator.value() * real.denominator.value())
+    }
+  } by {
+    stuck_is_floor(self, real.fractions(), bounds, floor.slope, other.counts)
+  }
+
+  floor
+}
+
 // Whether these counts show that a vector is dependent, by using it and yet landing at the origin.
 pub fn Gram.shows_dependent(self, counts: [Integer], at: Int) -> Bool {
   require counts.size == @size(), 0 <= at < @size()
@@ -149,6 +201,21 @@ pub spec fn Gram.measures(self, asked: Question) -> Bool {
     if real.numerators.size == asked.vectors.size {
       @scaled_distance(real.numerators, real.denominator)
         == asked.scaled_distance(real.numerators, real.denominator)
+    }
+  }
+}
+
+// The first few counts are within their bounds, and the next is where it is in `real`, or uphill
+// from there. The rest are where they are in `real`.
+pub spec fn is_uphill(counts: [Int], real: Fractions, bounds: [Bounds], slope: Int) -> Bool {
+  counts.size == real.numerators.size and every i, count in counts {
+    move = count * real.denominator - real.numerators[i]
+    if i < bounds.size {
+      bounds[i].allows(count)
+    } else if i == bounds.size {
+      (slope >= 0 and move >= 0) or (slope <= 0 and move <= 0)
+    } else {
+      move == 0
     }
   }
 }

@@ -24,7 +24,9 @@ test "with no bounds, it zigzags" {
 
 test "stopping one side leaves the other to go on" {
   var walk = walk_from(1, 4, Bounds { low: -2, high: 2 })
-  last = each(0, 1)
-  walk.stop_at(Integer.from_int(last))
-  expect (take walk).filter_map(n => n.to_int()) == if last == 0 { [1, 2] } else { [0, -1, -2] }
+  slope = each(-1, 0, 1)
+  walk.skip_uphill(slope)
+
+  expected: List<Int> = if slope < 0 { [1, 2] } else if slope > 0 { [0, -1, -2] } else { [] }
+  expect (take walk).filter_map(n => n.to_int()) == expected
 }

@@ -12,6 +12,7 @@ import ./bounds { Bounds }
 import ./exact
 import ./gram { Gram }
 import ./outward { Outward }
+import ./real_counts { RealCounts }
 import ./recipes { Recipes }
 import ./relaxation { Relaxation }
 import ./shortlist { Shortlist }
@@ -45,6 +46,7 @@ type Search {
   counts: List<Integer>,
   steps: Steps,
 }
+  claim every range in @bounds { not range.allows_nothing() }
 
 // Tries the counts of the lowest `open` levels, with those above them as they are now. `spent` is
 // the squared distance that the open levels can't make up, times the volume that they span.
@@ -63,11 +65,10 @@ fn Search.explore(edit self, open: Size, spent: Integer, edit shortlist: Shortli
     @steps.advance()
     @counts[level] = count
 
-    // The floor is convex in this count and lowest where the walk began, so it only rises from
-    // here.
-    floor = @relaxation(level)
-    if shortlist.rules_out(floor.leftover, floor.counts.denominator) {
-      walk.stop_at(count)
+    // The floor is convex in this count, so it only rises from here on the side that it slopes up
+    // to.
+    if @slope_if_ruled_out(level, shortlist) is some(slope) {
+      walk.skip_uphill(slope)
     } else {
       // allow(deep-input): It goes one call deeper for each vector.
       @explore(level, @triangle.spent_with(level, count, center, spent), edit shortlist)
@@ -116,6 +117,24 @@ fn Search.explore_quickly(
 fn Search.deadline(self, open: Size) -> Int? {
   if @bounds.first_items(max(open - 1, 0)).all(range => range.is_open()) { return none }
   @steps.taken + open * open * open
+}
+
+// If this level's count leaves the levels below it no way to earn a place, returns the sign of the
+// floor's slope there.
+fn Search.slope_if_ruled_out(self, level: Size, shortlist: Shortlist) -> Int? {
+  Relaxation { counts: best, leftover } = @relaxation(level)
+  if not shortlist.rules_out(leftover, best.denominator) { return none }
+
+  // The relaxation isn't proved, so no branch is dropped on its word alone.
+  held = @counts[level..].map(count => count.mul(best.denominator))
+  real = RealCounts { numerators: best.numerators + held, denominator: best.denominator }
+  floor =
+    @triangle.gram.floor_at(real, @bounds[..level]) else panic("the relaxation isn't the lowest")
+  if not shortlist.rules_out(floor.distance, real.denominator.mul(real.denominator)) {
+    panic("the relaxation's distance is wrong")
+  }
+
+  floor.slope
 }
 
 // The best that real counts can do at the open levels, within their bounds.

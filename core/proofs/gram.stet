@@ -78,3 +78,35 @@ proof fn flat_is_lowest(gram: Gram, asked: Question, real: Fractions) {
     )
   }
 }
+
+// There's no slope along this count, or else it's at the bound that the slope runs down to.
+spec fn is_stuck(real: Fractions, at: Int, range: Bounds, slope: Int) -> Bool {
+  slope == 0
+    or (slope > 0
+      and range.low is some(low)
+      and item(real.numerators, at) == low * real.denominator)
+    or (slope < 0
+      and range.high is some(high)
+      and item(real.numerators, at) == high * real.denominator)
+}
+
+proof fn stuck_is_floor(gram: Gram, real: Fractions, bounds: [Bounds], sign: Int, counts: [Int]) {
+  spec start = lifted(real.numerators, real.denominator)
+  spec slopes = applied(gram.matrix(), start)
+
+  require bounds.size < real.numerators.size,
+    real.numerators.size == gram.size(),
+    real.denominator > 0
+  require every i, range in bounds { is_stuck(real, i, range, slopes[i]) }
+  require (sign > 0) == (slopes[bounds.size] > 0), (sign < 0) == (slopes[bounds.size] < 0)
+  require is_uphill(counts, real, bounds, sign)
+
+  claim gram.scaled_distance(real.numerators, real.denominator)
+    <= gram.scaled_distance(counts, 1) * (real.denominator * real.denominator)
+
+  prove every i, count in counts {
+    slopes[i] * (count * real.denominator - real.numerators[i]) >= 0
+  }
+
+  linear.no_lower_than_start(gram.matrix(), start, real.denominator, lifted(counts, 1), 1)
+}
