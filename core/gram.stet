@@ -64,8 +64,21 @@ pub fn Gram.fixing(self, counts: [Integer?]) -> Gram {
 
 // The products of other vectors, each made of so many of these, and the same target.
 pub fn Gram.recombined(self, recipes: [List<Integer>]) -> Gram {
-  rows = recipes.map(recipe => recipe + [exact.zero()])
-  @of_combinations(rows + [exact.unit(@products.size, @size())])
+  proved require every recipe in recipes { recipe.size == @size() }
+  claim result.size() == recipes.size and result.recombines(self, rows_of(recipes))
+
+  rows = recipes.map(recipe => recipe + [exact.zero()]) + [exact.unit(@products.size, @size())]
+  new = @of_combinations(rows)
+  prove every real: Fractions {
+    if real.numerators.size == recipes.size {
+      new.scaled_distance(real.numerators, real.denominator)
+        == @scaled_distance(combined(rows_of(recipes), real.numerators, @size()), real.denominator)
+    }
+  } by {
+    target_stays(self, new, rows_of(recipes), rows_of(rows), real.numerators, real.denominator)
+  }
+
+  new
 }
 
 // Each row is so many of each vector and of the target. The last row becomes the new target.
@@ -201,6 +214,16 @@ pub spec fn Gram.measures(self, asked: Question) -> Bool {
     if real.numerators.size == asked.vectors.size {
       @scaled_distance(real.numerators, real.denominator)
         == asked.scaled_distance(real.numerators, real.denominator)
+    }
+  }
+}
+
+// These products give the distances that the other's do, once counts have gone through the recipes.
+pub spec fn Gram.recombines(self, other: Gram, recipes: [List<Int>]) -> Bool {
+  every real: Fractions {
+    if real.numerators.size == recipes.size {
+      @scaled_distance(real.numerators, real.denominator)
+        == other.scaled_distance(combined(recipes, real.numerators, other.size()), real.denominator)
     }
   }
 }

@@ -2,10 +2,12 @@
 // checked and measured against the problem itself, so the rules below hold whatever a search
 // offers.
 
+part proofs/shortlist
+
 import big { Integer }
 import ./exact { values }
 import ./problem { Problem }
-import ./question { item, wins_tie }
+import ./question { Combination, item, wins_tie }
 
 pub data Entry { counts: List<Integer>, squared_distance: Integer }
 
@@ -36,6 +38,8 @@ pub fn Shortlist.new(
 
 // Puts a combination in its place, unless it's out of bounds, is already there or is too far.
 pub fn Shortlist.offer(edit self, take counts: List<Integer>) {
+  claim @follows(old self) and @settles(values(old counts))
+
   if not @problem.allows(counts) { return }
 
   offered = Entry { squared_distance: @problem.squared_distance(counts), counts }
@@ -50,13 +54,29 @@ pub fn Shortlist.offer(edit self, take counts: List<Integer>) {
     ahead_is_transitive(offered, @entries[at], @entries[i])
   }
 
+  spec inserted = offered
   @entries.insert(at, offered)
   @entries.truncate(@capacity)
+  prove every rival: Combination {
+    if (old self).settles(rival.counts) or rival.counts == values(inserted.counts) {
+      @settles(rival.counts)
+    }
+  } by {
+    insertion_settles(old self, self, at, inserted, rival.counts)
+  }
 }
 
 // Whether a squared distance, given as a fraction, is too far to earn a place. One that ties with
 // the last entry may still earn it.
 pub fn Shortlist.rules_out(self, numerator: Integer, denominator: Integer) -> Bool {
+  claim every rival: Combination {
+    if result
+        and denominator.value() > 0
+        and numerator.value() <= @problem.question().distance(rival.counts) * denominator.value() {
+      @settles(rival.counts)
+    }
+  }
+
   @entries.size == @capacity
     and numerator.compare(@entries[@entries.size - 1].squared_distance.mul(denominator)) > 0
 }
@@ -83,15 +103,34 @@ fn Entry.compare(self, other: Entry) -> Int {
   0
 }
 
+// The claims above are written in terms of these definitions.
+
+// There's no need to offer these counts. They're out of bounds, or on the list, or behind a full
+// one.
+pub spec fn Shortlist.settles(self, counts: [Int]) -> Bool {
+  opaque
+
+  asked = @problem.question()
+  not asked.allows(counts)
+    or (any entry in @entries { values(entry.counts) == counts })
+    or (@entries.size == @capacity
+      and asked.prefers(values(@entries[@capacity - 1].counts), counts))
+}
+
+// This is a later state of the same list, so whatever was settled still is.
+pub spec fn Shortlist.follows(self, earlier: Shortlist) -> Bool {
+  @problem == earlier.problem and @capacity == earlier.capacity and every rival: Combination {
+    if earlier.settles(rival.counts) { @settles(rival.counts) }
+  }
+}
+
+pub spec fn Shortlist.is_complete(self) -> Bool {
+  every rival: Combination { @settles(rival.counts) }
+}
+
 pub spec fn Entry.is_ahead_of(self, other: Entry) -> Bool {
   @distance() < other.distance()
     or (@distance() == other.distance() and wins_tie(values(@counts), values(other.counts)))
-}
-
-proof fn ahead_is_transitive(a: Entry, b: Entry, c: Entry) {
-  claim if a.is_ahead_of(b) and b.is_ahead_of(c) and a.counts.size == b.counts.size {
-    a.is_ahead_of(c)
-  }
 }
 
 pub spec fn Entry.distance(self) -> Int { @squared_distance.value() }

@@ -110,3 +110,40 @@ proof fn stuck_is_floor(gram: Gram, real: Fractions, bounds: [Bounds], sign: Int
 
   linear.no_lower_than_start(gram.matrix(), start, real.denominator, lifted(counts, 1), 1)
 }
+
+proof fn target_stays(
+  gram: Gram,
+  new: Gram,
+  recipes: [List<Int>],
+  rows: [List<Int>],
+  counts: [Int],
+  scale: Int,
+) {
+  spec size = gram.size()
+
+  require linear.are_products(new.matrix(), gram.matrix(), rows), counts.size == recipes.size
+  require rows.size == recipes.size + 1
+  require every k, recipe in recipes { recipe.size == size and rows[k] == recipe + [0] }
+  require every axis in 0..=size {
+    item(rows[recipes.size], axis) == if axis == size { 1 } else { 0 }
+  }
+
+  claim new.scaled_distance(counts, scale)
+    == gram.scaled_distance(combined(recipes, counts, size), scale)
+
+  spec point = lifted(counts, scale)
+  linear.form_of_products(new.matrix(), gram.matrix(), rows, point, point)
+  prove every axis in 0..=size {
+    question.coordinate(rows, point, axis)
+      == question.coordinate(recipes, counts, axis) - scale * item(rows[recipes.size], axis)
+  } by {
+    sum_same(
+      range_list(0, recipes.size),
+      k => item(point, k) * item(rows[k], axis),
+      k => item(counts, k) * item(recipes[k], axis),
+    )
+  }
+
+  prove question.coordinate(recipes, counts, size) == 0
+  prove combined(rows, point, size + 1) == lifted(combined(recipes, counts, size), scale)
+}
