@@ -5,3 +5,53 @@ part of wholefit
 spec fn stands_for(answer: Answer<Integer>, entry: Entry) -> Bool {
   answer.squared_distance == entry.squared_distance and answer.counts == values(entry.counts)
 }
+
+spec fn ranking_of(shortlist: Shortlist, keep: Int) -> Ranking {
+  Ranking {
+    listed: shortlist.entries[..min(max(keep, 0), shortlist.entries.size)].map(
+      entry => values(entry.counts)
+    ),
+  }
+}
+
+proof fn first_are_nearest(shortlist: Shortlist, keep: Int) {
+  spec asked = shortlist.problem.question()
+  spec listed = ranking_of(shortlist, keep).listed
+
+  require shortlist.is_complete(), 1 <= keep <= shortlist.capacity
+
+  claim are_nearest(listed, asked, keep)
+
+  prove every i, counts in listed { counts == values(shortlist.entries[i].counts) }
+  prove every rival: Combination {
+    if asked.allows(rival.counts) and not listed.has(rival.counts) {
+      listed.size == keep and asked.prefers(listed[keep - 1], rival.counts)
+    }
+  } by {
+    prove shortlist.settles(rival.counts)
+    prove every i in 0..listed.size { listed[i] != rival.counts }
+    question.ties_are_transitive(
+      listed[listed.size - 1],
+      values(shortlist.entries[shortlist.entries.size - 1].counts),
+      rival.counts,
+    )
+  }
+}
+
+proof fn second_sets_margin(shortlist: Shortlist, fit: Fit<Integer>) {
+  spec entries = shortlist.entries
+
+  require shortlist.is_complete(), shortlist.capacity >= 2, stands_for(fit.answers[0], entries[0])
+  require if fit.margin is some(margin) {
+    entries.size >= 2 and margin.value() == entries[1].distance() - entries[0].distance()
+  } else {
+    entries.size == 1
+  }
+
+  claim has_true_margin(fit, shortlist.problem.question())
+
+  if entries.size >= 2 {
+    spec second = Combination { counts: values(entries[1].counts) }
+    prove second.counts != fit.answers[0].counts
+  }
+}

@@ -8,7 +8,7 @@ pub spec fn is_true_reason(error: Error, asked: Question, keep: Int, max_steps: 
     :nothing_to_keep => keep < 1
     :out_of_steps => max_steps is not none
     :dependent(at) => asked.is_dependent(at)
-    :count_too_large => true
+    :count_too_large => needs_large_count(asked, keep)
     else => asked.has_flaw(error)
   }
 }
@@ -27,12 +27,6 @@ pub spec fn is_within(counts: [Int], bounds: [Bounds], vector_count: Int) -> Boo
 pub spec fn is_distinct<Distance: Owned>(answers: [Answer<Distance>]) -> Bool {
   every j in 0..answers.size {
     every i in 0..j { answers[i].counts != answers[j].counts }
-  }
-}
-
-pub spec fn is_in_order(answers: [Answer<Integer>], asked: Question) -> Bool {
-  every j in 0..answers.size {
-    every i in 0..j { asked.prefers(answers[i].counts, answers[j].counts) }
   }
 }
 
@@ -71,3 +65,52 @@ pub spec fn beats_rounding(fit: Fit<Integer>, asked: Question) -> Bool {
       }
   }
 }
+
+// These are the first `keep` combinations that the bounds allow, or all of them if that's fewer.
+pub spec fn are_nearest(listed: [List<Int>], asked: Question, keep: Int) -> Bool {
+  1 <= listed.size <= keep
+    and (every counts in listed { asked.allows(counts) })
+    and (every j in 0..listed.size {
+      every i in 0..j { asked.prefers(listed[i], listed[j]) }
+    })
+    and every rival: Combination {
+      if asked.allows(rival.counts) and not listed.has(rival.counts) {
+        listed.size == keep and asked.prefers(listed[keep - 1], rival.counts)
+      }
+    }
+}
+
+pub spec fn counts_in<Distance: Owned>(answers: [Answer<Distance>]) -> List<List<Int>> {
+  answers.map(answer => answer.counts)
+}
+
+// Some other allowed combination is farther than the winner by just the margin, and none by less.
+// There's no margin only if there's no other.
+pub spec fn has_true_margin(fit: Fit<Integer>, asked: Question) -> Bool {
+  winner = fit.answers[0].counts
+  margin = fit.margin else return every rival: Combination {
+    if asked.allows(rival.counts) { rival.counts == winner }
+  }
+
+  runner_up = asked.distance(winner) + margin.value()
+  (any rival: Combination {
+    asked.allows(rival.counts)
+      and rival.counts != winner
+      and asked.distance(rival.counts) == runner_up
+  })
+    and every rival: Combination {
+      if asked.allows(rival.counts) and rival.counts != winner {
+        asked.distance(rival.counts) >= runner_up
+      }
+    }
+}
+
+// One of the combinations that would have been returned has a count that doesn't fit in an Int.
+pub spec fn needs_large_count(asked: Question, keep: Int) -> Bool {
+  any ranking: Ranking {
+    are_nearest(ranking.listed, asked, keep)
+      and any counts in ranking.listed { not fits_in_ints(counts) }
+  }
+}
+
+pub spec data Ranking { listed: List<List<Int>> }

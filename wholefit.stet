@@ -17,7 +17,7 @@ import ./core/error
 import ./core/exact { rows_of, values }
 import ./core/problem { Problem }
 import ./core/question { Combination }
-import ./core/shortlist { Entry }
+import ./core/shortlist { Entry, Shortlist }
 import ./core/solver
 
 pub type Fractions = question.Fractions
@@ -67,7 +67,10 @@ pub fn solve(
   }
 
   claim if succeeds { is_nearest_first(result.answers) and margin_is_right(result) }
-  claim if succeeds { is_in_order(result.answers, asked) }
+  claim if succeeds {
+    are_nearest(counts_in(result.answers), asked, keep) and has_true_margin(result, asked)
+  }
+
   claim if succeeds { beats_rounding(result, asked) }
   claim if succeeds {
     every answer in result.answers { is_exact(answer, asked) }
@@ -129,7 +132,11 @@ fn fit_of(problem: Problem, keep: Int, max_steps: Int?) -> Fit<Integer> fails Er
   }
 
   claim if succeeds { is_nearest_first(result.answers) and margin_is_right(result) }
-  claim if succeeds { is_in_order(result.answers, problem.question()) }
+  claim if succeeds {
+    are_nearest(counts_in(result.answers), problem.question(), keep)
+      and has_true_margin(result, problem.question())
+  }
+
   claim if succeeds { beats_rounding(result, problem.question()) }
   claim if succeeds {
     every answer in result.answers { is_exact(answer, problem.question()) }
@@ -145,21 +152,28 @@ fn fit_of(problem: Problem, keep: Int, max_steps: Int?) -> Fit<Integer> fails Er
   // The margin needs a runner-up, even if the caller doesn't.
   shortlist = solver.nearest(problem, max(keep, 2), max_steps)
   entries = shortlist.entries
+  spec ranking = ranking_of(shortlist, keep)
+  proof first_are_nearest(shortlist, keep)
 
   var answers = List<Answer<Integer>>()
   for at, entry in entries.first_items(keep) {
     invariant answers.size == at and every i, answer in answers { stands_for(answer, entries[i]) }
 
+    prove ranking.listed[at] == values(entry.counts)
     answers.push(answer_of(entry) else fail :count_too_large)
   }
 
+  prove counts_in(answers) == ranking.listed
   spec simple = Combination { counts: values(shortlist.baseline.counts) }
   prove problem.question().is_simply_rounded(simple.counts)
-  Fit {
+  fit = Fit {
     answers,
     margin: entries.get(1).map(second => second.squared_distance.sub(entries[0].squared_distance)),
     rounded: answer_of(shortlist.baseline),
   }
+
+  proof second_sets_margin(shortlist, fit)
+  fit
 }
 
 // Returns none if a count doesn't fit in an Int.

@@ -57,6 +57,13 @@ pub spec fn Question.allows(self, counts: [Int]) -> Bool {
   counts.size == @bounds.size and every i, count in counts { @bounds[i].allows(count) }
 }
 
+// This is the same question, except that some counts may have lost their bounds.
+pub spec fn Question.loosens(self, other: Question) -> Bool {
+  self == Question { ..other, bounds: @bounds }
+    and @bounds.size == other.bounds.size
+    and every i, range in @bounds { range == other.bounds[i] or range == Bounds {} }
+}
+
 // The squared distance: the weighted sum of the squares of what a combination misses by.
 pub spec fn Question.distance(self, counts: [Int]) -> Int {
   opaque
@@ -75,6 +82,10 @@ pub spec fn wins_tie(a: [Int], b: [Int]) -> Bool {
   any at in 0..a.size {
     item(a, at) < item(b, at) and every i in 0..at { item(a, i) == item(b, i) }
   }
+}
+
+pub proof fn ties_are_transitive(a: [Int], b: [Int], c: [Int]) {
+  claim if wins_tie(a, b) and wins_tie(b, c) { wins_tie(a, c) }
 }
 
 // The squared distance from `scale` times the target. For real counts that are fractions over

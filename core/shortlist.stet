@@ -7,7 +7,7 @@ part proofs/shortlist
 import big { Integer }
 import ./exact { values }
 import ./problem { Problem }
-import ./question { Combination, item, wins_tie }
+import ./question { Combination, item, ties_are_transitive, wins_tie }
 
 pub data Entry { counts: List<Integer>, squared_distance: Integer }
 
@@ -64,6 +64,33 @@ pub fn Shortlist.offer(edit self, take counts: List<Integer>) {
   } by {
     insertion_settles(old self, self, at, inserted, rival.counts)
   }
+}
+
+// Carries a finished list over to the same problem with tighter bounds, which all its entries keep.
+pub fn Shortlist.tightened(
+  take self,
+  take problem: Problem,
+  take baseline_counts: List<Integer>,
+) -> Shortlist {
+  proved require @is_complete() and @problem.question().loosens(problem.question())
+  proved require problem.question().allows(values(baseline_counts))
+  proved require every entry in @entries { problem.question().allows(values(entry.counts)) }
+  claim result.is_complete()
+
+  spec before = self
+  spec asked = problem.question()
+  prove every rival: Combination {
+    asked.distance(rival.counts) == @problem.question().distance(rival.counts)
+  }
+
+  spec simple = Combination { counts: values(baseline_counts) }
+  prove before.settles(simple.counts)
+  baseline = Entry {
+    squared_distance: problem.squared_distance(baseline_counts),
+    counts: baseline_counts,
+  }
+
+  Shortlist { problem, capacity: @capacity, baseline, entries: @entries }
 }
 
 // Whether a squared distance, given as a fraction, is too far to earn a place. One that ties with

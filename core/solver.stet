@@ -19,7 +19,10 @@ const least_room = 8
 // Returns the nearest `capacity` combinations, or all of them if the bounds allow fewer.
 pub fn nearest(problem: Problem, capacity: Int, max_steps: Int? = none) -> Shortlist {
   proved require capacity >= 1
-  claim if succeeds { result.problem == problem and result.capacity == capacity }
+  claim if succeeds {
+    result.problem == problem and result.capacity == capacity and result.is_complete()
+  }
+
   claim if succeeds {
     problem.question().is_simply_rounded(values(result.baseline.counts))
   }
@@ -38,6 +41,9 @@ pub fn nearest(problem: Problem, capacity: Int, max_steps: Int? = none) -> Short
   var bounds = tight_bounds(gram, problem.bounds, max(least_room, capacity))
   var steps = Steps.new(max_steps)
   loop {
+    invariant bounds.size == problem.bounds.size and steps.limit == max_steps
+    invariant every i, range in bounds { range == problem.bounds[i] or range == Bounds {} }
+
     looser = problem.with_bounds(bounds)
     var found = Shortlist.new(looser, capacity, looser.clamp(rounded))
     search.run(gram, basis, edit found, edit steps)
@@ -47,14 +53,15 @@ pub fn nearest(problem: Problem, capacity: Int, max_steps: Int? = none) -> Short
       continue
     }
 
-    var shortlist = Shortlist.new(problem, capacity, problem.clamp(rounded))
-    for entry in found.entries { shortlist.offer(entry.counts) }
-    return shortlist
+    return found.tightened(problem, problem.clamp(rounded))
   }
 }
 
 // Opens the bounds that leave this much room on both sides of the best real count.
 fn tight_bounds(gram: Gram, bounds: [Bounds], room: Int) -> List<Bounds> {
+  claim result.size == bounds.size
+    and every i, range in result { range == bounds[i] or range == Bounds {} }
+
   best = Relaxation.new(gram, bounds).counts.rounded()
   List.filled_by(bounds.size, i => {
     is_roomy = bounds[i].has(best[i].sub_int(room)) and bounds[i].has(best[i].add_int(room))
@@ -64,6 +71,11 @@ fn tight_bounds(gram: Gram, bounds: [Bounds], room: Int) -> List<Bounds> {
 
 // The first count that's out of bounds in the nearest entry that has one.
 fn broken_bound(problem: Problem, found: Shortlist) -> Int? {
+  proved require found.problem.bounds.size == problem.bounds.size
+  claim if result is none {
+    every entry in found.entries { problem.question().allows(values(entry.counts)) }
+  }
+
   for entry in found.entries {
     for i, count in entry.counts {
       if not problem.bounds[i].has(count) { return i }

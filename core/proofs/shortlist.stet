@@ -6,10 +6,6 @@ proof fn ahead_is_transitive(a: Entry, b: Entry, c: Entry) {
   ties_are_transitive(values(a.counts), values(b.counts), values(c.counts))
 }
 
-proof fn ties_are_transitive(a: [Int], b: [Int], c: [Int]) {
-  claim if wins_tie(a, b) and wins_tie(b, c) { wins_tie(a, c) }
-}
-
 // An entry only falls off the list when it's behind all that stay on it.
 proof fn insertion_settles(
   before: Shortlist,
