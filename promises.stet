@@ -2,6 +2,9 @@
 
 part of wholefit
 
+pub type Question = question.Question
+pub type Fractions = question.Fractions
+
 // What the error says is true of the call.
 pub spec fn is_true_reason(error: Error, asked: Question, keep: Int, max_steps: Int?) -> Bool {
   match error {

@@ -20,11 +20,8 @@ import ./core/question { Combination }
 import ./core/shortlist { Entry, Shortlist }
 import ./core/solver
 
-pub type Fractions = question.Fractions
-
 pub type Bounds = bounds.Bounds
 pub type Error = error.Error
-pub type Question = question.Question
 
 // A combination, with one count for each vector in the order that they were given.
 pub data Answer<Distance: Owned> { counts: List<Int>, squared_distance: Distance }
@@ -60,7 +57,7 @@ pub fn solve(
 ) -> Fit<Integer> fails Error {
   spec asked = Question.of(vectors, target, weights, bounds)
 
-  claim if succeeds { asked.is_well_formed() }
+  claim if succeeds { asked.is_well_formed() and asked.is_independent() }
   claim if fails Error(error) { is_true_reason(error, asked, keep, max_steps) }
   claim if succeeds {
     1 <= result.answers.size <= keep and is_distinct(result.answers)
@@ -127,6 +124,7 @@ fn widen(numbers: [Int]) -> List<Integer> {
 
 fn fit_of(problem: Problem, keep: Int, max_steps: Int?) -> Fit<Integer> fails Error {
   claim if fails Error(error) { is_true_reason(error, problem.question(), keep, max_steps) }
+  claim if succeeds { problem.question().is_independent() }
   claim if succeeds {
     1 <= result.answers.size <= keep and is_distinct(result.answers)
   }

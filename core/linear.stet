@@ -35,6 +35,12 @@ pub spec fn form(matrix: [List<Int>], x: [Int], y: [Int]) -> Int {
   dot(x, applied(matrix, y), matrix.size)
 }
 
+pub spec fn is_zero(vector: [Int]) -> Bool {
+  opaque
+
+  every x in vector { x == 0 }
+}
+
 pub spec fn is_symmetric(matrix: [List<Int>]) -> Bool {
   every i in 0..matrix.size {
     every j in 0..matrix.size { item(matrix[i], j) == item(matrix[j], i) }
@@ -99,6 +105,16 @@ pub proof fn dot_of_combined(
       other,
       size,
     )
+  }
+}
+
+pub proof fn zeros_combine_to_zero(rows: [List<Int>], counts: [Int], size: Int) {
+  require is_zero(counts)
+  claim is_zero(combined(rows, counts, size))
+
+  prove every axis in 0..size { coordinate(rows, counts, axis) == 0 } by {
+    prove every k in 0..rows.size { item(counts, k) == 0 }
+    sum_bounds(range_list(0, rows.size), k => item(counts, k) * item(rows[k], axis), 0, 0)
   }
 }
 

@@ -99,16 +99,20 @@ pub spec fn Question.weighted_miss(self, counts: [Int], scale: Int, axis: Int) -
   item(@weights, axis) * (miss * miss)
 }
 
-// Some counts land at the origin, wherever there's weight, though this vector's count isn't 0. So
-// it's zero, or a real combination of the others.
+// These counts land at the origin, wherever there's weight.
+pub spec fn Question.is_idle(self, counts: [Int]) -> Bool {
+  counts.size == @vectors.size and @scaled_distance(counts, 0) == 0
+}
+
+// The other vectors can cancel a multiple of this one, so it's zero or a real combination of them.
 pub spec fn Question.is_dependent(self, at: Int) -> Bool {
   opaque
 
-  any idle: Combination {
-    idle.counts.size == @vectors.size
-      and item(idle.counts, at) != 0
-      and @scaled_distance(idle.counts, 0) == 0
-  }
+  any idle: Combination { @is_idle(idle.counts) and item(idle.counts, at) != 0 }
+}
+
+pub spec fn Question.is_independent(self) -> Bool {
+  every at in 0..@vectors.size { not @is_dependent(at) }
 }
 
 // No real counts land closer than these, whatever the bounds.

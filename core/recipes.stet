@@ -105,6 +105,10 @@ pub spec fn Recipes.reaches(self, given: [Int]) -> Bool {
   has_way(rows_of(@rows), @origins, @mixed, given)
 }
 
+pub spec fn Recipes.makes(self, counts: [Int], given: [Int]) -> Bool {
+  is_way(rows_of(@rows), @origins, @mixed, counts, given)
+}
+
 pub spec fn has_way(rows: [List<Int>], origins: [Int], mixed: [Int], given: [Int]) -> Bool {
   opaque
 

@@ -13,6 +13,7 @@ import ./basis { Basis }
 import ./bounds { Bounds }
 import ./exact { values }
 import ./gram { Gram }
+import ./linear
 import ./outward { Outward }
 import ./question { Combination, Question, item }
 import ./real_counts { RealCounts }
@@ -28,7 +29,10 @@ pub fn run(gram: Gram, take basis: Basis, edit shortlist: Shortlist, edit steps:
   proved require gram.measures(shortlist.problem.question())
   proved require basis.size() == gram.size() and basis.recipes.mixed.size == 0
   claim shortlist.follows(old shortlist) and steps.limit == old steps.limit
-  claim if succeeds { shortlist.is_complete() }
+  claim if succeeds {
+    shortlist.is_complete() and shortlist.problem.question().is_independent()
+  }
+
   claim succeeds or (fails :out_of_steps and steps.limit is not none)
 
   basis.reduce(shortlist.problem.bounds)
@@ -40,6 +44,7 @@ pub fn run(gram: Gram, take basis: Basis, edit shortlist: Shortlist, edit steps:
 
   var search = Search { counts: List.filled(basis.size(), exact.zero()), steps }
   spec start = values(search.counts)
+  proof levels.show_independent(gram, shortlist.problem.question())
   proof levels.begins(gram, shortlist.problem.question(), start)
   search.explore(levels, basis.size(), levels.triangle.leftover, edit shortlist)
   proof levels.ends(start, shortlist)

@@ -115,6 +115,26 @@ proof fn Levels.same_distance(self, gram: Gram, asked: Question, way: [Int], sca
     == gram.scaled_distance(after.numerators, after.denominator)
 }
 
+// Some way makes any counts at all, so the given vectors are as independent as the levels' are.
+proof fn Levels.show_independent(self, gram: Gram, asked: Question) {
+  require gram.measures(asked), gram.size() == @bounds.size
+  require @triangle.gram.recombines(gram, exact.rows_of(@recipes.rows))
+  claim asked.is_independent()
+
+  prove every idle: Combination {
+    if asked.is_idle(idle.counts) { linear.is_zero(idle.counts) }
+  } by {
+    prove @recipes.reaches(idle.counts)
+    prove every way: Combination {
+      if @recipes.makes(way.counts, idle.counts) { linear.is_zero(idle.counts) }
+    } by {
+      @same_distance(gram, asked, way.counts, 0)
+      @triangle.only_zeros_are_idle(way.counts)
+      linear.zeros_combine_to_zero(exact.rows_of(@recipes.rows), way.counts, @bounds.size)
+    }
+  }
+}
+
 // Some way makes each allowed combination, so when the whole tree is done, they're all settled.
 proof fn Levels.ends(self, counts: [Int], shortlist: Shortlist) {
   spec root = Branch { open: counts.size, counts }
@@ -131,13 +151,7 @@ proof fn Levels.ends(self, counts: [Int], shortlist: Shortlist) {
   } by {
     prove @recipes.reaches(rival.counts)
     prove every way: Combination {
-      if recipes.is_way(
-        exact.rows_of(@recipes.rows),
-        @recipes.origins,
-        @recipes.mixed,
-        way.counts,
-        rival.counts,
-      ) {
+      if @recipes.makes(way.counts, rival.counts) {
         @leads_to(root, way.counts) and shortlist.settles(rival.counts)
       }
     }

@@ -213,3 +213,46 @@ pub proof fn Triangle.spent_is_floor(self, open: Int, counts: [Int]) {
       <= (@gram.scaled_distance(counts, 1) * @volume(open)) * @volume(open - 1)
   }
 }
+
+// Every volume is positive, so only counts of 0 land at the origin.
+pub proof fn Triangle.only_zeros_are_idle(self, counts: [Int]) {
+  require counts.size == @gram.size(), @gram.scaled_distance(counts, 0) == 0
+  claim linear.is_zero(counts)
+
+  @idle_from(0, counts)
+}
+
+proof fn Triangle.idle_from(self, level: Int, counts: [Int]) {
+  spec left = @scaled_spent(level, counts, 0)
+
+  require 0 <= level <= counts.size, counts.size == @gram.size()
+
+  claim left >= 0
+    and if left == 0 {
+      every i in level..counts.size { counts[i] == 0 }
+    }
+
+  decreases counts.size - level
+
+  if level == counts.size {
+    @spent_at_top(counts, 0)
+  } else {
+    spec column = values(@columns[level])
+    spec x = lifted(counts, 0)
+    @idle_from(level + 1, counts)
+    step_takes_a_square(
+      @stages[level],
+      @stages[level + 1],
+      column,
+      level,
+      @volume(level),
+      @volume(level + 1),
+      x,
+    )
+    if left == 0 {
+      prove @scaled_spent(level + 1, counts, 0) == 0 and linear.dot(column, x, x.size) == 0
+      dot_from(column, x, level, x.size)
+      prove range_list(level + 1, x.size).sum(i => item(column, i) * item(x, i)) == 0
+    }
+  }
+}
