@@ -5,6 +5,23 @@ part of wholefit
 pub type Question = question.Question
 pub type Fractions = question.Fractions
 
+// All that's promised of an exact answer.
+pub spec fn is_right(fit: Fit<Integer>, asked: Question, keep: Int) -> Bool {
+  asked.is_well_formed()
+    and asked.is_independent()
+    and (every answer in fit.answers { is_exact(answer, asked) })
+    and is_distinct(fit.answers)
+    and is_nearest_first(fit.answers)
+    and are_nearest(counts_in(fit.answers), asked, keep)
+    and margin_is_right(fit)
+    and has_true_margin(fit, asked)
+    and beats_rounding(fit, asked)
+    and if fit.rounded is some(rounded) {
+      is_exact(rounded, asked)
+        and fit.answers[0].squared_distance.value() <= rounded.squared_distance.value()
+    }
+}
+
 // What the error says is true of the call.
 pub spec fn is_true_reason(error: Error, asked: Question, keep: Int, max_steps: Int?) -> Bool {
   match error {
@@ -117,3 +134,59 @@ pub spec fn needs_large_count(asked: Question, keep: Int) -> Bool {
 }
 
 pub spec data Ranking { listed: List<List<Int>> }
+
+// The rest are for `solve_real`.
+
+// The most decimal places that any number in the vectors or the target has.
+pub spec fn length_places(vectors: [List<F64>], target: [F64]) -> Int {
+  claim most_places(target) <= result <= 400
+  claim every vector in vectors { most_places(vector) <= result }
+
+  last = vectors.last() else return most_places(target)
+  max(length_places(vectors[..vectors.size - 1], target), most_places(last))
+}
+
+// The same question in whole numbers, with the decimal points moved. That multiplies every squared
+// distance by 10 to the power of twice the lengths' places plus the weights'.
+pub spec fn whole_question(
+  vectors: [List<F64>],
+  target: [F64],
+  weights: [F64],
+  bounds: [Bounds],
+) -> Question {
+  places = length_places(vectors, target)
+  Question.of(
+    vectors.map(vector => scaled(vector, places)),
+    scaled(target, places),
+    scaled(weights, most_places(weights)),
+    bounds,
+  )
+}
+
+// It's the exact fit, with each distance and the margin divided by 10^places and rounded once.
+pub spec fn is_in_floats(fit: Fit<F64>, exact: Fit<Integer>, places: Int) -> Bool {
+  fit.answers.size == exact.answers.size
+    and (every i, answer in exact.answers { is_answer_in_floats(fit.answers[i], answer, places) })
+    and (if exact.margin is some(margin) {
+      fit.margin is not none and is_nearest_float(fit.margin, margin, places)
+    } else {
+      fit.margin is none
+    })
+    and if exact.rounded is some(rounded) {
+      is_answer_in_floats(fit.rounded, rounded, places)
+    } else {
+      fit.rounded is none
+    }
+}
+
+// It's none only if the distance is too large for a float.
+pub spec fn is_answer_in_floats(answer: Answer<F64>?, exact: Answer<Integer>, places: Int) -> Bool {
+  real = answer else return is_nearest_float(none, exact.squared_distance, places)
+  real.counts == exact.counts
+    and is_nearest_float(real.squared_distance, exact.squared_distance, places)
+}
+
+pub spec fn overflows_floats(exact: Fit<Integer>, places: Int) -> Bool {
+  (any answer in exact.answers { is_nearest_float(none, answer.squared_distance, places) })
+    or (exact.margin is some(margin) and is_nearest_float(none, margin, places))
+}

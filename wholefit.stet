@@ -12,7 +12,7 @@ part promises, lemmas
 
 import big { Integer }
 import ./core/bounds
-import ./core/decimals
+import ./core/decimals { are_finite, is_nearest_float, most_places, scaled }
 import ./core/error
 import ./core/exact { rows_of, values }
 import ./core/problem { Problem }
@@ -57,26 +57,8 @@ pub fn solve(
 ) -> Fit<Integer> fails Error {
   spec asked = Question.of(vectors, target, weights, bounds)
 
-  claim if succeeds { asked.is_well_formed() and asked.is_independent() }
+  claim if succeeds { is_right(result, asked, keep) }
   claim if fails Error(error) { is_true_reason(error, asked, keep, max_steps) }
-  claim if succeeds {
-    1 <= result.answers.size <= keep and is_distinct(result.answers)
-  }
-
-  claim if succeeds { is_nearest_first(result.answers) and margin_is_right(result) }
-  claim if succeeds {
-    are_nearest(counts_in(result.answers), asked, keep) and has_true_margin(result, asked)
-  }
-
-  claim if succeeds { beats_rounding(result, asked) }
-  claim if succeeds {
-    every answer in result.answers { is_exact(answer, asked) }
-  }
-
-  claim if succeeds and result.rounded is some(rounded) {
-    is_exact(rounded, asked)
-      and result.answers[0].squared_distance.value() <= rounded.squared_distance.value()
-  }
 
   problem = Problem.new(vectors.map(vector => widen(vector)), widen(target), widen(weights), bounds)
   prove problem.question() == asked
@@ -94,6 +76,29 @@ pub fn solve_real(
   keep: Int = 2,
   max_steps: Int? = none,
 ) -> Fit<F64> fails Error {
+  spec asked = whole_question(vectors, target, weights, bounds)
+  spec distance_places = 2 * length_places(vectors, target) + most_places(weights)
+  spec all_finite = are_finite(target)
+    and are_finite(weights)
+    and every vector in vectors { are_finite(vector) }
+
+  claim if succeeds {
+    any exact: Fit<Integer> {
+      is_right(exact, asked, keep) and is_in_floats(result, exact, distance_places)
+    }
+  }
+
+  claim all_finite == not fails :not_finite
+  claim if all_finite and fails Error(error) {
+    if error is :distance_too_large {
+      any exact: Fit<Integer> {
+        is_right(exact, asked, keep) and overflows_floats(exact, distance_places)
+      }
+    } else {
+      is_true_reason(error, asked, keep, max_steps)
+    }
+  }
+
   claim if succeeds {
     1 <= result.answers.size <= keep and is_distinct(result.answers)
   }
@@ -103,7 +108,13 @@ pub fn solve_real(
   }
 
   var places = decimals.places_needed(target)
-  for vector in vectors { places = max(places, decimals.places_needed(vector)) }
+  for at, vector in vectors {
+    invariant places == length_places(vectors[..at], target)
+    invariant every done in vectors[..at] { are_finite(done) }
+
+    places = max(places, decimals.places_needed(vector))
+  }
+
   weight_places = decimals.places_needed(weights)
 
   problem = Problem.new(
@@ -113,6 +124,7 @@ pub fn solve_real(
     bounds,
   )
 
+  prove problem.question() == asked
   real_fit(fit_of(problem, keep, max_steps), 2 * places + weight_places)
 }
 
@@ -123,27 +135,8 @@ fn widen(numbers: [Int]) -> List<Integer> {
 }
 
 fn fit_of(problem: Problem, keep: Int, max_steps: Int?) -> Fit<Integer> fails Error {
+  claim if succeeds { is_right(result, problem.question(), keep) }
   claim if fails Error(error) { is_true_reason(error, problem.question(), keep, max_steps) }
-  claim if succeeds { problem.question().is_independent() }
-  claim if succeeds {
-    1 <= result.answers.size <= keep and is_distinct(result.answers)
-  }
-
-  claim if succeeds { is_nearest_first(result.answers) and margin_is_right(result) }
-  claim if succeeds {
-    are_nearest(counts_in(result.answers), problem.question(), keep)
-      and has_true_margin(result, problem.question())
-  }
-
-  claim if succeeds { beats_rounding(result, problem.question()) }
-  claim if succeeds {
-    every answer in result.answers { is_exact(answer, problem.question()) }
-  }
-
-  claim if succeeds and result.rounded is some(rounded) {
-    is_exact(rounded, problem.question())
-      and result.answers[0].squared_distance.value() <= rounded.squared_distance.value()
-  }
 
   if keep < 1 { fail :nothing_to_keep }
 
@@ -186,9 +179,10 @@ fn answer_of(entry: Entry) -> Answer<Integer>? {
 
 // Divides every distance by 10^places.
 fn real_fit(fit: Fit<Integer>, places: Size) -> Fit<F64> fails Error {
-  claim if succeeds { result.answers.size == fit.answers.size }
   claim if succeeds {
-    every i, answer in result.answers { answer.counts == fit.answers[i].counts }
+    is_in_floats(result, fit, places)
+  } else {
+    fails :distance_too_large and overflows_floats(fit, places)
   }
 
   var answers = List<Answer<F64>>()
@@ -206,6 +200,8 @@ fn real_fit(fit: Fit<Integer>, places: Size) -> Fit<F64> fails Error {
 }
 
 fn real_answer(answer: Answer<Integer>, places: Size) -> Answer<F64>? {
+  claim is_answer_in_floats(result, answer, places)
+
   Answer {
     counts: answer.counts,
     squared_distance: try decimals.unshifted(answer.squared_distance, places),

@@ -6,11 +6,20 @@
 
 import big { Integer }
 import ./error { Error }
+import ./exact { values }
 
 // The fewest decimal places that can hold all of these numbers.
 pub fn places_needed(numbers: [F64]) -> Size fails Error {
+  claim if are_finite(numbers) {
+    succeeds and result == most_places(numbers)
+  } else {
+    fails :not_finite
+  }
+
   var places = 0
-  for number in numbers {
+  for at, number in numbers {
+    invariant are_finite(numbers[..at]) and places == most_places(numbers[..at])
+
     (_, exponent) = number.decimal_digits() else fail :not_finite
     places = max(places, -exponent)
   }
@@ -18,21 +27,77 @@ pub fn places_needed(numbers: [F64]) -> Size fails Error {
   places
 }
 
-// Multiplies each number by 10^places. `places` is at least `places_needed(numbers)`.
+// Multiplies each number by 10^places.
 pub fn shifted(numbers: [F64], places: Size) -> List<Integer> {
-  numbers.map(number => {
-    (digits, exponent) = number.decimal_digits() else panic("places_needed refuses this number")
-    if exponent < 0 { return power_of_ten(places + exponent).mul_int(digits) }
+  proved require places >= most_places(numbers)
+  claim values(result) == scaled(numbers, places)
 
-    // A large whole number prints with its last digits rounded, so take its exact value.
-    whole = Integer.from_float(number) else panic("places_needed refuses this number")
-    whole.mul(power_of_ten(places))
-  })
+  numbers.map(number => shifted_number(number, places))
+}
+
+fn shifted_number(number: F64, places: Size) -> Integer {
+  claim result.value() == scaled_number(number, places)
+
+  (digits, exponent) = number.decimal_digits() else panic("places_needed refuses this number")
+  if exponent < 0 { return power_of_ten(places + exponent).mul_int(digits) }
+
+  // A large whole number prints with its last digits rounded, so take its exact value.
+  whole = Integer.from_float(number) else panic("places_needed refuses this number")
+  whole.mul(power_of_ten(places))
 }
 
 // Divides by 10^places, and rounds once. Returns none if that's too large for a float.
 pub fn unshifted(number: Integer, places: Size) -> F64? {
+  claim is_nearest_float(result, number, places)
+
   number.divide_to_float(power_of_ten(places))
 }
 
-fn power_of_ten(exponent: Size) -> Integer { Integer.from_int(10).pow(exponent) }
+fn power_of_ten(exponent: Size) -> Integer {
+  claim result.value() == big.power(10, exponent)
+
+  Integer.from_int(10).pow(exponent)
+}
+
+// The claims above are written in terms of these definitions.
+
+// Only infinities and NaN have no digits.
+pub spec fn are_finite(numbers: [F64]) -> Bool {
+  every number in numbers { number.decimal_digits() is not none }
+}
+
+pub spec fn places_in(number: F64) -> Int {
+  claim 0 <= result <= 400
+
+  (_, exponent) = number.decimal_digits() else return 0
+  max(-exponent, 0)
+}
+
+pub spec fn most_places(numbers: [F64]) -> Int {
+  claim 0 <= result <= 400 and every number in numbers { places_in(number) <= result }
+
+  last = numbers.last() else return 0
+  max(most_places(numbers[..numbers.size - 1]), places_in(last))
+}
+
+// Each number times 10^places.
+pub spec fn scaled(numbers: [F64], places: Int) -> List<Int> {
+  numbers.map(number => scaled_number(number, places))
+}
+
+pub spec fn scaled_number(number: F64, places: Int) -> Int {
+  (digits, exponent) = number.decimal_digits() else return 0
+  if exponent < 0 { return digits * big.power(10, places + exponent) }
+
+  whole = Integer.from_float(number) else return 0
+  whole.value() * big.power(10, places)
+}
+
+// This is the number over 10^places, as the big package rounds it, or none if that's too large.
+pub spec fn is_nearest_float(float: F64?, number: Integer, places: Int) -> Bool {
+  opaque
+
+  any divisor: Integer {
+    divisor.value() == big.power(10, places) and identical(float, number.divide_to_float(divisor))
+  }
+}
