@@ -11,12 +11,18 @@ import ./real_counts { RealCounts }
 // The squared distance is `leftover` over the counts' denominator.
 pub data Relaxation { counts: RealCounts, leftover: Integer }
 
-// Guesses which counts are pinned to a bound, solves for the others, and corrects the guess. The
-// vectors have to be independent.
+// The vectors have to be independent.
 pub fn Relaxation.new(gram: Gram, bounds: [Bounds]) -> Relaxation {
+  unbounded = solve_with(gram, List<Integer?>.filled(bounds.size, none))
+  unbounded.within(gram, bounds)
+}
+
+// Starts from the best counts with no bounds. It guesses which are pinned to a bound, solves for
+// the others, and corrects the guess.
+pub fn Relaxation.within(take self, gram: Gram, bounds: [Bounds]) -> Relaxation {
+  var guess = self
   var pins = List<Integer?>.filled(bounds.size, none), fewest_wrong = Int.max_value()
   loop {
-    guess = solve_with(gram, pins)
     better = List.filled_by(pins.size, i => better_pin(gram, guess.counts, i, pins[i], bounds[i]))
     wrong = List.filled_by(pins.size, i => i).filter(i => better[i] != pins[i])
     first_wrong = wrong.first() else return guess
@@ -29,6 +35,8 @@ pub fn Relaxation.new(gram: Gram, bounds: [Bounds]) -> Relaxation {
     } else {
       pins[first_wrong] = better[first_wrong]
     }
+
+    guess = solve_with(gram, pins)
   }
 }
 

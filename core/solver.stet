@@ -3,6 +3,7 @@
 // put back if an answer breaks them. The nearest combinations under looser bounds are also the
 // nearest under the real ones, so long as they all keep to the real ones.
 
+import big { Integer }
 import ./basis { Basis }
 import ./bounds { Bounds }
 import ./exact { values }
@@ -39,7 +40,8 @@ pub fn nearest(problem: Problem, capacity: Int, max_steps: Int? = none) -> Short
 
   // With less room than the capacity, leaving out a bound could turn a few combinations into a
   // great many.
-  var bounds = tight_bounds(gram, problem.bounds, max(least_room, capacity))
+  best = Relaxation { counts: real, leftover: basis.leftover }.within(gram, problem.bounds)
+  var bounds = tight_bounds(best.counts.rounded(), problem.bounds, max(least_room, capacity))
   var steps = Steps.new(max_steps)
   loop {
     invariant bounds.size == problem.bounds.size and steps.limit == max_steps
@@ -59,11 +61,10 @@ pub fn nearest(problem: Problem, capacity: Int, max_steps: Int? = none) -> Short
 }
 
 // Opens the bounds that leave this much room on both sides of the best real count.
-fn tight_bounds(gram: Gram, bounds: [Bounds], room: Int) -> List<Bounds> {
+fn tight_bounds(best: [Integer], bounds: [Bounds], room: Int) -> List<Bounds> {
   claim result.size == bounds.size
     and every i, range in result { range == bounds[i] or range == Bounds {} }
 
-  best = Relaxation.new(gram, bounds).counts.rounded()
   List.filled_by(bounds.size, i => {
     is_roomy = bounds[i].has(best[i].sub_int(room)) and bounds[i].has(best[i].add_int(room))
     if is_roomy { Bounds {} } else { bounds[i] }
