@@ -88,6 +88,23 @@ test "results that don't fit their types are refused" {
   expect solve_real([[1e200]], [0.0], keep: 1) fails :distance_too_large
 }
 
+test "a rounded answer that's too large for its types is left out, and the winner isn't" {
+  bounds = [Bounds {}, Bounds { low: 0, high: 0 }]
+  large_count = solve_real([[-1.0, 0.0], [1e19, 1.0]], [0.0, 4.0], bounds: bounds)
+  expect large_count.best().counts == [0, 0] and large_count.rounded is none
+
+  // Rounding takes four of the first vector, to cancel four of the second that it may not have.
+  large_distance = solve_real([[-1e154, 0.0], [1e154, 1.0]], [0.0, 4.0], bounds: bounds)
+  expect large_distance.best().counts == [0, 0] and large_distance.rounded is none
+}
+
+test "a refusal's message names the part that's at fault" {
+  expect "{Error.dependent(2)}".starts_with("vector 2 is zero or a combination")
+  expect "{Error.wrong_vector_size(1)}".starts_with("vector 1 isn't the same size")
+  expect "{Error.negative_weight(3)}" == "weight 3 is negative"
+  expect "{Error.empty_bounds(0)}".contains("count 0")
+}
+
 test "a search that's cut short fails, and one that isn't gives the full answer" (max_steps: i8) {
   fit = solve(skewed, [12, 10], keep: 5, max_steps: max_steps) catch e {
     expect e is :out_of_steps and max_steps < 20

@@ -2,6 +2,8 @@ type Small = Int where -20 <= it <= 20
 type Denominator = Int where 1 <= it <= 4
 
 fn walk_from(numerator: Int, denominator: Int, bounds: Bounds) -> Outward {
+  require denominator > 0, not bounds.is_empty()
+
   Outward.new(Integer.from_int(numerator), Integer.from_int(denominator), bounds)
 }
 

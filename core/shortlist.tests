@@ -5,7 +5,7 @@ type Count = Int where -6 <= it <= 6
 type Capacity = Int where 1 <= it <= 5
 
 // Steps of 2 toward a target of 1, so that the counts 0 and 1 tie, as do -1 and 2.
-fn shortlist_of(capacity: Int) -> Shortlist {
+fn shortlist_of(capacity: Capacity) -> Shortlist {
   Shortlist.new(problem_of([[2]], [1], bounds: [Bounds { low: -4, high: 4 }]), capacity, whole([3]))
 }
 

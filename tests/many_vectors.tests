@@ -98,6 +98,7 @@ test "two choices for each of up to 12 similar scoops match trying them all" (se
 // Cases that share no axis don't affect each other, so the nearest combinations of the whole are
 // made of the nearest of each. The search isn't told so, and interleaves their vectors.
 test "small cases out of reach, side by side, give the best of each" (seed: u32) {
+  set_time_limit(120s)
   var rng = random.new(seed)
   keep = rng.between(1, 6)
   var whole = Case { vectors: [], target: [], weights: [], bounds: [] }

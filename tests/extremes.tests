@@ -1,0 +1,71 @@
+// The proofs only cover calls that return or fail, and they rest on checks that panic. So these
+// tests look for a panic or a hang, with numbers from the whole range of their types.
+
+import wholefit { Bounds }
+
+type Keep = Int where 1 <= it <= 4
+type UpToThree = Int where 0 <= it <= 3
+
+fn bounds_of(ends: [(Int?, Int?)]) -> List<Bounds> {
+  ends.map(((a, b)) => if a is some(low) and b is some(high) and low > high {
+    Bounds { low: high, high: low }
+  } else {
+    Bounds { low: a, high: b }
+  })
+}
+
+test "any Ints get an answer, or a reason that a sound problem can have" (
+  size: UpToThree,
+  columns: [[Int; 3]; 3],
+  target: [Int; 3],
+  weights: [u32; 3],
+  ends: [(Int?, Int?); 3],
+  keep: Keep,
+) {
+  fit = wholefit.solve(
+    columns[..size].map(column => copy column[..]),
+    target,
+    weights.map(weight => Int(weight)),
+    bounds_of(ends[..size]),
+    keep,
+    max_steps: 500,
+  ) catch e {
+    expect e is :dependent(_) | :count_too_large | :out_of_steps
+    return
+  }
+
+  expect fit.best().counts.size == size
+}
+
+// The big package makes no claim about how it rounds to a float, so nothing proves this order.
+test "any floats get distances that are in order, and no worse than rounding's" (
+  size: UpToThree,
+  columns: [[F64; 3]; 3],
+  target: [F64; 3],
+  weights: [F64; 3],
+  ends: [(Int?, Int?); 3],
+  keep: Keep,
+) {
+  fit = wholefit.solve_real(
+    columns[..size].map(column => column.map(x => finite(x))),
+    target.map(x => finite(x)),
+    weights.map(weight => finite(weight).abs()),
+    bounds_of(ends[..size]),
+    keep,
+    max_steps: 100,
+  ) catch e {
+    expect e is :dependent(_) | :count_too_large | :distance_too_large | :out_of_steps
+    return
+  }
+
+  distances = fit.answers.map(answer => answer.squared_distance)
+  expect distances.all(distance => distance.is_finite() and distance >= 0.0)
+  expect distances.is_sorted()
+  if fit.margin is some(margin) { expect margin.is_finite() and margin >= 0.0 }
+  if fit.rounded is some(rounded) { expect distances[0] <= rounded.squared_distance }
+}
+
+// Infinities and NaN are refused before any work is done, which wholefit.tests covers.
+fn finite(number: F64) -> F64 {
+  if number.is_finite() { number } else { 1.0 }
+}
