@@ -22,14 +22,11 @@ proof fn first_are_nearest(shortlist: Shortlist, keep: Int) {
 
   claim are_nearest(listed, asked, keep)
 
-  prove every i, counts in listed { counts == values(shortlist.entries[i].counts) }
   prove every rival: Combination {
     if asked.allows(rival.counts) and not listed.has(rival.counts) {
       listed.size == keep and asked.prefers(listed[keep - 1], rival.counts)
     }
   } by {
-    prove shortlist.settles(rival.counts)
-    prove every i in 0..listed.size { listed[i] != rival.counts }
     question.ties_are_transitive(
       listed[listed.size - 1],
       values(shortlist.entries[shortlist.entries.size - 1].counts),

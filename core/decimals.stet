@@ -17,9 +17,7 @@ pub fn places_needed(numbers: [F64]) -> Size fails Error {
   }
 
   var places = 0
-  for at, number in numbers {
-    invariant are_finite(numbers[..at]) and places == most_places(numbers[..at])
-
+  for number in numbers {
     (_, exponent) = number.decimal_digits() else fail :not_finite
     places = max(places, -exponent)
   }

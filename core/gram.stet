@@ -28,7 +28,6 @@ pub fn Gram.of(problem: Problem) -> Gram {
   products = weighted.map(a => rows.map(b => exact.dot(a, b)))
 
   spec asked = problem.question()
-  prove rows_of(rows) == asked.vectors + [asked.target]
   prove every i, a in rows {
     every j, b in rows {
       products[i][j].value() == form(diagonal(asked.weights), values(a), values(b))
@@ -94,8 +93,6 @@ fn Gram.of_combinations(self, rows: [List<Integer>]) -> Gram {
     }
   } by {
     linear.symmetric_rows(@matrix(), values(b))
-    prove values(against_each[j]) == applied(@matrix(), values(b))
-    prove products[i][j].value() == linear.dot(values(a), values(against_each[j]), @products.size)
   }
 
   proof linear.products_are_sound(rows_of(products), @matrix(), rows_of(rows))
@@ -133,10 +130,6 @@ pub fn Gram.floor_at(self, real: RealCounts, bounds: [Bounds]) -> Floor? {
 
   slopes = @slopes(real)
   for i, range in bounds {
-    invariant every done in 0..i {
-      is_stuck(real.fractions(), done, bounds[done], slopes[done].value())
-    }
-
     slope = exact.sign(slopes[i])
     if slope == 0 { continue }
 
@@ -169,10 +162,6 @@ pub fn Gram.shows_dependent(self, counts: [Integer], at: Int) -> Bool {
   }
 
   length = @scaled_distance_of(RealCounts { numerators: counts, denominator: exact.zero() })
-
-  spec idle = Combination { counts: values(counts) }
-  spec real = Fractions { numerators: idle.counts, denominator: 0 }
-  prove length.value() == @scaled_distance(real.numerators, real.denominator)
   length.is_zero() and not counts[at].is_zero()
 }
 

@@ -111,11 +111,6 @@ pub proof fn dot_of_combined(
 pub proof fn zeros_combine_to_zero(rows: [List<Int>], counts: [Int], size: Int) {
   require is_zero(counts)
   claim is_zero(combined(rows, counts, size))
-
-  prove every axis in 0..size { coordinate(rows, counts, axis) == 0 } by {
-    prove every k in 0..rows.size { item(counts, k) == 0 }
-    sum_bounds(range_list(0, rows.size), k => item(counts, k) * item(rows[k], axis), 0, 0)
-  }
 }
 
 pub proof fn form_commutes(matrix: [List<Int>], x: [Int], y: [Int]) {
@@ -124,7 +119,6 @@ pub proof fn form_commutes(matrix: [List<Int>], x: [Int], y: [Int]) {
 
   symmetric_rows(matrix, x)
   dot_of_combined(matrix, x, y, applied(matrix, y), matrix.size)
-  dot_commutes(y, applied(matrix, x), matrix.size)
 }
 
 pub proof fn symmetric_rows(matrix: [List<Int>], x: [Int]) {
@@ -148,13 +142,10 @@ pub proof fn form_of_products(
 
   spec other = combined(rows, y, matrix.size)
   prove every i, a in rows { item(applied(products, y), i) == form(matrix, a, other) } by {
-    prove every j, b in rows { item(products[i], j) == form(matrix, b, a) } by {
-      form_commutes(matrix, a, b)
-    }
+    prove every j, b in rows { item(products[i], j) == form(matrix, b, a) }
 
     dot_of_combined(rows, y, applied(matrix, a), products[i], matrix.size)
     form_commutes(matrix, a, other)
-    dot_commutes(y, products[i], rows.size)
   }
 
   dot_of_combined(rows, x, applied(matrix, other), applied(products, y), matrix.size)
@@ -173,16 +164,12 @@ pub proof fn products_are_sound(products: [List<Int>], matrix: [List<Int>], rows
 
   prove every x: Combination { form(products, x.counts, x.counts) >= 0 } by {
     form_of_products(products, matrix, rows, x.counts, x.counts)
-    never_negative(matrix, combined(rows, x.counts, matrix.size))
   }
 }
 
 pub proof fn never_negative(matrix: [List<Int>], x: [Int]) {
   require is_semidefinite(matrix)
   claim form(matrix, x, x) >= 0
-
-  spec named = Combination { counts: x }
-  prove form(matrix, named.counts, named.counts) >= 0
 }
 
 // The inner products of the axes themselves.
@@ -212,11 +199,7 @@ pub proof fn form_of_diagonal(weights: [Int], x: [Int], y: [Int]) {
   claim form(diagonal(weights), x, y)
     == range_list(0, weights.size).sum(i => weights[i] * (item(x, i) * item(y, i)))
 
-  prove every i, row in diagonal(weights) {
-    dot(row, y, weights.size) == weights[i] * item(y, i)
-  } by {
-    dot_with_one_term(row, y, weights.size, i)
-  }
+  prove every i, row in diagonal(weights) { dot(row, y, weights.size) == weights[i] * item(y, i) }
 }
 
 pub proof fn diagonal_is_sound(weights: [Int]) {
@@ -247,6 +230,8 @@ pub proof fn no_lower_than_start(
 
   spec way =
     range_list(0, matrix.size).map(i => start_scale * item(end, i) - end_scale * item(start, i))
+
+  // The rise is twice the slope along the way, plus the way's own squared length.
   never_negative(matrix, way)
   prove form(matrix, way, start) >= 0 by {
     prove every i in 0..matrix.size { item(way, i) * item(applied(matrix, start), i) >= 0 }

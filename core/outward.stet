@@ -116,6 +116,4 @@ pub proof fn Outward.nearer_misses_less(self, numerator: Int, denominator: Int, 
     <= (b * denominator - numerator) * (b * denominator - numerator)
 
   prove (b - a) * ((a + b) * denominator - 2 * numerator) >= 0
-
-  mul_nonnegative((b - a) * ((a + b) * denominator - 2 * numerator), denominator)
 }

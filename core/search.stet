@@ -128,10 +128,6 @@ fn Search.explore_quickly(
   spec branch = @branch(open)
   if open == 0 {
     shortlist.offer(levels.recipes.given_counts(@counts))
-    prove every way: Combination {
-      if levels.leads_to(branch, way.counts) { way.counts == branch.counts }
-    }
-
     return true
   }
 

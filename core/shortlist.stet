@@ -119,11 +119,7 @@ fn Entry.compare(self, other: Entry) -> Int {
   if by_distance != 0 { return by_distance }
 
   for at, count in @counts {
-    invariant every i in 0..at { item(values(@counts), i) == item(values(other.counts), i) }
-
     by_count = count.compare(other.counts[at])
-    prove item(values(@counts), at) == count.value()
-    prove item(values(other.counts), at) == other.counts[at].value()
     if by_count != 0 { return by_count }
   }
 

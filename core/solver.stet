@@ -44,7 +44,7 @@ pub fn nearest(problem: Problem, capacity: Int, max_steps: Int? = none) -> Short
   var bounds = tight_bounds(best.counts.rounded(), problem.bounds, max(least_room, capacity))
   var steps = Steps.new(max_steps)
   loop {
-    invariant bounds.size == problem.bounds.size and steps.limit == max_steps
+    // Bounds are only ever left out, so no allowed combination is hidden from the search.
     invariant every i, range in bounds { range == problem.bounds[i] or range == Bounds {} }
 
     looser = problem.with_bounds(bounds)

@@ -24,7 +24,6 @@ proof fn products_measure(products: [List<Int>], asked: Question) {
   }
 
   linear.diagonal_is_sound(asked.weights)
-  linear.products_are_sound(products, diagonal(asked.weights), asked.vectors + [asked.target])
 }
 
 proof fn same_distance(products: [List<Int>], asked: Question, counts: [Int], scale: Int) {
@@ -39,7 +38,6 @@ proof fn same_distance(products: [List<Int>], asked: Question, counts: [Int], sc
     spec rows = asked.vectors + [asked.target]
     spec point = lifted(counts, scale)
     spec miss = combined(rows, point, asked.target.size)
-    linear.diagonal_is_sound(asked.weights)
     linear.form_of_products(products, diagonal(asked.weights), rows, point, point)
     linear.form_of_diagonal(asked.weights, miss, miss)
     prove every axis in 0..asked.target.size {
@@ -103,10 +101,6 @@ proof fn stuck_is_floor(gram: Gram, real: Fractions, bounds: [Bounds], sign: Int
 
   claim gram.scaled_distance(real.numerators, real.denominator)
     <= gram.scaled_distance(counts, 1) * (real.denominator * real.denominator)
-
-  prove every i, count in counts {
-    slopes[i] * (count * real.denominator - real.numerators[i]) >= 0
-  }
 
   linear.no_lower_than_start(gram.matrix(), start, real.denominator, lifted(counts, 1), 1)
 }

@@ -20,8 +20,6 @@ proof fn units_reach(rows: [List<Int>], origins: [Int], given: Combination) {
       _ => 0,
     )
   }
-
-  prove is_way(rows, origins, [], given.counts, given.counts)
 }
 
 proof fn swap_reaches(
@@ -50,7 +48,6 @@ proof fn swap_reaches(
     }
 
     same_point(rows, way.counts, new_rows, next.counts, a, b)
-    prove is_way(new_rows, new_origins, mixed, next.counts, given)
   }
 }
 
@@ -83,7 +80,6 @@ proof fn sum_reaches(
     }
 
     same_point(rows, way.counts, new_rows, next.counts, level, source)
-    prove is_way(new_rows, origins, mixed + [origins[source]], next.counts, given)
   }
 }
 

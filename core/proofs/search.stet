@@ -93,26 +93,6 @@ proof fn Levels.begins(self, gram: Gram, asked: Question, counts: [Int]) {
   } by {
     @triangle.spent_at_top(way.counts, 1)
   }
-
-  prove every way: Combination {
-    if way.counts.size == counts.size {
-      @triangle.gram.scaled_distance(way.counts, 1) == asked.distance(@recipes.given(way.counts))
-    }
-  } by {
-    @same_distance(gram, asked, way.counts, 1)
-  }
-}
-
-proof fn Levels.same_distance(self, gram: Gram, asked: Question, way: [Int], scale: Int) {
-  require gram.measures(asked), gram.size() == @bounds.size, way.size == @bounds.size
-  require @triangle.gram.recombines(gram, exact.rows_of(@recipes.rows))
-  claim @triangle.gram.scaled_distance(way, scale)
-    == asked.scaled_distance(@recipes.given(way), scale)
-
-  spec before = question.Fractions { numerators: way, denominator: scale }
-  spec after = question.Fractions { numerators: @recipes.given(way), denominator: scale }
-  prove @triangle.gram.scaled_distance(before.numerators, before.denominator)
-    == gram.scaled_distance(after.numerators, after.denominator)
 }
 
 // Some way makes any counts at all, so the given vectors are as independent as the levels' are.
@@ -124,11 +104,9 @@ proof fn Levels.show_independent(self, gram: Gram, asked: Question) {
   prove every idle: Combination {
     if asked.is_idle(idle.counts) { linear.is_zero(idle.counts) }
   } by {
-    prove @recipes.reaches(idle.counts)
     prove every way: Combination {
       if @recipes.makes(way.counts, idle.counts) { linear.is_zero(idle.counts) }
     } by {
-      @same_distance(gram, asked, way.counts, 0)
       @triangle.only_zeros_are_idle(way.counts)
       linear.zeros_combine_to_zero(exact.rows_of(@recipes.rows), way.counts, @bounds.size)
     }
@@ -213,15 +191,10 @@ proof fn Levels.farther_is_worse(
   claim @triangle.volume(level) > 0
     and spent_below <= asked.distance(@recipes.given(way)) * @triangle.volume(level)
 
-  spec named = Combination { counts: way }
-  prove @triangle.spent(level + 1, named.counts) == spent
-    and @triangle.center_for(level, named.counts) == center
   @triangle.spent_grows(level, way)
   @triangle.spent_is_floor(level, way)
-  @triangle.spent_is_floor(level + 1, way)
   if way[level] != count { walk.nearer_misses_less(center, volume, count, way[level]) }
   prove spent_below * volume <= @triangle.spent(level, way) * volume
-  prove spent_below <= @triangle.spent(level, way)
 }
 
 proof fn Levels.uphill_in_fractions(

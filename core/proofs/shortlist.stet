@@ -2,8 +2,6 @@ part of shortlist
 
 proof fn ahead_is_transitive(a: Entry, b: Entry, c: Entry) {
   claim if a.is_ahead_of(b) and b.is_ahead_of(c) { a.is_ahead_of(c) }
-
-  ties_are_transitive(values(a.counts), values(b.counts), values(c.counts))
 }
 
 // An entry only falls off the list when it's behind all that stay on it.
@@ -28,11 +26,6 @@ proof fn insertion_settles(
   require before.settles(rival) or rival == values(offered.counts)
 
   claim after.settles(rival)
-
-  prove values(all[at].counts) == values(offered.counts)
-  prove every i, entry in before.entries {
-    all[if i < at { i } else { i + 1 }] == entry
-  }
 
   if before.entries.size == before.capacity {
     spec last = all[before.capacity - 1]

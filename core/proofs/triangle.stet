@@ -137,7 +137,6 @@ proof fn step_takes_a_square(
   linear.dot_is_linear(scaled, below, applied(after.matrix, x), along, column, x, size)
   linear.dot_is_linear(scaled, volume, applied(before.matrix, x), 0, [], x, size)
   linear.dot_commutes(x, applied(after.matrix, x), size)
-  linear.dot_commutes(x, applied(before.matrix, x), size)
 }
 
 // What's spent grows by one square from each level to the next one down.
@@ -172,11 +171,7 @@ proof fn dot_from(column: [Int], x: [Int], level: Int, size: Int) {
       + range_list(level + 1, size).sum(i => item(column, i) * item(x, i))
   decreases size
 
-  if size > level + 1 {
-    dot_from(column, x, level, size - 1)
-  } else {
-    linear.dot_with_one_term(column, x, size, level)
-  }
+  if size > level + 1 { dot_from(column, x, level, size - 1) }
 }
 
 // With every level open, only the leftover is spent.
