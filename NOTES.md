@@ -19,8 +19,6 @@
 7. A problem that makes no sense is refused with the reason, and never gets a made-up answer.
 
 ## Other rules
-- Combinations that tie are listed by the first count that differs, the lower first. That also
-  decides which of them are kept.
 - The simply rounded answer takes a half away from zero.
 - Independence is judged on the coordinates whose weight isn't 0.
 - With no vectors, the one answer is the empty combination.

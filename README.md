@@ -58,26 +58,53 @@ On the signal, positioning and dosing problems in bench/main.stet, 8 vectors tak
 and 24 take about a tenth of a second. But the worst case grows exponentially with the number of
 vectors. Nearly parallel vectors that all have bounds can be slow from about five on, so set
 `max_steps` for problems that you don't control. It limits the search, and not the orthogonalizing,
-so limit their size too. Time also grows with the square of a large `keep`: 10,000 takes a second.
+so limit their size too. Time also grows with the square of a large `keep`: 10,000 takes about
+a tenth of a second.
 
 ## What's proved
-Whenever `solve` returns:
-- It gives from one to `keep` answers, and every count is within its bounds.
-- Each squared distance is exactly that of its counts, for the vectors, target and weights given.
-- The answers are distinct, and come nearest first.
-- The winner is no farther away than `rounded`, when that's there. It's within the bounds too, and
-  its distance is exact.
-- The margin is never negative. With two or more answers, it's the gap between the first two.
+The proofs cover any number of vectors and numbers of any size, for every call that returns or
+fails. promises.stet and core/question.stet have the exact terms.
 
-`solve` refuses mismatched sizes, negative weights, empty bounds and a `keep` below 1. Otherwise it
-can fail only with `:dependent`, `:count_too_large` or `:out_of_steps`. For `solve_real`, it's proved
-that there are from one to `keep` answers, which are distinct and within the bounds.
+When `solve` returns:
+- The answers are the `keep` nearest combinations that the bounds allow, or all of them if that's
+  fewer. No closer one is missed.
+- Every count is within its bounds, and each squared distance is exactly that of its counts.
+- The answers are distinct and come nearest first. Ties go by the first count that differs, the
+  lower first, which also decides which of them are kept.
+- The margin is the gap to the nearest other allowed combination, even if `keep` is 1. It's none
+  only if there's no other.
+- `rounded` is the real answer, rounded and clamped to the bounds, with its exact distance. It's none
+  only if a count doesn't fit in an Int. Either way, the winner is no farther away.
+- The problem was well formed, and its vectors were independent.
+
+When it fails, the reason is true:
+- A size, weight or bound that it names really is at fault, and so is a `keep` that it refuses.
+- The vector that `:dependent` names is zero or a combination of the others, where there's weight.
+- `:count_too_large` means that one of the `keep` nearest has a count that doesn't fit in an Int.
+- `:out_of_steps` is only given if you set `max_steps`.
+
+`solve_real` keeps all of that for the same problem with its decimal points moved, and then divides
+each distance and the margin by the right power of ten. It also leaves out a `rounded` whose
+distance is too large for a float. It fails with `:not_finite` just when a number has no decimal
+digits, and with `:distance_too_large` only if an answer's distance or the margin doesn't fit. The
+proof stops at three library calls, which it takes on trust: `F64.decimal_digits` and
+`Integer.from_float` to read a float, and `Integer.divide_to_float` to make one.
+
+## What's checked as it runs
+The proofs rest on these checks, which are made on every call that needs them. If one failed, the
+call would panic and not give a wrong answer.
+- The real answer is the closest point, and so is each best real point that drops a branch.
+- A vector that's about to be called dependent can be canceled by the others.
+- The divisions that split a distance into squares leave no remainder, and no volume is 0.
+- Indexes are in range.
 
 ## What's only tested
-These are compared with trying every combination, on small random problems (tests/):
-- No closer combination is missed, and there are as many answers as `keep` and the bounds allow.
-- `rounded` really is the rounded real answer, and the margin is right when `keep` is 1.
-- Vectors are refused as dependent exactly when they are.
+- That a call ends, and that those checks never fail. The tests in tests/ compare the answers with
+  trying every combination for up to 12 vectors, and with a plain decoder for 8 to 24. They also
+  try Ints and floats from their whole range, on up to three vectors.
+- That `max_steps` stops a search, and that a large enough one doesn't.
+- That `solve_real` reads and rounds floats rightly, so that the rounded distances are still in order
+  and no worse than `rounded`'s. It's compared with trying every combination, on decimals of mixed
+  lengths.
 
-The distances, order and margin of `solve_real`, and the other failures, are tested by examples. It
-isn't proved that a call ends, or that it never panics. Indexes are checked as it runs.
+Speed is only measured, by bench/main.stet, apart from a few tests that limit the steps.
