@@ -1,6 +1,7 @@
 // The proofs say nothing of how long a call takes. These tests give problems with few combinations
 // in play but large numbers, and a limit on the steps that doesn't grow with those numbers.
 
+import random { Rng }
 import wholefit { Bounds }
 
 const enough_steps = 200_000
@@ -16,4 +17,27 @@ test "two scoops are quick, even if a weight is huge and its coordinate can't be
   )
 
   expect fit.answers.map(answer => answer.counts) == [[7, 21], [24, 19]]
+}
+
+// From 1 to 10^18, so that one coordinate often matters far more than the rest.
+fn uneven_weights(edit rng: Rng, axes: Size) -> List<Int> {
+  List.filled_by(axes, _ => 10.pow(6 * rng.below(4)))
+}
+
+// No scoop can be taken back out, so a count above 200 would overshoot every ingredient.
+test "counts that can't be negative need no upper bound to be quick" (seed: u32) {
+  var rng = random.new(seed)
+  size = rng.between(2, 3)
+  axes = size + rng.below(2)
+  scoops = List.filled_by(size, _ => List.filled_by(axes, _ => 5 * rng.between(1, 10)))
+  target = List.filled_by(axes, _ => rng.between(300, 900))
+  weights = uneven_weights(edit rng, axes)
+  keep = rng.between(1, 4)
+
+  capped = List.filled(size, Bounds { low: 0, high: 200 })
+  expected = wholefit.solve(scoops, target, weights, capped, keep) catch :dependent(_) { return }
+
+  uncapped = List.filled(size, Bounds { low: 0 })
+  fit = wholefit.solve(scoops, target, weights, uncapped, keep, enough_steps)
+  expect fit.answers == expected.answers and fit.margin == expected.margin
 }
