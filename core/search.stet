@@ -20,16 +20,16 @@ import ./real_counts { RealCounts }
 import ./recipes { Recipes }
 import ./relaxation { Relaxation }
 import ./shortlist { Shortlist }
-import ./steps { Steps }
+import ./steps { Steps, TurnEnded }
 import ./triangle { Triangle, agree_from }
 
-// Offers the shortlist every combination that could earn a place on it. The products and the basis
-// are those of the shortlist's problem.
-pub fn run(gram: Gram, take basis: Basis, edit shortlist: Shortlist, edit steps: Steps) {
+// Offers the shortlist every combination that could earn a place on it, or returns false if its
+// turn ends first. The products and the basis are those of the shortlist's problem.
+pub fn run(gram: Gram, take basis: Basis, edit shortlist: Shortlist, edit steps: Steps) -> Bool {
   proved require gram.measures(shortlist.problem.question())
   proved require basis.size() == gram.size() and basis.recipes.mixed.size == 0
   claim shortlist.follows(old shortlist) and steps.limit == old steps.limit
-  claim if succeeds {
+  claim if succeeds and result {
     shortlist.is_complete() and shortlist.problem.question().is_independent()
   }
 
@@ -46,9 +46,15 @@ pub fn run(gram: Gram, take basis: Basis, edit shortlist: Shortlist, edit steps:
   spec start = values(search.counts)
   proof levels.show_independent(gram, shortlist.problem.question())
   proof levels.begins(gram, shortlist.problem.question(), start)
-  search.explore(levels, basis.size(), levels.triangle.leftover, edit shortlist)
+  spent = levels.triangle.leftover
+  search.explore(levels, basis.size(), spent, edit shortlist) catch TurnEnded {} {
+    steps = search.steps
+    return false
+  }
+
   proof levels.ends(start, shortlist)
   steps = search.steps
+  true
 }
 
 // The problem as the search sees it, with a vector and its bounds for each level.
@@ -73,7 +79,7 @@ fn Search.explore(
   proved require levels.has_spent(@branch(open), spent.value())
   claim @stays_in(old self, open) and shortlist.follows(old shortlist)
   claim if succeeds { levels.is_done((old self).branch(open), shortlist) }
-  claim succeeds or (fails :out_of_steps and @steps.limit is not none)
+  claim succeeds or fails TurnEnded or (fails :out_of_steps and @steps.limit is not none)
 
   spec branch = @branch(open)
   if @explore_quickly(levels, open, spent, @deadline(levels, open), edit shortlist) { return }
@@ -123,7 +129,7 @@ fn Search.explore_quickly(
   proved require levels.has_spent(@branch(open), spent.value())
   claim @stays_in(old self, open) and shortlist.follows(old shortlist)
   claim if succeeds and result { levels.is_done((old self).branch(open), shortlist) }
-  claim succeeds or (fails :out_of_steps and @steps.limit is not none)
+  claim succeeds or fails TurnEnded or (fails :out_of_steps and @steps.limit is not none)
 
   spec branch = @branch(open)
   if open == 0 {

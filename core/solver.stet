@@ -2,6 +2,9 @@
 // answer could still make the search a million times slower. Such bounds are left out at first, and
 // put back if an answer breaks them. The nearest combinations under looser bounds are also the
 // nearest under the real ones, so long as they all keep to the real ones.
+//
+// But a bound that's left out may be all that kept another count from running on and on. There's no
+// telling beforehand, so that search takes turns with a strict one, which keeps every bound.
 
 import big { Integer }
 import ./basis { Basis }
@@ -16,6 +19,11 @@ import ./steps { Steps }
 
 // A bound that's nearer than this to the best real count is likely to matter. Any value is correct.
 const least_room = 8
+
+// The first turn has this many steps, times the square of the number of vectors. A search starts
+// afresh on each turn, so the turns grow fast enough for the wasted ones to cost little in all.
+const first_turn = 256
+const turn_growth = 4
 
 // Returns the nearest `capacity` combinations, or all of them if the bounds allow fewer.
 pub fn nearest(problem: Problem, capacity: Int, max_steps: Int? = none) -> Shortlist {
@@ -42,21 +50,28 @@ pub fn nearest(problem: Problem, capacity: Int, max_steps: Int? = none) -> Short
   // great many.
   best = Relaxation { counts: real, leftover: basis.leftover }.within(gram, problem.bounds)
   var bounds = tight_bounds(best.counts.rounded(), problem.bounds, max(least_room, capacity))
-  var steps = Steps.new(max_steps)
+  var steps = Steps.new(max_steps), turn = first_turn * gram.size() * gram.size()
   loop {
     // Bounds are only ever left out, so no allowed combination is hidden from the search.
     invariant every i, range in bounds { range == problem.bounds[i] or range == Bounds {} }
 
     looser = problem.with_bounds(bounds)
     var found = Shortlist.new(looser, capacity, looser.clamp(rounded))
-    search.run(gram, basis, edit found, edit steps)
+    can_run_on = bounds != problem.bounds and not bounds.all(range => range.is_open())
+    steps.start_turn(if can_run_on { turn } else { none })
+    if search.run(gram, basis, edit found, edit steps) {
+      if broken_bound(problem, found) is some(i) {
+        bounds[i] = problem.bounds[i]
+        continue
+      }
 
-    if broken_bound(problem, found) is some(i) {
-      bounds[i] = problem.bounds[i]
-      continue
+      return found.tightened(problem, problem.clamp(rounded))
     }
 
-    return found.tightened(problem, problem.clamp(rounded))
+    var strict = Shortlist.new(problem, capacity, problem.clamp(rounded))
+    steps.start_turn(turn)
+    if search.run(gram, basis, edit strict, edit steps) { return strict }
+    turn *= turn_growth
   }
 }
 

@@ -2,11 +2,18 @@
 
 import ./error { Error }
 
-pub type Steps { pub readonly taken: Int, pub readonly limit: Int? }
+pub type Steps { pub readonly taken: Int, pub readonly limit: Int?, turn_end: Int? = none }
+
+// One search has used up its turn. Unlike :out_of_steps, this never reaches the caller.
+pub data TurnEnded {}
 
 pub fn Steps.new(limit: Int?) -> Steps { Steps { taken: 0, limit } }
 
-pub fn Steps.advance(edit self) fails Error {
-  if @limit is some(most) and @taken >= most { fail :out_of_steps }
+// Gives the next search this many steps, or all that are left if it's none.
+pub fn Steps.start_turn(edit self, length: Int?) { @turn_end = length.map(steps => @taken + steps) }
+
+pub fn Steps.advance(edit self) fails Error | TurnEnded {
+  if @limit is some(most) and @taken >= most { fail Error.out_of_steps }
+  if @turn_end is some(end) and @taken >= end { fail TurnEnded {} }
   @taken += 1
 }

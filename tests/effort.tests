@@ -41,3 +41,26 @@ test "counts that can't be negative need no upper bound to be quick" (seed: u32)
   fit = wholefit.solve(scoops, target, weights, uncapped, keep, enough_steps)
   expect fit.answers == expected.answers and fit.margin == expected.margin
 }
+
+// There are 2^size nearest corners for the first vectors. The last two are nearly parallel, so the
+// search that keeps their generous bounds gets nowhere, and the other needs more than one turn.
+fn solve_corners(size: Size, max_steps: Int) -> List<Int> {
+  axes = size + 2
+  cube = List.filled_by(size, i => List.filled_by(axes, axis => 2 * Int(axis == i)))
+  zeros = List.filled(size, 0)
+  fit = wholefit.solve(
+    cube + [zeros + [10.pow(9), 1], zeros + [10.pow(9) + 1, 1]],
+    List.filled(size, 1) + [3 * 10.pow(9) + 2, 3],
+    bounds: List.filled(size, Bounds { low: 0, high: 1 })
+      + List.filled(2, Bounds { low: -(10.pow(12)), high: 10.pow(12) }),
+    keep: 1,
+    max_steps: max_steps,
+  )
+
+  fit.best().counts
+}
+
+test "a search that needs several turns still finishes, and max_steps still ends one" {
+  expect solve_corners(12, 400_000) == List.filled(12, 0) + [1, 2]
+  expect solve_corners(20, 300_000) fails :out_of_steps
+}
