@@ -64,3 +64,15 @@ test "a search that needs several turns still finishes, and max_steps still ends
   expect solve_corners(12, 400_000) == List.filled(12, 0) + [1, 2]
   expect solve_corners(20, 300_000) fails :out_of_steps
 }
+
+test "a count that's fixed at 0 is about as quick as leaving its vector out" {
+  large = 10.pow(9)
+  fit = wholefit.solve(
+    [[1, 0, 0], [large, 2, 0], [large, 0, 2]],
+    [large / 2, 1, 1],
+    bounds: [Bounds { low: 0, high: 0 }, Bounds {}, Bounds {}],
+    max_steps: enough_steps,
+  )
+
+  expect fit.answers.map(answer => answer.counts) == [[0, 0, 0], [0, 0, 1]]
+}
