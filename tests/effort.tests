@@ -1,8 +1,9 @@
 // The proofs say nothing of how long a call takes. These tests give problems with few combinations
 // in play but large numbers, and a limit on the steps that doesn't grow with those numbers.
 
+import big { Integer }
 import random { Rng }
-import wholefit { Bounds }
+import wholefit { Answer, Bounds }
 
 const enough_steps = 200_000
 
@@ -75,4 +76,32 @@ test "a count that's fixed at 0 is about as quick as leaving its vector out" {
   )
 
   expect fit.answers.map(answer => answer.counts) == [[0, 0, 0], [0, 0, 1]]
+}
+
+// The first vector is short and has one to three counts. The rest are long, nearly parallel to it,
+// and have no bounds. Each count of the first leaves a problem with no bounds, which is quick.
+test "a few choices of one count are as quick as solving for each of them" (seed: u32) {
+  var rng = random.new(seed)
+  size = rng.between(3, 4)
+  short = List.filled_by(size, _ => rng.between(-5, 5))
+  scale = 10.pow(rng.between(0, 12))
+  long = List.filled_by(size - 1, _ => short.map(x => x * scale + rng.between(-9, 9)))
+  along = rng.between(-3 * scale, 3 * scale)
+  target = short.map(x => x * along + rng.between(-9, 9))
+  (low, high) = (-rng.below(2), rng.below(2))
+
+  bounds = [Bounds { low, high }] + long.map(_ => Bounds {})
+  fit = wholefit.solve([short] + long, target, [], bounds, 1, enough_steps) catch :dependent(_) {
+    return
+  }
+
+  var nearest = List<Answer<Integer>>()
+  for count in low..=high {
+    rest = List.filled_by(size, axis => target[axis] - count * short[axis])
+    best = wholefit.solve(long, rest, keep: 1).best()
+    nearest.push(Answer { ..best, counts: [count] + best.counts })
+  }
+
+  nearest.sort_with((a, b) => a.squared_distance.compare(b.squared_distance) < 0)
+  expect fit.best() == nearest[0]
 }
