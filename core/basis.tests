@@ -48,7 +48,7 @@ test "what the real answer misses by is at right angles to every vector" (
 test "reduction finds the unit vectors that two nearly parallel ones hide" {
   most = Int.max_value()
   var basis = basis_of([[most, most - 1], [most - 1, most - 2]], [0, 0])
-  basis.reduce([Bounds {}, Bounds {}])
+  basis.reduce([Bounds {}, Bounds {}], :shortest_lowest)
   expect basis.volumes == whole([1, 1, 1])
 }
 
@@ -56,12 +56,17 @@ test "reduction keeps the real answer, and the meaning of each bounded count" (
   columns: [[i8; 4]; 4],
   target: [i8; 4],
   is_bounded: [Bool; 4],
+  order: Order,
 ) {
   vectors = columns.map(column => column.map(x => Int(x)))
   var basis = basis_of(vectors, target.map(x => Int(x))) catch _ { return }
   before = basis.real_answer()
-  basis.reduce(is_bounded.map(bounded => if bounded { Bounds { low: 0 } } else { Bounds {} }))
+  bounds = is_bounded.map(bounded => if bounded { Bounds { low: 0 } } else { Bounds {} })
+  basis.reduce(bounds, order)
   expect basis.real_answer() == before
+  if order is :bounded_on_top {
+    expect basis.recipes.origins.map(origin => is_bounded[origin]).is_sorted()
+  }
 
   counts = whole([2, 30, 500, 7000])
   for level, origin in basis.recipes.origins {

@@ -4,9 +4,14 @@
 
 part of basis
 
+// The search starts at the top level. Putting the shortest orthogonal parts lowest usually leaves
+// it the fewest counts to try, but supposes that bounds won't keep those levels from doing their
+// part.
+pub type Order = shortest_lowest | bounded_on_top
+
 // Subtracting one vector from another changes the count of the one that's subtracted, and no other.
 // So only vectors without bounds are subtracted, and the bounded counts keep their meaning.
-pub fn Basis.reduce(edit self, bounds: [Bounds]) {
+pub fn Basis.reduce(edit self, bounds: [Bounds], order: Order) {
   claim @size() == (old self).size()
   claim if (old self).recipes.mixed.size == 0 { @recipes.respects(bounds) }
 
@@ -15,12 +20,15 @@ pub fn Basis.reduce(edit self, bounds: [Bounds]) {
   var level = 1
   while level < @size() {
     for lower in reverse 0..level {
-      if bounds[@recipes.origins[lower]].is_open() { @shorten(level, lower) }
+      if @is_open(lower, bounds) { @shorten(level, lower) }
     }
+
+    may_swap =
+      order is :shortest_lowest or @is_open(level, bounds) or not @is_open(level - 1, bounds)
 
     // Each swap takes at least 1% off a volume, which is a positive whole number, so this ends.
     volume = @volume_if_swapped(level)
-    if volume.mul_int(100).compare(@volumes[level].mul_int(99)) < 0 {
+    if may_swap and volume.mul_int(100).compare(@volumes[level].mul_int(99)) < 0 {
       @swap_down(level, volume)
       level = max(level - 1, 1)
     } else {
@@ -29,11 +37,15 @@ pub fn Basis.reduce(edit self, bounds: [Bounds]) {
   }
 }
 
+fn Basis.is_open(self, level: Int, bounds: [Bounds]) -> Bool {
+  bounds[@recipes.origins[level]].is_open()
+}
+
 // Moves the vectors without bounds below the others, since only a lower vector is subtracted.
 fn Basis.lower_unbounded(edit self, bounds: [Bounds]) {
   var lowered = 0
   for start in 0..@size() {
-    if not bounds[@recipes.origins[start]].is_open() { continue }
+    if not @is_open(start, bounds) { continue }
     for level in reverse lowered + 1..start + 1 { @swap_down(level, @volume_if_swapped(level)) }
     lowered += 1
   }

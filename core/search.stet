@@ -9,7 +9,7 @@
 part proofs/search
 
 import big { Integer }
-import ./basis { Basis }
+import ./basis { Basis, Order }
 import ./bounds { Bounds }
 import ./exact { values }
 import ./gram { Gram }
@@ -25,7 +25,13 @@ import ./triangle { Triangle, agree_from }
 
 // Offers the shortlist every combination that could earn a place on it, or returns false if its
 // turn ends first. The products and the basis are those of the shortlist's problem.
-pub fn run(gram: Gram, take basis: Basis, edit shortlist: Shortlist, edit steps: Steps) -> Bool {
+pub fn run(
+  gram: Gram,
+  take basis: Basis,
+  order: Order,
+  edit shortlist: Shortlist,
+  edit steps: Steps,
+) -> Bool {
   proved require gram.measures(shortlist.problem.question())
   proved require basis.size() == gram.size() and basis.recipes.mixed.size == 0
   claim shortlist.follows(old shortlist) and steps.limit == old steps.limit
@@ -35,7 +41,7 @@ pub fn run(gram: Gram, take basis: Basis, edit shortlist: Shortlist, edit steps:
 
   claim succeeds or (fails :out_of_steps and steps.limit is not none)
 
-  basis.reduce(shortlist.problem.bounds)
+  basis.reduce(shortlist.problem.bounds, order)
   levels = Levels {
     recipes: basis.recipes,
     triangle: Triangle.of(gram.recombined(basis.recipes.rows)),

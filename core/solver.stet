@@ -3,8 +3,9 @@
 // put back if an answer breaks them. The nearest combinations under looser bounds are also the
 // nearest under the real ones, so long as they all keep to the real ones.
 //
-// But a bound that's left out may be all that kept another count from running on and on. There's no
-// telling beforehand, so that search takes turns with a strict one, which keeps every bound.
+// But a count without bounds can run on and on, if the bounds of another keep it from ever getting
+// close. There's no telling beforehand, so that search takes turns with a strict one, which keeps
+// every bound and chooses the bounded counts first.
 
 import big { Integer }
 import ./basis { Basis }
@@ -57,9 +58,8 @@ pub fn nearest(problem: Problem, capacity: Int, max_steps: Int? = none) -> Short
 
     looser = problem.with_bounds(bounds)
     var found = Shortlist.new(looser, capacity, looser.clamp(rounded))
-    can_run_on = bounds != problem.bounds and not bounds.all(range => range.is_open())
-    steps.start_turn(if can_run_on { turn } else { none })
-    if search.run(gram, basis, edit found, edit steps) {
+    steps.start_turn(if is_partly_bounded(bounds) { turn } else { none })
+    if search.run(gram, basis, :shortest_lowest, edit found, edit steps) {
       if broken_bound(problem, found) is some(i) {
         bounds[i] = problem.bounds[i]
         continue
@@ -70,9 +70,15 @@ pub fn nearest(problem: Problem, capacity: Int, max_steps: Int? = none) -> Short
 
     var strict = Shortlist.new(problem, capacity, problem.clamp(rounded))
     steps.start_turn(turn)
-    if search.run(gram, basis, edit strict, edit steps) { return strict }
+    if search.run(gram, basis, :bounded_on_top, edit strict, edit steps) { return strict }
     turn *= turn_growth
   }
+}
+
+// Otherwise there's no need for turns. With no bounds, nothing runs on, and with all of them, the
+// two searches are the same.
+fn is_partly_bounded(bounds: [Bounds]) -> Bool {
+  0 < bounds.count(range => range.is_open()) < bounds.size
 }
 
 // Opens the bounds that leave this much room on both sides of the best real count.
