@@ -105,3 +105,29 @@ test "a few choices of one count are as quick as solving for each of them" (seed
   nearest.sort_with((a, b) => a.squared_distance.compare(b.squared_distance) < 0)
   expect fit.best() == nearest[0]
 }
+
+test "four similar scoops are quick, even if the target is halfway between two totals" {
+  scoops: List<List<Int>> = [
+    [100_003, 100_001, 100_002, 100_000],
+    [100_000, 100_004, 100_001, 100_002],
+    [100_001, 100_000, 100_005, 100_001],
+    [100_002, 100_002, 100_000, 100_003],
+  ]
+
+  // It's 200 of each, and half a scoop more.
+  target = [80_051_200, 80_051_400, 80_051_600, 80_051_200]
+  fit = wholefit.solve(scoops, target, [], List.filled(4, Bounds { low: 0 }), 2, enough_steps)
+  expect fit.answers.map(answer => answer.counts) == [[801, 0, 0, 0], [800, 1, 0, 0]]
+}
+
+test "a heavy weight is quick beside a bound that's close to the answer" {
+  fit = wholefit.solve(
+    [[19, 6], [3, 50]],
+    [203, 1093],
+    weights: [1, 10.pow(18)],
+    bounds: [Bounds {}, Bounds { low: 20 }],
+    max_steps: enough_steps,
+  )
+
+  expect fit.answers.map(answer => answer.counts) == [[7, 21], [-1, 22]]
+}
