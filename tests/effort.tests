@@ -131,3 +131,33 @@ test "a heavy weight is quick beside a bound that's close to the answer" {
 
   expect fit.answers.map(answer => answer.counts) == [[7, 21], [-1, 22]]
 }
+
+fn wide_bounds(edit rng: Rng, most: Int) -> Bounds {
+  kinds = [Bounds { low: 0 }, Bounds { low: 0, high: most }, Bounds { high: most }, Bounds {}]
+  kinds[rng.below(kinds.size)]
+}
+
+// The target is partway between where two combinations land, so real counts do far better than
+// whole ones.
+test "a few similar vectors are quick, however large their counts and weights are" (seed: u32) {
+  var rng = random.new(seed)
+  size = rng.between(2, 4)
+  axes = size + rng.below(2)
+  common = if rng.chance(0.5) { 0 } else { 10.pow(rng.between(3, 9)) }
+  vectors = List.filled_by(size, _ => List.filled_by(axes, _ => common + 5 * rng.between(1, 10)))
+  weights = if common == 0 { uneven_weights(edit rng, axes) } else { List.filled(axes, 1) }
+  most = 10.pow(rng.between(2, 6))
+  planted = List.filled_by(size, _ => rng.below(most))
+  target = List.filled_by(axes, axis => {
+    List.filled_by(size, i => planted[i] * vectors[i][axis]).sum() + vectors[0][axis] / 2
+  })
+
+  bounds = List.filled_by(size, _ => wide_bounds(edit rng, most))
+  fit = wholefit.solve(vectors, target, weights, bounds, 2, enough_steps) catch :dependent(_) {
+    return
+  }
+
+  only_planted = planted.map(count => Bounds { low: count, high: count })
+  known = wholefit.solve(vectors, target, weights, only_planted).best()
+  expect fit.best().squared_distance.compare(known.squared_distance) <= 0
+}
