@@ -7,7 +7,7 @@
 part reduction
 
 import big { Integer }
-import ./bounds { Bounds }
+import ./bounds { Bounds, Width }
 import ./error { Error }
 import ./exact
 import ./gram { Gram }

@@ -6,6 +6,8 @@ import ./exact
 // Both ends are included, and an end that's left out is open.
 pub data Bounds { low: Int? = none, high: Int? = none }
 
+internal type Width = narrow | wide | open
+
 pub spec fn Bounds.allows(self, count: Int) -> Bool {
   (if @low is some(low) { low <= count }) and (if @high is some(high) { count <= high })
 }
@@ -23,6 +25,13 @@ pub spec fn Bounds.nearest_to(self, count: Int) -> Int {
 pub fn Bounds.is_empty(self) -> Bool { @low is some(low) and @high is some(high) and low > high }
 
 pub fn Bounds.is_open(self) -> Bool { @low is none and @high is none }
+
+// Narrow bounds allow few enough counts to try them all. Where the line is drawn only affects
+// speed.
+internal fn Bounds.width(self) -> Width {
+  if @is_open() { return :open }
+  if @low is some(low) and @high is some(high) and i128(high) - low < 16 { :narrow } else { :wide }
+}
 
 pub fn Bounds.has(self, count: Integer) -> Bool {
   claim result == @allows(count.value())

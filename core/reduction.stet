@@ -6,8 +6,17 @@ part of basis
 
 // The search starts at the top level. Putting the shortest orthogonal parts lowest usually leaves
 // it the fewest counts to try, but supposes that bounds won't keep those levels from doing their
-// part.
-pub type Order = shortest_lowest | bounded_on_top
+// part. The last order is for a problem whose only wide bounds are those of twins.
+pub type Order = shortest_lowest | bounded_on_top | twins_lowest
+
+// The vectors start out in order of this, with the least lowest. Only a lower vector is subtracted,
+// so those without bounds go below the rest. But twins go lowest of all, since that takes their
+// heavy coordinates out of the others' orthogonal parts.
+table tier(order: Order, width: Width) -> Int {
+  :twins_lowest | :wide => 0
+  _             | :open => 1
+  _             | _     => 2
+}
 
 // Subtracting one vector from another changes the count of the one that's subtracted, and no other.
 // So only vectors without bounds are subtracted, and the bounded counts keep their meaning.
@@ -15,16 +24,16 @@ pub fn Basis.reduce(edit self, bounds: [Bounds], order: Order) {
   claim @size() == (old self).size()
   claim if (old self).recipes.mixed.size == 0 { @recipes.respects(bounds) }
 
-  @lower_unbounded(bounds)
+  tiers = bounds.map(range => tier(order, range.width()))
+  @sort_by_tier(tiers)
 
   var level = 1
   while level < @size() {
     for lower in reverse 0..level {
-      if @is_open(lower, bounds) { @shorten(level, lower) }
+      if bounds[@recipes.origins[lower]].is_open() { @shorten(level, lower) }
     }
 
-    may_swap =
-      order is :shortest_lowest or @is_open(level, bounds) or not @is_open(level - 1, bounds)
+    may_swap = order is :shortest_lowest or not @is_in_a_higher_tier(level, tiers)
 
     // Each swap takes at least 1% off a volume, which is a positive whole number, so this ends.
     volume = @volume_if_swapped(level)
@@ -37,17 +46,16 @@ pub fn Basis.reduce(edit self, bounds: [Bounds], order: Order) {
   }
 }
 
-fn Basis.is_open(self, level: Int, bounds: [Bounds]) -> Bool {
-  bounds[@recipes.origins[level]].is_open()
+fn Basis.is_in_a_higher_tier(self, level: Int, tiers: [Int]) -> Bool {
+  tiers[@recipes.origins[level]] > tiers[@recipes.origins[level - 1]]
 }
 
-// Moves the vectors without bounds below the others, since only a lower vector is subtracted.
-fn Basis.lower_unbounded(edit self, bounds: [Bounds]) {
-  var lowered = 0
-  for start in 0..@size() {
-    if not @is_open(start, bounds) { continue }
-    for level in reverse lowered + 1..start + 1 { @swap_down(level, @volume_if_swapped(level)) }
-    lowered += 1
+fn Basis.sort_by_tier(edit self, tiers: [Int]) {
+  for start in 1..@size() {
+    for level in reverse 1..start + 1 {
+      if tiers[@recipes.origins[level]] >= tiers[@recipes.origins[level - 1]] { break }
+      @swap_down(level, @volume_if_swapped(level))
+    }
   }
 }
 

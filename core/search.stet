@@ -35,10 +35,8 @@ pub fn run(
   proved require gram.measures(shortlist.problem.question())
   proved require basis.size() == gram.size() and basis.recipes.mixed.size == 0
   claim shortlist.follows(old shortlist) and steps.limit == old steps.limit
-  claim if succeeds and result {
-    shortlist.is_complete() and shortlist.problem.question().is_independent()
-  }
-
+  claim shortlist.problem.question().is_independent()
+  claim if succeeds and result { shortlist.is_complete() }
   claim succeeds or (fails :out_of_steps and steps.limit is not none)
 
   basis.reduce(shortlist.problem.bounds, order)

@@ -142,9 +142,12 @@ pub spec fn Shortlist.settles(self, counts: [Int]) -> Bool {
 
 // This is a later state of the same list, so whatever was settled still is.
 pub spec fn Shortlist.follows(self, earlier: Shortlist) -> Bool {
-  @problem == earlier.problem and @capacity == earlier.capacity and every rival: Combination {
-    if earlier.settles(rival.counts) { @settles(rival.counts) }
-  }
+  @problem == earlier.problem
+    and @capacity == earlier.capacity
+    and @baseline == earlier.baseline
+    and every rival: Combination {
+      if earlier.settles(rival.counts) { @settles(rival.counts) }
+    }
 }
 
 pub spec fn Shortlist.is_complete(self) -> Bool {

@@ -3,9 +3,10 @@
 // put back if an answer breaks them. The nearest combinations under looser bounds are also the
 // nearest under the real ones, so long as they all keep to the real ones.
 //
-// But a count without bounds can run on and on, if the bounds of another keep it from ever getting
-// close. There's no telling beforehand, so that search takes turns with a strict one, which keeps
-// every bound and chooses the bounded counts first.
+// But the counts can still run on and on along a valley, where real counts do well and whole ones
+// don't. There's no telling beforehand, so that search takes turns with two strict ones, which keep
+// every bound. One chooses the bounded counts first, which is quick if few of them are in play. The
+// other reduces the vectors in spite of their bounds, by giving them twins.
 
 import big { Integer }
 import ./basis { Basis }
@@ -17,6 +18,7 @@ import ./relaxation { Relaxation }
 import ./search
 import ./shortlist { Shortlist }
 import ./steps { Steps }
+import ./twins
 
 // A bound that's nearer than this to the best real count is likely to matter. Any value is correct.
 const least_room = 8
@@ -58,7 +60,7 @@ pub fn nearest(problem: Problem, capacity: Int, max_steps: Int? = none) -> Short
 
     looser = problem.with_bounds(bounds)
     var found = Shortlist.new(looser, capacity, looser.clamp(rounded))
-    steps.start_turn(if is_partly_bounded(bounds) { turn } else { none })
+    steps.start_turn(if can_run_on(bounds) { turn } else { none })
     if search.run(gram, basis, :shortest_lowest, edit found, edit steps) {
       if broken_bound(problem, found) is some(i) {
         bounds[i] = problem.bounds[i]
@@ -69,16 +71,26 @@ pub fn nearest(problem: Problem, capacity: Int, max_steps: Int? = none) -> Short
     }
 
     var strict = Shortlist.new(problem, capacity, problem.clamp(rounded))
-    steps.start_turn(turn)
-    if search.run(gram, basis, :bounded_on_top, edit strict, edit steps) { return strict }
+
+    // With no open count, this would only repeat the search that has just had its turn.
+    if bounds.any(range => range.is_open()) {
+      steps.start_turn(turn)
+      if search.run(gram, basis, :bounded_on_top, edit strict, edit steps) { return strict }
+    }
+
+    if problem.bounds.any(range => range.width() is :wide) {
+      steps.start_turn(turn)
+      if twins.run(gram, edit strict, edit steps) { return strict }
+    }
+
     turn *= turn_growth
   }
 }
 
-// Otherwise there's no need for turns. With no bounds, nothing runs on, and with all of them, the
-// two searches are the same.
-fn is_partly_bounded(bounds: [Bounds]) -> Bool {
-  0 < bounds.count(range => range.is_open()) < bounds.size
+// Otherwise there's no need for turns. With no bounds, the reduction has a free hand, and with only
+// narrow ones, all the searches are the same.
+fn can_run_on(bounds: [Bounds]) -> Bool {
+  not bounds.all(range => range.is_open()) and not bounds.all(range => range.width() is :narrow)
 }
 
 // Opens the bounds that leave this much room on both sides of the best real count.

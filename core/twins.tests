@@ -1,0 +1,35 @@
+import ./helpers { problem_of, whole }
+import ./solver
+
+type Capacity = Int where 1 <= it <= 5
+
+fn shortlist_of(problem: Problem, capacity: Capacity) -> Shortlist {
+  Shortlist.new(problem, capacity, problem.clamp(problem.vectors.map(_ => exact.zero())))
+}
+
+test "a search with twins finds what the solver does" (
+  columns: [[i8; 3]; 3],
+  target: [i16; 3],
+  limits: [(u8?, u8?); 3],
+  capacity: Capacity,
+) {
+  bounds =
+    limits.map(((down, up)) => Bounds { low: down.map(n => -Int(n)), high: up.map(n => Int(n)) })
+  vectors = columns.map(column => column.map(x => Int(x)))
+  problem = problem_of(vectors, target.map(x => Int(x)), bounds: bounds)
+  expected = solver.nearest(problem, capacity) catch :dependent(_) { return }
+
+  var found = shortlist_of(problem, capacity), steps = Steps.new(none)
+  finished = run(Gram.of(problem), edit found, edit steps)
+  expect found.entries == expected.entries
+  expect finished or expected.entries.size < capacity
+}
+
+test "a weight that's too light isn't trusted" {
+  // With a light weight, it pays to use 50 of the vector and leave its twin at 20.
+  problem = problem_of([[2]], [100], bounds: [Bounds { low: 0, high: 20 }])
+  var found = shortlist_of(problem, 2), steps = Steps.new(none)
+  expect not run_with_twins(1, exact.one(), edit found, edit steps)
+  expect run(Gram.of(problem), edit found, edit steps)
+  expect found.entries.map(entry => entry.counts) == [whole([20]), whole([19])]
+}
