@@ -161,3 +161,15 @@ test "a few similar vectors are quick, however large their counts and weights ar
   known = wholefit.solve(vectors, target, weights, only_planted).best()
   expect fit.best().squared_distance.compare(known.squared_distance) <= 0
 }
+
+// Trading a million of one scoop for the other makes a shorter step than trading one does.
+test "similar scoops are quick, even if their shortest step leaps past the bounds" {
+  fit = wholefit.solve(
+    [[10_000_030, 10_000_035], [10_000_040, 10_000_045]],
+    [1_549_320_566_235, 1_549_321_340_892],
+    bounds: [Bounds { low: 0 }, Bounds { low: 0 }],
+    max_steps: enough_steps,
+  )
+
+  expect fit.answers.map(answer => answer.counts) == [[154_932, 0], [154_931, 1]]
+}
