@@ -70,7 +70,9 @@ pub fn nearest(problem: Problem, capacity: Int, max_steps: Int? = none) -> Short
       return found.tightened(problem, problem.clamp(rounded))
     }
 
+    // What's been found so far tells the strict searches about how large the radius is.
     var strict = Shortlist.new(problem, capacity, problem.clamp(rounded))
+    for entry in found.entries { strict.offer(entry.counts) }
 
     // With no open count, this would only repeat the search that has just had its turn.
     if bounds.any(range => range.is_open()) {

@@ -12,6 +12,7 @@ import ./basis { Basis }
 import ./bounds { Bounds }
 import ./exact { values }
 import ./gram { Gram }
+import ./leeway { Leeway }
 import ./problem { Problem }
 import ./question { Combination, Question, coordinate, item, wins_tie }
 import ./search
@@ -26,13 +27,15 @@ pub fn run(gram: Gram, edit shortlist: Shortlist, edit steps: Steps) -> Bool {
   claim if succeeds and result { shortlist.is_complete() }
   claim succeeds or (fails :out_of_steps and steps.limit is not none)
 
-  run_with_twins(gram.size(), twin_weight(gram, shortlist), edit shortlist, edit steps)
+  leeway = Leeway.of(gram, shortlist)
+  run_with_twins(gram.size(), twin_weight(gram, shortlist), leeway, edit shortlist, edit steps)
 }
 
 // Gives a twin to each of the first `left` vectors that has wide bounds.
 fn run_with_twins(
   left: Size,
   weight: Integer,
+  leeway: Leeway,
   edit shortlist: Shortlist,
   edit steps: Steps,
 ) -> Bool {
@@ -44,9 +47,11 @@ fn run_with_twins(
 
   problem = copy shortlist.problem
   at = problem.bounds[..left].find_last_where(range => range.width() is :wide) else {
-    gram = Gram.of(problem)
-    basis = Basis.new(gram) catch _ { panic("a twin is independent of the other vectors") }
-    return search.run(gram, basis, :twins_lowest, edit shortlist, edit steps)
+    basis = Basis.new(Gram.of(leeway.added_to(problem))) catch _ {
+      panic("a twin is independent of the other vectors")
+    }
+
+    return search.run(Gram.of(problem), basis, :twins_lowest, edit shortlist, edit steps)
   }
 
   larger = add_twin(problem, at, weight)
@@ -54,7 +59,8 @@ fn run_with_twins(
   var twinned = Shortlist.new(larger, shortlist.capacity, larger.clamp(start + [start[at]]))
 
   // allow(deep-input): It goes one call deeper for each vector.
-  run_with_twins(at, weight, edit twinned, edit steps) and carry_over(twinned, at, edit shortlist)
+  run_with_twins(at, weight, leeway, edit twinned, edit steps)
+    and carry_over(twinned, at, edit shortlist)
 }
 
 // Enough combinations to fill the list are within `capacity` moves of the baseline, so `reach` is

@@ -1,0 +1,68 @@
+// Measures how far each count can move before its bounds or the radius stop it. A short vector is
+// no use to the search if it moves a count farther than that, so the reduction has to know. All of
+// this only affects speed.
+
+import big { Integer }
+import ./exact
+import ./gram { Gram }
+import ./problem { Problem }
+import ./relaxation { Relaxation }
+import ./shortlist { Shortlist }
+
+pub type Leeway {
+  // How much farther the last entry is than the best real counts, in squared distance.
+  slack: Integer,
+  // For each count with wide bounds, it can move by less than 2 to this power.
+  bits: List<Size?>,
+}
+
+pub fn Leeway.of(gram: Gram, shortlist: Shortlist) -> Leeway {
+  problem = shortlist.problem
+  radius = shortlist.entries[shortlist.entries.size - 1].squared_distance
+  best = Relaxation.new(gram, problem.bounds)
+  centers = best.counts.rounded()
+  bits = List<Size?>.filled_by(gram.size(), at => {
+    if problem.bounds[at].width() is not :wide { return none }
+
+    var power = 0
+    while can_move(gram, problem, radius, at, centers[at], exact.one().shl(power)) { power += 2 }
+    power
+  })
+
+  Leeway { slack: radius.sub(exact.quotient(best.leftover, best.counts.denominator)), bits }
+}
+
+// Whether a count can move this far, one way or the other, and real counts for the rest can still
+// come within the radius.
+fn can_move(
+  gram: Gram,
+  problem: Problem,
+  radius: Integer,
+  at: Int,
+  center: Integer,
+  move: Integer,
+) -> Bool {
+  [center.sub(move), center.add(move)].any(count => {
+    if not problem.bounds[at].has(count) { return false }
+
+    fixed = List<Integer?>.filled_by(gram.size(), i => if i == at { count } else { none })
+    best = Relaxation.new(gram.fixing(fixed), problem.bounds[..at] + problem.bounds[at + 1..])
+    best.leftover.compare(radius.mul(best.counts.denominator)) <= 0
+  })
+}
+
+// Gives each measured count a coordinate of its own, in which using up its leeway costs as much as
+// the slack. The weights are scaled up to keep those costs whole. Any twins at the end of the
+// problem's vectors are left alone.
+pub fn Leeway.added_to(self, problem: Problem) -> Problem {
+  most = @bits.filter_map(power => power).max() else 0
+  costs = @bits.map(bits => bits.map(power => @slack.shl(2 * (most - power))) else exact.zero())
+  Problem.new(
+    List.filled_by(problem.vectors.size, i => problem.vectors[i] + exact.unit(costs.size, i)),
+    problem.target + costs.map(_ => exact.zero()),
+    problem.weights.map(weight => weight.shl(2 * most)) + costs,
+    problem.bounds,
+  ) catch _ {
+    panic("the parts still fit together")
+  }
+}

@@ -1,0 +1,17 @@
+import ./bounds { Bounds }
+import ./helpers { problem_of, whole }
+
+fn bits_for(bounds: [Bounds]) -> List<Size?> {
+  // Both vectors are 1 long, and the radius is 100.
+  problem = problem_of([[1, 0], [0, 1]], [0, 0], bounds: bounds)
+  Leeway.of(Gram.of(problem), Shortlist.new(problem, 1, whole([0, 100]))).bits
+}
+
+test "a count's leeway ends at the radius or at its bounds, whichever is nearer" {
+  expect bits_for([Bounds { low: 0 }, Bounds { high: 100 }]) == [some(8), some(8)]
+  expect bits_for([Bounds { low: 0, high: 20 }, Bounds {}]) == [some(6), none]
+}
+
+test "a count can't move at all if the others use up the radius" {
+  expect bits_for([Bounds { low: 0 }, Bounds { low: 100, high: 100 }]) == [some(0), none]
+}
