@@ -22,15 +22,20 @@ pub spec fn is_right(fit: Fit<Integer>, asked: Question, keep: Int) -> Bool {
     }
 }
 
-// What the error says is true of the call.
+// What the error says is true of the call. A reason that comes from the arithmetic is only given
+// for a problem that makes sense, so it never hides a mistake of the caller's.
 pub spec fn is_true_reason(error: Error, asked: Question, keep: Int, max_steps: Int?) -> Bool {
   match error {
     :nothing_to_keep => keep < 1
-    :out_of_steps => max_steps is not none
-    :dependent(at) => asked.is_dependent(at)
-    :count_too_large => needs_large_count(asked, keep)
+    :out_of_steps => is_sound(asked, keep) and max_steps is not none
+    :dependent(at) => asked.is_well_formed() and asked.is_dependent(at)
+    :count_too_large => is_sound(asked, keep) and needs_large_count(asked, keep)
     else => asked.has_flaw(error)
   }
+}
+
+pub spec fn is_sound(asked: Question, keep: Int) -> Bool {
+  asked.is_well_formed() and asked.is_independent() and keep >= 1
 }
 
 // The counts are within their bounds, and the squared distance is exactly theirs.

@@ -37,7 +37,11 @@ pub data Fit<Distance: Owned> {
   rounded: Answer<Distance>?,
 } where answers.size >= 1
 
-pub fn Fit.best(self) -> read Answer<Distance> { @answers[0] }
+pub fn Fit.best(self) -> read Answer<Distance> {
+  claim identical(result, @answers[0])
+
+  @answers[0]
+}
 
 // Returns the `keep` combinations that land closest to the target, or all that the bounds allow if
 // that's fewer. The vectors have to be independent, and the same size as the target.

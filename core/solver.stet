@@ -39,7 +39,7 @@ pub fn nearest(problem: Problem, capacity: Int, max_steps: Int? = none) -> Short
     problem.question().is_simply_rounded(values(result.baseline.counts))
   }
 
-  claim if succeeds { problem.question().is_independent() }
+  claim fails :dependent(_) or problem.question().is_independent()
   claim succeeds or fails :dependent(_) or (fails :out_of_steps and max_steps is not none)
   claim if fails :dependent(at) { problem.question().is_dependent(at) }
 
