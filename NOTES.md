@@ -8,6 +8,10 @@
   squared error. A full weight matrix isn't accepted.
 - **What if the vectors aren't independent?** They're refused, even if the bounds leave only a few
   combinations. So are two scoops of a single ingredient, since those are parallel.
+- **Is a huge float what was typed, or its exact value?** A whole float is taken at its exact value,
+  since the spec wants exact distances for whole-number input. So (1e22, 3e22) and (1e23, 3e23) pass
+  as independent, and get counts near 10^16. Reading them as they print would refuse those two, but
+  would make the same mistake with (2^58, 2^59) and (1, 2).
 
 ## Rules that must always hold
 1. Every count that I get back is a whole number within the bounds that I set for it.
@@ -22,6 +26,5 @@
 - The simply rounded answer takes a half away from zero.
 - Independence is judged on the coordinates whose weight isn't 0.
 - With no vectors, the one answer is the empty combination.
-- A float that's a whole number is taken at its exact value, even if it prints with fewer digits.
 - If an answer to be returned has a count that doesn't fit in an Int, the call fails. So does one
   whose squared distance or margin is too large for a float. One that's too small is given as 0.

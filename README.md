@@ -32,8 +32,9 @@ demo/main.stet is a longer example, which mixes a plant feed from whole scoops.
 
 ## The calls
 `solve` takes Ints, and gives each distance as a `big.Integer`. `solve_real` takes floats, and reads
-each as the decimal that it prints as. Its search is exact too, and it rounds only the distances and
-the margin that it returns.
+one with a fraction as the decimal that it prints as. A whole one has its exact value, which above
+2^53 may not be the one that you typed: `3e23` isn't three times `1e23`, so choose larger units. Its
+search is exact too, and it rounds only the distances and the margin that it returns.
 
 | Argument | What it is | If it's left out |
 |-|-|-|

@@ -69,9 +69,10 @@ pub fn solve(
   fit_of(problem, keep, max_steps)
 }
 
-// The same as `solve`, for numbers that needn't be whole. Each is read as the decimal that it
-// prints as, so 0.1 is exactly a tenth. The search is still exact, and each distance and the margin
-// is rounded once, at the end.
+// The same as `solve`, for numbers that needn't be whole. One with a fraction is read as the
+// decimal that it prints as, so 0.1 is exactly a tenth. A whole one has its exact value, which
+// above 2^53 may not be the one that was typed. The search is still exact, and each distance and
+// the margin is rounded once, at the end.
 pub fn solve_real(
   vectors: [List<F64>],
   target: [F64],

@@ -69,6 +69,16 @@ test "three tenths are exactly 0.3" {
   expect solve_real([[0.1, 0.3], [0.3, 0.9]], [1.0, 1.0]) fails :dependent(1)
 }
 
+// Each reading has its harm, so NOTES.md asks the owner which is wanted.
+test "a large whole float has its exact value, and not the one that it prints as" {
+  power = F64(1 << 58)
+  expect solve_real([[power, 2.0 * power], [1.0, 2.0]], [1.0, 1.0]) fails :dependent(_)
+
+  // 1e22 is exact, but 1e23 is 2^23 too small, so these aren't quite parallel.
+  fit = solve_real([[1e22, 3e22], [1e23, 3e23]], [1e23, 1e23])
+  expect fit.best().counts == [59_604_644_775_390_625, -5_960_464_477_539_062]
+}
+
 test "the order and the margin are exact where the distances round to the same float" {
   fit = solve_real([[0.0, 1.0]], [1e30, 5.25], keep: 3)
   expect counts_of(fit) == [[5], [6], [4]] and fit.margin == 0.5
