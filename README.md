@@ -56,11 +56,15 @@ A call fails with a `wholefit.Error` that says what's wrong, such as `:dependent
 
 ## Speed
 On the signal, positioning and dosing problems in bench/main.stet, 8 vectors take from 0.2 to 20 ms,
-and 24 take about a tenth of a second. But the worst case grows exponentially with the number of
-vectors. Nearly parallel vectors that all have bounds can be slow from about five on, so set
-`max_steps` for problems that you don't control. It limits the search, and not the orthogonalizing,
-so limit their size too. Time also grows with the square of a large `keep`: 10,000 takes about
-a tenth of a second.
+and 24 take about a tenth of a second. Up to five vectors seldom need more than 200,000 steps, even
+if they're nearly parallel or their counts and weights are huge. A search that isn't getting anywhere
+starts again in another way, and `max_steps` counts the steps of every attempt.
+
+The worst case grows exponentially with the number of vectors. Every tie is visited, so a target
+that's halfway along each of 20 vectors at right angles takes about 15 seconds. Set `max_steps` for
+problems that you don't control. It limits the search, and not the work of setting it up, so limit
+their size too. Time also grows with the square of a large `keep`: on two vectors, 10,000 takes a
+fifth of a second, and 100,000 takes most of a minute.
 
 ## What's proved
 The proofs cover any number of vectors and numbers of any size, for every call that returns or
@@ -83,6 +87,7 @@ When it fails, the reason is true:
 - The vector that `:dependent` names is zero or a combination of the others, where there's weight.
 - `:count_too_large` means that one of the `keep` nearest has a count that doesn't fit in an Int.
 - `:out_of_steps` is only given if you set `max_steps`.
+- None of those last three is given for a malformed problem, nor the last two for dependent vectors.
 
 `solve_real` keeps all of that for the same problem with its decimal points moved, and then divides
 each distance and the margin by the right power of ten. It also leaves out a `rounded` whose
@@ -97,15 +102,17 @@ call would panic and not give a wrong answer.
 - The real answer is the closest point, and so is each best real point that drops a branch.
 - A vector that's about to be called dependent can be canceled by the others.
 - The divisions that split a distance into squares leave no remainder, and no volume is 0.
+- The helper problems that the search builds are well formed, and their vectors are independent.
 - Indexes are in range.
 
 ## What's only tested
 - That a call ends, and that those checks never fail. The tests in tests/ compare the answers with
   trying every combination for up to 12 vectors, and with a plain decoder for 8 to 24. They also
-  try Ints and floats from their whole range, on up to three vectors.
+  try Ints and floats from their whole range on up to three vectors, but cut those searches short.
 - That `max_steps` stops a search, and that a large enough one doesn't.
 - That `solve_real` reads and rounds floats rightly, so that the rounded distances are still in order
   and no worse than `rounded`'s. It's compared with trying every combination, on decimals of mixed
   lengths.
 
-Speed is only measured, by bench/main.stet, apart from a few tests that limit the steps.
+Speed isn't proved. It's measured by bench/main.stet, and tests/effort.tests limits the steps for two
+to four vectors with large counts and weights.

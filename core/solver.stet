@@ -5,8 +5,9 @@
 //
 // But the counts can still run on and on along a valley, where real counts do well and whole ones
 // don't. There's no telling beforehand, so that search takes turns with two strict ones, which keep
-// every bound. One chooses the bounded counts first, which is quick if few of them are in play. The
-// other reduces the vectors in spite of their bounds, by giving them twins.
+// every bound. One chooses the bounded counts first, which is quick if few of them are in play, and
+// otherwise still shrinks the radius. The other reduces the vectors in spite of their bounds, by
+// giving them twins.
 
 import big { Integer }
 import ./basis { Basis }

@@ -1,5 +1,6 @@
 // The proofs only cover calls that return or fail, and they rest on checks that panic. So these
-// tests look for a panic or a hang, with numbers from the whole range of their types.
+// tests look for a panic, with numbers from the whole range of their types. They can't see a search
+// that runs on, since they cut it short. That's for effort.tests.
 
 import wholefit { Bounds }
 
