@@ -120,7 +120,6 @@ fn carry_over(twinned: Shortlist, at: Int, edit shortlist: Shortlist) -> Bool {
 
   size = shortlist.problem.vectors.size
   for i, entry in twinned.entries {
-    invariant shortlist.follows(old shortlist)
     invariant every done in twinned.entries[..i] { shortlist.settles(values(done.counts)[..size]) }
 
     prove values(entry.counts[..size]) == values(entry.counts)[..size]

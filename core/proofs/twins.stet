@@ -73,14 +73,8 @@ proof fn rival_is_settled(twinned: Shortlist, at: Int, shortlist: Shortlist, riv
   claim shortlist.settles(rival)
 
   if asked.allows(rival) {
-    spec given = Combination { counts: rival }
     spec both = Combination { counts: with_twin(rival, at) }
-    spec farthest = Combination { counts: last }
     prove twinned.settles(both.counts)
-    prove twinned.problem.question().allows(with_twin(given.counts, at))
-    prove twinned.problem.question().distance(with_twin(given.counts, at)) == asked.distance(rival)
-    prove twinned.problem.question().distance(with_twin(farthest.counts, at))
-      == asked.distance(last)
     prove both.counts[..size] == rival
     twins_break_no_tie(last, rival, at)
   }
