@@ -57,7 +57,7 @@ A call fails with a `wholefit.Error` that says what's wrong, such as `:dependent
 ## Speed
 On the signal, positioning and dosing problems in bench/main.stet, 8 vectors take from 0.2 to 20 ms,
 and 24 take about a tenth of a second. Up to five vectors seldom need more than 200,000 steps, even
-if they're nearly parallel or their counts and weights are huge. A search that isn't getting anywhere
+if they're nearly parallel or their counts and weights are huge. A search that makes no headway
 starts again in another way, and `max_steps` counts the steps of every attempt.
 
 The worst case grows exponentially with the number of vectors. Every tie is visited, so a target
@@ -87,7 +87,8 @@ When it fails, the reason is true:
 - The vector that `:dependent` names is zero or a combination of the others, where there's weight.
 - `:count_too_large` means that one of the `keep` nearest has a count that doesn't fit in an Int.
 - `:out_of_steps` is only given if you set `max_steps`.
-- None of those last three is given for a malformed problem, nor the last two for dependent vectors.
+- A malformed problem never gets one of those last three, and dependent vectors never get one of the
+  last two.
 
 `solve_real` keeps all of that for the same problem with its decimal points moved, and then divides
 each distance and the margin by the right power of ten. It also leaves out a `rounded` whose
@@ -108,11 +109,12 @@ call would panic and not give a wrong answer.
 ## What's only tested
 - That a call ends, and that those checks never fail. The tests in tests/ compare the answers with
   trying every combination for up to 12 vectors, and with a plain decoder for 8 to 24. They also
-  try Ints and floats from their whole range on up to three vectors, but cut those searches short.
+  try Ints and floats from their whole range on up to three vectors, but cut those
+  searches short.
 - That `max_steps` stops a search, and that a large enough one doesn't.
 - That `solve_real` reads and rounds floats rightly, so that the rounded distances are still in order
   and no worse than `rounded`'s. It's compared with trying every combination, on decimals of mixed
   lengths.
 
-Speed isn't proved. It's measured by bench/main.stet, and tests/effort.tests limits the steps for two
-to four vectors with large counts and weights.
+Speed isn't proved. It's measured by bench/main.stet, and tests/effort.tests limits the steps for
+two to four vectors with large counts and weights.
