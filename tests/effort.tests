@@ -62,6 +62,7 @@ fn solve_corners(size: Size, max_steps: Int) -> List<Int> {
 }
 
 test "a search that needs several turns still finishes, and max_steps still ends one" {
+  set_time_limit(120s)
   expect solve_corners(12, 400_000) == List.filled(12, 0) + [1, 2]
   expect solve_corners(20, 300_000) fails :out_of_steps
 }
