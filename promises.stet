@@ -12,6 +12,7 @@ pub spec fn is_right(fit: Fit<Integer>, asked: Question, keep: Int) -> Bool {
     and (every answer in fit.answers { is_exact(answer, asked) })
     and is_distinct(fit.answers)
     and is_nearest_first(fit.answers)
+    and costs_only_settle_ties(fit.answers, asked)
     and are_nearest(counts_in(fit.answers), asked, keep)
     and margin_is_right(fit)
     and has_true_margin(fit, asked)
@@ -59,6 +60,19 @@ pub spec fn is_nearest_first(answers: [Answer<Integer>]) -> Bool {
   every j in 0..answers.size {
     every i in 0..j {
       answers[i].squared_distance.value() <= answers[j].squared_distance.value()
+    }
+  }
+}
+
+// Nothing closer than an answer, or as close and cheaper, is left out or comes after it.
+pub spec fn costs_only_settle_ties(answers: [Answer<Integer>], asked: Question) -> Bool {
+  every j, answer in answers {
+    every rival: Combination {
+      gap = asked.distance(rival.counts) - asked.distance(answer.counts)
+      is_cheaper = asked.cost(rival.counts) < asked.cost(answer.counts)
+      if asked.allows(rival.counts) and (gap < 0 or (gap == 0 and is_cheaper)) {
+        any i in 0..j { answers[i].counts == rival.counts }
+      }
     }
   }
 }
@@ -158,6 +172,7 @@ pub spec fn whole_question(
   target: [F64],
   weights: [F64],
   bounds: [Bounds],
+  costs: [Int],
 ) -> Question {
   places = length_places(vectors, target)
   Question.of(
@@ -165,6 +180,7 @@ pub spec fn whole_question(
     scaled(target, places),
     scaled(weights, most_places(weights)),
     bounds,
+    costs,
   )
 }
 

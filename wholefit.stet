@@ -27,7 +27,8 @@ pub type Error = error.Error
 pub data Answer<Distance: Owned> { counts: List<Int>, squared_distance: Distance }
 
 pub data Fit<Distance: Owned> {
-  // The nearest comes first. Those that tie are in order of the first count that differs.
+  // The nearest comes first. Those that tie are in order of cost, and then of the first count that
+  // differs.
   answers: List<Answer<Distance>>,
   // The runner-up's squared distance minus the winner's, even if only the winner was kept. It's 0
   // for a tie, and none if the bounds allow only one combination.
@@ -49,6 +50,9 @@ pub fn Fit.best(self) -> read Answer<Distance> {
 // Each coordinate's squared miss is multiplied by its weight, and each count stays within its
 // bounds. Leave out the weights to make them all 1, and the bounds to allow any whole numbers.
 //
+// Of two combinations that are equally close, the cheaper comes first. A combination's cost is the
+// sum of each vector's cost times the size of its count. Leave out the costs to make them all 0.
+//
 // A step is one count tried for one vector. If the search needs more than `max_steps`, it fails
 // with :out_of_steps, and doesn't return answers that might not be the closest.
 pub fn solve(
@@ -58,13 +62,15 @@ pub fn solve(
   bounds: [Bounds] = [],
   keep: Int = 2,
   max_steps: Int? = none,
+  costs: [Int] = [],
 ) -> Fit<Integer> fails Error {
-  spec asked = Question.of(vectors, target, weights, bounds)
+  spec asked = Question.of(vectors, target, weights, bounds, costs)
 
   claim if succeeds { is_right(result, asked, keep) }
   claim if fails Error(error) { is_true_reason(error, asked, keep, max_steps) }
 
-  problem = Problem.new(vectors.map(vector => widen(vector)), widen(target), widen(weights), bounds)
+  problem =
+    Problem.new(vectors.map(vector => widen(vector)), widen(target), widen(weights), bounds, costs)
   prove problem.question() == asked
   fit_of(problem, keep, max_steps)
 }
@@ -80,8 +86,9 @@ pub fn solve_real(
   bounds: [Bounds] = [],
   keep: Int = 2,
   max_steps: Int? = none,
+  costs: [Int] = [],
 ) -> Fit<F64> fails Error {
-  spec asked = whole_question(vectors, target, weights, bounds)
+  spec asked = whole_question(vectors, target, weights, bounds, costs)
   spec distance_places = 2 * length_places(vectors, target) + most_places(weights)
   spec all_finite = are_finite(target)
     and are_finite(weights)
@@ -127,6 +134,7 @@ pub fn solve_real(
     decimals.shifted(target, places),
     decimals.shifted(weights, weight_places),
     bounds,
+    costs,
   )
 
   prove problem.question() == asked

@@ -112,6 +112,7 @@ test "a refusal's message names the part that's at fault" {
   expect "{Error.dependent(2)}".starts_with("vector 2 is zero or a combination")
   expect "{Error.wrong_vector_size(1)}".starts_with("vector 1 isn't the same size")
   expect "{Error.negative_weight(3)}" == "weight 3 is negative"
+  expect "{Error.negative_cost(1)}" == "cost 1 is negative"
   expect "{Error.empty_bounds(0)}".contains("count 0")
 }
 
@@ -128,4 +129,33 @@ test "max_steps ends a search that would take hours" {
   // All 2^40 corners of a cube are equally far from its middle.
   cube = List.filled_by(40, i => List.filled_by(40, axis => Int(axis == i) * 2))
   expect solve(cube, List.filled(40, 1), max_steps: 1000) fails :out_of_steps
+}
+
+test "costs settle ties, and change neither the margin nor what rounding gives" {
+  fit = solve([[2, 0], [0, 2]], [-1, 1], keep: 4, costs: [3, 1])
+  expect counts_of(fit) == [[0, 0], [0, 1], [-1, 0], [-1, 1]]
+  expect fit.answers.all(answer => answer.squared_distance.to_int() == 2)
+  expect fit.margin?.to_int() == 0
+  expect fit.rounded == Answer { counts: [-1, 1], squared_distance: Integer.from_int(2) }
+
+  real = solve_real([[0.2, 0.0], [0.0, 0.2]], [-0.1, 0.1], costs: [3, 1])
+  expect counts_of(real) == [[0, 0], [0, 1]]
+}
+
+test "no cost puts a combination ahead of a closer one" {
+  expect solve(skewed, [12, 10], costs: [Int.max_value(), 0]) == solve(skewed, [12, 10])
+}
+
+test "a difference of 1 decides between costs of 2^125" {
+  (most, far) = (Int.max_value(), 1 << 62)
+  fit = solve([[1, 0], [0, 2]], [far, -1], costs: [most, 1])
+  expect counts_of(fit) == [[far, 0], [far, -1]]
+}
+
+test "the wrong costs are refused, even if the vectors are dependent" {
+  second = each(0, 2)
+  expect solve([[2, 0], [0, second]], [-1, 1], costs: [3]) fails :wrong_number_of_costs
+  expect solve([[2, 0], [0, second]], [-1, 1], costs: [3, -1]) fails :negative_cost(1)
+  expect solve_real([[0.5], [1.0]], [1.0], costs: [1, 1, 1]) fails :wrong_number_of_costs
+  expect solve_real([[0.5], [1.0]], [1.0], costs: [-1, 1]) fails :negative_cost(0)
 }

@@ -3,7 +3,9 @@ pub type Error =
   | wrong_vector_size(Int)
   | wrong_number_of_weights
   | wrong_number_of_bounds
+  | wrong_number_of_costs
   | negative_weight(Int)
+  | negative_cost(Int)
   | empty_bounds(Int)
   | dependent(Int)
   | not_finite
@@ -18,7 +20,9 @@ pub Error is Shown {
       :wrong_vector_size(at) => "vector {at} isn't the same size as the target"
       :wrong_number_of_weights => "there must be one weight for each coordinate, or none at all"
       :wrong_number_of_bounds => "there must be bounds for each vector, or none at all"
+      :wrong_number_of_costs => "there must be one cost for each vector, or none at all"
       :negative_weight(at) => "weight {at} is negative"
+      :negative_cost(at) => "cost {at} is negative"
       :empty_bounds(at) => "the low bound of count {at} is above its high bound"
       :dependent(at) => "vector {at} is zero or a combination of the others, where it has weight"
       :not_finite => "a number is infinite or NaN"

@@ -11,6 +11,7 @@ pub fn problem_of(
   target: [Int],
   weights: [Int] = [],
   bounds: [Bounds] = [],
+  costs: [Int] = [],
 ) -> Problem {
-  Problem.new(vectors.map(vector => whole(vector)), whole(target), whole(weights), bounds)
+  Problem.new(vectors.map(vector => whole(vector)), whole(target), whole(weights), bounds, costs)
 }

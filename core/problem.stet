@@ -11,11 +11,13 @@ pub type Problem {
   pub readonly target: List<Integer>,
   pub readonly weights: List<Integer>,
   pub readonly bounds: List<Bounds>,
+  pub readonly costs: List<Int>,
 }
   claim @weights.size == @target.size and @bounds.size == @vectors.size
   claim every vector in @vectors { vector.size == @target.size }
   claim every weight in @weights { weight.value() >= 0 }
   claim every range in @bounds { not range.is_empty() }
+  claim @costs.size == @vectors.size and every cost in @costs { cost >= 0 }
 
 pub spec fn Problem.question(self) -> Question {
   Question {
@@ -23,18 +25,26 @@ pub spec fn Problem.question(self) -> Question {
     target: values(@target),
     weights: values(@weights),
     bounds: @bounds,
+    costs: @costs,
   }
 }
 
 // With no weights, each coordinate weighs 1. With no bounds, each count may be any whole number.
+// With no costs, they're all 0.
 pub fn Problem.new(
   take vectors: List<List<Integer>>,
   take target: List<Integer>,
   take weights: List<Integer>,
   take bounds: List<Bounds>,
+  take costs: List<Int> = [],
 ) -> Problem fails Error {
-  spec asked =
-    Question.of(rows_of(old vectors), values(old target), values(old weights), old bounds)
+  spec asked = Question.of(
+    rows_of(old vectors),
+    values(old target),
+    values(old weights),
+    old bounds,
+    old costs,
+  )
 
   claim succeeds == asked.is_well_formed()
   claim if succeeds { result.question() == asked }
@@ -52,7 +62,11 @@ pub fn Problem.new(
   if bounds.size != vectors.size { fail :wrong_number_of_bounds }
   if bounds.find_where(range => range.is_empty()) is some(at) { fail :empty_bounds(at) }
 
-  Problem { vectors, target, weights, bounds }
+  if costs.is_empty() { costs = List.filled(vectors.size, 0) }
+  if costs.size != vectors.size { fail :wrong_number_of_costs }
+  if costs.find_where(cost => cost < 0) is some(at) { fail :negative_cost(at) }
+
+  Problem { vectors, target, weights, bounds, costs }
 }
 
 pub fn Problem.with_bounds(self, take bounds: List<Bounds>) -> Problem {
@@ -96,6 +110,21 @@ pub fn Problem.squared_distance(self, counts: [Integer]) -> Integer {
     prove @question().weighted_miss(values(counts), 1, axis)
       == @weights[axis].value() * (miss.value() * miss.value())
     total = total.add(@weights[axis].mul(miss.mul(miss)))
+  }
+
+  total
+}
+
+pub fn Problem.cost(self, counts: [Integer]) -> Integer {
+  require counts.size == @costs.size
+  claim result.value() == @question().cost(values(counts))
+
+  var total = exact.zero()
+  for i, cost in @costs {
+    invariant total.value()
+      == range_list(0, i).sum(k => item(@costs, k) * item(values(counts), k).abs())
+
+    if cost != 0 { total = total.add(counts[i].abs().mul_int(cost)) }
   }
 
   total

@@ -9,6 +9,7 @@ pub spec data Question {
   target: List<Int>,
   weights: List<Int>,
   bounds: List<Bounds>,
+  costs: List<Int>,
 }
 
 // Any counts at all, for a claim's `every` and `any`. They needn't fit in an Int.
@@ -17,18 +18,20 @@ pub spec data Combination { counts: List<Int> }
 // Real counts. Fractions are enough, since the real answer to a whole-number question is one.
 pub spec data Fractions { numerators: List<Int>, denominator: Int }
 
-// Fills in the weights and the bounds, if they were left out.
+// Fills in the weights, the bounds and the costs, if they were left out.
 pub spec fn Question.of(
   vectors: [List<Int>],
   target: [Int],
   weights: [Int],
   bounds: [Bounds],
+  costs: [Int],
 ) -> Question {
   Question {
     vectors,
     target,
     weights: if weights.size == 0 { target.map(_ => 1) } else { weights },
     bounds: if bounds.size == 0 { vectors.map(_ => Bounds {}) } else { bounds },
+    costs: if costs.size == 0 { vectors.map(_ => 0) } else { costs },
   }
 }
 
@@ -37,7 +40,9 @@ pub spec fn Question.is_well_formed(self) -> Bool {
     and @weights.size == @target.size
     and (every weight in @weights { weight >= 0 })
     and @bounds.size == @vectors.size
-    and every range in @bounds { not range.allows_nothing() }
+    and (every range in @bounds { not range.allows_nothing() })
+    and @costs.size == @vectors.size
+    and every cost in @costs { cost >= 0 }
 }
 
 // The error is about the question's form, and what it says is true.
@@ -46,7 +51,9 @@ pub spec fn Question.has_flaw(self, error: Error) -> Bool {
     :wrong_vector_size(at) => @vectors.get(at) is some(vector) and vector.size != @target.size
     :wrong_number_of_weights => @weights.size != @target.size
     :wrong_number_of_bounds => @bounds.size != @vectors.size
+    :wrong_number_of_costs => @costs.size != @vectors.size
     :negative_weight(at) => @weights.get(at) is some(weight) and weight < 0
+    :negative_cost(at) => @costs.get(at) is some(cost) and cost < 0
     :empty_bounds(at) => @bounds.get(at) is some(range) and range.allows_nothing()
     else => false
   }
@@ -71,9 +78,19 @@ pub spec fn Question.distance(self, counts: [Int]) -> Int {
   @scaled_distance(counts, 1)
 }
 
-// The order of the answers: the nearer first, and in a tie, by the first count that differs.
+// The sum of each cost times the size of its count.
+pub spec fn Question.cost(self, counts: [Int]) -> Int {
+  opaque
+
+  range_list(0, @costs.size).sum(i => item(@costs, i) * item(counts, i).abs())
+}
+
+// The order of the answers: the nearer first, then the cheaper, and then by the first count that
+// differs.
 pub spec fn Question.prefers(self, a: [Int], b: [Int]) -> Bool {
-  @distance(a) < @distance(b) or (@distance(a) == @distance(b) and wins_tie(a, b))
+  if @distance(a) != @distance(b) { return @distance(a) < @distance(b) }
+  if @cost(a) != @cost(b) { return @cost(a) < @cost(b) }
+  wins_tie(a, b)
 }
 
 pub spec fn wins_tie(a: [Int], b: [Int]) -> Bool {

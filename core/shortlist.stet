@@ -9,7 +9,11 @@ import ./exact { values }
 import ./problem { Problem }
 import ./question { Combination, item, ties_are_transitive, wins_tie }
 
-pub data Entry { counts: List<Integer>, squared_distance: Integer }
+pub data Entry { counts: List<Integer>, squared_distance: Integer, cost: Integer }
+
+fn Entry.of(problem: Problem, take counts: List<Integer>) -> Entry {
+  Entry { squared_distance: problem.squared_distance(counts), cost: problem.cost(counts), counts }
+}
 
 pub type Shortlist {
   pub readonly problem: Problem,
@@ -32,7 +36,7 @@ pub fn Shortlist.new(
 ) -> Shortlist {
   proved require capacity >= 1 and problem.question().allows(values(counts))
 
-  baseline = Entry { squared_distance: problem.squared_distance(counts), counts }
+  baseline = Entry.of(problem, counts)
   Shortlist { problem, capacity, baseline, entries: [baseline] }
 }
 
@@ -42,7 +46,7 @@ pub fn Shortlist.offer(edit self, take counts: List<Integer>) {
 
   if not @problem.allows(counts) { return }
 
-  offered = Entry { squared_distance: @problem.squared_distance(counts), counts }
+  offered = Entry.of(@problem, counts)
   at = @entries.partition_point(entry => entry.compare(offered) < 0)
   if @entries.get(at) is some(entry) and entry.compare(offered) == 0 { return }
 
@@ -81,15 +85,12 @@ pub fn Shortlist.tightened(
   spec asked = problem.question()
   prove every rival: Combination {
     asked.distance(rival.counts) == @problem.question().distance(rival.counts)
+      and asked.cost(rival.counts) == @problem.question().cost(rival.counts)
   }
 
   spec simple = Combination { counts: values(baseline_counts) }
   prove before.settles(simple.counts)
-  baseline = Entry {
-    squared_distance: problem.squared_distance(baseline_counts),
-    counts: baseline_counts,
-  }
-
+  baseline = Entry.of(problem, baseline_counts)
   Shortlist { problem, capacity: @capacity, baseline, entries: @entries }
 }
 
@@ -108,7 +109,8 @@ pub fn Shortlist.rules_out(self, numerator: Integer, denominator: Integer) -> Bo
     and numerator.compare(@entries[@entries.size - 1].squared_distance.mul(denominator)) > 0
 }
 
-// Ties go by the first count that differs, so that the answers don't depend on the search's order.
+// Ties go by cost, and then by the first count that differs, so that the answers don't depend on
+// the search's order.
 fn Entry.compare(self, other: Entry) -> Int {
   proved require @counts.size == other.counts.size
   claim if result < 0 { @is_ahead_of(other) }
@@ -117,6 +119,9 @@ fn Entry.compare(self, other: Entry) -> Int {
 
   by_distance = @squared_distance.compare(other.squared_distance)
   if by_distance != 0 { return by_distance }
+
+  by_cost = @cost.compare(other.cost)
+  if by_cost != 0 { return by_cost }
 
   for at, count in @counts {
     by_count = count.compare(other.counts[at])
@@ -155,8 +160,9 @@ pub spec fn Shortlist.is_complete(self) -> Bool {
 }
 
 pub spec fn Entry.is_ahead_of(self, other: Entry) -> Bool {
-  @distance() < other.distance()
-    or (@distance() == other.distance() and wins_tie(values(@counts), values(other.counts)))
+  if @distance() != other.distance() { return @distance() < other.distance() }
+  if @cost.value() != other.cost.value() { return @cost.value() < other.cost.value() }
+  wins_tie(values(@counts), values(other.counts))
 }
 
 pub spec fn Entry.distance(self) -> Int { @squared_distance.value() }
@@ -164,4 +170,5 @@ pub spec fn Entry.distance(self) -> Int { @squared_distance.value() }
 pub spec fn Entry.is_true_of(self, problem: Problem) -> Bool {
   problem.question().allows(values(@counts))
     and @distance() == problem.question().distance(values(@counts))
+    and @cost.value() == problem.question().cost(values(@counts))
 }

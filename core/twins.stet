@@ -90,6 +90,7 @@ fn add_twin(problem: Problem, at: Int, weight: Integer) -> Problem {
     problem.target + [exact.zero()],
     problem.weights + [weight],
     bounds + [problem.bounds[at]],
+    problem.costs + [0],
   ) catch _ {
     panic("the parts still fit together")
   }
@@ -98,6 +99,7 @@ fn add_twin(problem: Problem, at: Int, weight: Integer) -> Problem {
   prove every given: Combination {
     if asked.allows(given.counts) {
       larger.question().distance(with_twin(given.counts, at)) == asked.distance(given.counts)
+        and larger.question().cost(with_twin(given.counts, at)) == asked.cost(given.counts)
     }
   } by {
     if asked.allows(given.counts) {

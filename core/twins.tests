@@ -11,12 +11,13 @@ test "a search with twins finds what the solver does" (
   columns: [[i8; 3]; 3],
   target: [i16; 3],
   limits: [(u8?, u8?); 3],
+  costs: [u8; 3],
   capacity: Capacity,
 ) {
   bounds =
     limits.map(((down, up)) => Bounds { low: down.map(n => -Int(n)), high: up.map(n => Int(n)) })
   vectors = columns.map(column => column.map(x => Int(x)))
-  problem = problem_of(vectors, target.map(x => Int(x)), bounds: bounds)
+  problem = problem_of(vectors, target.map(x => Int(x)), [], bounds, costs.map(x => Int(x)))
   expected = solver.nearest(problem, capacity) catch :dependent(_) { return }
 
   var found = shortlist_of(problem, capacity), steps = Steps.new(none)
@@ -33,4 +34,11 @@ test "a weight that's too light isn't trusted" {
   expect not run_with_twins(1, exact.one(), leeway, edit found, edit steps)
   expect run(Gram.of(problem), edit found, edit steps)
   expect found.entries.map(entry => entry.counts) == [whole([20]), whole([19])]
+}
+
+test "a search with twins keeps the cheaper of those that tie" {
+  problem = problem_of([[2, 0], [0, 2]], [-1, 1], [], List.filled(2, Bounds { low: -99 }), [3, 1])
+  var found = shortlist_of(problem, 2), steps = Steps.new(none)
+  expect run(Gram.of(problem), edit found, edit steps)
+  expect found.entries.map(entry => entry.counts) == [whole([0, 0]), whole([0, 1])]
 }

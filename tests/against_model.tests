@@ -6,7 +6,14 @@ import ./model { Case }
 fn small(number: Integer) -> Int { number.to_int() else panic("the cases are small") }
 
 fn expect_same_as_model(case: Case, keep: Int) {
-  fit = wholefit.solve(case.vectors, case.target, case.weights, case.bounds, keep) catch e {
+  fit = wholefit.solve(
+    case.vectors,
+    case.target,
+    case.weights,
+    case.bounds,
+    keep,
+    costs: case.costs,
+  ) catch e {
     expect e is :dependent(_) and not case.is_independent()
     return
   }
@@ -34,6 +41,7 @@ fn random_case(edit rng: Rng, size: Int, largest: Int, take bounds: List<Bounds>
     target: List.filled_by(axes, _ => rng.between(-3 * largest, 3 * largest)),
     weights: List.filled_by(axes, _ => if rng.chance(0.05) { 0 } else { rng.between(1, 3) }),
     bounds,
+    costs: if rng.chance(0.5) { [] } else { List.filled_by(size, _ => rng.below(4)) },
   }
 }
 

@@ -8,6 +8,7 @@ pub data Case {
   target: List<Int>,
   weights: List<Int>,
   bounds: List<Bounds>,
+  costs: List<Int> = [],
 }
 
 pub fn Case.squared_distance(self, counts: [Int]) -> Int {
@@ -19,6 +20,10 @@ pub fn Case.squared_distance(self, counts: [Int]) -> Int {
   }
 
   total
+}
+
+pub fn Case.cost(self, counts: [Int]) -> Int {
+  List.filled_by(@costs.size, i => @costs[i] * counts[i].abs()).sum()
 }
 
 pub fn Case.is_independent(self) -> Bool { determinant(@products(@vectors, @vectors)) != 0 }
@@ -38,7 +43,8 @@ pub fn Case.combination_count(self) -> Int? {
   total
 }
 
-// Every allowed combination whose squared distance is at most `limit`, nearest first.
+// Every allowed combination whose squared distance is at most `limit`: the nearest first, then the
+// cheapest, and then by the first count that differs.
 pub fn Case.all_within(self, limit: Int) -> List<(Int, List<Int>)> {
   var combinations: List<List<Int>> = [[]]
   for i, range in @bounds {
@@ -53,7 +59,7 @@ pub fn Case.all_within(self, limit: Int) -> List<(Int, List<Int>)> {
   }
 
   measured = combinations.map(counts => (@squared_distance(counts), counts))
-  measured.filter(pair => pair.0 <= limit).sorted()
+  measured.filter(pair => pair.0 <= limit).sorted_by(pair => (pair.0, @cost(pair.1), pair.1[..]))
 }
 
 fn Case.rounded_count(self, i: Int) -> Int {

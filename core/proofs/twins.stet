@@ -4,7 +4,8 @@ part of twins
 
 spec fn with_twin(counts: [Int], at: Int) -> List<Int> { counts + [item(counts, at)] }
 
-// Each allowed combination is still allowed, and as far away, if its twin has the same count.
+// Each allowed combination is still allowed, as far away and as dear, if its twin has the same
+// count.
 spec fn is_twinned(larger: Question, asked: Question, at: Int) -> Bool {
   opaque
 
@@ -12,6 +13,7 @@ spec fn is_twinned(larger: Question, asked: Question, at: Int) -> Bool {
     if asked.allows(given.counts) {
       larger.allows(with_twin(given.counts, at))
         and larger.distance(with_twin(given.counts, at)) == asked.distance(given.counts)
+        and larger.cost(with_twin(given.counts, at)) == asked.cost(given.counts)
     }
   }
 }
@@ -21,8 +23,11 @@ proof fn equal_twins_cost_nothing(larger: Question, asked: Question, at: Int, co
   spec axes = asked.target.size
   spec both = with_twin(counts, at)
 
-  require 0 <= at < size, counts.size == size, larger.vectors.size == size + 1
-  require larger.target == asked.target + [0]
+  require 0 <= at < size,
+    counts.size == size,
+    asked.costs.size == size,
+    larger.vectors.size == size + 1
+  require larger.target == asked.target + [0], larger.costs == asked.costs + [0]
   require every axis in 0..axes {
     item(larger.weights, axis) == item(asked.weights, axis)
       and item(larger.vectors[size], axis) == 0
@@ -36,7 +41,7 @@ proof fn equal_twins_cost_nothing(larger: Question, asked: Question, at: Int, co
     item(larger.vectors[i], axes) == if i == at { 1 } else { 0 }
   }
 
-  claim larger.distance(both) == asked.distance(counts)
+  claim larger.distance(both) == asked.distance(counts), larger.cost(both) == asked.cost(counts)
 
   prove every axis in 0..axes {
     larger.weighted_miss(both, 1, axis) == asked.weighted_miss(counts, 1, axis)
