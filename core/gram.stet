@@ -154,6 +154,17 @@ pub fn Gram.floor_at(self, real: RealCounts, bounds: [Bounds]) -> Floor? {
   floor
 }
 
+// Returns a row, and the most that its dot product can be with any counts that land within this
+// squared distance. It comes from the distance's tangent at these real counts.
+pub fn Gram.tangent(self, real: RealCounts, radius: Integer) -> (List<Integer>, Integer) {
+  require real.numerators.size == @size()
+
+  (slopes, scale) = (@slopes(real), real.denominator)
+  row = slopes.map(slope => slope.mul(scale).mul_int(2))
+  most = radius.mul(scale.mul(scale)).add(exact.dot(point_of(real), slopes)).add(row[@size()])
+  (row[..@size()], most)
+}
+
 // Whether these counts show that a vector is dependent, by using it and yet landing at the origin.
 pub fn Gram.shows_dependent(self, counts: [Integer], at: Int) -> Bool {
   require counts.size == @size(), 0 <= at < @size()

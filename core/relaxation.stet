@@ -40,9 +40,22 @@ pub fn Relaxation.within(take self, gram: Gram, bounds: [Bounds]) -> Relaxation 
   }
 }
 
+// The same for vectors that may be dependent, so long as those without a pin aren't. That stays so
+// if one pin is corrected at a time, since a vector that the free ones can make has no slope.
+pub fn Relaxation.from_pins(gram: Gram, bounds: [Bounds], edit pins: [Integer?]) -> Relaxation {
+  positions = List.filled_by(pins.size, i => i)
+  loop {
+    guess = solve_with(gram, pins)
+    wrong = positions.find_where(
+      i => better_pin(gram, guess.counts, i, pins[i], bounds[i]) != pins[i]
+    ) else return guess
+    pins[wrong] = better_pin(gram, guess.counts, wrong, pins[wrong], bounds[wrong])
+  }
+}
+
 fn solve_with(gram: Gram, pins: [Integer?]) -> Relaxation {
   basis = Basis.new(gram.fixing(pins)) catch _ {
-    panic("any part of an independent set is independent")
+    panic("the vectors without a pin are independent")
   }
 
   var counts = basis.real_answer()

@@ -1,4 +1,5 @@
 import ./helpers { problem_of, whole }
+import ./problem { Problem }
 
 type Limit = Int where 0 <= it <= 3
 
@@ -18,10 +19,24 @@ test "the counts are within their bounds, and no allowed move gets closer" (
   bounds = limits.map(((down, up)) => Bounds { low: down.map(n => -n), high: up.map(n => Int(n)) })
   problem = problem_of(columns.map(column => column.map(x => Int(x))), target.map(x => Int(x)))
   _ = Basis.new(Gram.of(problem)) catch _ { return }
-  relaxed = Relaxation.new(Gram.of(problem), bounds)
+  expect_lowest(problem, bounds, Relaxation.new(Gram.of(problem), bounds))
+}
+
+test "that's so for dependent vectors too, if every count starts with a pin" (
+  columns: [[i8; 2]; 6],
+  target: [i16; 2],
+  limits: [(Limit?, Limit?); 6],
+) {
+  bounds = limits.map(((down, up)) => Bounds { low: down.map(n => -n), high: up.map(n => Int(n)) })
+  problem = problem_of(columns.map(column => column.map(x => Int(x))), target.map(x => Int(x)))
+  var pins = List<Integer?>.filled(6, exact.zero())
+  expect_lowest(problem, bounds, Relaxation.from_pins(Gram.of(problem), bounds, edit pins))
+}
+
+fn expect_lowest(problem: Problem, bounds: [Bounds], relaxed: Relaxation) {
   RealCounts { numerators, denominator } = relaxed.counts
 
-  var miss = exact.combine(problem.vectors, numerators, 5)
+  var miss = exact.combine(problem.vectors, numerators, problem.target.size)
   exact.add_multiple(edit miss, problem.target, denominator.neg())
   expect exact.dot(miss, miss) == relaxed.leftover.mul(denominator)
 
