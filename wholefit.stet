@@ -11,6 +11,7 @@ pub module
 part promises, lemmas
 
 import big { Integer }
+import ./core/basis { Dependent }
 import ./core/bounds
 import ./core/decimals { are_finite, is_nearest_float, most_places, scaled }
 import ./core/error
@@ -154,7 +155,10 @@ fn fit_of(problem: Problem, keep: Int, max_steps: Int?) -> Fit<Integer> fails Er
   if keep < 1 { fail :nothing_to_keep }
 
   // The margin needs a runner-up, even if the caller doesn't.
-  shortlist = solver.nearest(problem, max(keep, 2), max_steps)
+  shortlist = solver.nearest(problem, max(keep, 2), max_steps) catch Dependent(dependent) {
+    fail :dependent(dependent.at)
+  }
+
   entries = shortlist.entries
   spec ranking = ranking_of(shortlist, keep)
   proof first_are_nearest(shortlist, keep)

@@ -8,7 +8,6 @@ part reduction
 
 import big { Integer }
 import ./bounds { Bounds, Width }
-import ./error { Error }
 import ./exact
 import ./gram { Gram }
 import ./question { Question }
@@ -27,18 +26,22 @@ pub type Basis {
   pub readonly leftover: Integer,
 }
 
+// This change to the counts moves the one at `at`, and leaves the landing point as it is.
+pub data Dependent { at: Int, change: List<Integer> }
+
 // Each level gets the vector with the shortest orthogonal part of those that remain. That leaves
 // the long parts for the top levels, where the search starts, so that it has few counts to try
 // there.
-pub fn Basis.new(gram: Gram) -> Basis fails Error {
+pub fn Basis.new(gram: Gram) -> Basis fails Dependent {
   claim if succeeds {
     result.size() == gram.size() and result.recipes.mixed.size == 0
   }
 
-  claim succeeds or fails :dependent(_)
-  claim if fails :dependent(at) {
+  claim if fails Dependent(dependent) {
     every asked: Question {
-      if gram.measures(asked) { asked.is_dependent(at) }
+      if gram.measures(asked) {
+        asked.is_dependent(dependent.at) and dependent.change[dependent.at].value() != 0
+      }
     }
   }
 
@@ -53,9 +56,9 @@ pub fn Basis.new(gram: Gram) -> Basis fails Error {
 
     if matrix[level][level].is_zero() {
       at = recipes.origins[level]
-      counts = recipes.given_counts(idle_counts(matrix, volumes, level))
-      if not gram.shows_dependent(counts, at) { panic("the vector isn't dependent") }
-      fail :dependent(at)
+      change = recipes.given_counts(idle_counts(matrix, volumes, level))
+      if not gram.shows_dependent(change, at) { panic("the vector isn't dependent") }
+      fail Dependent { at, change }
     }
 
     eliminate(edit matrix, level, volumes[level])

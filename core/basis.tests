@@ -15,14 +15,14 @@ test "a half is rounded away from zero" {
   expect basis_of([[2, 0], [0, 2]], [5, -5]).real_answer().rounded() == whole([3, -3])
 }
 
-test "dependent vectors are refused" {
-  expect basis_of([[1, 0], [0, 0]], [1, 1]) fails :dependent(1)
-  expect basis_of([[3], [5]], [11]) fails :dependent(1)
-  expect basis_of([[1, 0, 0], [1, 1, 0], [0, 1, 0]], [1, 1, 1]) fails :dependent(2)
+test "dependent vectors have no basis" {
+  expect basis_of([[1, 0], [0, 0]], [1, 1]) fails Dependent { at: 1, .. }
+  expect basis_of([[3], [5]], [11]) fails Dependent { at: 1, .. }
+  expect basis_of([[1, 0, 0], [1, 1, 0], [0, 1, 0]], [1, 1, 1]) fails Dependent { at: 2, .. }
 }
 
 test "vectors that differ only where the weight is zero are dependent" {
-  expect basis_of([[1, 0], [1, 1]], [1, 1], [1, 0]) fails :dependent(1)
+  expect basis_of([[1, 0], [1, 1]], [1, 1], [1, 0]) fails Dependent { at: 1, .. }
 }
 
 test "vectors that floats couldn't tell apart are independent" {

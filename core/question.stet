@@ -132,6 +132,25 @@ pub spec fn Question.is_independent(self) -> Bool {
   every at in 0..@vectors.size { not @is_dependent(at) }
 }
 
+// This change to the counts leaves the landing point as it is, wherever there's weight, and can be
+// repeated for ever without breaking a bound.
+pub spec fn Question.is_endless(self, change: [Int]) -> Bool {
+  @is_idle(change) and every i, range in @bounds {
+    (range.low is none or item(change, i) >= 0) and (range.high is none or item(change, i) <= 0)
+  }
+}
+
+// This count moves in such a change.
+pub spec fn Question.runs_on(self, at: Int) -> Bool {
+  opaque
+
+  any change: Combination { @is_endless(change.counts) and item(change.counts, at) != 0 }
+}
+
+pub spec fn Question.is_confined(self) -> Bool {
+  every at in 0..@vectors.size { not @runs_on(at) }
+}
+
 // No real counts land closer than these, whatever the bounds.
 pub spec fn Question.is_real_answer(self, real: Fractions) -> Bool {
   opaque

@@ -10,7 +10,7 @@
 // giving them twins.
 
 import big { Integer }
-import ./basis { Basis }
+import ./basis { Basis, Dependent }
 import ./bounds { Bounds }
 import ./exact { values }
 import ./gram { Gram }
@@ -40,9 +40,11 @@ pub fn nearest(problem: Problem, capacity: Int, max_steps: Int? = none) -> Short
     problem.question().is_simply_rounded(values(result.baseline.counts))
   }
 
-  claim fails :dependent(_) or problem.question().is_independent()
-  claim succeeds or fails :dependent(_) or (fails :out_of_steps and max_steps is not none)
-  claim if fails :dependent(at) { problem.question().is_dependent(at) }
+  claim fails Dependent or problem.question().is_independent()
+  claim succeeds or fails Dependent or (fails :out_of_steps and max_steps is not none)
+  claim if fails Dependent(dependent) {
+    problem.question().is_dependent(dependent.at) and dependent.change[dependent.at].value() != 0
+  }
 
   gram = Gram.of(problem)
   basis = Basis.new(gram)

@@ -1,3 +1,4 @@
+import ./basis { Dependent }
 import ./helpers { problem_of, whole }
 import ./solver
 
@@ -18,7 +19,7 @@ test "a search with twins finds what the solver does" (
     limits.map(((down, up)) => Bounds { low: down.map(n => -Int(n)), high: up.map(n => Int(n)) })
   vectors = columns.map(column => column.map(x => Int(x)))
   problem = problem_of(vectors, target.map(x => Int(x)), [], bounds, costs.map(x => Int(x)))
-  expected = solver.nearest(problem, capacity) catch :dependent(_) { return }
+  expected = solver.nearest(problem, capacity) catch Dependent(_) { return }
 
   var found = shortlist_of(problem, capacity), steps = Steps.new(none)
   finished = run(Gram.of(problem), edit found, edit steps)

@@ -1,0 +1,66 @@
+// Decides whether the bounds let the counts of dependent vectors run on without end.
+
+import big { Integer }
+import ./basis { Dependent }
+import ./bounds { Bounds }
+import ./exact { values }
+import ./problem { Problem }
+import ./question { Combination, item }
+import ./region { Region }
+
+// Returns the position of a count that can run on, if there's one.
+pub fn running_count(problem: Problem, dependent: Dependent) -> Int? {
+  claim if result is some(at) { problem.question().runs_on(at) }
+  claim if result is none { problem.question().is_confined() }
+
+  // The change that showed the vectors to be dependent will often do, and always if there are no
+  // bounds.
+  changes = changes_of(problem)
+  if is_endless(changes, dependent.change) { return dependent.at }
+
+  // A change that moves anything moves one of the counts without bounds, up or down, or else it
+  // moves some of the others away from their bounds.
+  size = problem.bounds.size
+  idle = Region.new(changes, exact.zero())
+  away = problem.bounds.map(range => Integer.from_int(way_out(range)))
+  if moving_count(idle.limited(away, :at_least, exact.one())) is some(at) { return at }
+
+  for i, range in problem.bounds {
+    if not range.is_open() { continue }
+
+    row = exact.unit(size, i)
+    if moving_count(idle.limited(row, :at_least, exact.one())) is some(at) { return at }
+    if moving_count(idle.limited(row, :at_most, exact.one().neg())) is some(at) { return at }
+  }
+
+  none
+}
+
+// The problem whose combinations are the changes that can be repeated for ever without breaking a
+// bound. Their distance is how far they move the landing point.
+fn changes_of(problem: Problem) -> Problem {
+  bounds =
+    problem.bounds.map(range => Bounds { low: range.low.map(_ => 0), high: range.high.map(_ => 0) })
+  target = problem.target.map(_ => exact.zero())
+  Problem.new(problem.vectors, target, problem.weights, bounds) catch _ {
+    panic("the parts still fit together")
+  }
+}
+
+// The sign of any move that can be repeated, for a count that has a bound.
+fn way_out(range: Bounds) -> Int { Int(range.low is not none) - Int(range.high is not none) }
+
+fn is_endless(changes: Problem, change: [Integer]) -> Bool {
+  changes.allows(change) and changes.squared_distance(change).is_zero()
+}
+
+// Finds a count that moves in one of these changes, or shows that there are none. Real counts
+// settle it either way, since any multiple of a change will do as well.
+fn moving_count(idle: Region) -> Int? {
+  probe = idle.probe(exact.one())
+  if idle.is_emptied_by(probe) { return none }
+
+  change = probe.counts.numerators
+  if not is_endless(idle.problem, change) { panic("the change can't be repeated") }
+  change.find_where(move => not move.is_zero()) else panic("the limit makes some count move")
+}
