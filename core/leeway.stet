@@ -6,13 +6,15 @@ import big { Integer }
 import ./exact
 import ./gram { Gram }
 import ./problem { Problem }
+import ./region { Probe, Region, Side }
 import ./relaxation { Relaxation }
 import ./shortlist { Shortlist }
+import ./steps { Steps }
 
 pub type Leeway {
   // How much farther the last entry is than the best real counts, in squared distance.
   slack: Integer,
-  // For each count with wide bounds, it can move by less than 2 to this power.
+  // For each count that's measured, it can move by less than 2 to this power.
   bits: List<Size?>,
 }
 
@@ -49,6 +51,28 @@ fn can_move(
     best = Relaxation.new(gram.fixing(fixed), problem.bounds[..at] + problem.bounds[at + 1..])
     best.leftover.compare(radius.mul(best.counts.denominator)) <= 0
   })
+}
+
+// Measures every count, within a region and from a probe that's in it.
+pub fn Leeway.within(region: Region, probe: Probe, edit steps: Steps) -> Leeway {
+  weight = region.plain_weight()
+  var bits = List<Size?>()
+  for at, center in probe.counts.rounded() {
+    row = exact.unit(region.gram.size(), at)
+    var power = 0
+    for (side, sign) in [(Side.at_least, 1), (Side.at_most, -1)] {
+      loop {
+        steps.spend()
+        far = region.limited(row, side, center.add(Integer.from_int(sign).shl(power)))
+        if far.is_emptied_by(far.probe(weight, probe.pins)) { break }
+        power += 1
+      }
+    }
+
+    bits.push(power)
+  }
+
+  Leeway { slack: region.radius.sub(probe.floor).add_int(1), bits }
 }
 
 // Gives each measured count a coordinate of its own, in which using up its leeway costs as much as

@@ -6,6 +6,8 @@ part of region
 
 pub data Probe {
   counts: RealCounts,
+  // Their squared distance, with what they pay for breaking limits, rounded down.
+  floor: Integer,
   // How hard each limit holds the counts back, and how hard the budget does.
   pulls: List<Integer>,
   price: Integer,
@@ -30,6 +32,11 @@ pub fn Region.heavy_weight(self, moves: [List<Integer>]) -> Integer {
   total.mul(@radius.add_int(1)).mul_int(4)
 }
 
+// The weight for moving one count at a time.
+pub fn Region.plain_weight(self) -> Integer {
+  @heavy_weight(List.filled_by(@gram.size(), i => exact.unit(@gram.size(), i)))
+}
+
 pub fn Region.probe(self, weight: Integer, start: [Integer?] = []) -> Probe {
   columns = @columns()
   goals = [@budget else exact.zero()] + @limits.map(limit => limit.value)
@@ -44,8 +51,8 @@ pub fn Region.probe(self, weight: Integer, start: [Integer?] = []) -> Probe {
 
   var pins = copy start
   for column in columns[start.size..] { pins.push(column.bounds.clamp(exact.zero())) }
-  RealCounts { numerators, denominator } =
-    Relaxation.from_pins(Gram.of(relaxed), relaxed.bounds, edit pins).counts
+  best = Relaxation.from_pins(Gram.of(relaxed), relaxed.bounds, edit pins)
+  RealCounts { numerators, denominator } = best.counts
 
   var counts = List.filled(@gram.size(), exact.zero())
   var misses = goals.map(goal => goal.mul(denominator).neg())
@@ -59,6 +66,7 @@ pub fn Region.probe(self, weight: Integer, start: [Integer?] = []) -> Probe {
   pulls = misses.map(miss => miss.mul(scale))
   Probe {
     counts: RealCounts { numerators: counts, denominator },
+    floor: exact.quotient(best.leftover, denominator),
     pulls: pulls[1..],
     price: pulls[0],
     pins,

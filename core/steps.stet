@@ -13,7 +13,12 @@ pub fn Steps.new(limit: Int?) -> Steps { Steps { taken: 0, limit } }
 pub fn Steps.start_turn(edit self, length: Int?) { @turn_end = length.map(steps => @taken + steps) }
 
 pub fn Steps.advance(edit self) fails Error | TurnEnded {
-  if @limit is some(most) and @taken >= most { fail Error.out_of_steps }
   if @turn_end is some(end) and @taken >= end { fail TurnEnded {} }
+  @spend()
+}
+
+// Takes a step for a search that has no turns.
+pub fn Steps.spend(edit self) fails Error {
+  if @limit is some(most) and @taken >= most { fail Error.out_of_steps }
   @taken += 1
 }
