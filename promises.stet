@@ -8,7 +8,7 @@ pub type Fractions = question.Fractions
 // All that's promised of an exact answer.
 pub spec fn is_right(fit: Fit<Integer>, asked: Question, keep: Int) -> Bool {
   asked.is_well_formed()
-    and asked.is_independent()
+    and asked.is_confined()
     and (every answer in fit.answers { is_exact(answer, asked) })
     and is_distinct(fit.answers)
     and is_nearest_first(fit.answers)
@@ -16,7 +16,7 @@ pub spec fn is_right(fit: Fit<Integer>, asked: Question, keep: Int) -> Bool {
     and are_nearest(counts_in(fit.answers), asked, keep)
     and margin_is_right(fit)
     and has_true_margin(fit, asked)
-    and beats_rounding(fit, asked)
+    and (if asked.is_independent() { beats_rounding(fit, asked) } else { fit.rounded is none })
     and if fit.rounded is some(rounded) {
       is_exact(rounded, asked)
         and fit.answers[0].squared_distance.value() <= rounded.squared_distance.value()
@@ -29,14 +29,14 @@ pub spec fn is_true_reason(error: Error, asked: Question, keep: Int, max_steps: 
   match error {
     :nothing_to_keep => keep < 1
     :out_of_steps => is_sound(asked, keep) and max_steps is not none
-    :dependent(at) => asked.is_well_formed() and asked.is_dependent(at)
+    :dependent(at) => asked.is_well_formed() and asked.runs_on(at)
     :count_too_large => is_sound(asked, keep) and needs_large_count(asked, keep)
     else => asked.has_flaw(error)
   }
 }
 
 pub spec fn is_sound(asked: Question, keep: Int) -> Bool {
-  asked.is_well_formed() and asked.is_independent() and keep >= 1
+  asked.is_well_formed() and asked.is_confined() and keep >= 1
 }
 
 // The counts are within their bounds, and the squared distance is exactly theirs.

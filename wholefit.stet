@@ -16,6 +16,7 @@ import ./core/bounds
 import ./core/decimals { are_finite, is_nearest_float, most_places, scaled }
 import ./core/error
 import ./core/exact { rows_of, values }
+import ./core/narrowing
 import ./core/problem { Problem }
 import ./core/question { Combination }
 import ./core/shortlist { Entry, Shortlist }
@@ -35,7 +36,7 @@ pub data Fit<Distance: Owned> {
   // for a tie, and none if the bounds allow only one combination.
   margin: Distance?,
   // What rounding the real answer and clamping it to the bounds would have given, for comparison.
-  // It's none if a count or its distance is too large for its type.
+  // It's none if the vectors are dependent, or a count or its distance is too large for its type.
   rounded: Answer<Distance>?,
 } where answers.size >= 1
 
@@ -46,7 +47,8 @@ pub fn Fit.best(self) -> read Answer<Distance> {
 }
 
 // Returns the `keep` combinations that land closest to the target, or all that the bounds allow if
-// that's fewer. The vectors have to be independent, and the same size as the target.
+// that's fewer. The vectors have to be the same size as the target. They may be dependent, unless
+// the bounds then let the counts run on without end while they land on the same point.
 //
 // Each coordinate's squared miss is multiplied by its weight, and each count stays within its
 // bounds. Leave out the weights to make them all 1, and the bounds to allow any whole numbers.
@@ -155,10 +157,17 @@ fn fit_of(problem: Problem, keep: Int, max_steps: Int?) -> Fit<Integer> fails Er
   if keep < 1 { fail :nothing_to_keep }
 
   // The margin needs a runner-up, even if the caller doesn't.
-  shortlist = solver.nearest(problem, max(keep, 2), max_steps) catch Dependent(dependent) {
-    fail :dependent(dependent.at)
+  capacity = max(keep, 2)
+  shortlist = solver.nearest(problem, capacity, max_steps) catch Dependent(dependent) {
+    return unrounded_fit(narrowing.nearest(problem, dependent, capacity, max_steps), keep)
   }
 
+  spec simple = Combination { counts: values(shortlist.baseline.counts) }
+  prove problem.question().is_simply_rounded(simple.counts)
+  Fit { ..unrounded_fit(shortlist, keep), rounded: answer_of(shortlist.baseline) }
+}
+
+fn unrounded_fit(shortlist: Shortlist, keep: Int) -> Fit<Integer> fails Error {
   entries = shortlist.entries
   spec ranking = ranking_of(shortlist, keep)
   proof first_are_nearest(shortlist, keep)
@@ -172,12 +181,10 @@ fn fit_of(problem: Problem, keep: Int, max_steps: Int?) -> Fit<Integer> fails Er
   }
 
   prove counts_in(answers) == ranking.listed
-  spec simple = Combination { counts: values(shortlist.baseline.counts) }
-  prove problem.question().is_simply_rounded(simple.counts)
   fit = Fit {
     answers,
     margin: entries.get(1).map(second => second.squared_distance.sub(entries[0].squared_distance)),
-    rounded: answer_of(shortlist.baseline),
+    rounded: none,
   }
 
   proof second_sets_margin(shortlist, fit)

@@ -110,6 +110,7 @@ test "a rounded answer that's too large for its types is left out, and the winne
 
 test "a refusal's message names the part that's at fault" {
   expect "{Error.dependent(2)}".starts_with("vector 2 is zero or a combination")
+  expect "{Error.dependent(2)}".ends_with("bounding that count would help")
   expect "{Error.wrong_vector_size(1)}".starts_with("vector 1 isn't the same size")
   expect "{Error.negative_weight(3)}" == "weight 3 is negative"
   expect "{Error.negative_cost(1)}" == "cost 1 is negative"

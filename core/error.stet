@@ -24,7 +24,8 @@ pub Error is Shown {
       :negative_weight(at) => "weight {at} is negative"
       :negative_cost(at) => "cost {at} is negative"
       :empty_bounds(at) => "the low bound of count {at} is above its high bound"
-      :dependent(at) => "vector {at} is zero or a combination of the others, where it has weight"
+      :dependent(at) => "vector {at} is zero or a combination of the others, where it has weight, "
+        + "and its count can run on without end, so bounding that count would help"
       :not_finite => "a number is infinite or NaN"
       :nothing_to_keep => "keep must be at least 1"
       :count_too_large => "one of the closest combinations has a count that doesn't fit in an Int"

@@ -14,11 +14,11 @@ fn expect_same_as_model(case: Case, keep: Int) {
     keep,
     costs: case.costs,
   ) catch e {
-    expect e is :dependent(_) and not case.is_independent()
+    expect e is :dependent(at) and case.runs_on(at)
     return
   }
 
-  expect case.is_independent()
+  expect case.is_confined()
   expect fit.answers.size == min(keep, case.combination_count() else keep)
 
   found = fit.answers.map(answer => (small(answer.squared_distance), answer.counts))
@@ -28,14 +28,17 @@ fn expect_same_as_model(case: Case, keep: Int) {
   expect (fit.margin is none) == (case.combination_count() == 1)
   if fit.margin is not none { expect expected[1].0 == runner_up }
 
-  rounded = fit.rounded else panic("the cases are small")
-  expect rounded.counts == case.rounded()
-  expect small(rounded.squared_distance) == case.squared_distance(case.rounded())
+  expect fit.rounded.map(rounded => (small(rounded.squared_distance), rounded.counts))
+    == case.rounded().map(counts => (case.squared_distance(counts), counts))
 }
 
 // Small entries make ties, zero weights and dependent vectors common.
 fn random_case(edit rng: Rng, size: Int, largest: Int, take bounds: List<Bounds>) -> Case {
-  axes = size + rng.below(2)
+  case_on_axes(edit rng, size + rng.below(2), largest, bounds)
+}
+
+fn case_on_axes(edit rng: Rng, axes: Int, largest: Int, take bounds: List<Bounds>) -> Case {
+  size = bounds.size
   Case {
     vectors: List.filled_by(size, _ => List.filled_by(axes, _ => rng.between(-largest, largest))),
     target: List.filled_by(axes, _ => rng.between(-3 * largest, 3 * largest)),
@@ -50,6 +53,12 @@ fn closed_bounds(edit rng: Rng, widest: Int) -> Bounds {
   Bounds { low, high: low + rng.between(0, widest) }
 }
 
+fn any_bounds(edit rng: Rng) -> Bounds {
+  closed = closed_bounds(edit rng, 6)
+  kinds = [Bounds {}, Bounds {}, Bounds { low: closed.low }, Bounds { high: closed.high }, closed]
+  kinds[rng.below(kinds.size)]
+}
+
 test "up to five bounded counts match trying every combination" (seed: u32) {
   var rng = random.new(seed)
   size = rng.between(1, 5)
@@ -60,12 +69,7 @@ test "up to five bounded counts match trying every combination" (seed: u32) {
 test "open and half-open bounds match trying every combination within reach" (seed: u32) {
   var rng = random.new(seed)
   size = rng.between(1, 3)
-  bounds = List.filled_by(size, _ => {
-    closed = closed_bounds(edit rng, 6)
-    kinds = [Bounds {}, Bounds {}, Bounds { low: closed.low }, Bounds { high: closed.high }, closed]
-    kinds[rng.below(kinds.size)]
-  })
-
+  bounds = List.filled_by(size, _ => any_bounds(edit rng))
   largest = if size <= 2 { 9 } else { 2 }
   expect_same_as_model(random_case(edit rng, size, largest, bounds), rng.between(1, 8))
 }
@@ -105,4 +109,39 @@ test "similar vectors with roomy bounds match trying every combination" (seed: u
   halfway = rng.between(-150, 150)
   case.target = case.target.map(x => x / 3 + halfway)
   expect_same_as_model(case, rng.between(1, 8))
+}
+
+test "more bounded counts than coordinates match trying every combination" (seed: u32) {
+  var rng = random.new(seed)
+  size = rng.between(2, 6)
+  bounds = List.filled_by(size, _ => closed_bounds(edit rng, if size <= 3 { 16 } else { 5 }))
+  case = case_on_axes(edit rng, rng.between(1, min(size - 1, 3)), rng.between(1, 12), bounds)
+  expect_same_as_model(case, rng.between(1, 8))
+}
+
+test "more counts than coordinates match it with open and half-open bounds too" (seed: u32) {
+  var rng = random.new(seed)
+  bounds = List.filled_by(rng.between(2, 3), _ => any_bounds(edit rng))
+  expect_same_as_model(case_on_axes(edit rng, bounds.size - 1, 3, bounds), rng.between(1, 8))
+}
+
+// These have too many combinations within reach for the model, so the search is cut short.
+test "up to six vectors are refused just when a count runs on" (seed: u32) {
+  var rng = random.new(seed)
+  bounds = List.filled_by(rng.between(3, 6), _ => {
+    if rng.chance(0.6) { Bounds { low: rng.between(-3, 3) } } else { any_bounds(edit rng) }
+  })
+
+  case = case_on_axes(edit rng, rng.between(1, 4), 2, bounds)
+  _ = wholefit.solve(case.vectors, case.target, case.weights, bounds, max_steps: 0) catch e {
+    expect if e is :dependent(at) {
+      case.runs_on(at)
+    } else {
+      e is :out_of_steps and case.is_confined()
+    }
+
+    return
+  }
+
+  panic("every search takes a step")
 }

@@ -28,19 +28,17 @@ fn expect_same_as_model(scaled: Scaled, keep: Int) {
     floats(case.weights, scaled.weight_exponent),
     case.bounds,
     keep,
-  ) catch e {
-    expect e is :dependent(_) and not case.is_independent()
-    return
-  }
-
-  expect case.is_independent()
+    costs: case.costs,
+  )
 
   all = case.all_within(Int.max_value())
   expect fit.answers == all.first_items(keep).map(pair => scaled.answer(pair.1))
   expect fit.margin == all.get(1).map(second => scaled.distance(second.0 - all[0].0))
-  expect fit.rounded == scaled.answer(case.rounded())
+  expect fit.rounded == case.rounded().map(counts => scaled.answer(counts))
   expect fit.answers.map(answer => answer.squared_distance).is_sorted()
-  expect fit.best().squared_distance <= scaled.answer(case.rounded()).squared_distance
+  if fit.rounded is some(rounded) {
+    expect fit.best().squared_distance <= rounded.squared_distance
+  }
 }
 
 // Each list has its own limit on decimal places, so any one of them may be the one that needs most.
@@ -54,7 +52,7 @@ fn thousandths(edit rng: Rng, size: Size, low: Int, high: Int) -> List<Int> {
 
 fn random_case(edit rng: Rng) -> Case {
   size = rng.between(1, 3)
-  axes = size + rng.below(2)
+  axes = rng.between(1, size + 1)
   Case {
     vectors: List.filled_by(size, _ => thousandths(edit rng, axes, -3, 3)),
     target: thousandths(edit rng, axes, -9, 9),
@@ -63,6 +61,7 @@ fn random_case(edit rng: Rng) -> Case {
       low = rng.between(-5, 1)
       Bounds { low, high: low + rng.between(0, 7) }
     }),
+    costs: List.filled_by(size, _ => rng.below(3)),
   }
 }
 

@@ -28,8 +28,40 @@ pub fn Case.cost(self, counts: [Int]) -> Int {
 
 pub fn Case.is_independent(self) -> Bool { determinant(@products(@vectors, @vectors)) != 0 }
 
-// The real answer, rounded and then clamped to the bounds.
-pub fn Case.rounded(self) -> List<Int> {
+// Whether this count moves in a change that leaves the landing point as it is, and can be repeated
+// for ever. If so, there's one in which the other vectors that it uses are independent.
+pub fn Case.runs_on(self, at: Int) -> Bool {
+  for subset in 0..1 << @vectors.size {
+    others = List.filled_by(@vectors.size, i => i).filter(i => i != at and (subset >> i) % 2 == 1)
+    part = Case { ..self, vectors: others.map(i => @vectors[i]), target: @vectors[at] }
+    with_it = Case { ..part, vectors: part.vectors + [part.target] }
+    if not part.is_independent() or with_it.is_independent() { continue }
+
+    // The others make this vector, so they can go down as it goes up, or up as it goes down.
+    moves =
+      [(at, -1)] + List.filled_by(others.size, k => (others[k], Int(part.numerator(k).sign())))
+    if [1, -1].any(way => moves.all(((i, sign)) => can_repeat(way * sign, @bounds[i]))) {
+      return true
+    }
+  }
+
+  false
+}
+
+fn can_repeat(move: Int, range: Bounds) -> Bool {
+  if move > 0 { range.high is none } else { move == 0 or range.low is none }
+}
+
+pub fn Case.is_confined(self) -> Bool {
+  List
+    .filled_by(@vectors.size, i => i)
+    .all(at => @bounds[at] is Bounds { low: some(_), high: some(_) } or not @runs_on(at))
+}
+
+// The real answer, rounded and then clamped to the bounds. Dependent vectors have none.
+pub fn Case.rounded(self) -> List<Int>? {
+  if not @is_independent() { return none }
+
   List.filled_by(@vectors.size, i => {
     count = @rounded_count(i)
     count.clamp(@bounds[i].low else Int.min_value(), @bounds[i].high else Int.max_value())
@@ -48,8 +80,8 @@ pub fn Case.combination_count(self) -> Int? {
 pub fn Case.all_within(self, limit: Int) -> List<(Int, List<Int>)> {
   var combinations: List<List<Int>> = [[]]
   for i, range in @bounds {
-    low = range.low else (@rounded_count(i) - @reach(i, limit))
-    high = range.high else (@rounded_count(i) + @reach(i, limit))
+    low = range.low else @extreme(i, -1, limit)
+    high = range.high else @extreme(i, 1, limit)
     var longer = List<List<Int>>()
     for start in combinations {
       for count in low..=high { longer.push(start + [count]) }
@@ -62,12 +94,35 @@ pub fn Case.all_within(self, limit: Int) -> List<(Int, List<Int>)> {
   measured.filter(pair => pair.0 <= limit).sorted_by(pair => (pair.0, @cost(pair.1), pair.1[..]))
 }
 
-fn Case.rounded_count(self, i: Int) -> Int {
+// Count i goes no farther than this in this direction, within a squared distance of `limit`.
+// Dependent vectors can be traded until some count meets a bound, so this tries each bound in turn.
+fn Case.extreme(self, i: Int, way: Int, limit: Int) -> Int {
+  decreases @vectors.size
+
+  if @is_independent() { return @rounded_count(i) + way * @reach(i, limit) }
+
+  var reached = List<Int>()
+  for j, range in @bounds {
+    for count in [range.low, range.high].filter_map(end => end) {
+      var rest = copy self
+      _ = rest.bounds.remove(j)
+      for axis, x in rest.vectors.remove(j) { rest.target[axis] -= count * x }
+      reached.push(if j == i { count } else { rest.extreme(i - Int(j < i), way, limit) })
+    }
+  }
+
+  reached.max_by(count => way * count) else panic("the counts run on")
+}
+
+fn Case.numerator(self, i: Int) -> i128 {
   var replaced = copy @vectors
   replaced[i] = @target
-  numerator = determinant(@products(@vectors, replaced))
+  determinant(@products(@vectors, replaced))
+}
+
+fn Case.rounded_count(self, i: Int) -> Int {
   denominator = determinant(@products(@vectors, @vectors))
-  Int(numerator.div_round(denominator, :half_up) else panic("the vectors are dependent"))
+  Int(@numerator(i).div_round(denominator, :half_up) else panic("the vectors are dependent"))
 }
 
 // How far count i can be from its rounded value within a squared distance of `limit`. Each step

@@ -1,0 +1,130 @@
+// More scoops than ingredients, and other dependent vectors.
+
+import big { Integer }
+import wholefit { Bounds, Fit }
+
+const from_0 = Bounds { low: 0 }
+
+fn no_negatives(size: Size) -> List<Bounds> { List.filled(size, from_0) }
+
+// Each answer's counts and squared distance. Dependent vectors have no simply rounded answer.
+fn expect_fit(fit: Fit<Integer>, answers: [(List<Int>, Int)], margin: Int) {
+  expect fit.answers.map(answer => answer.counts) == answers.map(answer => answer.0)
+  expect fit.answers.filter_map(answer => answer.squared_distance.to_int())
+    == answers.map(answer => answer.1)
+  expect fit.margin?.to_int() == margin and fit.rounded is none
+}
+
+test "scoops of 5 and 3 make a dose of 11" {
+  plain = wholefit.solve([[5], [3]], [11], bounds: no_negatives(2), keep: 3)
+  expect_fit(plain, [([1, 2], 0), ([0, 4], 1), ([2, 0], 1)], 1)
+
+  fewest = wholefit.solve([[5], [3]], [11], bounds: no_negatives(2), keep: 3, costs: [1, 1])
+  expect_fit(fewest, [([1, 2], 0), ([2, 0], 1), ([0, 4], 1)], 1)
+}
+
+fn eleven(costs: [Int]) -> Fit<Integer> {
+  wholefit.solve([[5], [3], [1]], [11], bounds: no_negatives(3), costs: costs)
+}
+
+test "costs choose among the mixes that are exact" {
+  expect_fit(eleven([]), [([0, 0, 11], 0), ([0, 1, 8], 0)], 0)
+  expect_fit(eleven([1, 1, 1]), [([1, 2, 0], 0), ([2, 0, 1], 0)], 0)
+  expect_fit(eleven([9, 4, 2]), [([0, 3, 2], 0), ([1, 2, 0], 0)], 0)
+}
+
+fn opposed(first: Bounds, second: Bounds) -> Fit<Integer> {
+  wholefit.solve([[5], [-3]], [11], bounds: [first, second])
+}
+
+test "opposite vectors are refused just when their counts can grow together" {
+  expect opposed(from_0, from_0) fails :dependent(0 | 1)
+  expect opposed(Bounds {}, Bounds {}) fails :dependent(0 | 1)
+  expect_fit(opposed(from_0, Bounds { low: 0, high: 4 }), [([4, 3], 0), ([2, 0], 1)], 1)
+  expect_fit(opposed(from_0, Bounds { high: 0 }), [([1, -2], 0), ([0, -4], 1)], 1)
+}
+
+test "a negative number is only refused if the vectors can cancel" {
+  fit = wholefit.solve([[1, 0], [0, 1], [-1, 1]], [4, 3], bounds: no_negatives(3))
+  expect_fit(fit, [([4, 3, 0], 0), ([5, 2, 1], 0)], 0)
+  expect wholefit.solve(
+    [[1, 0], [0, 1], [-1, -1]],
+    [4, 3],
+    bounds: no_negatives(3),
+  ) fails :dependent(0..=2)
+}
+
+test "a vector with no weight needs both bounds" {
+  axes: List<List<Int>> = [[1, 0], [0, 1]]
+  fit = wholefit.solve(axes, [2, 9], [1, 0], [Bounds {}, Bounds { low: 1, high: 3 }])
+  expect_fit(fit, [([2, 1], 0), ([2, 2], 0)], 0)
+  expect wholefit.solve(axes, [2, 9], [1, 0], [Bounds {}, Bounds { low: 1 }]) fails :dependent(1)
+}
+
+test "five decimal scoops mix three ingredients" {
+  fit = wholefit.solve_real(
+    [[5.0, 4.5, 5.0], [3.5, 6.0, 4.5], [4.0, 4.0, 7.5], [9.2, 0.0, 0.0], [0.0, 0.0, 10.4]],
+    [47.0, 41.0, 66.0],
+    bounds: no_negatives(5),
+    keep: 3,
+  )
+
+  expect fit.answers.map(answer => answer.counts)
+    == [[2, 2, 5, 1, 1], [0, 5, 3, 2, 2], [3, 2, 4, 1, 1]]
+  expect fit.answers.map(answer => answer.squared_distance) == [1.45, 1.85, 2.85]
+  expect fit.margin == 0.4 and fit.rounded is none
+}
+
+fn eight_scoops(costs: [Int]) -> Fit<Integer> {
+  wholefit.solve(
+    [
+      [50, 45, 50],
+      [35, 60, 45],
+      [40, 40, 75],
+      [92, 0, 0],
+      [0, 0, 104],
+      [21, 83, 0],
+      [67, 12, 29],
+      [13, 27, 88],
+    ],
+    [903, 757, 1011],
+    bounds: List.filled(8, Bounds { low: 0, high: 30 }),
+    costs: costs,
+  )
+}
+
+test "eight scoops mix three ingredients" {
+  fewer: List<Int> = [8, 0, 7, 0, 0, 1, 3, 0]
+  more: List<Int> = [2, 7, 5, 1, 1, 0, 4, 0]
+  expect_fit(eight_scoops(List.filled(8, 1)), [(fewer, 6), (more, 6)], 0)
+  expect_fit(eight_scoops([]), [(more, 6), (fewer, 6)], 0)
+}
+
+test "repeated and zero vectors give all that the bounds allow, if that's fewer than asked for" {
+  bounds = [Bounds { low: 0, high: 1 }, Bounds { low: 0, high: 1 }, Bounds { low: 7, high: 7 }]
+  all = wholefit.solve([[2], [2], [0]], [3], bounds: bounds, keep: each(4, Int.max_value()))
+  expect_fit(all, [([0, 1, 7], 1), ([1, 0, 7], 1), ([1, 1, 7], 1), ([0, 0, 7], 9)], 0)
+
+  lone = wholefit.solve([[0]], [3], bounds: bounds[2..])
+  expect lone.answers.map(answer => answer.counts) == [[7]] and lone.margin is none
+}
+
+test "the other refusals work as they do for independent vectors" {
+  expect wholefit.solve([[5], [3]], [11], keep: 0) fails :nothing_to_keep
+  expect wholefit.solve([[5], [3]], [11], max_steps: 0) fails :dependent(_)
+  expect wholefit.solve([[5], [3]], [11], [], no_negatives(2), max_steps: 0) fails :out_of_steps
+  expect wholefit.solve_real([[1.0], [1e-20]], [1.0], [], no_negatives(2)) fails :count_too_large
+
+  // The counts that don't fit are only in the dearer mixes.
+  cheap = wholefit.solve_real([[1.0], [1e-20]], [1.0], [], no_negatives(2), 1, costs: [1, 1])
+  expect cheap.best().counts == [1, 0] and cheap.margin == 0.0
+}
+
+test "a search that's cut short fails, and one that isn't gives the full answer" (max_steps: u8) {
+  fit = wholefit.solve([[5], [3]], [11], [], no_negatives(2), max_steps: max_steps) catch e {
+    expect e is :out_of_steps and max_steps < 200
+    return
+  }
+
+  expect_fit(fit, [([1, 2], 0), ([0, 4], 1)], 1)
+}
