@@ -6,7 +6,12 @@ import wholefit { Bounds }
 
 const runs = 5
 
-data Case { vectors: List<List<F64>>, target: List<F64>, bounds: List<Bounds> = [] }
+data Case {
+  vectors: List<List<F64>>,
+  target: List<F64>,
+  bounds: List<Bounds> = [],
+  costs: List<Int> = [],
+}
 
 table Kind                   | sizes: List<Int> {
   signal                     | [4, 8, 16, 24]
@@ -16,6 +21,10 @@ table Kind                   | sizes: List<Int> {
   dosing_out_of_reach        | [3, 5, 8, 12]
   dosing_with_uneven_scoops  | [3, 5, 8]
   dosing_with_similar_scoops | [3, 5, 8]
+  mix_of_three               | [5, 8, 10, 12]
+  mix_of_three_with_fewest   | [5, 8, 10]
+  mix_of_one                 | [3, 6, 10]
+  mix_of_one_with_fewest     | [3, 6, 10]
 }
 
 fn case_of(kind: Kind, size: Size, edit rng: Rng) -> Case {
@@ -36,6 +45,10 @@ fn case_of(kind: Kind, size: Size, edit rng: Rng) -> Case {
       case
     }
     :dosing_with_similar_scoops => dosing(scoops(size, 10_000, edit rng), -100.0, edit rng)
+    :mix_of_three => mix(size, 3, 0, edit rng)
+    :mix_of_three_with_fewest => mix(size, 3, 1, edit rng)
+    :mix_of_one => mix(size, 1, 0, edit rng)
+    :mix_of_one_with_fewest => mix(size, 1, 1, edit rng)
   }
 }
 
@@ -69,6 +82,19 @@ fn dosing(take vectors: List<List<F64>>, fewest: F64, edit rng: Rng) -> Case {
   Case { target, bounds: List.filled(vectors.size, Bounds { low: 0 }), vectors }
 }
 
+// More scoops than ingredients, in tenths of a gram. The target takes about twenty scoops in all.
+fn mix(size: Size, ingredients: Size, cost: Int, edit rng: Rng) -> Case {
+  vectors =
+    List.filled_by(size, _ => List.filled_by(ingredients, _ => F64(rng.between(1, 100)) / 10.0))
+  wanted = vectors.map(_ => rng.float() * 40.0 / F64(size))
+  Case {
+    target: landing(vectors, wanted).map(amount => amount.round()),
+    vectors,
+    bounds: List.filled(size, Bounds { low: 0 }),
+    costs: List.filled(size, cost),
+  }
+}
+
 fn landing(vectors: [List<F64>], counts: [F64]) -> List<F64> {
   List.filled_by(vectors[0].size, axis => {
     var total = 0.0
@@ -86,7 +112,7 @@ fn main() {
       for _ in 0..runs {
         case = case_of(kind, size, edit rng)
         start = Clock.monotonic()
-        _ = wholefit.solve_real(case.vectors, case.target, bounds: case.bounds)
+        _ = wholefit.solve_real(case.vectors, case.target, bounds: case.bounds, costs: case.costs)
         times.push(Clock.monotonic() - start)
       }
 

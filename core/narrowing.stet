@@ -140,12 +140,12 @@ fn last_key(shortlist: Shortlist, key: Size) -> Integer {
 }
 
 // A region has to be convex, so the distance and the cost only ever get an upper limit.
-fn limited(take region: Region, key: Size, side: Side, take value: Integer) -> Region {
-  match key {
-    0 => region.radius = value
-    1 => region.budget = value
-    else => return region.limited(exact.unit(region.gram.size(), key - 2), side, value)
+fn limited(region: Region, key: Size, side: Side, value: Integer) -> Region {
+  if key >= 2 {
+    return region.limited(exact.unit(region.gram.size(), key - 2), side, value)
   }
 
-  region
+  var part = copy region
+  if key == 0 { part.radius = value } else { part.budget = value }
+  part
 }
