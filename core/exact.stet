@@ -49,6 +49,8 @@ pub fn unit(size: Size, at: Int) -> List<Integer> {
   List.filled_by(size, i => Integer.from_int(Int(i == at)))
 }
 
+pub fn units(size: Size) -> List<List<Integer>> { List.filled_by(size, at => unit(size, at)) }
+
 pub fn dot(a: [Integer], b: [Integer]) -> Integer {
   require a.size == b.size
   claim result.value() == linear.dot(values(a), values(b), a.size)

@@ -53,9 +53,8 @@ fn can_move(
   })
 }
 
-// Measures every count, within a region and from a probe that's in it.
-pub fn Leeway.within(region: Region, probe: Probe, edit steps: Steps) -> Leeway {
-  weight = region.plain_weight()
+// Measures every count, within a region and from a probe that's in it and has this weight.
+pub fn Leeway.within(region: Region, probe: Probe, weight: Integer, edit steps: Steps) -> Leeway {
   var bits = List<Size?>()
   for at, center in probe.counts.rounded() {
     row = exact.unit(region.gram.size(), at)

@@ -103,7 +103,7 @@ fn next_cut(start: Integer, low: Integer, high: Integer, edit round: Int) -> Int
 // The least value of this key that real counts in the region can have, or a little less. Some have
 // `high`.
 fn lowest(region: Region, key: Size, high: Integer, edit steps: Steps) -> Integer {
-  weight = region.plain_weight()
+  weight = region.heavy_weight(exact.units(region.gram.size()))
   var power = 0
   while not is_past_edge(region, key, high.sub(exact.one().shl(power)), weight, edit steps) {
     power += 1

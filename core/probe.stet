@@ -32,11 +32,6 @@ pub fn Region.heavy_weight(self, moves: [List<Integer>]) -> Integer {
   total.mul(@radius.add_int(1)).mul_int(4)
 }
 
-// The weight for moving one count at a time.
-pub fn Region.plain_weight(self) -> Integer {
-  @heavy_weight(List.filled_by(@gram.size(), i => exact.unit(@gram.size(), i)))
-}
-
 pub fn Region.probe(self, weight: Integer, start: [Integer?] = []) -> Probe {
   columns = @columns()
   goals = [@budget else exact.zero()] + @limits.map(limit => limit.value)

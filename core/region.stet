@@ -35,7 +35,9 @@ pub fn Region.new(take problem: Problem, take radius: Integer) -> Region {
 }
 
 pub fn Region.limited(self, row: [Integer], side: Side, value: Integer) -> Region {
-  Region { ..self, limits: @limits + [Limit { row, side, value }] }
+  var part = copy self
+  part.limits.push(Limit { row, side, value })
+  part
 }
 
 // Whether the probe shows that there's nothing in the region. Any probe at all is safe to try.

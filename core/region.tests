@@ -4,7 +4,7 @@ type Small = Int where -4 <= it <= 4
 type Cost = Int where 0 <= it <= 3
 
 fn is_found_empty(region: Region) -> Bool {
-  region.is_emptied_by(region.probe(region.plain_weight()))
+  region.is_emptied_by(region.probe(region.heavy_weight(exact.units(region.gram.size()))))
 }
 
 // Scoops of 5 and 3 that make exactly 30. The first count runs from 0 to 6.

@@ -6,18 +6,19 @@
 // it's thinnest. That's why the time depends little on how large the counts are.
 
 import big { Integer }
-import ./basis { Basis }
 import ./bounds { Bounds }
 import ./exact { rows_of, values }
-import ./gram { Gram }
+import ./forms { Forms }
 import ./leeway { Leeway }
 import ./linear
 import ./outward { Outward }
-import ./problem { Problem }
 import ./question { Combination, item }
 import ./region { Probe, Region, Side }
 import ./shortlist { Shortlist }
 import ./steps { Steps }
+
+// A slice gets forms of its own once it has been cut this many times. Any value is correct.
+const patience = 12
 
 // Offers the shortlist every combination in the region, whose counts mustn't be able to run on.
 // Returns false if it stopped because there were more than `most`.
@@ -26,48 +27,32 @@ pub fn run(region: Region, most: Int, edit shortlist: Shortlist, edit steps: Ste
   claim if succeeds and result { is_swept(region, shortlist) }
   claim succeeds or (fails :out_of_steps and steps.limit is not none)
 
+  forms = Forms.plain(region)
   steps.spend()
-  probe = region.probe(region.plain_weight())
+  probe = region.probe(forms.weight)
   if region.is_emptied_by(probe) { return true }
 
-  forms = Forms.new(reduced_moves(region, probe, edit steps))
-  var sweep = Sweep {
-    weight: region.heavy_weight(forms.moves),
-    chosen: List.filled(forms.moves.size, exact.zero()),
-    room: most,
-  }
-
-  sweep.explore(forms, forms.moves.size, region, probe, edit shortlist, edit steps)
-}
-
-// Changes to the counts that are short beside the region's size, with the shortest first.
-fn reduced_moves(region: Region, probe: Probe, edit steps: Steps) -> List<List<Integer>> {
-  padded = Leeway.within(region, probe, edit steps).added_to(region.problem)
-  var basis = Basis.new(Gram.of(padded)) catch _ { panic("each count has a coordinate of its own") }
-  basis.reduce(List.filled(basis.size(), Bounds {}), :shortest_lowest)
-  basis.recipes.rows
-}
-
-// Any counts are so many of each move, and its row's dot product with them says how many.
-type Forms { moves: List<List<Integer>>, rows: List<List<Integer>> }
-
-fn Forms.new(take moves: List<List<Integer>>) -> Forms {
-  size = moves.size
-  shares = List.filled_by(size, i => real_answer(moves, exact.unit(size, i)))
-  rows = List.filled_by(size, level => shares.map(share => share[level]))
-  Forms { moves, rows }
-}
-
-fn real_answer(moves: [List<Integer>], target: [Integer]) -> List<Integer> {
-  basis = Basis.new(Gram.of(Problem.new(moves, target, [], []))) catch _ {
-    panic("the moves reach every combination")
-  }
-
-  basis.real_answer().rounded()
+  var sweep = Sweep { chosen: List.filled(forms.size(), exact.zero()), room: most }
+  sweep.explore_afresh(forms, forms.size(), region, probe, edit shortlist, edit steps)
 }
 
 // `chosen` has the value of each level's form, and `room` is how many more combinations to offer.
-type Sweep { weight: Integer, chosen: List<Integer>, room: Int }
+type Sweep { chosen: List<Integer>, room: Int }
+
+// Fits the open forms to a slice's own shape, and then explores it.
+fn Sweep.explore_afresh(
+  edit self,
+  forms: Forms,
+  open: Size,
+  slice: Region,
+  probe: Probe,
+  edit shortlist: Shortlist,
+  edit steps: Steps,
+) -> Bool {
+  fitted = forms.fitted(open, slice, Leeway.within(slice, probe, forms.weight, edit steps))
+  inner = slice.probe(fitted.weight, probe.pins)
+  slice.is_emptied_by(inner) or @explore(fitted, open, slice, inner, edit shortlist, edit steps)
+}
 
 // Sweeps a slice in which only the lowest `open` forms can vary. The probe is in the slice.
 fn Sweep.explore(
@@ -79,10 +64,8 @@ fn Sweep.explore(
   edit shortlist: Shortlist,
   edit steps: Steps,
 ) -> Bool {
-  decreases open
-
   if open == 0 {
-    shortlist.offer(exact.combine(forms.moves, @chosen, @chosen.size))
+    shortlist.offer(forms.counts_for(@chosen))
     @room -= 1
     return @room >= 0
   }
@@ -91,10 +74,21 @@ fn Sweep.explore(
   row = forms.rows[level]
   center = exact.dot(row, probe.counts.numerators)
   var walk = Outward.new(center, probe.counts.denominator, Bounds {})
+  var tried = 0
+  room = @room
   while walk.next() is some(value) {
+    // A slice that only grazes the region can have quite another shape.
+    if tried == patience and 1 < open < forms.fitted_levels {
+      @room = room
+
+      // allow(may-not-terminate): Forms that have just been fitted aren't fitted again.
+      return @explore_afresh(forms, open, slice, probe, edit shortlist, edit steps)
+    }
+
+    tried += 1
     steps.spend()
     thinner = slice.limited(row, :exactly, value)
-    inner = thinner.probe(@weight, probe.pins)
+    inner = thinner.probe(forms.weight, probe.pins)
 
     // The slice is convex, so if this value is past its edge, so are all that lie beyond.
     is_above = exact.sign(inner.pulls[slice.limits.size]) < 0

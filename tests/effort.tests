@@ -174,3 +174,30 @@ test "similar scoops are quick, even if their shortest step leaps past the bound
 
   expect fit.answers.map(answer => answer.counts) == [[154_932, 0], [154_931, 1]]
 }
+
+// The first coordinate can't be met, and its heavy weight leaves the others almost none of the
+// radius.
+test "dependent vectors are quick, even if the best mixes only graze the radius" {
+  fit = wholefit.solve(
+    [[0, 600, 2700], [0, 0, -8], [9000, 2000, 0], [0, 1000, 200], [0, 300, 0]],
+    [8_227_656_008, 2_865_806_101, 1_052_228_637],
+    weights: [10.pow(18), 1, 1],
+    bounds: List.filled(5, Bounds { low: 0 }),
+    max_steps: enough_steps,
+  )
+
+  expect fit.best().squared_distance == Integer.from_int(10.pow(18)).mul_int(64).add_int(2)
+}
+
+// A step costs far more when the vectors are dependent. This many take about a second.
+const steps_for_a_mix = 10_000
+
+test "scoops of 5 and 3 are quick, however large the dose or the bounds are" {
+  bounds = List.filled(2, Bounds { low: 0 })
+  fewest = wholefit.solve([[5], [3]], [10.pow(18) + 1], [], bounds, 2, steps_for_a_mix, [1, 1])
+  expect fewest.best().counts == [2 * 10.pow(17) - 1, 2]
+
+  widest = List.filled(2, Bounds { low: Int.min_value(), high: Int.max_value() })
+  either_way = wholefit.solve([[5], [3]], [11], [], widest, 2, steps_for_a_mix, [1, 1])
+  expect either_way.answers.map(answer => answer.counts) == [[1, 2], [4, -3]]
+}
