@@ -201,3 +201,44 @@ test "scoops of 5 and 3 are quick, however large the dose or the bounds are" {
   either_way = wholefit.solve([[5], [3]], [11], [], widest, 2, steps_for_a_mix, [1, 1])
   expect either_way.answers.map(answer => answer.counts) == [[1, 2], [4, -3]]
 }
+
+// Solves for about twenty scoops, and a little that none of them may be able to make.
+fn expect_quick_mix(edit rng: Rng, scoops: [List<Int>]) {
+  var planted = scoops.map(_ => 0)
+  for _ in 0..20 { planted[rng.below(scoops.size)] += 1 }
+
+  misses = scoops[0].map(_ => rng.between(-2, 2))
+  target = List.filled_by(misses.size, axis => {
+    List.filled_by(scoops.size, i => planted[i] * scoops[i][axis]).sum() + misses[axis]
+  })
+
+  // Costs that go by the amount leave the most ties.
+  kinds = [scoops.map(_ => 0), scoops.map(_ => 1), scoops.map(scoop => scoop.sum())]
+  bounds = List.filled(scoops.size, Bounds { low: 0 })
+  fit = wholefit.solve(scoops, target, [], bounds, 2, steps_for_a_mix, kinds[rng.below(3)])
+  expect fit.best().squared_distance.to_int() is some(found) and found <= misses.sum(x => x * x)
+}
+
+test "eight scoops of three ingredients are quick" {
+  var rng = random.new(each(0..20))
+  largest = 10.pow(rng.between(1, 4))
+  scoops = List.filled_by(8, _ => List.filled_by(3, _ => rng.between(1, largest)))
+  expect_quick_mix(edit rng, scoops)
+}
+
+test "six scoops of one ingredient are quick, though millions of mixes may tie" {
+  var rng = random.new(each(0..20))
+  sizes = [1, 2, 5, 10, 15, 25, 30, 50, 60, 100, 240]
+  unit = rng.between(1, 5)
+  expect_quick_mix(edit rng, rng.sample(sizes, 6).map(size => List.filled(1, size * unit)))
+}
+
+test "the fewest coins are found among hundreds of millions of exact mixes" {
+  coins: List<List<Int>> = [[1], [2], [5], [10], [25], [100]]
+  bounds = List.filled(6, Bounds { low: 0 })
+  fewest = wholefit.solve(coins, [1743], [], bounds, 1, steps_for_a_mix, List.filled(6, 1))
+  expect fewest.best().counts == [1, 1, 1, 1, 1, 17]
+
+  first = wholefit.solve(coins, [1743], [], bounds, 2, steps_for_a_mix)
+  expect first.answers.map(answer => answer.counts) == [[0, 4, 0, 1, 1, 17], [0, 4, 0, 1, 5, 16]]
+}

@@ -1,5 +1,5 @@
 // The proofs only cover calls that return or fail, and they rest on checks that panic. So these
-// tests look for a panic, with numbers from the whole range of their types. They can't see a search
+// tests look for a panic, with numbers from the whole range of their types. Most can't see a search
 // that runs on, since they cut it short. That's for effort.tests.
 
 import wholefit { Bounds }
@@ -69,4 +69,27 @@ test "any floats get distances that are in order, and no worse than rounding's" 
 // Infinities and NaN are refused before any work is done, which wholefit.tests covers.
 fn finite(number: F64) -> F64 {
   if number.is_finite() { number } else { 1.0 }
+}
+
+test "any Ints and costs get an answer or a sound reason, with more vectors than coordinates" (
+  sizes: [Int; 3],
+  target: Int,
+  ends: [(Int?, Int?); 3],
+  costs: [Int; 3],
+  keep: Keep,
+) {
+  set_time_limit(120s)
+  fit = wholefit.solve(
+    sizes.map(size => List.filled(1, size)),
+    [target],
+    bounds: bounds_of(ends),
+    keep: keep,
+    max_steps: 200_000,
+    costs: costs.map(cost => if cost < 0 { ~cost } else { cost }),
+  ) catch e {
+    expect e is :dependent(_) | :count_too_large
+    return
+  }
+
+  expect fit.best().counts.size == 3 and fit.rounded is none
 }
