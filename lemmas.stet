@@ -52,3 +52,8 @@ proof fn second_sets_margin(shortlist: Shortlist, fit: Fit<Integer>) {
     prove second.counts != fit.answers[0].counts
   }
 }
+
+proof fn order_serves_costs(answers: [Answer<Integer>], asked: Question, keep: Int) {
+  require are_nearest(counts_in(answers), asked, keep)
+  claim costs_only_settle_ties(answers, asked)
+}

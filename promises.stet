@@ -9,18 +9,22 @@ pub type Fractions = question.Fractions
 pub spec fn is_right(fit: Fit<Integer>, asked: Question, keep: Int) -> Bool {
   asked.is_well_formed()
     and asked.is_confined()
-    and (every answer in fit.answers { is_exact(answer, asked) })
+    and has_right_answers(fit, asked, keep)
+    and (if asked.is_independent() { beats_rounding(fit, asked) } else { fit.rounded is none })
+    and if fit.rounded is some(rounded) {
+      is_exact(rounded, asked)
+        and fit.answers[0].squared_distance.value() <= rounded.squared_distance.value()
+    }
+}
+
+pub spec fn has_right_answers(fit: Fit<Integer>, asked: Question, keep: Int) -> Bool {
+  (every answer in fit.answers { is_exact(answer, asked) })
     and is_distinct(fit.answers)
     and is_nearest_first(fit.answers)
     and costs_only_settle_ties(fit.answers, asked)
     and are_nearest(counts_in(fit.answers), asked, keep)
     and margin_is_right(fit)
     and has_true_margin(fit, asked)
-    and (if asked.is_independent() { beats_rounding(fit, asked) } else { fit.rounded is none })
-    and if fit.rounded is some(rounded) {
-      is_exact(rounded, asked)
-        and fit.answers[0].squared_distance.value() <= rounded.squared_distance.value()
-    }
 }
 
 // What the error says is true of the call. A reason that comes from the arithmetic is only given

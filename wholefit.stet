@@ -71,6 +71,9 @@ pub fn solve(
 
   claim if succeeds { is_right(result, asked, keep) }
   claim if fails Error(error) { is_true_reason(error, asked, keep, max_steps) }
+  claim if fails :dependent(at) {
+    asked.bounds[at].low is none or asked.bounds[at].high is none
+  }
 
   problem =
     Problem.new(vectors.map(vector => widen(vector)), widen(target), widen(weights), bounds, costs)
@@ -168,6 +171,19 @@ fn fit_of(problem: Problem, keep: Int, max_steps: Int?) -> Fit<Integer> fails Er
 }
 
 fn unrounded_fit(shortlist: Shortlist, keep: Int) -> Fit<Integer> fails Error {
+  spec asked = shortlist.problem.question()
+
+  proved require shortlist.is_complete()
+    and 1 <= keep <= shortlist.capacity
+    and shortlist.capacity >= 2
+  claim if succeeds {
+    has_right_answers(result, asked, keep)
+      and result.rounded is none
+      and stands_for(result.answers[0], shortlist.entries[0])
+  } else {
+    fails :count_too_large and needs_large_count(asked, keep)
+  }
+
   entries = shortlist.entries
   spec ranking = ranking_of(shortlist, keep)
   proof first_are_nearest(shortlist, keep)
@@ -187,6 +203,7 @@ fn unrounded_fit(shortlist: Shortlist, keep: Int) -> Fit<Integer> fails Error {
     rounded: none,
   }
 
+  proof order_serves_costs(fit.answers, asked, keep)
   proof second_sets_margin(shortlist, fit)
   fit
 }

@@ -39,9 +39,7 @@ pub fn Basis.new(gram: Gram) -> Basis fails Dependent {
 
   claim if fails Dependent(dependent) {
     every asked: Question {
-      if gram.measures(asked) {
-        asked.is_dependent(dependent.at) and dependent.change[dependent.at].value() != 0
-      }
+      if gram.measures(asked) { asked.is_dependent(dependent.at) }
     }
   }
 

@@ -158,10 +158,23 @@ pub fn Gram.floor_at(self, real: RealCounts, bounds: [Bounds]) -> Floor? {
 // squared distance. It comes from the distance's tangent at these real counts.
 pub fn Gram.tangent(self, real: RealCounts, radius: Integer) -> (List<Integer>, Integer) {
   require real.numerators.size == @size()
+  claim result.0.size == @size() and every other: Combination {
+    if other.counts.size == @size() and @scaled_distance(other.counts, 1) <= radius.value() {
+      linear.dot(values(result.0), other.counts, @size()) <= result.1.value()
+    }
+  }
 
   (slopes, scale) = (@slopes(real), real.denominator)
   row = slopes.map(slope => slope.mul(scale).mul_int(2))
   most = radius.mul(scale.mul(scale)).add(exact.dot(point_of(real), slopes)).add(row[@size()])
+  prove every other: Combination {
+    if other.counts.size == @size() and @scaled_distance(other.counts, 1) <= radius.value() {
+      linear.dot(values(row[..@size()]), other.counts, @size()) <= most.value()
+    }
+  } by {
+    above_tangent(self, real.fractions(), values(row[..@size()]), radius.value(), other.counts)
+  }
+
   (row[..@size()], most)
 }
 

@@ -55,6 +55,9 @@ fn can_move(
 
 // Measures every count, within a region and from a probe that's in it and has this weight.
 pub fn Leeway.within(region: Region, probe: Probe, weight: Integer, edit steps: Steps) -> Leeway {
+  claim steps.limit == old steps.limit
+  claim succeeds or (fails :out_of_steps and steps.limit is not none)
+
   var bits = List<Size?>()
   for at, center in probe.counts.rounded() {
     row = exact.unit(region.gram.size(), at)

@@ -7,18 +7,22 @@
 // value. If it finds too many, the last entry's key has come down to it. When the two sides meet,
 // every rival ties with the last entry on that key, and the next key takes over.
 
+part proofs/narrowing
+
 import big { Integer }
 import ./basis { Dependent }
 import ./endless
 import ./error { Error }
 import ./exact { values }
+import ./linear
 import ./outward { Outward }
 import ./problem { Problem }
-import ./question { Combination, Question, item }
+import ./question { Combination, Question, item, wins_tie }
 import ./region { Region, Side }
-import ./shortlist { Entry, Shortlist }
+import ./shortlist { Shortlist }
 import ./steps { Steps }
 import ./sweep
+import ./triangle { agree_from }
 
 // A sweep stops once it has found this many more than the shortlist holds. Any value is correct.
 const spare_finds = 8
@@ -27,6 +31,13 @@ const spare_finds = 8
 pub fn nearest(problem: Problem, dependent: Dependent, capacity: Int, max_steps: Int?) -> Shortlist
     fails Error {
   proved require capacity >= 1
+  claim if succeeds {
+    result.problem == problem and result.capacity == capacity and result.is_complete()
+  }
+
+  claim fails :dependent(_) or problem.question().is_confined()
+  claim succeeds or fails :dependent(_) or (fails :out_of_steps and max_steps is not none)
+  claim if fails :dependent(at) { problem.question().runs_on(at) }
 
   if endless.running_count(problem, dependent) is some(at) { fail :dependent(at) }
 
@@ -34,12 +45,20 @@ pub fn nearest(problem: Problem, dependent: Dependent, capacity: Int, max_steps:
   var shortlist = Shortlist.new(problem, capacity, counts), steps = Steps.new(max_steps)
   if not fill(edit counts, counts.size, edit shortlist, edit steps) { return shortlist }
 
-  var region = Region.new(problem, last_key(shortlist, 0))
+  var tied = List<Integer>()
+  var region = Region.new(problem, last_key(shortlist, tied))
+  spec filled = shortlist
   for key in 0..problem.vectors.size + 2 {
-    tied = narrow(region, key, edit shortlist, edit steps) else break
-    region = limited(region, key, :exactly, tied)
+    invariant shortlist.follows(filled) and steps.limit == max_steps and tied.size == key
+    invariant holds_rivals(region, values(tied), shortlist)
+      and last_has_keys(shortlist, values(tied))
+
+    value = narrow(region, tied, edit shortlist, edit steps) else return shortlist
+    region = limited(region, key, :exactly, value)
+    tied.push(value)
   }
 
+  proof only_last_has_all_keys(shortlist, region, values(tied))
   shortlist
 }
 
@@ -47,6 +66,16 @@ pub fn nearest(problem: Problem, dependent: Dependent, capacity: Int, max_steps:
 // once the list is full, or false if they've all been offered.
 fn fill(edit counts: [Integer], open: Size, edit shortlist: Shortlist, edit steps: Steps) -> Bool {
   decreases open
+  proved require open <= counts.size and counts.size == shortlist.problem.bounds.size
+  claim shortlist.follows(old shortlist) and steps.limit == old steps.limit
+  claim agree_from(open, values(counts), values(old counts))
+  claim succeeds or (fails :out_of_steps and steps.limit is not none)
+  claim if succeeds and result { shortlist.entries.size == shortlist.capacity }
+  claim if succeeds and not result {
+    every rival: Combination {
+      if agree_from(open, rival.counts, values(old counts)) { shortlist.settles(rival.counts) }
+    }
+  }
 
   if open == 0 {
     shortlist.offer(counts)
@@ -55,6 +84,14 @@ fn fill(edit counts: [Integer], open: Size, edit shortlist: Shortlist, edit step
 
   var walk = Outward.new(exact.zero(), exact.one(), shortlist.problem.bounds[open - 1])
   while walk.next() is some(count) {
+    invariant shortlist.follows(old shortlist) and steps.limit == old steps.limit
+    invariant agree_from(open, values(counts), values(old counts))
+    invariant every rival: Combination {
+      if agree_from(open, rival.counts, values(old counts)) {
+        walk.is_pending(item(rival.counts, open - 1)) or shortlist.settles(rival.counts)
+      }
+    }
+
     steps.spend()
     counts[open - 1] = count
 
@@ -65,22 +102,44 @@ fn fill(edit counts: [Integer], open: Size, edit shortlist: Shortlist, edit step
   false
 }
 
-// Returns the value that every rival has for this key, or none if there are no rivals left.
-fn narrow(region: Region, key: Size, edit shortlist: Shortlist, edit steps: Steps) -> Integer? {
-  var high = last_key(shortlist, key)
+// Returns the value that every rival has for the next key, or none if there are no rivals left.
+fn narrow(
+  region: Region,
+  tied: [Integer],
+  edit shortlist: Shortlist,
+  edit steps: Steps,
+) -> Integer? {
+  proved require holds_rivals(region, values(tied), shortlist)
+  claim shortlist.follows(old shortlist) and steps.limit == old steps.limit
+  claim succeeds or (fails :out_of_steps and steps.limit is not none)
+  claim if succeeds {
+    if result is some(value) {
+      last_has_keys(shortlist, values(tied) + [value.value()])
+        and are_rivals_from(shortlist, tied.size, value.value(), value.value())
+    } else {
+      shortlist.is_complete()
+    }
+  }
+
+  key = tied.size
+  var high = last_key(shortlist, tied)
   start = lowest(region, key, high, edit steps)
   var low = copy start, round = 0
   while low.compare(high) < 0 {
+    invariant shortlist.follows(old shortlist) and steps.limit == old steps.limit
+    invariant last_has_keys(shortlist, values(tied) + [high.value()])
+    invariant are_rivals_from(shortlist, key, low.value(), high.value())
+
     cut = next_cut(start, low, high, edit round)
     room = shortlist.entries.size + spare_finds
     if sweep.run(limited(region, key, :at_most, cut), room, edit shortlist, edit steps) {
       low = cut.add_int(1)
     }
 
-    high = last_key(shortlist, key)
+    high = last_key(shortlist, tied)
   }
 
-  if low == high { low } else { none }
+  if low.compare(high) == 0 { low } else { none }
 }
 
 // Where to sweep up to next, from `low` to `high`. The last entry's key usually ends up close to
@@ -103,14 +162,20 @@ fn next_cut(start: Integer, low: Integer, high: Integer, edit round: Int) -> Int
 // The least value of this key that real counts in the region can have, or a little less. Some have
 // `high`.
 fn lowest(region: Region, key: Size, high: Integer, edit steps: Steps) -> Integer {
+  claim steps.limit == old steps.limit
+  claim succeeds or (fails :out_of_steps and steps.limit is not none)
+  claim if succeeds { is_above(region, key, result.value() - 1) }
+
   weight = region.heavy_weight(exact.units(region.gram.size()))
-  var power = 0
-  while not is_past_edge(region, key, high.sub(exact.one().shl(power)), weight, edit steps) {
+  var power = 0, outside = high.sub_int(1)
+  while not is_past_edge(region, key, outside, weight, edit steps) {
     power += 1
+    outside = high.sub(exact.one().shl(power))
   }
 
-  var outside = high.sub(exact.one().shl(power))
   for bit in reverse 0..max(power - 1, 0) {
+    invariant steps.limit == old steps.limit and is_above(region, key, outside.value())
+
     closer = outside.add(exact.one().shl(bit))
     if is_past_edge(region, key, closer, weight, edit steps) { outside = closer }
   }
@@ -125,24 +190,55 @@ fn is_past_edge(
   weight: Integer,
   edit steps: Steps,
 ) -> Bool {
+  claim steps.limit == old steps.limit
+  claim succeeds or (fails :out_of_steps and steps.limit is not none)
+  claim if succeeds and result { is_above(region, key, most.value()) }
+
   steps.spend()
   part = limited(region, key, :at_most, most)
   part.is_emptied_by(part.probe(weight))
 }
 
-fn last_key(shortlist: Shortlist, key: Size) -> Integer {
-  last = shortlist.entries[shortlist.entries.size - 1]
-  match key {
-    0 => last.squared_distance
-    1 => last.cost
-    else => last.counts[key - 2]
+// The last entry's next key, after those that every rival ties with it on.
+fn last_key(shortlist: Shortlist, tied: [Integer]) -> Integer {
+  proved require shortlist.entries.size == shortlist.capacity
+  claim last_has_keys(shortlist, values(tied) + [result.value()])
+  claim every rival: Combination {
+    asked = shortlist.problem.question()
+    if not shortlist.settles(rival.counts) and has_keys(asked, rival.counts, values(tied)) {
+      key_of(asked, rival.counts, tied.size) <= result.value()
+    }
+  } by {
+    no_rival_is_behind(shortlist, values(tied), rival.counts)
   }
+
+  last = shortlist.entries[shortlist.capacity - 1]
+  keys = [last.squared_distance, last.cost] + last.counts
+  if keys[..tied.size] != tied { panic("only a rival can change the last entry") }
+  keys[tied.size]
 }
 
 // A region has to be convex, so the distance and the cost only ever get an upper limit.
 fn limited(region: Region, key: Size, side: Side, value: Integer) -> Region {
+  proved require side is not :at_least
+  claim result.problem == region.problem and every rival: Combination {
+    if region.has(rival.counts)
+        and side.holds(key_of(region.problem.question(), rival.counts, key), value.value()) {
+      result.has(rival.counts)
+    }
+  }
+
   if key >= 2 {
-    return region.limited(exact.unit(region.gram.size(), key - 2), side, value)
+    row = exact.unit(region.gram.size(), key - 2)
+    prove every rival: Combination {
+      if region.has(rival.counts) {
+        linear.dot(values(row), rival.counts, rival.counts.size) == item(rival.counts, key - 2)
+      }
+    } by {
+      linear.dot_with_one_term(values(row), rival.counts, rival.counts.size, key - 2)
+    }
+
+    return region.limited(row, side, value)
   }
 
   var part = copy region

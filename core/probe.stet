@@ -22,6 +22,8 @@ data Column { origin: Int?, vector: List<Integer>, bounds: Bounds }
 // `moves` are the changes to the counts that the search makes. Breaking a limit by enough to gain
 // from one of those has to cost more than the radius.
 pub fn Region.heavy_weight(self, moves: [List<Integer>]) -> Integer {
+  require moves.all(move => move.size == @gram.size())
+
   lengths = @gram.recombined(moves).products
   var total = exact.one()
   for i, move in moves {

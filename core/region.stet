@@ -2,15 +2,16 @@
 // drops a branch when the vectors are dependent, since the distance alone then says little about
 // the counts.
 
-part probe
+part probe, proofs/region
 
 import big { Integer }
 import ./bounds { Bounds }
 import ./exact { values }
 import ./gram { Gram }
 import ./linear
+import ./outward { Whole }
 import ./problem { Problem }
-import ./question { Combination, item }
+import ./question { Combination, Question, item }
 import ./real_counts { RealCounts }
 import ./relaxation { Relaxation }
 
@@ -35,6 +36,12 @@ pub fn Region.new(take problem: Problem, take radius: Integer) -> Region {
 }
 
 pub fn Region.limited(self, row: [Integer], side: Side, value: Integer) -> Region {
+  claim result.problem == @problem and every rival: Combination {
+    result.has(rival.counts)
+      == (@has(rival.counts)
+        and side.holds(linear.dot(values(row), rival.counts, rival.counts.size), value.value()))
+  }
+
   var part = copy self
   part.limits.push(Limit { row, side, value })
   part
@@ -51,12 +58,34 @@ pub fn Region.is_emptied_by(self, probe: Probe) -> Bool {
   }
 
   var (row, most) = @gram.tangent(probe.counts, @radius)
+  spec size = @gram.size()
   for k, limit in @limits {
+    invariant row.size == size and every rival: Combination {
+      if @has(rival.counts) { linear.dot(values(row), rival.counts, size) <= most.value() }
+    }
+
     pull = probe.pulls[k]
     if not limit.side.takes(pull) { return false }
 
+    spec before = values(row)
     exact.add_multiple(edit row, limit.row, pull)
     most = most.add(pull.mul(limit.value))
+    prove every rival: Combination {
+      if @has(rival.counts) { linear.dot(values(row), rival.counts, size) <= most.value() }
+    } by {
+      linear.dot_is_linear(
+        values(row),
+        1,
+        before,
+        pull.value(),
+        values(limit.row),
+        rival.counts,
+        size,
+      )
+      prove limit.allows(rival.counts)
+      prove pull.value() * linear.dot(values(limit.row), rival.counts, size)
+        <= pull.value() * limit.value.value()
+    }
   }
 
   var price = exact.zero()
@@ -65,13 +94,51 @@ pub fn Region.is_emptied_by(self, probe: Probe) -> Bool {
     most = most.add(price.mul(budget))
   }
 
-  var least = exact.zero()
-  for i, range in @problem.bounds {
-    term = least_term(row[i], price.mul_int(@problem.costs[i]), range) else return false
-    least = least.add(term)
+  prove every rival: Combination {
+    if @has(rival.counts) {
+      linear.dot(values(row), rival.counts, size)
+          + price.value() * @problem.question().cost(rival.counts)
+        <= most.value()
+    }
   }
 
-  least.compare(most) > 0
+  least_sum(@problem, row, price) is some(least) and least.compare(most) > 0
+}
+
+// The least that the row's dot product with allowed counts, plus `price` times their cost, can be.
+// It's none if there's no least.
+fn least_sum(problem: Problem, row: [Integer], price: Integer) -> Integer? {
+  proved require row.size == problem.bounds.size and price.value() >= 0
+  spec asked = problem.question()
+  claim every rival: Combination {
+    if result is some(least) and asked.allows(rival.counts) {
+      least.value()
+        <= linear.dot(values(row), rival.counts, row.size)
+          + price.value() * asked.cost(rival.counts)
+    }
+  }
+
+  var least = exact.zero()
+  for i, range in problem.bounds {
+    invariant every rival: Combination {
+      if asked.allows(rival.counts) {
+        least.value() <= priced_sum(asked, values(row), price.value(), rival.counts, i)
+      }
+    }
+
+    least = least.add(try least_term(row[i], price.mul_int(problem.costs[i]), range))
+    prove every rival: Combination {
+      if asked.allows(rival.counts) {
+        least.value() <= priced_sum(asked, values(row), price.value(), rival.counts, i + 1)
+      }
+    } by {
+      spec count = Whole { value: rival.counts[i] }
+      prove range.allows(count.value)
+      priced_sum_grows(asked, values(row), price.value(), rival.counts, i)
+    }
+  }
+
+  least
 }
 
 // Whether a limit on this side turns into an upper one when it's multiplied by this.
@@ -83,10 +150,16 @@ fn Side.takes(self, pull: Integer) -> Bool {
   }
 }
 
-// The least that `slope` times a count, plus `price` times its size, can be within these bounds.
-// It's none if there's no least.
+// The same for one count.
 fn least_term(slope: Integer, price: Integer, range: Bounds) -> Integer? {
-  count = if exact.sign(slope.add(price)) < 0 {
+  proved require price.value() >= 0
+  claim every count: Whole {
+    if result is some(least) and range.allows(count.value) {
+      least.value() <= term(slope.value(), price.value(), count.value)
+    }
+  }
+
+  best = if exact.sign(slope.add(price)) < 0 {
     Integer.from_int(try range.high)
   } else if slope.compare(price) > 0 {
     Integer.from_int(try range.low)
@@ -94,7 +167,16 @@ fn least_term(slope: Integer, price: Integer, range: Bounds) -> Integer? {
     range.clamp(exact.zero())
   }
 
-  slope.mul(count).add(price.mul(count.abs()))
+  prove every count: Whole {
+    if range.allows(count.value) {
+      term(slope.value(), price.value(), best.value())
+        <= term(slope.value(), price.value(), count.value)
+    }
+  } by {
+    term_rises(slope.value(), price.value(), best.value(), count.value)
+  }
+
+  slope.mul(best).add(price.mul(best.abs()))
 }
 
 // The claims above are written in terms of these definitions.

@@ -150,6 +150,7 @@ pub spec fn Shortlist.follows(self, earlier: Shortlist) -> Bool {
   @problem == earlier.problem
     and @capacity == earlier.capacity
     and @baseline == earlier.baseline
+    and @entries.size >= earlier.entries.size
     and every rival: Combination {
       if earlier.settles(rival.counts) { @settles(rival.counts) }
     }

@@ -42,9 +42,7 @@ pub fn nearest(problem: Problem, capacity: Int, max_steps: Int? = none) -> Short
 
   claim fails Dependent or problem.question().is_independent()
   claim succeeds or fails Dependent or (fails :out_of_steps and max_steps is not none)
-  claim if fails Dependent(dependent) {
-    problem.question().is_dependent(dependent.at) and dependent.change[dependent.at].value() != 0
-  }
+  claim if fails Dependent(dependent) { problem.question().is_dependent(dependent.at) }
 
   gram = Gram.of(problem)
   basis = Basis.new(gram)
@@ -60,6 +58,7 @@ pub fn nearest(problem: Problem, capacity: Int, max_steps: Int? = none) -> Short
   loop {
     // Bounds are only ever left out, so no allowed combination is hidden from the search.
     invariant every i, range in bounds { range == problem.bounds[i] or range == Bounds {} }
+    invariant steps.limit == max_steps
 
     looser = problem.with_bounds(bounds)
     var found = Shortlist.new(looser, capacity, looser.clamp(rounded))

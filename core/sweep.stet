@@ -7,13 +7,12 @@
 
 import big { Integer }
 import ./bounds { Bounds }
-import ./exact { rows_of, values }
+import ./exact
 import ./forms { Forms }
 import ./leeway { Leeway }
-import ./linear
 import ./outward { Outward }
-import ./question { Combination, item }
-import ./region { Probe, Region, Side }
+import ./question { Combination }
+import ./region { Probe, Region }
 import ./shortlist { Shortlist }
 import ./steps { Steps }
 
@@ -32,78 +31,113 @@ pub fn run(region: Region, most: Int, edit shortlist: Shortlist, edit steps: Ste
   probe = region.probe(forms.weight)
   if region.is_emptied_by(probe) { return true }
 
-  var sweep = Sweep { chosen: List.filled(forms.size(), exact.zero()), room: most }
-  sweep.explore_afresh(forms, forms.size(), region, probe, edit shortlist, edit steps)
-}
-
-// `chosen` has the value of each level's form, and `room` is how many more combinations to offer.
-type Sweep { chosen: List<Integer>, room: Int }
-
-// Fits the open forms to a slice's own shape, and then explores it.
-fn Sweep.explore_afresh(
-  edit self,
-  forms: Forms,
-  open: Size,
-  slice: Region,
-  probe: Probe,
-  edit shortlist: Shortlist,
-  edit steps: Steps,
-) -> Bool {
-  fitted = forms.fitted(open, slice, Leeway.within(slice, probe, forms.weight, edit steps))
-  inner = slice.probe(fitted.weight, probe.pins)
-  slice.is_emptied_by(inner) or @explore(fitted, open, slice, inner, edit shortlist, edit steps)
-}
-
-// Sweeps a slice in which only the lowest `open` forms can vary. The probe is in the slice.
-fn Sweep.explore(
-  edit self,
-  forms: Forms,
-  open: Size,
-  slice: Region,
-  probe: Probe,
-  edit shortlist: Shortlist,
-  edit steps: Steps,
-) -> Bool {
-  if open == 0 {
-    shortlist.offer(forms.counts_for(@chosen))
-    @room -= 1
-    return @room >= 0
+  whole = Slice {
+    region,
+    probe,
+    open: forms.size(),
+    chosen: List.filled(forms.size(), exact.zero()),
   }
 
-  level = open - 1
+  var room = most
+  explore_afresh(whole, forms, edit room, edit shortlist, edit steps)
+}
+
+// Only the lowest `open` forms can vary in the region, and the rest have their values in `chosen`.
+// The probe is in the region.
+data Slice { region: Region, probe: Probe, open: Size, chosen: List<Integer> }
+
+// Fits the open forms to a slice's own shape, and then explores it.
+fn explore_afresh(
+  slice: Slice,
+  forms: Forms,
+  edit room: Int,
+  edit shortlist: Shortlist,
+  edit steps: Steps,
+) -> Bool {
+  proved require slice.is_cut_by(forms)
+  claim shortlist.follows(old shortlist) and steps.limit == old steps.limit
+  claim if succeeds and result { is_swept(slice.region, shortlist) }
+  claim succeeds or (fails :out_of_steps and steps.limit is not none)
+
+  leeway = Leeway.within(slice.region, slice.probe, forms.weight, edit steps)
+  fitted = forms.fitted(slice.open, slice.region, leeway)
+  probe = slice.region.probe(fitted.weight, slice.probe.pins)
+  slice.region.is_emptied_by(probe)
+    or explore(Slice { ..slice, probe }, fitted, edit room, edit shortlist, edit steps)
+}
+
+// `room` is how many more combinations to offer before giving up.
+fn explore(
+  slice: Slice,
+  forms: Forms,
+  edit room: Int,
+  edit shortlist: Shortlist,
+  edit steps: Steps,
+) -> Bool {
+  proved require slice.is_cut_by(forms)
+  claim shortlist.follows(old shortlist) and steps.limit == old steps.limit
+  claim if succeeds and result { is_swept(slice.region, shortlist) }
+  claim succeeds or (fails :out_of_steps and steps.limit is not none)
+
+  if slice.open == 0 {
+    shortlist.offer(forms.counts_for(slice.chosen))
+    room -= 1
+    return room >= 0
+  }
+
+  level = slice.open - 1
   row = forms.rows[level]
-  center = exact.dot(row, probe.counts.numerators)
-  var walk = Outward.new(center, probe.counts.denominator, Bounds {})
-  var tried = 0
-  room = @room
+  real = slice.probe.counts
+  var walk = Outward.new(exact.dot(row, real.numerators), real.denominator, Bounds {}), tried = 0
+  room_at_first = room
   while walk.next() is some(value) {
+    invariant shortlist.follows(old shortlist) and steps.limit == old steps.limit
+    invariant every rival: Combination {
+      if slice.region.has(rival.counts) {
+        walk.is_pending(forms.value(level, rival.counts)) or shortlist.settles(rival.counts)
+      }
+    }
+
     // A slice that only grazes the region can have quite another shape.
-    if tried == patience and 1 < open < forms.fitted_levels {
-      @room = room
+    if tried == patience and 1 < slice.open < forms.fitted_levels {
+      room = room_at_first
 
       // allow(may-not-terminate): Forms that have just been fitted aren't fitted again.
-      return @explore_afresh(forms, open, slice, probe, edit shortlist, edit steps)
+      return explore_afresh(slice, forms, edit room, edit shortlist, edit steps)
     }
 
     tried += 1
     steps.spend()
-    thinner = slice.limited(row, :exactly, value)
-    inner = thinner.probe(forms.weight, probe.pins)
+    thinner = slice.region.limited(row, :exactly, value)
+    probe = thinner.probe(forms.weight, slice.probe.pins)
 
     // The slice is convex, so if this value is past its edge, so are all that lie beyond.
-    is_above = exact.sign(inner.pulls[slice.limits.size]) < 0
-    beyond = slice.limited(row, if is_above { :at_least } else { :at_most }, value)
-    if beyond.is_emptied_by(inner) {
+    is_above = exact.sign(probe.pulls[slice.region.limits.size]) < 0
+    beyond = slice.region.limited(row, if is_above { :at_least } else { :at_most }, value)
+    if beyond.is_emptied_by(probe) {
       walk.skip_uphill(if is_above { 1 } else { -1 })
     } else {
-      @chosen[level] = value
+      var inner = Slice { region: thinner, probe, open: level, chosen: slice.chosen }
+      inner.chosen[level] = value
 
       // allow(deep-input): It goes one call deeper for each vector.
-      if not @explore(forms, level, thinner, inner, edit shortlist, edit steps) { return false }
+      if not explore(inner, forms, edit room, edit shortlist, edit steps) { return false }
     }
   }
 
   true
+}
+
+// The claims above are written in terms of these definitions.
+
+spec fn Slice.is_cut_by(self, forms: Forms) -> Bool {
+  @open <= @chosen.size and @chosen.size == forms.size() and every rival: Combination {
+    if @region.has(rival.counts) {
+      rival.counts.size == @chosen.size and every level in @open..@chosen.size {
+        forms.value(level, rival.counts) == @chosen[level].value()
+      }
+    }
+  }
 }
 
 pub spec fn is_swept(region: Region, shortlist: Shortlist) -> Bool {

@@ -141,3 +141,38 @@ proof fn target_stays(
   prove question.coordinate(recipes, counts, size) == 0
   prove combined(rows, point, size + 1) == lifted(combined(recipes, counts, size), scale)
 }
+
+// The way from the real counts to these has a squared length that's never negative.
+proof fn above_tangent(gram: Gram, real: Fractions, row: [Int], radius: Int, counts: [Int]) {
+  spec size = gram.size()
+  spec scale = real.denominator
+  spec matrix = gram.matrix()
+  spec start = lifted(real.numerators, scale)
+  spec slopes = applied(matrix, start)
+
+  require counts.size == size, gram.scaled_distance(counts, 1) <= radius
+  require every i in 0..size { item(row, i) == slopes[i] * scale * 2 }
+
+  claim linear.dot(row, counts, size)
+    <= radius * (scale * scale) + form(matrix, start, start) + slopes[size] * scale * 2
+
+  spec end = lifted(counts, 1)
+  spec way = range_list(0, size + 1).map(i => scale * item(end, i) - item(start, i))
+  linear.never_negative(matrix, way)
+  linear.dot_is_linear(way, scale, end, -1, start, applied(matrix, way), size + 1)
+  linear.dot_is_linear(way, scale, end, -1, start, slopes, size + 1)
+  linear.dot_is_linear(way, scale, end, -1, start, applied(matrix, end), size + 1)
+  linear.form_commutes(matrix, way, start)
+  linear.form_commutes(matrix, way, end)
+  linear.form_commutes(matrix, start, end)
+  prove form(matrix, way, way)
+    == form(matrix, end, end) * (scale * scale)
+      - 2 * scale * form(matrix, end, start)
+      + form(matrix, start, start)
+
+  linear.dot_is_linear(end, 1, counts, 0, [], slopes, size)
+  linear.dot_commutes(counts, slopes, size)
+  prove form(matrix, end, start) == linear.dot(slopes, counts, size) - slopes[size]
+  linear.dot_is_linear(row, 2 * scale, slopes, 0, [], counts, size)
+  prove form(matrix, end, end) * (scale * scale) <= radius * (scale * scale)
+}
