@@ -34,7 +34,6 @@ pub fn running_count(problem: Problem, dependent: Dependent) -> Int? {
       every i, range in asked.bounds { range.is_open() or item(change.counts, i) == 0 }
     }
   } by {
-    prove idle.has(change.counts)
     bounded_counts_stay(asked, values(away), change.counts)
   }
 

@@ -84,7 +84,6 @@ fn fill(edit counts: [Integer], open: Size, edit shortlist: Shortlist, edit step
 
   var walk = Outward.new(exact.zero(), exact.one(), shortlist.problem.bounds[open - 1])
   while walk.next() is some(count) {
-    invariant shortlist.follows(old shortlist) and steps.limit == old steps.limit
     invariant agree_from(open, values(counts), values(old counts))
     invariant every rival: Combination {
       if agree_from(open, rival.counts, values(old counts)) {
@@ -127,7 +126,6 @@ fn narrow(
   var low = copy start, round = 0
   while low.compare(high) < 0 {
     invariant shortlist.follows(old shortlist) and steps.limit == old steps.limit
-    invariant last_has_keys(shortlist, values(tied) + [high.value()])
     invariant are_rivals_from(shortlist, key, low.value(), high.value())
 
     cut = next_cut(start, low, high, edit round)
@@ -174,8 +172,6 @@ fn lowest(region: Region, key: Size, high: Integer, edit steps: Steps) -> Intege
   }
 
   for bit in reverse 0..max(power - 1, 0) {
-    invariant steps.limit == old steps.limit and is_above(region, key, outside.value())
-
     closer = outside.add(exact.one().shl(bit))
     if is_past_edge(region, key, closer, weight, edit steps) { outside = closer }
   }

@@ -132,8 +132,6 @@ fn least_sum(problem: Problem, row: [Integer], price: Integer) -> Integer? {
         least.value() <= priced_sum(asked, values(row), price.value(), rival.counts, i + 1)
       }
     } by {
-      spec count = Whole { value: rival.counts[i] }
-      prove range.allows(count.value)
       priced_sum_grows(asked, values(row), price.value(), rival.counts, i)
     }
   }

@@ -91,7 +91,6 @@ fn explore(
   var walk = Outward.new(exact.dot(row, real.numerators), real.denominator, Bounds {}), tried = 0
   room_at_first = room
   while walk.next() is some(value) {
-    invariant shortlist.follows(old shortlist) and steps.limit == old steps.limit
     invariant every rival: Combination {
       if slice.region.has(rival.counts) {
         walk.is_pending(forms.value(level, rival.counts)) or shortlist.settles(rival.counts)

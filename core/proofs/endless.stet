@@ -38,18 +38,4 @@ proof fn bounded_counts_stay(asked: Question, away: [Int], change: [Int]) {
   require every i, range in asked.bounds { item(away, i) == way_out(range) }
 
   claim every i, range in asked.bounds { range.is_open() or item(change, i) == 0 }
-
-  terms_are_zero(away, change, size)
-}
-
-proof fn terms_are_zero(a: [Int], b: [Int], size: Int) {
-  require every i in 0..size { item(a, i) * item(b, i) >= 0 }
-  claim linear.dot(a, b, size) >= 0
-  claim if linear.dot(a, b, size) == 0 {
-    every i in 0..size { item(a, i) * item(b, i) == 0 }
-  }
-
-  decreases size
-
-  if size > 0 { terms_are_zero(a, b, size - 1) }
 }

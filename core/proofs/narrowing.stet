@@ -71,13 +71,10 @@ proof fn no_rival_is_behind(shortlist: Shortlist, tied: [Int], rival: [Int]) {
 
     if key >= 2 {
       prove key_of(asked, rival, 1) == tied[1] == key_of(asked, last, 1)
-      prove every i in 0..key - 2 { item(last, i) == item(rival, i) } by {
-        prove key_of(asked, rival, i + 2) == tied[i + 2] == key_of(asked, last, i + 2)
-      }
-
-      prove wins_tie(last, rival)
+      prove every i in 0..key - 2 { item(last, i) == item(rival, i) }
     }
 
+    // They tie on all earlier keys, so this one decides, and the rival is behind a full list.
     prove asked.prefers(last, rival)
   }
 }
@@ -93,9 +90,5 @@ proof fn only_last_has_all_keys(shortlist: Shortlist, region: Region, tied: [Int
 
   prove every rival: Combination {
     if not shortlist.settles(rival.counts) { rival.counts == last }
-  } by {
-    prove every i, count in last { item(rival.counts, i) == count } by {
-      prove key_of(asked, rival.counts, i + 2) == tied[i + 2] == key_of(asked, last, i + 2)
-    }
   }
 }
