@@ -57,3 +57,32 @@ proof fn order_serves_costs(answers: [Answer<Integer>], asked: Question, keep: I
   require are_nearest(counts_in(answers), asked, keep)
   claim costs_only_settle_ties(answers, asked)
 }
+
+// A change that can be repeated takes nothing away, so whatever it adds stays in the mix.
+proof fn adding_is_confined(asked: Question) {
+  claim if asked.is_well_formed() and only_adds(asked) { asked.is_confined() }
+
+  if asked.is_well_formed() and only_adds(asked) {
+    prove every change: Combination {
+      every at, vector in asked.vectors {
+        every axis, x in vector {
+          if asked.is_endless(change.counts) and x > 0 and asked.weights[axis] > 0 {
+            change.counts[at] == 0
+          }
+        }
+      }
+    } by {
+      if asked.is_endless(change.counts) and x > 0 and asked.weights[axis] > 0 {
+        spec reached = question.coordinate(asked.vectors, change.counts, axis)
+        prove every k, other in asked.vectors {
+          question.item(change.counts, k) * question.item(other, axis) >= 0
+        }
+
+        prove reached >= change.counts[at] * x
+        prove every k in 0..asked.target.size { asked.weighted_miss(change.counts, 0, k) >= 0 }
+        prove asked.weighted_miss(change.counts, 0, axis) == 0
+        prove reached == 0
+      }
+    }
+  }
+}

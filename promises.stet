@@ -43,6 +43,15 @@ pub spec fn is_sound(asked: Question, keep: Int) -> Bool {
   asked.is_well_formed() and asked.is_confined() and keep >= 1
 }
 
+// Every count has a low bound, no vector has a negative number, and each adds something with
+// weight.
+pub spec fn only_adds(asked: Question) -> Bool {
+  (every range in asked.bounds { range.low is not none }) and every vector in asked.vectors {
+    (every x in vector { x >= 0 })
+      and any axis, x in vector { x > 0 and question.item(asked.weights, axis) > 0 }
+  }
+}
+
 // The counts are within their bounds, and the squared distance is exactly theirs.
 pub spec fn is_exact(answer: Answer<Integer>, asked: Question) -> Bool {
   asked.allows(answer.counts) and answer.squared_distance.value() == asked.distance(answer.counts)

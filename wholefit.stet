@@ -75,6 +75,8 @@ pub fn solve(
     asked.bounds[at].low is none or asked.bounds[at].high is none
   }
 
+  claim if only_adds(asked) { never fails :dependent(_) } by { adding_is_confined(asked) }
+
   problem =
     Problem.new(vectors.map(vector => widen(vector)), widen(target), widen(weights), bounds, costs)
   prove problem.question() == asked
