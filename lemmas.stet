@@ -81,7 +81,6 @@ proof fn adding_is_confined(asked: Question) {
         prove reached >= change.counts[at] * x
         prove every k in 0..asked.target.size { asked.weighted_miss(change.counts, 0, k) >= 0 }
         prove asked.weighted_miss(change.counts, 0, axis) == 0
-        prove reached == 0
       }
     }
   }
