@@ -30,6 +30,33 @@ fn main() {
 
 demo/main.stet is a longer example, which mixes a plant feed from whole scoops.
 
+## More scoops than ingredients
+Such vectors are dependent, and often have many equally close mixes. `costs` say which you prefer,
+and costs of 1 ask for the fewest scoops. Here are eight scoops of three ingredients:
+
+```stet
+mix = wholefit.solve(
+  [
+    [50, 45, 50], [35, 60, 45], [40, 40, 75], [92, 0, 0],
+    [0, 0, 104], [21, 83, 0], [67, 12, 29], [13, 27, 88],
+  ],
+  [903, 757, 1011],
+  bounds: List.filled(8, Bounds { low: 0, high: 30 }),
+  costs: List.filled(8, 1),
+)
+
+// [8, 0, 7, 0, 0, 1, 3, 0] and then [2, 7, 5, 1, 1, 0, 4, 0]. Both are at 6, so the margin is 0.
+// The first takes 19 scoops and the second 20. Without the costs, they change places.
+Console.print("{mix.answers.map(answer => answer.counts)}")
+```
+
+Dependent vectors are refused, with `:dependent`, only if their counts can run on without end. That
+means that some change to the counts leaves the landing point as it is, wherever there's weight, and
+can be repeated for ever without breaking a bound. With scoops of 5 and 3 and no bounds, you could
+add 3 of the first and take away 5 of the second as often as you liked. Both bounds on every count
+always rule that out. So do lows of 0, if the vectors have no negative number and each adds
+something that has weight.
+
 ## The calls
 `solve` takes Ints, and gives each distance as a `big.Integer`. `solve_real` takes floats, and reads
 one with a fraction as the decimal that it prints as. A whole one has its exact value, which above
@@ -38,33 +65,47 @@ search is exact too, and it rounds only the distances and the margin that it ret
 
 | Argument | What it is | If it's left out |
 |-|-|-|
-| `vectors` | Independent vectors, each the size of the target | |
+| `vectors` | Vectors, each the size of the target | |
 | `target` | The point to get close to | |
 | `weights` | For each coordinate, what its squared miss is multiplied by. It may be 0 | All 1 |
 | `bounds` | For each vector, its count's `low` and `high`. Both are included, and optional | None |
 | `keep` | How many answers to return, if the bounds allow that many | 2 |
 | `max_steps` | How many counts the search may try before it fails with `:out_of_steps` | No limit |
+| `costs` | For each vector, a whole number that's 0 or more. A combination's cost is the sum of each times the size of its count. It only settles ties | All 0 |
 
 | Field of the result | What it is |
 |-|-|
-| `answers` | Each one's `counts` and `squared_distance`, nearest first. `best()` is the first |
+| `answers` | Each one's `counts` and `squared_distance`, nearest first, and then cheapest. `best()` is the first |
 | `margin` | The runner-up's squared distance minus the winner's. None if there's no runner-up |
-| `rounded` | The real answer, rounded and clamped to the bounds. None if it's too large to hold |
+| `rounded` | The real answer, rounded and clamped to the bounds. None if the vectors are dependent, or it's too large to hold |
 
 A call fails with a `wholefit.Error` that says what's wrong, such as `:dependent(2)` or
 `:empty_bounds(0)`. core/error.stet lists them.
 
 ## Speed
-On the signal, positioning and dosing problems in bench/main.stet, 8 vectors take from 0.2 to 20 ms,
-and 24 take about a tenth of a second. Up to five vectors seldom need more than 200,000 steps, even
-if they're nearly parallel or their counts and weights are huge. A search that makes no headway
+On the signal, positioning and dosing problems in bench/main.stet, 8 independent vectors take from
+0.2 to 20 ms, and 24 take about a tenth of a second. Up to five seldom need more than 200,000 steps,
+even if they're nearly parallel or their counts and weights are huge. A search that makes no headway
 starts again in another way, and `max_steps` counts the steps of every attempt.
 
-The worst case grows exponentially with the number of vectors. Every tie is visited, so a target
-that's halfway along each of 20 vectors at right angles takes about 15 seconds. Set `max_steps` for
-problems that you don't control. It limits the search, and not the work of setting it up, so limit
-their size too. Time also grows with the square of a large `keep`: on two vectors, 10,000 takes a
-fifth of a second, and 100,000 takes most of a minute.
+The worst case grows exponentially with the number of vectors. If they're independent, every tie is
+visited, so a target that's halfway along each of 20 vectors at right angles takes about 15 seconds.
+Set `max_steps` for problems that you don't control. It limits the search, and not the work of
+setting it up, so limit their size too. Time also grows with the square of a large `keep`: on two
+vectors, 10,000 takes a fifth of a second, and 100,000 takes most of a minute.
+
+Dependent vectors have a search of their own, which doesn't visit every tie. With about twenty
+scoops in the mix, eight scoops of three ingredients or six of one take about 30 ms, and seldom over
+a tenth of a second. Floats with all 17 digits, or mixes of 100,000 scoops, take three or four times
+as long. These are what's slow:
+- Many scoops. For three ingredients, 12 take a quarter of a second, and 16 to 20 take 2 to 4
+  seconds. Forty copies of one scoop take 25 seconds.
+- A large `keep`. On eight scoops, 100 takes half a second, 1,000 takes a few seconds, and 5,000
+  takes most of a minute.
+- Weights, costs and bounds as far apart as 1 and 10^18. On up to six vectors, about one such
+  problem in 300 takes more than a second, and the slowest that was seen took 14.
+- Each step. It takes about 0.1 ms on eight scoops and 15 ms on a hundred, so choose a lower
+  `max_steps` than for independent vectors. An everyday mix needs fewer than 10,000.
 
 ## What's proved
 The proofs cover any number of vectors and numbers of any size, for every call that returns or
@@ -74,21 +115,26 @@ When `solve` returns:
 - The answers are the `keep` nearest combinations that the bounds allow, or all of them if that's
   fewer. No closer one is missed.
 - Every count is within its bounds, and each squared distance is exactly that of its counts.
-- The answers are distinct and come nearest first. Ties go by the first count that differs, the
-  lower first, which also decides which of them are kept.
+- The answers are distinct and come nearest first. Ties go by the lower exact cost, and then by the
+  first count that differs, the lower first. That also decides which of them are kept.
+- Nothing that's closer than an answer, or as close and cheaper, is left out or comes after it.
 - The margin is the gap to the nearest other allowed combination, even if `keep` is 1. It's none
   only if there's no other.
-- `rounded` is the real answer, rounded and clamped to the bounds, with its exact distance. It's none
-  only if a count doesn't fit in an Int. Either way, the winner is no farther away.
-- The problem was well formed, and its vectors were independent.
+- For independent vectors, `rounded` is the real answer, rounded and clamped to the bounds, with its
+  exact distance. It's none only if a count doesn't fit in an Int. Either way, the winner is no
+  farther away. For dependent vectors, it's none.
+- The problem was well formed, and no count could run on without end.
 
 When it fails, the reason is true:
-- A size, weight or bound that it names really is at fault, and so is a `keep` that it refuses.
-- The vector that `:dependent` names is zero or a combination of the others, where there's weight.
+- A size, weight, bound or cost that it names really is at fault, and so is a `keep` that it
+  refuses.
+- The count that `:dependent` names can run on without end, so it lacks at least one bound. That
+  refusal is never given if every count has a low bound, and the vectors have no negative number and
+  each adds something that has weight.
 - `:count_too_large` means that one of the `keep` nearest has a count that doesn't fit in an Int.
 - `:out_of_steps` is only given if you set `max_steps`.
-- A malformed problem never gets one of those last three, and dependent vectors never get one of the
-  last two.
+- A malformed problem never gets one of those last three, and one whose counts can run on never gets
+  one of the last two.
 
 `solve_real` keeps all of that for the same problem with its decimal points moved, and then divides
 each distance and the margin by the right power of ten. It also leaves out a `rounded` whose
@@ -101,20 +147,24 @@ proof stops at three library calls, which it takes on trust: `F64.decimal_digits
 The proofs rest on these checks, which are made on every call that needs them. If one failed, the
 call would panic and not give a wrong answer.
 - The real answer is the closest point, and so is each best real point that drops a branch.
-- A vector that's about to be called dependent can be canceled by the others.
+- A vector that's taken to be dependent can be canceled by the others, and a count that's about to
+  be refused moves in a change that can be repeated for ever.
+- The search for dependent vectors can turn its own coordinates back into counts, and never changes
+  a part of the last answer's rank that it has already settled.
 - The divisions that split a distance into squares leave no remainder, and no volume is 0.
-- The helper problems that the search builds are well formed, and their vectors are independent.
+- The helper problems that the search builds are well formed, and their vectors are independent
+  where they need to be.
 - Indexes are in range.
 
 ## What's only tested
 - That a call ends, and that those checks never fail. The tests in tests/ compare the answers with
-  trying every combination for up to 12 vectors, and with a plain decoder for 8 to 24. They also
-  try Ints and floats from their whole range on up to three vectors, but cut those
-  searches short.
+  trying every combination for up to 12 independent vectors or 6 dependent ones, and with a plain
+  decoder for 8 to 24 independent ones. They also try Ints and floats from their whole range on up
+  to three vectors, but cut most of those searches short.
 - That `max_steps` stops a search, and that a large enough one doesn't.
 - That `solve_real` reads and rounds floats rightly, so that the rounded distances are still in order
   and no worse than `rounded`'s. It's compared with trying every combination, on decimals of mixed
   lengths.
 
 Speed isn't proved. It's measured by bench/main.stet, and tests/effort.tests limits the steps for
-two to four vectors with large counts and weights.
+a few vectors with large counts and weights, and for everyday mixes.

@@ -69,7 +69,7 @@ test "three tenths are exactly 0.3" {
   expect solve_real([[0.1, 0.3], [0.3, 0.9]], [1.0, 1.0]) fails :dependent(1)
 }
 
-// Each reading has its harm, so NOTES.md asks the owner which is wanted.
+// Each reading has its harm, and the owner chose this one.
 test "a large whole float has its exact value, and not the one that it prints as" {
   power = F64(1 << 58)
   expect solve_real([[power, 2.0 * power], [1.0, 2.0]], [1.0, 1.0]) fails :dependent(_)

@@ -12,7 +12,7 @@ import ./shortlist { Shortlist }
 import ./steps { Steps }
 
 pub type Leeway {
-  // How much farther the last entry is than the best real counts, in squared distance.
+  // How much farther the radius is than the best real counts, in squared distance.
   slack: Integer,
   // For each count that's measured, it can move by less than 2 to this power.
   bits: List<Size?>,
