@@ -1,7 +1,11 @@
 # Notes
 
 ## Open questions about the spec
-None.
+- **What's the margin if only the winner is within the limit?** The ticket puts what's beyond the
+  limit out of the running, but doesn't change the margin, and none of its cases has a lone answer.
+  Rule 6 is kept, so it's the gap to the true runner-up, as it is when only one answer is kept. With
+  no margin, a winner just inside the limit would seem to have no rival when one is just outside.
+  The price is that such a call also does the search that it would do with no limit.
 
 ## Rules that must always hold
 1. Every count that I get back is a whole number within the bounds that I set for it.
@@ -18,6 +22,9 @@ None.
    count moves in such a change.
 9. Costs only settle ties. A cheaper combination never goes ahead of a closer one, and a dearer one
    never goes ahead of, or is kept in place of, an equally close cheaper one.
+10. With a limit on the squared distance, I get the answers that I'd get without it, in the same
+    order, less just those that are beyond it. One that's exactly at the limit stays in.
+11. I'm told that nothing is within the limit only when that's true.
 
 ## Other rules
 - The simply rounded answer takes a half away from zero, and costs don't change it.
@@ -26,6 +33,11 @@ None.
 - An empty list of costs is the same as leaving them out.
 - The wrong number of costs, or a negative one, is refused after any fault in the vectors, weights
   or bounds, and ahead of any refusal as dependent.
+- A negative limit is refused after any other mistake in the problem, and ahead of any refusal as
+  dependent. That nothing is within the limit comes after all of those. A limit of -0.0 is 0.
+- A decimal limit is compared with each distance as it would be returned, so a limit of 0 keeps
+  those that are too small for a float.
+- With a limit, a huge number to keep costs no time or memory in itself.
 - With no vectors, the one answer is the empty combination.
 - If an answer to be returned has a count that doesn't fit in an Int, the call fails. So does one
   whose squared distance or margin is too large for a float. One that's too small is given as 0.
