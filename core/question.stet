@@ -1,6 +1,7 @@
 // What the caller asked, in numbers that have no limit. Every claim about an answer comes down to
 // these definitions. None of this is compiled, and none of it calls the code that it judges.
 
+import big { Integer }
 import ./bounds { Bounds }
 import ./error { Error }
 
@@ -76,6 +77,11 @@ pub spec fn Question.distance(self, counts: [Int]) -> Int {
   opaque
 
   @scaled_distance(counts, 1)
+}
+
+// A squared distance is within the limit, if there's one.
+pub spec fn is_near(distance: Int, limit: Integer?) -> Bool {
+  if limit is some(most) { distance <= most.value() }
 }
 
 // The sum of each cost times the size of its count.

@@ -7,7 +7,7 @@ part proofs/shortlist
 import big { Integer }
 import ./exact { values }
 import ./problem { Problem }
-import ./question { Combination, item, ties_are_transitive, wins_tie }
+import ./question { Combination, is_near, item, ties_are_transitive, wins_tie }
 
 pub data Entry { counts: List<Integer>, squared_distance: Integer, cost: Integer }
 
@@ -18,13 +18,18 @@ fn Entry.of(problem: Problem, take counts: List<Integer>) -> Entry {
 pub type Shortlist {
   pub readonly problem: Problem,
   pub readonly capacity: Int,
-  // The combination that the list began with, which may since have been pushed off it.
+  // No entry's squared distance is more than this.
+  pub readonly limit: Integer?,
+  // The combination that was offered first. It may be beyond the limit, or have been pushed off.
   pub readonly baseline: Entry,
   pub readonly entries: List<Entry>,
 }
-  claim 1 <= @entries.size <= @capacity
+  claim @capacity >= 1 and @entries.size <= @capacity
   claim @baseline.is_true_of(@problem) and every entry in @entries { entry.is_true_of(@problem) }
-  claim @entries[0].distance() <= @baseline.distance()
+  claim every entry in @entries { is_near(entry.distance(), @limit) }
+  claim if is_near(@baseline.distance(), @limit) {
+    @entries.size >= 1 and @entries[0].distance() <= @baseline.distance()
+  }
   claim every j in 0..@entries.size {
     every i in 0..j { @entries[i].is_ahead_of(@entries[j]) }
   }
@@ -33,11 +38,21 @@ pub fn Shortlist.new(
   take problem: Problem,
   capacity: Int,
   take counts: List<Integer>,
+  take limit: Integer? = none,
 ) -> Shortlist {
   proved require capacity >= 1 and problem.question().allows(values(counts))
 
   baseline = Entry.of(problem, counts)
-  Shortlist { problem, capacity, baseline, entries: [baseline] }
+  entries: List<Entry> = if is_beyond(baseline.squared_distance, limit) { [] } else { [baseline] }
+  Shortlist { problem, capacity, limit, baseline, entries }
+}
+
+pub fn Shortlist.is_full(self) -> Bool { @entries.size == @capacity }
+
+pub fn is_beyond(squared_distance: Integer, limit: Integer?) -> Bool {
+  claim result == not is_near(squared_distance.value(), limit)
+
+  limit is some(most) and squared_distance.compare(most) > 0
 }
 
 // Puts a combination in its place, unless it's out of bounds, is already there or is too far.
@@ -47,6 +62,8 @@ pub fn Shortlist.offer(edit self, take counts: List<Integer>) {
   if not @problem.allows(counts) { return }
 
   offered = Entry.of(@problem, counts)
+  if is_beyond(offered.squared_distance, @limit) { return }
+
   at = @entries.partition_point(entry => entry.compare(offered) < 0)
   if @entries.get(at) is some(entry) and entry.compare(offered) == 0 { return }
 
@@ -91,11 +108,16 @@ pub fn Shortlist.tightened(
   spec simple = Combination { counts: values(baseline_counts) }
   prove before.settles(simple.counts)
   baseline = Entry.of(problem, baseline_counts)
-  Shortlist { problem, capacity: @capacity, baseline, entries: @entries }
+  Shortlist { problem, capacity: @capacity, limit: @limit, baseline, entries: @entries }
 }
 
-// Whether a squared distance, given as a fraction, is too far to earn a place. One that ties with
-// the last entry may still earn it.
+// The largest squared distance that may still earn a place, or none if any may.
+pub fn Shortlist.radius(self) -> read Integer? {
+  if @is_full() { return @entries[@capacity - 1].squared_distance }
+  if @limit is some(most) { most } else { none }
+}
+
+// Whether a squared distance, given as a fraction, is too far to earn a place.
 pub fn Shortlist.rules_out(self, numerator: Integer, denominator: Integer) -> Bool {
   claim every rival: Combination {
     if result
@@ -105,8 +127,7 @@ pub fn Shortlist.rules_out(self, numerator: Integer, denominator: Integer) -> Bo
     }
   }
 
-  @entries.size == @capacity
-    and numerator.compare(@entries[@entries.size - 1].squared_distance.mul(denominator)) > 0
+  @radius() is some(radius) and numerator.compare(radius.mul(denominator)) > 0
 }
 
 // Ties go by cost, and then by the first count that differs, so that the answers don't depend on
@@ -133,13 +154,14 @@ fn Entry.compare(self, other: Entry) -> Int {
 
 // The claims above are written in terms of these definitions.
 
-// There's no need to offer these counts. They're out of bounds, or on the list, or behind a full
-// one.
+// There's no need to offer these counts. They're out of bounds, or beyond the limit, or on the
+// list, or behind a full one.
 pub spec fn Shortlist.settles(self, counts: [Int]) -> Bool {
   opaque
 
   asked = @problem.question()
   not asked.allows(counts)
+    or not is_near(asked.distance(counts), @limit)
     or (any entry in @entries { values(entry.counts) == counts })
     or (@entries.size == @capacity
       and asked.prefers(values(@entries[@capacity - 1].counts), counts))
@@ -149,6 +171,7 @@ pub spec fn Shortlist.settles(self, counts: [Int]) -> Bool {
 pub spec fn Shortlist.follows(self, earlier: Shortlist) -> Bool {
   @problem == earlier.problem
     and @capacity == earlier.capacity
+    and @limit == earlier.limit
     and @baseline == earlier.baseline
     and @entries.size >= earlier.entries.size
     and every rival: Combination {

@@ -34,3 +34,22 @@ test "the radius is open until the list is full, and then shrinks" {
   shortlist.offer(whole([1]))
   expect not rules_out_half_of(shortlist, 2 * 9) and rules_out_half_of(shortlist, 2 * 9 + 1)
 }
+
+fn limited_to(limit: Int, capacity: Capacity) -> Shortlist {
+  Shortlist.new(problem_of([[2]], [1]), capacity, whole([3]), Integer.from_int(limit))
+}
+
+test "nothing beyond the limit gets on the list, even as its first entry" {
+  var shortlist = limited_to(9, 5)
+  expect shortlist.entries.is_empty() and shortlist.baseline.counts == whole([3])
+  for count in -3..=3 { shortlist.offer(whole([count])) }
+  expect shortlist.entries.map(entry => entry.counts) == [0, 1, -1, 2].map(count => whole([count]))
+  expect limited_to(25, 5).entries.size == 1
+}
+
+test "the radius is the limit until the list is full" {
+  var shortlist = limited_to(10, 1)
+  expect not rules_out_half_of(shortlist, 2 * 10) and rules_out_half_of(shortlist, 2 * 10 + 1)
+  shortlist.offer(whole([2]))
+  expect not rules_out_half_of(shortlist, 2 * 9) and rules_out_half_of(shortlist, 2 * 9 + 1)
+}
