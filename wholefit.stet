@@ -21,6 +21,7 @@ import ./core/problem { Problem }
 import ./core/question { Combination }
 import ./core/shortlist { Entry, Shortlist }
 import ./core/solver
+import ./core/steps { Steps }
 
 pub type Bounds = bounds.Bounds
 pub type Error = error.Error
@@ -163,7 +164,8 @@ fn fit_of(problem: Problem, keep: Int, max_steps: Int?) -> Fit<Integer> fails Er
 
   // The margin needs a runner-up, even if the caller doesn't.
   capacity = max(keep, 2)
-  shortlist = solver.nearest(problem, capacity, max_steps) catch Dependent(dependent) {
+  var steps = Steps.new(max_steps)
+  shortlist = solver.nearest(problem, capacity, none, edit steps) catch Dependent(dependent) {
     return unrounded_fit(narrowing.nearest(problem, dependent, capacity, max_steps), keep)
   }
 

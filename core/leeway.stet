@@ -20,7 +20,7 @@ pub type Leeway {
 
 pub fn Leeway.of(gram: Gram, shortlist: Shortlist) -> Leeway {
   problem = shortlist.problem
-  radius = shortlist.entries[shortlist.entries.size - 1].squared_distance
+  radius = shortlist.radius() else shortlist.entries[shortlist.entries.size - 1].squared_distance
   best = Relaxation.new(gram, problem.bounds)
   centers = best.counts.rounded()
   bits = List<Size?>.filled_by(gram.size(), at => {
@@ -31,7 +31,9 @@ pub fn Leeway.of(gram: Gram, shortlist: Shortlist) -> Leeway {
     power
   })
 
-  Leeway { slack: radius.sub(exact.quotient(best.leftover, best.counts.denominator)), bits }
+  // A limit can be nearer than even real counts come, which leaves no slack.
+  slack = radius.sub(exact.quotient(best.leftover, best.counts.denominator))
+  Leeway { slack: if exact.sign(slack) < 0 { exact.zero() } else { slack }, bits }
 }
 
 // Whether a count can move this far, one way or the other, and real counts for the rest can still

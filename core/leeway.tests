@@ -15,3 +15,12 @@ test "a count's leeway ends at the radius or at its bounds, whichever is nearer"
 test "a count can't move at all if the others use up the radius" {
   expect bits_for([Bounds { low: 0 }, Bounds { low: 100, high: 100 }]) == [some(0), none]
 }
+
+test "the radius is the limit until the list is full, even one that nothing can meet" {
+  problem = problem_of([[1, 0]], [0, 5], bounds: [Bounds { low: 0 }])
+  wide = Leeway.of(Gram.of(problem), Shortlist.new(problem, 2, whole([0]), Integer.from_int(125)))
+  expect wide.bits == [some(4)] and wide.slack.to_int() == 100
+
+  unmet = Leeway.of(Gram.of(problem), Shortlist.new(problem, 2, whole([0]), Integer.from_int(24)))
+  expect unmet.bits == [some(0)] and unmet.slack.is_zero()
+}

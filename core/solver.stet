@@ -29,19 +29,24 @@ const least_room = 8
 const first_turn = 256
 const turn_growth = 4
 
-// Returns the nearest `capacity` combinations, or all of them if the bounds allow fewer.
-pub fn nearest(problem: Problem, capacity: Int, max_steps: Int? = none) -> Shortlist {
+// Returns the nearest `capacity` combinations, or all of them if the bounds and the limit allow
+// fewer.
+pub fn nearest(problem: Problem, capacity: Int, limit: Integer?, edit steps: Steps) -> Shortlist {
   proved require capacity >= 1
   claim if succeeds {
-    result.problem == problem and result.capacity == capacity and result.is_complete()
+    result.problem == problem
+      and result.capacity == capacity
+      and result.limit == limit
+      and result.is_complete()
   }
 
   claim if succeeds {
     problem.question().is_simply_rounded(values(result.baseline.counts))
   }
 
+  claim steps.limit == old steps.limit
   claim fails Dependent or problem.question().is_independent()
-  claim succeeds or fails Dependent or (fails :out_of_steps and max_steps is not none)
+  claim succeeds or fails Dependent or (fails :out_of_steps and steps.limit is not none)
   claim if fails Dependent(dependent) { problem.question().is_dependent(dependent.at) }
 
   gram = Gram.of(problem)
@@ -54,14 +59,14 @@ pub fn nearest(problem: Problem, capacity: Int, max_steps: Int? = none) -> Short
   // great many.
   best = Relaxation { counts: real, leftover: basis.leftover }.within(gram, problem.bounds)
   var bounds = tight_bounds(best.counts.rounded(), problem.bounds, max(least_room, capacity))
-  var steps = Steps.new(max_steps), turn = first_turn * gram.size() * gram.size()
+  var turn = first_turn * gram.size() * gram.size()
   loop {
     // Bounds are only ever left out, so no allowed combination is hidden from the search.
     invariant every i, range in bounds { range == problem.bounds[i] or range == Bounds {} }
-    invariant steps.limit == max_steps
+    invariant steps.limit == old steps.limit
 
     looser = problem.with_bounds(bounds)
-    var found = Shortlist.new(looser, capacity, looser.clamp(rounded))
+    var found = Shortlist.new(looser, capacity, looser.clamp(rounded), limit)
     steps.start_turn(if can_run_on(bounds) { turn } else { none })
     if search.run(gram, basis, :shortest_lowest, edit found, edit steps) {
       if broken_bound(problem, found) is some(i) {
@@ -73,7 +78,7 @@ pub fn nearest(problem: Problem, capacity: Int, max_steps: Int? = none) -> Short
     }
 
     // What's been found so far tells the strict searches about how large the radius is.
-    var strict = Shortlist.new(problem, capacity, problem.clamp(rounded))
+    var strict = Shortlist.new(problem, capacity, problem.clamp(rounded), limit)
     for entry in found.entries { strict.offer(entry.counts) }
 
     // With no open count, this would only repeat the search that has just had its turn.

@@ -1,24 +1,34 @@
 import ./helpers { problem_of, whole }
 
+fn solved(
+  problem: Problem,
+  capacity: Int,
+  max_steps: Int? = none,
+  limit: Int? = none,
+) -> Shortlist {
+  var steps = Steps.new(max_steps)
+  nearest(problem, capacity, limit.map(most => Integer.from_int(most)), edit steps)
+}
+
 fn counts_of(shortlist: Shortlist) -> List<List<Int>> {
   shortlist.entries.map(entry => entry.counts.filter_map(count => count.to_int()))
 }
 
 test "it finds the nearest combination where rounding misses it" {
   // The real answer is (2.57, -0.29).
-  shortlist = nearest(problem_of([[5, 4], [3, 1]], [12, 10]), 3)
+  shortlist = solved(problem_of([[5, 4], [3, 1]], [12, 10]), 3)
   expect shortlist.baseline.counts == whole([3, 0])
   expect counts_of(shortlist) == [[3, -1], [2, 1], [2, 0]]
 }
 
 test "it stops when the bounds allow no more combinations" {
   bounds = [Bounds { low: 0, high: 1 }, Bounds { low: 2, high: 2 }]
-  shortlist = nearest(problem_of([[5, 4], [3, 1]], [12, 10], bounds: bounds), 5)
+  shortlist = solved(problem_of([[5, 4], [3, 1]], [12, 10], bounds: bounds), 5)
   expect counts_of(shortlist) == [[1, 2], [0, 2]]
 }
 
 test "ties go by the first count that differs" {
-  shortlist = nearest(problem_of([[2, 0], [0, 2]], [1, 1]), 3)
+  shortlist = solved(problem_of([[2, 0], [0, 2]], [1, 1]), 3)
   expect counts_of(shortlist) == [[0, 0], [0, 1], [1, 0]]
 }
 
@@ -27,26 +37,26 @@ test "a target far out of reach gets the nearest corner" {
   vectors: List<List<Int>> = [[3, 1, 1, 1], [1, 4, 1, 1], [1, 1, 5, 1], [1, 1, 1, 6]]
   problem =
     problem_of(vectors, List.filled(4, -1_000_000), bounds: List.filled(4, Bounds { low: 0 }))
-  expect counts_of(nearest(problem, 3)) == [[0, 0, 0, 0], [1, 0, 0, 0], [0, 1, 0, 0]]
+  expect counts_of(solved(problem, 3)) == [[0, 0, 0, 0], [1, 0, 0, 0], [0, 1, 0, 0]]
 }
 
 test "generous bounds on nearly parallel vectors take only a few steps" {
   vectors: List<List<Int>> = [[1_000_000, 1], [1_000_001, 1]]
   bounds = List.filled(2, Bounds { low: -1_000_000_000, high: 1_000_000_000 })
-  shortlist = nearest(problem_of(vectors, [3_000_002, 3], bounds: bounds), 2, max_steps: 50)
+  shortlist = solved(problem_of(vectors, [3_000_002, 3], bounds: bounds), 2, max_steps: 50)
   expect counts_of(shortlist) == [[1, 2], [-1_000_000, 1_000_002]]
 }
 
 test "a bound that was left out is put back when an answer breaks it" {
   vectors: List<List<Int>> = [[100, 1], [101, 1]]
   bounds = List.filled(2, Bounds { low: -50, high: 50 })
-  shortlist = nearest(problem_of(vectors, [302, 3], bounds: bounds), 3)
+  shortlist = solved(problem_of(vectors, [302, 3], bounds: bounds), 3)
   expect counts_of(shortlist) == [[1, 2], [0, 3], [2, 1]]
 }
 
 test "a capacity beyond what wide bounds allow gets all that they do" {
   problem = problem_of([[3]], [100], bounds: [Bounds { low: 0, high: 99 }])
-  expect nearest(problem, Int.max_value()).entries.size == 100
+  expect solved(problem, Int.max_value()).entries.size == 100
 }
 
 test "one vector without bounds is enough to shorten the similar ones that have them" {
@@ -56,6 +66,21 @@ test "one vector without bounds is enough to shorten the similar ones that have 
     [10_001, 10_004, 10_002],
   ]
   bounds = [Bounds { low: 0 }, Bounds { low: 0 }, Bounds {}]
-  shortlist = nearest(problem_of(vectors, [5000, 5000, 5000], bounds: bounds), 2, max_steps: 200)
+  shortlist = solved(problem_of(vectors, [5000, 5000, 5000], bounds: bounds), 2, max_steps: 200)
   expect shortlist.entries.size == 2
+}
+
+test "it finds just what's within the limit, which may be nothing" {
+  problem = problem_of([[5, 4], [3, 1]], [12, 10])
+  expect counts_of(solved(problem, Int.max_value(), limit: 8)) == [[3, -1], [2, 1], [2, 0]]
+  expect counts_of(solved(problem, 2, limit: 8)) == [[3, -1], [2, 1]]
+
+  empty = solved(problem, 2, limit: 0)
+  expect empty.entries.is_empty() and empty.baseline.counts == whole([3, 0])
+}
+
+test "it doesn't visit ties that are far beyond the limit" {
+  cube = List.filled_by(40, i => List.filled_by(40, axis => Int(axis == i) * 2))
+  problem = problem_of(cube, List.filled(40, 1))
+  expect solved(problem, 2, max_steps: 1000, limit: 5).entries.is_empty()
 }

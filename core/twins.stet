@@ -20,7 +20,7 @@ import ./shortlist { Shortlist }
 import ./steps { Steps }
 
 // Offers the shortlist every combination that could earn a place on it. Returns false if its turn
-// ends first, or the bounds allow too few to fill it. The vectors have to be independent.
+// ends first, or twins that differ crowd others out. The vectors have to be independent.
 pub fn run(gram: Gram, edit shortlist: Shortlist, edit steps: Steps) -> Bool {
   claim shortlist.follows(old shortlist)
   claim steps.limit == old steps.limit
@@ -55,8 +55,8 @@ fn run_with_twins(
   }
 
   larger = add_twin(problem, at, weight)
-  start = shortlist.baseline.counts
-  var twinned = Shortlist.new(larger, shortlist.capacity, larger.clamp(start + [start[at]]))
+  start = larger.clamp(shortlist.baseline.counts + [shortlist.baseline.counts[at]])
+  var twinned = Shortlist.new(larger, shortlist.capacity, start, shortlist.limit)
 
   // allow(deep-input): It goes one call deeper for each vector.
   run_with_twins(at, weight, leeway, edit twinned, edit steps)
@@ -115,7 +115,7 @@ fn add_twin(problem: Problem, at: Int, weight: Integer) -> Problem {
 fn carry_over(twinned: Shortlist, at: Int, edit shortlist: Shortlist) -> Bool {
   proved require 0 <= at < shortlist.problem.vectors.size
   proved require twinned.problem.vectors.size == shortlist.problem.vectors.size + 1
-  proved require twinned.is_complete()
+  proved require twinned.is_complete() and twinned.limit == shortlist.limit
   proved require is_twinned(twinned.problem.question(), shortlist.problem.question(), at)
   claim shortlist.follows(old shortlist)
   claim if result { shortlist.is_complete() }
@@ -128,10 +128,13 @@ fn carry_over(twinned: Shortlist, at: Int, edit shortlist: Shortlist) -> Bool {
     shortlist.offer(entry.counts[..size])
   }
 
-  if shortlist.entries.size < shortlist.capacity { return false }
+  // A list with room to spare holds all that's within the limit.
+  if twinned.is_full() {
+    if not shortlist.is_full() { return false }
 
-  last = shortlist.entries[shortlist.capacity - 1].counts
-  if twinned.entries[twinned.entries.size - 1].counts != last + [last[at]] { return false }
+    last = shortlist.entries[shortlist.capacity - 1].counts
+    if twinned.entries[twinned.entries.size - 1].counts != last + [last[at]] { return false }
+  }
 
   prove every rival: Combination { shortlist.settles(rival.counts) } by {
     rival_is_settled(twinned, at, shortlist, rival.counts)

@@ -4,8 +4,8 @@ import ./solver
 
 type Capacity = Int where 1 <= it <= 5
 
-fn shortlist_of(problem: Problem, capacity: Capacity) -> Shortlist {
-  Shortlist.new(problem, capacity, problem.clamp(problem.vectors.map(_ => exact.zero())))
+fn shortlist_of(problem: Problem, capacity: Capacity, limit: Integer? = none) -> Shortlist {
+  Shortlist.new(problem, capacity, problem.clamp(problem.vectors.map(_ => exact.zero())), limit)
 }
 
 test "a search with twins finds what the solver does" (
@@ -19,12 +19,21 @@ test "a search with twins finds what the solver does" (
     limits.map(((down, up)) => Bounds { low: down.map(n => -Int(n)), high: up.map(n => Int(n)) })
   vectors = columns.map(column => column.map(x => Int(x)))
   problem = problem_of(vectors, target.map(x => Int(x)), [], bounds, costs.map(x => Int(x)))
-  expected = solver.nearest(problem, capacity) catch Dependent(_) { return }
+  var steps = Steps.new(none)
+  expected = solver.nearest(problem, capacity, none, edit steps) catch Dependent(_) { return }
 
-  var found = shortlist_of(problem, capacity), steps = Steps.new(none)
+  var found = shortlist_of(problem, capacity)
+  steps.start_turn(none)
   finished = run(Gram.of(problem), edit found, edit steps)
   expect found.entries == expected.entries
   expect finished or expected.entries.size < capacity
+
+  // A limit just short of the last entry leaves the list with room to spare, or empty.
+  limit = expected.entries[expected.entries.size - 1].squared_distance.sub_int(1)
+  var limited = shortlist_of(problem, capacity, limit)
+  expect run(Gram.of(problem), edit limited, edit steps)
+  expect limited.entries
+    == expected.entries.filter(entry => entry.squared_distance.compare(limit) <= 0)
 }
 
 test "a weight that's too light isn't trusted" {
