@@ -166,7 +166,7 @@ fn fit_of(problem: Problem, keep: Int, max_steps: Int?) -> Fit<Integer> fails Er
   capacity = max(keep, 2)
   var steps = Steps.new(max_steps)
   shortlist = solver.nearest(problem, capacity, none, edit steps) catch Dependent(dependent) {
-    return unrounded_fit(narrowing.nearest(problem, dependent, capacity, max_steps), keep)
+    return unrounded_fit(narrowing.nearest(problem, dependent, capacity, none, edit steps), keep)
   }
 
   spec simple = Combination { counts: values(shortlist.baseline.counts) }

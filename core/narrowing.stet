@@ -27,29 +27,46 @@ import ./triangle { agree_from }
 // A sweep stops once it has found this many more than the shortlist holds. Any value is correct.
 const spare_finds = 8
 
-// Returns the nearest `capacity` combinations, or all of them if the bounds allow fewer.
-pub fn nearest(problem: Problem, dependent: Dependent, capacity: Int, max_steps: Int?) -> Shortlist
-    fails Error {
+// Returns the nearest `capacity` combinations, or all of them if the bounds and the limit allow
+// fewer.
+pub fn nearest(
+  problem: Problem,
+  dependent: Dependent,
+  capacity: Int,
+  limit: Integer?,
+  edit steps: Steps,
+) -> Shortlist fails Error {
   proved require capacity >= 1
   claim if succeeds {
-    result.problem == problem and result.capacity == capacity and result.is_complete()
+    result.problem == problem
+      and result.capacity == capacity
+      and result.limit == limit
+      and result.is_complete()
   }
 
+  claim steps.limit == old steps.limit
   claim fails :dependent(_) or problem.question().is_confined()
-  claim succeeds or fails :dependent(_) or (fails :out_of_steps and max_steps is not none)
+  claim succeeds or fails :dependent(_) or (fails :out_of_steps and steps.limit is not none)
   claim if fails :dependent(at) { problem.question().runs_on(at) }
 
   if endless.running_count(problem, dependent) is some(at) { fail :dependent(at) }
 
   var counts = problem.clamp(problem.vectors.map(_ => exact.zero()))
-  var shortlist = Shortlist.new(problem, capacity, counts), steps = Steps.new(max_steps)
+  var shortlist = Shortlist.new(problem, capacity, counts, limit)
   if not fill(edit counts, counts.size, edit shortlist, edit steps) { return shortlist }
+
+  // If the limit stopped that, sweep all that's within it, until there's enough to fill the list.
+  var room = capacity
+  while limit is some(radius) and not shortlist.is_full() {
+    if sweep.run(Region.new(problem, radius), room, edit shortlist, edit steps) { return shortlist }
+    room *= 2
+  }
 
   var tied = List<Integer>()
   var region = Region.new(problem, last_key(shortlist, tied))
   spec filled = shortlist
   for key in 0..problem.vectors.size + 2 {
-    invariant shortlist.follows(filled) and steps.limit == max_steps and tied.size == key
+    invariant shortlist.follows(filled) and steps.limit == old steps.limit and tied.size == key
     invariant holds_rivals(region, values(tied), shortlist)
       and last_has_keys(shortlist, values(tied))
 
@@ -63,14 +80,14 @@ pub fn nearest(problem: Problem, dependent: Dependent, capacity: Int, max_steps:
 }
 
 // Offers any choices of the first `open` counts, so as to have a last entry to beat. Returns true
-// once the list is full, or false if they've all been offered.
+// once the list is full or one is beyond the limit, or false if they've all been offered.
 fn fill(edit counts: [Integer], open: Size, edit shortlist: Shortlist, edit steps: Steps) -> Bool {
   decreases open
   proved require open <= counts.size and counts.size == shortlist.problem.bounds.size
   claim shortlist.follows(old shortlist) and steps.limit == old steps.limit
   claim agree_from(open, values(counts), values(old counts))
   claim succeeds or (fails :out_of_steps and steps.limit is not none)
-  claim if succeeds and result { shortlist.entries.size == shortlist.capacity }
+  claim if succeeds and result { shortlist.is_full() or shortlist.limit is not none }
   claim if succeeds and not result {
     every rival: Combination {
       if agree_from(open, rival.counts, values(old counts)) { shortlist.settles(rival.counts) }
@@ -79,7 +96,9 @@ fn fill(edit counts: [Integer], open: Size, edit shortlist: Shortlist, edit step
 
   if open == 0 {
     shortlist.offer(counts)
-    return shortlist.entries.size == shortlist.capacity
+    return shortlist.is_full()
+      or (shortlist.limit is some(most)
+        and shortlist.problem.squared_distance(counts).compare(most) > 0)
   }
 
   var walk = Outward.new(exact.zero(), exact.one(), shortlist.problem.bounds[open - 1])

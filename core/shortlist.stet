@@ -49,7 +49,7 @@ pub fn Shortlist.new(
 
 pub fn Shortlist.is_full(self) -> Bool { @entries.size == @capacity }
 
-pub fn is_beyond(squared_distance: Integer, limit: Integer?) -> Bool {
+fn is_beyond(squared_distance: Integer, limit: Integer?) -> Bool {
   claim result == not is_near(squared_distance.value(), limit)
 
   limit is some(most) and squared_distance.compare(most) > 0

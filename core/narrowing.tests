@@ -1,0 +1,29 @@
+import ./basis { Basis }
+import ./bounds { Bounds }
+import ./gram { Gram }
+import ./helpers { problem_of }
+
+// The mixes of these scoops that are within the limit of a dose.
+fn mixes(scoops: [Int], dose: Int, capacity: Int, limit: Int) -> List<List<Int>> {
+  vectors = scoops.map(scoop => List.filled(1, scoop))
+  problem = problem_of(vectors, [dose], [], scoops.map(_ => Bounds { low: 0 }))
+  _ = Basis.new(Gram.of(problem)) catch dependent {
+    var steps = Steps.new(1000)
+    found = nearest(problem, dependent, capacity, Integer.from_int(limit), edit steps)
+    return found.entries.map(entry => entry.counts.filter_map(count => count.to_int()))
+  }
+
+  panic("two scoops of one ingredient are dependent")
+}
+
+test "a huge list gets just what's within the limit, which may be nothing" {
+  expect mixes([5, 3], 11, Int.max_value(), 1) == [[1, 2], [0, 4], [2, 0]]
+  expect mixes([4, 6], 11, Int.max_value(), 0) == []
+  expect mixes([4, 6], -11, Int.max_value(), 120) == []
+  expect mixes([4, 6], -11, Int.max_value(), 121) == [[0, 0]]
+}
+
+test "a short list gets the first of the many that are within the limit" {
+  limit = each(0, 100, Int.max_value())
+  expect mixes([5, 3], 3_000_000, 2, limit) == [[0, 1_000_000], [3, 999_995]]
+}
