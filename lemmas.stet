@@ -18,12 +18,12 @@ proof fn first_are_nearest(shortlist: Shortlist, keep: Int) {
   spec asked = shortlist.problem.question()
   spec listed = ranking_of(shortlist, keep).listed
 
-  require shortlist.is_complete(), 1 <= keep <= shortlist.capacity
+  require shortlist.is_complete(), shortlist.entries.size >= 1, 1 <= keep <= shortlist.capacity
 
-  claim are_nearest(listed, asked, keep)
+  claim are_nearest(listed, asked, keep, shortlist.limit)
 
   prove every rival: Combination {
-    if asked.allows(rival.counts) and not listed.has(rival.counts) {
+    if is_in_running(rival.counts, asked, shortlist.limit) and not listed.has(rival.counts) {
       listed.size == keep and asked.prefers(listed[keep - 1], rival.counts)
     }
   } by {
@@ -53,8 +53,13 @@ proof fn second_sets_margin(shortlist: Shortlist, fit: Fit<Integer>) {
   }
 }
 
-proof fn order_serves_costs(answers: [Answer<Integer>], asked: Question, keep: Int) {
-  require are_nearest(counts_in(answers), asked, keep)
+proof fn order_serves_costs(
+  answers: [Answer<Integer>],
+  asked: Question,
+  keep: Int,
+  limit: Integer?,
+) {
+  require are_nearest(counts_in(answers), asked, keep, limit)
   claim costs_only_settle_ties(answers, asked)
 }
 

@@ -6,10 +6,11 @@ pub type Question = question.Question
 pub type Fractions = question.Fractions
 
 // All that's promised of an exact answer.
-pub spec fn is_right(fit: Fit<Integer>, asked: Question, keep: Int) -> Bool {
-  asked.is_well_formed()
-    and asked.is_confined()
-    and has_right_answers(fit, asked, keep)
+pub spec fn is_right(fit: Fit<Integer>, asked: Question, keep: Int, limit: Integer?) -> Bool {
+  is_sound(asked, keep, limit)
+    and are_right(fit.answers, asked, keep, limit)
+    and margin_is_right(fit)
+    and has_true_margin(fit, asked)
     and (if asked.is_independent() { beats_rounding(fit, asked) } else { fit.rounded is none })
     and if fit.rounded is some(rounded) {
       is_exact(rounded, asked)
@@ -17,30 +18,50 @@ pub spec fn is_right(fit: Fit<Integer>, asked: Question, keep: Int) -> Bool {
     }
 }
 
-pub spec fn has_right_answers(fit: Fit<Integer>, asked: Question, keep: Int) -> Bool {
-  (every answer in fit.answers { is_exact(answer, asked) })
-    and is_distinct(fit.answers)
-    and is_nearest_first(fit.answers)
-    and costs_only_settle_ties(fit.answers, asked)
-    and are_nearest(counts_in(fit.answers), asked, keep)
-    and margin_is_right(fit)
-    and has_true_margin(fit, asked)
+pub spec fn are_right(
+  answers: [Answer<Integer>],
+  asked: Question,
+  keep: Int,
+  limit: Integer?,
+) -> Bool {
+  (every answer in answers { is_exact(answer, asked) })
+    and is_distinct(answers)
+    and is_nearest_first(answers)
+    and costs_only_settle_ties(answers, asked)
+    and are_nearest(counts_in(answers), asked, keep, limit)
 }
 
 // What the error says is true of the call. A reason that comes from the arithmetic is only given
 // for a problem that makes sense, so it never hides a mistake of the caller's.
-pub spec fn is_true_reason(error: Error, asked: Question, keep: Int, max_steps: Int?) -> Bool {
+pub spec fn is_true_reason(
+  error: Error,
+  asked: Question,
+  keep: Int,
+  max_steps: Int?,
+  limit: Integer?,
+) -> Bool {
   match error {
     :nothing_to_keep => keep < 1
-    :out_of_steps => is_sound(asked, keep) and max_steps is not none
-    :dependent(at) => asked.is_well_formed() and asked.runs_on(at)
-    :count_too_large => is_sound(asked, keep) and needs_large_count(asked, keep)
+    :negative_limit => is_negative(limit)
+    :out_of_steps => is_sound(asked, keep, limit) and max_steps is not none
+    :dependent(at) => asked.is_well_formed() and not is_negative(limit) and asked.runs_on(at)
+    :nothing_within_limit => is_sound(asked, keep, limit)
+      and limit is not none
+      and every rival: Combination { not is_in_running(rival.counts, asked, limit) }
+    :count_too_large => is_sound(asked, keep, limit) and needs_large_count(asked, keep, limit)
     else => asked.has_flaw(error)
   }
 }
 
-pub spec fn is_sound(asked: Question, keep: Int) -> Bool {
-  asked.is_well_formed() and asked.is_confined() and keep >= 1
+pub spec fn is_sound(asked: Question, keep: Int, limit: Integer?) -> Bool {
+  asked.is_well_formed() and asked.is_confined() and keep >= 1 and not is_negative(limit)
+}
+
+pub spec fn is_negative(limit: Integer?) -> Bool { limit is some(most) and most.value() < 0 }
+
+// The bounds allow these counts, and they aren't beyond the limit.
+pub spec fn is_in_running(counts: [Int], asked: Question, limit: Integer?) -> Bool {
+  asked.allows(counts) and is_near(asked.distance(counts), limit)
 }
 
 // Every count has a low bound, no vector has a negative number, and each adds something with
@@ -118,15 +139,15 @@ pub spec fn beats_rounding(fit: Fit<Integer>, asked: Question) -> Bool {
   }
 }
 
-// These are the first `keep` combinations that the bounds allow, or all of them if that's fewer.
-pub spec fn are_nearest(listed: [List<Int>], asked: Question, keep: Int) -> Bool {
+// These are the first `keep` combinations in the running, or all of them if that's fewer.
+pub spec fn are_nearest(listed: [List<Int>], asked: Question, keep: Int, limit: Integer?) -> Bool {
   1 <= listed.size <= keep
-    and (every counts in listed { asked.allows(counts) })
+    and (every counts in listed { is_in_running(counts, asked, limit) })
     and (every j in 0..listed.size {
       every i in 0..j { asked.prefers(listed[i], listed[j]) }
     })
     and every rival: Combination {
-      if asked.allows(rival.counts) and not listed.has(rival.counts) {
+      if is_in_running(rival.counts, asked, limit) and not listed.has(rival.counts) {
         listed.size == keep and asked.prefers(listed[keep - 1], rival.counts)
       }
     }
@@ -158,9 +179,9 @@ pub spec fn has_true_margin(fit: Fit<Integer>, asked: Question) -> Bool {
 }
 
 // One of the combinations that would have been returned has a count that doesn't fit in an Int.
-pub spec fn needs_large_count(asked: Question, keep: Int) -> Bool {
+pub spec fn needs_large_count(asked: Question, keep: Int, limit: Integer?) -> Bool {
   any ranking: Ranking {
-    are_nearest(ranking.listed, asked, keep)
+    are_nearest(ranking.listed, asked, keep, limit)
       and any counts in ranking.listed { not fits_in_ints(counts) }
   }
 }

@@ -18,7 +18,7 @@ import ./core/error
 import ./core/exact { rows_of, values }
 import ./core/narrowing
 import ./core/problem { Problem }
-import ./core/question { Combination }
+import ./core/question { Combination, is_near }
 import ./core/shortlist { Entry, Shortlist }
 import ./core/solver
 import ./core/steps { Steps }
@@ -33,8 +33,8 @@ pub data Fit<Distance: Owned> {
   // The nearest comes first. Those that tie are in order of cost, and then of the first count that
   // differs.
   answers: List<Answer<Distance>>,
-  // The runner-up's squared distance minus the winner's, even if only the winner was kept. It's 0
-  // for a tie, and none if the bounds allow only one combination.
+  // The runner-up's squared distance minus the winner's, even if only the winner was kept or is
+  // within the limit. It's 0 for a tie, and none if the bounds allow only one combination.
   margin: Distance?,
   // What rounding the real answer and clamping it to the bounds would have given, for comparison.
   // It's none if the vectors are dependent, or a count or its distance is too large for its type.
@@ -59,6 +59,10 @@ pub fn Fit.best(self) -> read Answer<Distance> {
 //
 // A step is one count tried for one vector. If the search needs more than `max_steps`, it fails
 // with :out_of_steps, and doesn't return answers that might not be the closest.
+//
+// Any combination that's farther than `max_squared_distance` is left out, and if they all are, this
+// fails with :nothing_within_limit. To get all the rest, make `keep` huge. The limit changes
+// neither the margin nor `rounded`.
 pub fn solve(
   vectors: [List<Int>],
   target: [Int],
@@ -67,11 +71,15 @@ pub fn solve(
   keep: Int = 2,
   max_steps: Int? = none,
   costs: [Int] = [],
+  max_squared_distance: Integer? = none,
 ) -> Fit<Integer> fails Error {
   spec asked = Question.of(vectors, target, weights, bounds, costs)
 
-  claim if succeeds { is_right(result, asked, keep) }
-  claim if fails Error(error) { is_true_reason(error, asked, keep, max_steps) }
+  claim if succeeds { is_right(result, asked, keep, max_squared_distance) }
+  claim if fails Error(error) {
+    is_true_reason(error, asked, keep, max_steps, max_squared_distance)
+  }
+
   claim if fails :dependent(at) {
     asked.bounds[at].low is none or asked.bounds[at].high is none
   }
@@ -81,7 +89,7 @@ pub fn solve(
   problem =
     Problem.new(vectors.map(vector => widen(vector)), widen(target), widen(weights), bounds, costs)
   prove problem.question() == asked
-  fit_of(problem, keep, max_steps)
+  fit_of(problem, keep, max_steps, max_squared_distance)
 }
 
 // The same as `solve`, for numbers that needn't be whole. One with a fraction is read as the
@@ -105,7 +113,7 @@ pub fn solve_real(
 
   claim if succeeds {
     any exact: Fit<Integer> {
-      is_right(exact, asked, keep) and is_in_floats(result, exact, distance_places)
+      is_right(exact, asked, keep, none) and is_in_floats(result, exact, distance_places)
     }
   }
 
@@ -113,10 +121,10 @@ pub fn solve_real(
   claim if all_finite and fails Error(error) {
     if error is :distance_too_large {
       any exact: Fit<Integer> {
-        is_right(exact, asked, keep) and overflows_floats(exact, distance_places)
+        is_right(exact, asked, keep, none) and overflows_floats(exact, distance_places)
       }
     } else {
-      is_true_reason(error, asked, keep, max_steps)
+      is_true_reason(error, asked, keep, max_steps, none)
     }
   }
 
@@ -147,7 +155,7 @@ pub fn solve_real(
   )
 
   prove problem.question() == asked
-  real_fit(fit_of(problem, keep, max_steps), 2 * places + weight_places)
+  real_fit(fit_of(problem, keep, max_steps, none), 2 * places + weight_places)
 }
 
 fn widen(numbers: [Int]) -> List<Integer> {
@@ -156,36 +164,57 @@ fn widen(numbers: [Int]) -> List<Integer> {
   numbers.map(number => Integer.from_int(number))
 }
 
-fn fit_of(problem: Problem, keep: Int, max_steps: Int?) -> Fit<Integer> fails Error {
-  claim if succeeds { is_right(result, problem.question(), keep) }
-  claim if fails Error(error) { is_true_reason(error, problem.question(), keep, max_steps) }
-
-  if keep < 1 { fail :nothing_to_keep }
-
-  // The margin needs a runner-up, even if the caller doesn't.
-  capacity = max(keep, 2)
-  var steps = Steps.new(max_steps)
-  shortlist = solver.nearest(problem, capacity, none, edit steps) catch Dependent(dependent) {
-    return unrounded_fit(narrowing.nearest(problem, dependent, capacity, none, edit steps), keep)
+fn fit_of(problem: Problem, keep: Int, max_steps: Int?, limit: Integer?) -> Fit<Integer>
+    fails Error {
+  claim if succeeds { is_right(result, problem.question(), keep, limit) }
+  claim if fails Error(error) {
+    is_true_reason(error, problem.question(), keep, max_steps, limit)
   }
 
-  spec simple = Combination { counts: values(shortlist.baseline.counts) }
-  prove problem.question().is_simply_rounded(simple.counts)
-  Fit { ..unrounded_fit(shortlist, keep), rounded: answer_of(shortlist.baseline) }
+  if keep < 1 { fail :nothing_to_keep }
+  if limit is some(most) and exact.sign(most) < 0 { fail :negative_limit }
+
+  // The margin needs a runner-up, even if the caller doesn't.
+  var steps = Steps.new(max_steps)
+  Found { shortlist, rounded } = search(problem, max(keep, 2), limit, edit steps)
+  if shortlist.entries.is_empty() { fail :nothing_within_limit }
+  answers = first_answers(shortlist, keep)
+
+  // So if the limit left the winner alone, this has to look past it.
+  margin = if limit is not none and shortlist.entries.size == 1 {
+    margin_of(search(problem, 2, none, edit steps).shortlist)
+  } else {
+    margin_of(shortlist)
+  }
+
+  Fit { answers, margin, rounded }
 }
 
-fn unrounded_fit(shortlist: Shortlist, keep: Int) -> Fit<Integer> fails Error {
+data Found { shortlist: Shortlist, rounded: Answer<Integer>? }
+
+fn search(problem: Problem, capacity: Int, limit: Integer?, edit steps: Steps) -> Found
+    fails Error {
+  proved require capacity >= 1
+
+  shortlist = solver.nearest(problem, capacity, limit, edit steps) catch Dependent(dependent) {
+    return Found {
+      shortlist: narrowing.nearest(problem, dependent, capacity, limit, edit steps),
+      rounded: none,
+    }
+  }
+
+  Found { rounded: answer_of(shortlist.baseline), shortlist }
+}
+
+fn first_answers(shortlist: Shortlist, keep: Int) -> List<Answer<Integer>> fails Error {
   spec asked = shortlist.problem.question()
 
-  proved require shortlist.is_complete()
-    and 1 <= keep <= shortlist.capacity
-    and shortlist.capacity >= 2
+  proved require shortlist.is_complete() and shortlist.entries.size >= 1
+  proved require 1 <= keep <= shortlist.capacity
   claim if succeeds {
-    has_right_answers(result, asked, keep)
-      and result.rounded is none
-      and stands_for(result.answers[0], shortlist.entries[0])
+    are_right(result, asked, keep, shortlist.limit)
   } else {
-    fails :count_too_large and needs_large_count(asked, keep)
+    fails :count_too_large and needs_large_count(asked, keep, shortlist.limit)
   }
 
   entries = shortlist.entries
@@ -201,15 +230,13 @@ fn unrounded_fit(shortlist: Shortlist, keep: Int) -> Fit<Integer> fails Error {
   }
 
   prove counts_in(answers) == ranking.listed
-  fit = Fit {
-    answers,
-    margin: entries.get(1).map(second => second.squared_distance.sub(entries[0].squared_distance)),
-    rounded: none,
-  }
+  proof order_serves_costs(answers, asked, keep, shortlist.limit)
+  answers
+}
 
-  proof order_serves_costs(fit.answers, asked, keep)
-  proof second_sets_margin(shortlist, fit)
-  fit
+fn margin_of(shortlist: Shortlist) -> Integer? {
+  second = try shortlist.entries.get(1)
+  second.squared_distance.sub(shortlist.entries[0].squared_distance)
 }
 
 // Returns none if a count doesn't fit in an Int.

@@ -1,6 +1,6 @@
 import big { Integer }
 import random { Rng }
-import wholefit { Bounds }
+import wholefit { Bounds, Fit }
 import ./model { Case }
 
 fn small(number: Integer) -> Int { number.to_int() else panic("the cases are small") }
@@ -30,6 +30,43 @@ fn expect_same_as_model(case: Case, keep: Int) {
 
   expect fit.rounded.map(rounded => (small(rounded.squared_distance), rounded.counts))
     == case.rounded().map(counts => (case.squared_distance(counts), counts))
+
+  // The limit is at one of those distances or just short of it, and the list is short or huge.
+  var rng = random.new(case.target.sum() + keep)
+  limit = expected[rng.below(expected.size)].0 - rng.below(2)
+  expect_limited(case, if rng.chance(0.5) { keep } else { 10.pow(9) }, limit, expected, fit)
+}
+
+// `nearest` has all that's within the limit, and `unlimited` is the fit without it.
+fn expect_limited(
+  case: Case,
+  keep: Int,
+  limit: Int,
+  nearest: [(Int, List<Int>)],
+  unlimited: Fit<Integer>,
+) {
+  within = nearest.filter(pair => pair.0 <= limit)
+  fit = wholefit.solve(
+    case.vectors,
+    case.target,
+    case.weights,
+    case.bounds,
+    keep,
+    costs: case.costs,
+    max_squared_distance: Integer.from_int(limit),
+  ) catch e {
+    expect if limit < 0 {
+      e is :negative_limit
+    } else {
+      e is :nothing_within_limit and within.is_empty()
+    }
+
+    return
+  }
+
+  expect fit.answers.map(answer => (small(answer.squared_distance), answer.counts))
+    == within.first_items(keep)
+  expect fit.margin == unlimited.margin and fit.rounded == unlimited.rounded
 }
 
 // Small entries make ties, zero weights and dependent vectors common.

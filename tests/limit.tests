@@ -1,0 +1,159 @@
+// A limit on the squared distance.
+
+import big { Integer }
+import wholefit { Answer, Bounds, Error, Fit }
+
+const all = 1_000_000_000
+
+fn no_negatives(size: Size) -> List<Bounds> { List.filled(size, Bounds { low: 0 }) }
+
+fn big_int(number: Int) -> Integer { Integer.from_int(number) }
+
+fn expect_fit(fit: Fit<Integer>, answers: [(List<Int>, Int)], margin: Int) {
+  expect fit.answers
+    == answers.map(((counts, distance)) => Answer { counts, squared_distance: big_int(distance) })
+  expect fit.margin == big_int(margin)
+}
+
+fn skewed(keep: Int, limit: Int, max_steps: Int? = none) -> Fit<Integer> {
+  wholefit.solve(
+    [[5, 4], [3, 1]],
+    [12, 10],
+    keep: keep,
+    max_steps: max_steps,
+    max_squared_distance: big_int(limit),
+  )
+}
+
+test "what's at the limit stays in, and the number to keep still caps the list" {
+  expect_fit(skewed(100, 8), [([3, -1], 1), ([2, 1], 2), ([2, 0], 8)], 1)
+  expect_fit(skewed(100, 7), [([3, -1], 1), ([2, 1], 2)], 1)
+  expect_fit(skewed(1, 8), [([3, -1], 1)], 1)
+}
+
+test "the rounded answer is given, though it's beyond the limit" {
+  fit = skewed(each(1, 100), each(1, 7, 8))
+  expect fit.rounded == Answer { counts: [3, 0], squared_distance: big_int(13) }
+}
+
+test "a lone answer's margin is the gap to a runner-up that's beyond the limit" {
+  keep = each(1, all)
+  expect_fit(skewed(keep, 1), [([3, -1], 1)], 1)
+
+  dose =
+    wholefit.solve([[5], [3]], [11], [], no_negatives(2), keep, max_squared_distance: big_int(0))
+  expect_fit(dose, [([1, 2], 0)], 1)
+
+  fixed = [Bounds { low: 1, high: 1 }]
+  expect wholefit.solve([[2]], [1], [], fixed, keep, max_squared_distance: big_int(1)).margin
+    is none
+}
+
+test "a limit that nothing meets and one that's negative each have their reason" {
+  expect skewed(100, 0) fails :nothing_within_limit
+  expect skewed(100, -1) fails :negative_limit
+  expect wholefit.solve([], [3, 4], max_squared_distance: big_int(24)) fails :nothing_within_limit
+  expect "{Error.nothing_within_limit}".ends_with("is within max_squared_distance")
+  expect "{Error.negative_limit}" == "max_squared_distance is negative"
+}
+
+test "every exact mix is listed, the cheapest first" {
+  fit = wholefit.solve([[5], [3], [1]], [11], [], no_negatives(3), all, none, [1, 1, 1], big_int(0))
+  mixes: List<List<Int>> = [
+    [1, 2, 0],
+    [2, 0, 1],
+    [0, 3, 2],
+    [1, 1, 3],
+    [0, 2, 5],
+    [1, 0, 6],
+    [0, 1, 8],
+    [0, 0, 11],
+  ]
+  expect_fit(fit, mixes.map(counts => (counts, 0)), 0)
+}
+
+fn odd_dose(bounds: [Bounds], limit: Int, keep: Int = 2) -> Fit<Integer> {
+  wholefit.solve([[4], [6]], [11], [], bounds, keep, max_squared_distance: big_int(limit))
+}
+
+test "a mistake is refused first, then dependent vectors, and then a limit that nothing meets" {
+  expect odd_dose(no_negatives(2), 0) fails :nothing_within_limit
+  expect odd_dose([], 0) fails :dependent(_)
+  expect odd_dose([], -1) fails :negative_limit
+  expect odd_dose(no_negatives(3), each(0, -1)) fails :wrong_number_of_bounds
+  expect odd_dose(no_negatives(2), each(0, -1), keep: 0) fails :nothing_to_keep
+}
+
+fn far_off(limit: Integer) -> Fit<Integer> {
+  wholefit.solve([[1, 0]], [0, 10.pow(10)], keep: 10, max_squared_distance: limit)
+}
+
+test "a limit that doesn't fit in an Int is exact" {
+  nearest = big_int(10).pow(20)
+  fit = far_off(nearest.add_int(1))
+  expect fit.answers.map(answer => answer.counts) == [[0], [-1], [1]]
+  expect fit.answers.map(answer => answer.squared_distance.sub(nearest).to_int())
+    == [some(0), some(1), some(1)]
+  expect fit.margin == big_int(1)
+  expect far_off(nearest.sub_int(1)) fails :nothing_within_limit
+}
+
+test "a count that doesn't fit in an Int does no harm beyond the limit" {
+  least = Int.min_value()
+  expect_fit(wholefit.solve([[1]], [least], max_squared_distance: big_int(0)), [([least], 0)], 1)
+  expect wholefit.solve([[1]], [least], max_squared_distance: big_int(1)) fails :count_too_large
+}
+
+test "eight scoops have four mixes within the limit" {
+  fit = wholefit.solve(
+    [
+      [50, 45, 50],
+      [35, 60, 45],
+      [40, 40, 75],
+      [92, 0, 0],
+      [0, 0, 104],
+      [21, 83, 0],
+      [67, 12, 29],
+      [13, 27, 88],
+    ],
+    [903, 757, 1011],
+    bounds: List.filled(8, Bounds { low: 0, high: 30 }),
+    keep: all,
+    max_steps: 2000,
+    costs: List.filled(8, 1),
+    max_squared_distance: big_int(10),
+  )
+
+  mixes: List<(List<Int>, Int)> = [
+    ([8, 0, 7, 0, 0, 1, 3, 0], 6),
+    ([2, 7, 5, 1, 1, 0, 4, 0], 6),
+    ([3, 6, 4, 1, 0, 0, 4, 2], 10),
+    ([5, 6, 2, 3, 3, 1, 1, 0], 10),
+  ]
+
+  expect_fit(fit, mixes, 0)
+}
+
+test "a search that's cut short fails as such, and never gives a part of the answer" {
+  (max_steps, limit) = (each(0..30), each(1, 8))
+  fit = skewed(all, limit, max_steps) catch e {
+    expect e is :out_of_steps and max_steps < 20
+    return
+  }
+
+  expect max_steps >= 5 and fit == skewed(all, limit)
+}
+
+test "max_steps ends a list that would never end, and the search for a lone answer's runner-up" {
+  expect skewed(all, Int.max_value(), 1000) fails :out_of_steps
+
+  // The 80 runners-up each take 40 steps or so, and the winner alone takes 80.
+  axes = List.filled_by(40, i => List.filled_by(40, axis => Int(axis == i)))
+  origin = List.filled(40, 0)
+  expect wholefit.solve(
+    axes,
+    origin,
+    max_steps: 200,
+    max_squared_distance: big_int(0),
+  ) fails :out_of_steps
+}
