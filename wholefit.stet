@@ -95,7 +95,8 @@ pub fn solve(
 // The same as `solve`, for numbers that needn't be whole. One with a fraction is read as the
 // decimal that it prints as, so 0.1 is exactly a tenth. A whole one has its exact value, which
 // above 2^53 may not be the one that was typed. The search is still exact, and each distance and
-// the margin is rounded once, at the end.
+// the margin is rounded once, at the end. The limit is compared with the rounded distance, so any
+// that was returned works as a limit, and keeps its answer.
 pub fn solve_real(
   vectors: [List<F64>],
   target: [F64],
@@ -104,12 +105,14 @@ pub fn solve_real(
   keep: Int = 2,
   max_steps: Int? = none,
   costs: [Int] = [],
+  max_squared_distance: F64? = none,
 ) -> Fit<F64> fails Error {
   spec asked = whole_question(vectors, target, weights, bounds, costs)
   spec distance_places = 2 * length_places(vectors, target) + most_places(weights)
   spec all_finite = are_finite(target)
     and are_finite(weights)
-    and every vector in vectors { are_finite(vector) }
+    and (every vector in vectors { are_finite(vector) })
+    and if max_squared_distance is some(most) { most.is_finite() }
 
   claim if succeeds {
     any exact: Fit<Integer> {
@@ -145,6 +148,10 @@ pub fn solve_real(
   }
 
   weight_places = decimals.places_needed(weights)
+  squared_places = 2 * places + weight_places
+
+  if max_squared_distance is some(most) and not most.is_finite() { fail :not_finite }
+  limit = max_squared_distance.map(most => decimals.shifted_limit(most, squared_places))
 
   problem = Problem.new(
     vectors.map(vector => decimals.shifted(vector, places)),
@@ -155,7 +162,7 @@ pub fn solve_real(
   )
 
   prove problem.question() == asked
-  real_fit(fit_of(problem, keep, max_steps, none), 2 * places + weight_places)
+  real_fit(fit_of(problem, keep, max_steps, limit), squared_places)
 }
 
 fn widen(numbers: [Int]) -> List<Integer> {

@@ -51,6 +51,31 @@ pub fn unshifted(number: Integer, places: Size) -> F64? {
   number.divide_to_float(power_of_ten(places))
 }
 
+// The largest number that `unshifted` takes to no more than the limit, or -1 if that's negative. It
+// can be a shade over the limit's own value, since many numbers round to the same float.
+pub fn shifted_limit(limit: F64, places: Size) -> Integer {
+  require limit.is_finite()
+
+  if limit < 0.0 { return Integer.from_int(-1) }
+
+  var within = exact.zero(), beyond = exact.one()
+  while rounds_within(beyond, limit, places) {
+    within = beyond
+    beyond = beyond.shl(1)
+  }
+
+  while within.add_int(1).compare(beyond) < 0 {
+    middle = within.add(beyond).shr(1)
+    if rounds_within(middle, limit, places) { within = middle } else { beyond = middle }
+  }
+
+  within
+}
+
+fn rounds_within(number: Integer, limit: F64, places: Size) -> Bool {
+  unshifted(number, places) is some(float) and float <= limit
+}
+
 fn power_of_ten(exponent: Size) -> Integer {
   claim result.value() == big.power(10, exponent)
 

@@ -2,7 +2,7 @@
 // sees a float, and then written as the floats that a caller would type.
 
 import random { Rng }
-import wholefit { Answer, Bounds }
+import wholefit { Answer, Bounds, Fit }
 import ./model { Case }
 
 // The case's vectors and target are in units of 10^exponent, and its weights in 10^weight_exponent.
@@ -20,17 +20,21 @@ fn Scaled.answer(self, counts: [Int]) -> Answer<F64> {
   Answer { counts, squared_distance: @distance(@case.squared_distance(counts)) }
 }
 
+fn Scaled.solve(self, keep: Int, limit: F64?) -> Fit<F64> {
+  wholefit.solve_real(
+    @case.vectors.map(vector => floats(vector, @exponent)),
+    floats(@case.target, @exponent),
+    floats(@case.weights, @weight_exponent),
+    @case.bounds,
+    keep,
+    costs: @case.costs,
+    max_squared_distance: limit,
+  )
+}
+
 fn expect_same_as_model(scaled: Scaled, keep: Int) {
   case = scaled.case
-  fit = wholefit.solve_real(
-    case.vectors.map(vector => floats(vector, scaled.exponent)),
-    floats(case.target, scaled.exponent),
-    floats(case.weights, scaled.weight_exponent),
-    case.bounds,
-    keep,
-    costs: case.costs,
-  )
-
+  fit = scaled.solve(keep, none)
   all = case.all_within(Int.max_value())
   expect fit.answers == all.first_items(keep).map(pair => scaled.answer(pair.1))
   expect fit.margin == all.get(1).map(second => scaled.distance(second.0 - all[0].0))
@@ -38,6 +42,26 @@ fn expect_same_as_model(scaled: Scaled, keep: Int) {
   expect fit.answers.map(answer => answer.squared_distance).is_sorted()
   if fit.rounded is some(rounded) {
     expect fit.best().squared_distance <= rounded.squared_distance
+  }
+
+  // The limit is a distance that was returned, or the float below it.
+  last = fit.answers[fit.answers.size - 1].squared_distance
+  below = if last == 0.0 { -5e-324 } else { F64.from_bits(last.bits() - 1) }
+  for limit in [last, below] {
+    within =
+      all.map(pair => scaled.answer(pair.1)).filter(answer => answer.squared_distance <= limit)
+    limited = scaled.solve(10.pow(9), limit) catch e {
+      expect if limit < 0.0 {
+        e is :negative_limit
+      } else {
+        e is :nothing_within_limit and within.is_empty()
+      }
+
+      continue
+    }
+
+    expect limited.answers == within
+    expect limited.margin == fit.margin and limited.rounded == fit.rounded
   }
 }
 

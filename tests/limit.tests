@@ -157,3 +157,57 @@ test "max_steps ends a list that would never end, and the search for a lone answ
     max_squared_distance: big_int(0),
   ) fails :out_of_steps
 }
+
+fn feed(limit: F64) -> Fit<F64> {
+  wholefit.solve_real(
+    [[5.0, 4.5, 5.0], [3.5, 6.0, 4.5], [4.0, 4.0, 7.5], [9.2, 0.0, 0.0], [0.0, 0.0, 10.4]],
+    [47.0, 41.0, 66.0],
+    bounds: no_negatives(5),
+    keep: 1000,
+    max_squared_distance: limit,
+  )
+}
+
+test "a decimal limit may have more places than the problem does" {
+  mixes: List<Answer<F64>> = [
+    Answer { counts: [2, 2, 5, 1, 1], squared_distance: 1.45 },
+    Answer { counts: [0, 5, 3, 2, 2], squared_distance: 1.85 },
+    Answer { counts: [3, 2, 4, 1, 1], squared_distance: 2.85 },
+  ]
+
+  expect feed(2.85).answers == mixes and feed(2.85).margin == 0.4
+  expect feed(2.849).answers == mixes[..2]
+  expect feed(1.45).answers == mixes[..1] and feed(1.45).margin == 0.4
+  expect feed(each(1.449, 0.0, -0.0)) fails :nothing_within_limit
+}
+
+test "a decimal limit is refused if it's negative or isn't finite" {
+  expect feed(each(-1.0, -5e-324)) fails :negative_limit
+  expect feed(each(F64.infinity(), -F64.infinity(), F64.nan())) fails :not_finite
+  expect wholefit.solve_real(
+    [[0.4], [0.6]],
+    [1.1],
+    max_squared_distance: -0.001,
+  ) fails :negative_limit
+}
+
+test "a distance that was returned keeps its answer, though the exact one is a shade over" {
+  limit = 0.18777777777777774
+  fit = wholefit.solve_real([[0.3333333333333333]], [0.1], keep: 10, max_squared_distance: limit)
+  expect fit.answers.map(answer => answer.counts) == [[0], [1], [-1]]
+  expect fit.answers.map(answer => answer.squared_distance) == [0.01, 0.05444444444444443, limit]
+}
+
+test "a distance that's too large for a float is beyond any limit" {
+  most = F64.max_value()
+  expect wholefit.solve_real([[1e154]], [0.0], keep: all, max_squared_distance: most).answers.size
+    == 3
+  expect wholefit.solve_real(
+    [[0.0, 1.0]],
+    [1e200, 0.0],
+    max_squared_distance: most,
+  ) fails :nothing_within_limit
+
+  // The margin still has to fit.
+  expect wholefit.solve_real([[1e200]], [0.0], max_squared_distance: most) fails :distance_too_large
+}
