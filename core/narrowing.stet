@@ -56,10 +56,13 @@ pub fn nearest(
   if not fill(edit counts, counts.size, edit shortlist, edit steps) { return shortlist }
 
   // If the limit stopped that, sweep all that's within it, until there's enough to fill the list.
-  var room = capacity
-  while limit is some(radius) and not shortlist.is_full() {
-    if sweep.run(Region.new(problem, radius), room, edit shortlist, edit steps) { return shortlist }
-    room *= 2
+  if limit is some(radius) and not shortlist.is_full() {
+    near = Region.new(problem, radius)
+    var room = capacity
+    while not shortlist.is_full() {
+      if sweep.run(near, room, edit shortlist, edit steps) { return shortlist }
+      room *= 2
+    }
   }
 
   var tied = List<Integer>()

@@ -111,6 +111,14 @@ pub fn Shortlist.tightened(
   Shortlist { problem, capacity: @capacity, limit: @limit, baseline, entries: @entries }
 }
 
+// A finished list with room to spare would be the same if it had more.
+pub fn Shortlist.lengthened(take self, capacity: Int) -> Shortlist {
+  proved require @is_complete() and not @is_full() and capacity >= @capacity
+  claim result.is_complete()
+
+  Shortlist { ..self, capacity }
+}
+
 // The largest squared distance that may still earn a place, or none if any may.
 pub fn Shortlist.radius(self) -> read Integer? {
   if @is_full() { return @entries[@capacity - 1].squared_distance }

@@ -29,6 +29,10 @@ const least_room = 8
 const first_turn = 256
 const turn_growth = 4
 
+// How much longer a list gets each time that it turns out to be too short. Any value over 1 is
+// correct.
+const list_growth = 8
+
 // Returns the nearest `capacity` combinations, or all of them if the bounds and the limit allow
 // fewer.
 pub fn nearest(problem: Problem, capacity: Int, limit: Integer?, edit steps: Steps) -> Shortlist {
@@ -55,15 +59,56 @@ pub fn nearest(problem: Problem, capacity: Int, limit: Integer?, edit steps: Ste
   if not gram.is_lowest_at(real) { panic("the real answer isn't the closest") }
   rounded = real.rounded()
 
-  // With less room than the capacity, leaving out a bound could turn a few combinations into a
-  // great many.
+  // How wide bounds are searched depends on the length of the list. With a limit, a huge capacity
+  // says nothing about that, so the list starts short, and grows until it has room to spare.
+  var length = capacity
+  if limit is not none and has_wide(problem.bounds) { length = min(capacity, least_room) }
+
+  // With less room than that length, leaving out a bound could turn a few combinations into a great
+  // many.
   best = Relaxation { counts: real, leftover: basis.leftover }.within(gram, problem.bounds)
-  var bounds = tight_bounds(best.counts.rounded(), problem.bounds, max(least_room, capacity))
+  var bounds = tight_bounds(best.counts.rounded(), problem.bounds, max(least_room, length))
+  start = Start { gram, basis, rounded }
+  loop {
+    found = take_turns(problem, start, length, limit, edit bounds, edit steps)
+    if length == capacity { return found }
+    if not found.is_full() { return found.lengthened(capacity) }
+    length = min(length * list_growth, capacity)
+  }
+}
+
+// What every search of a problem starts from. `rounded` is the real answer, not yet clamped.
+data Start { gram: Gram, basis: Basis, rounded: List<Integer> }
+
+// Finishes a list of this capacity. `bounds` are those that the loose search keeps, and gain any
+// that it has to put back.
+fn take_turns(
+  problem: Problem,
+  start: Start,
+  capacity: Int,
+  limit: Integer?,
+  edit bounds: [Bounds],
+  edit steps: Steps,
+) -> Shortlist {
+  proved require capacity >= 1 and start.gram.measures(problem.question())
+  proved require start.basis.size() == start.gram.size() and start.basis.recipes.mixed.size == 0
+  proved require are_looser(bounds, problem.bounds)
+  claim if succeeds {
+    result.problem == problem
+      and result.capacity == capacity
+      and result.limit == limit
+      and result.is_complete()
+      and values(result.baseline.counts) == problem.question().clamped(values(start.rounded))
+  }
+
+  claim are_looser(bounds, problem.bounds) and steps.limit == old steps.limit
+  claim problem.question().is_independent()
+  claim succeeds or (fails :out_of_steps and steps.limit is not none)
+
+  Start { gram, basis, rounded } = start
   var turn = first_turn * gram.size() * gram.size()
   loop {
-    // Bounds are only ever left out, so no allowed combination is hidden from the search.
-    invariant every i, range in bounds { range == problem.bounds[i] or range == Bounds {} }
-    invariant steps.limit == old steps.limit
+    invariant are_looser(bounds, problem.bounds) and steps.limit == old steps.limit
 
     looser = problem.with_bounds(bounds)
     var found = Shortlist.new(looser, capacity, looser.clamp(rounded), limit)
@@ -87,7 +132,7 @@ pub fn nearest(problem: Problem, capacity: Int, limit: Integer?, edit steps: Ste
       if search.run(gram, basis, :bounded_on_top, edit strict, edit steps) { return strict }
     }
 
-    if problem.bounds.any(range => range.width() is :wide) {
+    if has_wide(problem.bounds) {
       steps.start_turn(turn)
       if twins.run(gram, edit strict, edit steps) { return strict }
     }
@@ -102,10 +147,11 @@ fn can_run_on(bounds: [Bounds]) -> Bool {
   not bounds.all(range => range.is_open()) and not bounds.all(range => range.width() is :narrow)
 }
 
+fn has_wide(bounds: [Bounds]) -> Bool { bounds.any(range => range.width() is :wide) }
+
 // Opens the bounds that leave this much room on both sides of the best real count.
 fn tight_bounds(best: [Integer], bounds: [Bounds], room: Int) -> List<Bounds> {
-  claim result.size == bounds.size
-    and every i, range in result { range == bounds[i] or range == Bounds {} }
+  claim are_looser(result, bounds)
 
   List.filled_by(bounds.size, i => {
     is_roomy = bounds[i].has(best[i].sub_int(room)) and bounds[i].has(best[i].add_int(room))
@@ -127,4 +173,9 @@ fn broken_bound(problem: Problem, found: Shortlist) -> Int? {
   }
 
   none
+}
+
+// Bounds are only ever left out, so no allowed combination is hidden from the search.
+spec fn are_looser(bounds: [Bounds], real: [Bounds]) -> Bool {
+  bounds.size == real.size and every i, range in bounds { range == real[i] or range == Bounds {} }
 }

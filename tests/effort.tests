@@ -3,7 +3,7 @@
 
 import big { Integer }
 import random { Rng }
-import wholefit { Answer, Bounds }
+import wholefit { Answer, Bounds, Fit }
 
 const enough_steps = 200_000
 
@@ -161,6 +161,24 @@ test "a few similar vectors are quick, however large their counts and weights ar
   only_planted = planted.map(count => Bounds { low: count, high: count })
   known = wholefit.solve(vectors, target, weights, only_planted).best()
   expect fit.best().squared_distance.compare(known.squared_distance) <= 0
+
+  // Listing all that's nearer than the runner-up may take a second search, for the margin.
+  limit = fit.answers[1].squared_distance.sub_int(1)
+  all = wholefit.solve(
+    vectors,
+    target,
+    weights,
+    bounds,
+    10.pow(9),
+    2 * enough_steps,
+    [],
+    limit,
+  ) catch e {
+    expect e is :nothing_within_limit | :negative_limit and fit.margin?.to_int() == 0
+    return
+  }
+
+  expect all == Fit { ..fit, answers: fit.answers[..1] }
 }
 
 // Trading a million of one scoop for the other makes a shorter step than trading one does.

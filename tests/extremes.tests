@@ -93,3 +93,30 @@ test "any Ints and costs get an answer or a sound reason, with more vectors than
 
   expect fit.best().counts.size == 3 and fit.rounded is none
 }
+
+test "any limit gets answers that are within it, or a sound reason" (
+  size: UpToThree,
+  columns: [[F64; 2]; 3],
+  target: [F64; 2],
+  ends: [(Int?, Int?); 3],
+  limit: F64,
+) {
+  most = finite(limit).abs()
+  fit = wholefit.solve_real(
+    columns[..size].map(column => column.map(x => finite(x))),
+    target.map(x => finite(x)),
+    bounds: bounds_of(ends[..size]),
+    keep: Int.max_value(),
+    max_steps: 100,
+    max_squared_distance: most,
+  ) catch e {
+    expect e is :dependent(_)
+      | :nothing_within_limit
+      | :count_too_large
+      | :distance_too_large
+      | :out_of_steps
+    return
+  }
+
+  expect fit.answers.all(answer => answer.squared_distance <= most)
+}

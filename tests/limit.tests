@@ -211,3 +211,33 @@ test "a distance that's too large for a float is beyond any limit" {
   // The margin still has to fit.
   expect wholefit.solve_real([[1e200]], [0.0], max_squared_distance: most) fails :distance_too_large
 }
+
+// The vectors are nearly parallel, so a search that kept their generous bounds would get nowhere.
+test "a huge number to keep takes no more steps than the answers need" {
+  fit = wholefit.solve(
+    [[1_000_000, 1], [1_000_001, 1]],
+    [3_000_002, 3],
+    bounds: List.filled(2, Bounds { low: -all, high: all }),
+    keep: each(100, all, Int.max_value()),
+    max_steps: 200,
+    max_squared_distance: big_int(4),
+  )
+
+  expect fit.answers.size == 13 and fit.best().counts == [1, 2]
+}
+
+test "a huge number to keep gets all that the bounds allow, if the limit takes in far more" {
+  vectors = List.filled(each(1, 2), List.filled(1, 3))
+  bounds = [Bounds { low: 0, high: 99 }, Bounds { low: 0, high: 0 }][..vectors.size]
+  most = big_int(10).pow(100)
+  fit = wholefit.solve(
+    vectors,
+    [100],
+    [],
+    bounds,
+    Int.max_value(),
+    2000,
+    max_squared_distance: most,
+  )
+  expect fit.answers.size == 100 and fit == wholefit.solve(vectors, [100], [], bounds, 100)
+}
