@@ -6,6 +6,25 @@ spec fn stands_for(answer: Answer<Integer>, entry: Entry) -> Bool {
   answer.squared_distance == entry.squared_distance and answer.counts == values(entry.counts)
 }
 
+spec fn Found.has_right_rounded(self) -> Bool {
+  asked = @shortlist.problem.question()
+  simple = values(@shortlist.baseline.counts)
+  if not asked.is_independent() { return @rounded is none }
+
+  asked.is_simply_rounded(simple)
+    and if @rounded is some(answer) {
+      stands_for(answer, @shortlist.baseline)
+    } else {
+      not fits_in_ints(simple)
+    }
+}
+
+spec fn is_gap_of(margin: Integer?, shortlist: Shortlist) -> Bool {
+  entries = shortlist.entries
+  gap = margin else return entries.size < 2
+  entries.size >= 2 and gap.value() == entries[1].distance() - entries[0].distance()
+}
+
 spec fn ranking_of(shortlist: Shortlist, keep: Int) -> Ranking {
   Ranking {
     listed: shortlist.entries[..min(max(keep, 0), shortlist.entries.size)].map(
@@ -38,18 +57,80 @@ proof fn first_are_nearest(shortlist: Shortlist, keep: Int) {
 proof fn second_sets_margin(shortlist: Shortlist, fit: Fit<Integer>) {
   spec entries = shortlist.entries
 
-  require shortlist.is_complete(), shortlist.capacity >= 2, stands_for(fit.answers[0], entries[0])
-  require if fit.margin is some(margin) {
-    entries.size >= 2 and margin.value() == entries[1].distance() - entries[0].distance()
-  } else {
-    entries.size == 1
-  }
+  require shortlist.is_complete(),
+    shortlist.capacity >= 2,
+    shortlist.limit is none or entries.size >= 2
+  require fit.answers[0].counts == values(entries[0].counts), is_gap_of(fit.margin, shortlist)
 
   claim has_true_margin(fit, shortlist.problem.question())
 
   if entries.size >= 2 {
     spec second = Combination { counts: values(entries[1].counts) }
     prove second.counts != fit.answers[0].counts
+  }
+}
+
+// Whatever the limit left out is behind all that it let in.
+proof fn winner_is_the_same(limited: Shortlist, unlimited: Shortlist) {
+  require limited.is_complete(), limited.entries.size >= 1, limited.problem == unlimited.problem
+  require unlimited.is_complete(), unlimited.limit is none
+
+  claim values(limited.entries[0].counts) == values(unlimited.entries[0].counts)
+
+  first_are_nearest(limited, 1)
+  first_are_nearest(unlimited, 1)
+  spec kept = ranking_of(limited, 1).listed
+  spec all = ranking_of(unlimited, 1).listed
+  same_up_to(1, kept, all, limited.problem.question(), 1, limited.limit)
+  prove has_same_place(0, kept, all, limited.problem.question(), limited.limit)
+}
+
+// Two right lists agree at each place, for as long as the unlimited one stays within the limit.
+proof fn same_up_to(
+  at: Int,
+  kept: [List<Int>],
+  all: [List<Int>],
+  asked: Question,
+  keep: Int,
+  limit: Integer?,
+) {
+  decreases at
+  require are_nearest(kept, asked, keep, limit), are_nearest(all, asked, keep, none), at >= 0
+
+  claim every i in 0..at { has_same_place(i, kept, all, asked, limit) }
+
+  if at > 0 {
+    spec i = at - 1
+    same_up_to(i, kept, all, asked, keep, limit)
+    prove has_same_place(i, kept, all, asked, limit) by {
+      if i < all.size {
+        spec theirs = Combination { counts: all[i] }
+        prove every k in 0..i { all[k] != theirs.counts } by {
+          question.ties_go_one_way(all[k], all[i])
+        }
+
+        prove if is_in_running(theirs.counts, asked, limit) { i < kept.size }
+      }
+
+      if i < kept.size {
+        spec mine = Combination { counts: kept[i] }
+        prove every k in 0..i { kept[k] != mine.counts } by {
+          question.ties_go_one_way(kept[k], kept[i])
+        }
+
+        prove i < all.size and (all[i] == mine.counts or asked.prefers(all[i], mine.counts)) by {
+          if i < all.size {
+            question.ties_are_transitive(all[i], all[all.size - 1], mine.counts)
+          }
+        }
+
+        prove all[i] == kept[i] or asked.prefers(kept[i], all[i]) by {
+          question.ties_are_transitive(kept[i], kept[kept.size - 1], all[i])
+        }
+
+        question.ties_go_one_way(kept[i], all[i])
+      }
+    }
   }
 }
 

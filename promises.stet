@@ -153,6 +153,39 @@ pub spec fn are_nearest(listed: [List<Int>], asked: Question, keep: Int, limit: 
     }
 }
 
+// With a limit, the answers are those that there would be without it, each in the same place, less
+// just those that are beyond it.
+pub proof fn limit_only_cuts(
+  limited: Fit<Integer>,
+  unlimited: Fit<Integer>,
+  asked: Question,
+  keep: Int,
+  limit: Integer?,
+) {
+  spec kept = counts_in(limited.answers)
+  spec all = counts_in(unlimited.answers)
+
+  require is_right(limited, asked, keep, limit), is_right(unlimited, asked, keep, none)
+
+  claim every at in 0..keep { has_same_place(at, kept, all, asked, limit) }
+
+  same_up_to(keep, kept, all, asked, keep, limit)
+}
+
+pub spec fn has_same_place(
+  at: Int,
+  kept: [List<Int>],
+  all: [List<Int>],
+  asked: Question,
+  limit: Integer?,
+) -> Bool {
+  if all.get(at) is some(counts) and is_near(asked.distance(counts), limit) {
+    kept.get(at) == counts
+  } else {
+    at >= kept.size
+  }
+}
+
 pub spec fn counts_in<Distance: Owned>(answers: [Answer<Distance>]) -> List<List<Int>> {
   answers.map(answer => answer.counts)
 }
@@ -216,6 +249,11 @@ pub spec fn whole_question(
     bounds,
     costs,
   )
+}
+
+pub spec fn is_whole_limit(cutoff: Integer?, limit: F64?, places: Int) -> Bool {
+  most = limit else return cutoff is none
+  cutoff is some(whole) and is_cutoff(whole, most, places)
 }
 
 // It's the exact fit, with each distance and the margin divided by 10^places and rounded once.

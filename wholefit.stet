@@ -13,7 +13,7 @@ part promises, lemmas
 import big { Integer }
 import ./core/basis { Dependent }
 import ./core/bounds
-import ./core/decimals { are_finite, is_nearest_float, most_places, scaled }
+import ./core/decimals { are_finite, is_cutoff, is_nearest_float, most_places, scaled }
 import ./core/error
 import ./core/exact { rows_of, values }
 import ./core/narrowing
@@ -115,19 +115,24 @@ pub fn solve_real(
     and if max_squared_distance is some(most) { most.is_finite() }
 
   claim if succeeds {
-    any exact: Fit<Integer> {
-      is_right(exact, asked, keep, none) and is_in_floats(result, exact, distance_places)
+    any cutoff: Integer? {
+      is_whole_limit(cutoff, max_squared_distance, distance_places) and any exact: Fit<Integer> {
+        is_right(exact, asked, keep, cutoff) and is_in_floats(result, exact, distance_places)
+      }
     }
   }
 
   claim all_finite == not fails :not_finite
   claim if all_finite and fails Error(error) {
-    if error is :distance_too_large {
-      any exact: Fit<Integer> {
-        is_right(exact, asked, keep, none) and overflows_floats(exact, distance_places)
-      }
-    } else {
-      is_true_reason(error, asked, keep, max_steps, none)
+    any cutoff: Integer? {
+      is_whole_limit(cutoff, max_squared_distance, distance_places)
+        and if error is :distance_too_large {
+          any exact: Fit<Integer> {
+            is_right(exact, asked, keep, cutoff) and overflows_floats(exact, distance_places)
+          }
+        } else {
+          is_true_reason(error, asked, keep, max_steps, cutoff)
+        }
     }
   }
 
@@ -161,7 +166,7 @@ pub fn solve_real(
     costs,
   )
 
-  prove problem.question() == asked
+  prove problem.question() == asked and is_whole_limit(limit, max_squared_distance, distance_places)
   real_fit(fit_of(problem, keep, max_steps, limit), squared_places)
 }
 
@@ -188,13 +193,17 @@ fn fit_of(problem: Problem, keep: Int, max_steps: Int?, limit: Integer?) -> Fit<
   answers = first_answers(shortlist, keep)
 
   // So if the limit left the winner alone, this has to look past it.
-  margin = if limit is not none and shortlist.entries.size == 1 {
-    margin_of(search(problem, 2, none, edit steps).shortlist)
-  } else {
-    margin_of(shortlist)
+  if limit is not none and shortlist.entries.size == 1 {
+    unlimited = search(problem, 2, none, edit steps).shortlist
+    fit = Fit { answers, margin: margin_of(unlimited), rounded }
+    proof winner_is_the_same(shortlist, unlimited)
+    proof second_sets_margin(unlimited, fit)
+    return fit
   }
 
-  Fit { answers, margin, rounded }
+  fit = Fit { answers, margin: margin_of(shortlist), rounded }
+  proof second_sets_margin(shortlist, fit)
+  fit
 }
 
 data Found { shortlist: Shortlist, rounded: Answer<Integer>? }
@@ -202,6 +211,18 @@ data Found { shortlist: Shortlist, rounded: Answer<Integer>? }
 fn search(problem: Problem, capacity: Int, limit: Integer?, edit steps: Steps) -> Found
     fails Error {
   proved require capacity >= 1
+  claim if succeeds {
+    result.shortlist.problem == problem
+      and result.shortlist.capacity == capacity
+      and result.shortlist.limit == limit
+      and result.shortlist.is_complete()
+      and result.has_right_rounded()
+  }
+
+  claim steps.limit == old steps.limit
+  claim fails :dependent(_) or problem.question().is_confined()
+  claim succeeds or fails :dependent(_) or (fails :out_of_steps and steps.limit is not none)
+  claim if fails :dependent(at) { problem.question().runs_on(at) }
 
   shortlist = solver.nearest(problem, capacity, limit, edit steps) catch Dependent(dependent) {
     return Found {
@@ -219,7 +240,7 @@ fn first_answers(shortlist: Shortlist, keep: Int) -> List<Answer<Integer>> fails
   proved require shortlist.is_complete() and shortlist.entries.size >= 1
   proved require 1 <= keep <= shortlist.capacity
   claim if succeeds {
-    are_right(result, asked, keep, shortlist.limit)
+    are_right(result, asked, keep, shortlist.limit) and stands_for(result[0], shortlist.entries[0])
   } else {
     fails :count_too_large and needs_large_count(asked, keep, shortlist.limit)
   }
@@ -242,6 +263,8 @@ fn first_answers(shortlist: Shortlist, keep: Int) -> List<Answer<Integer>> fails
 }
 
 fn margin_of(shortlist: Shortlist) -> Integer? {
+  claim is_gap_of(result, shortlist)
+
   second = try shortlist.entries.get(1)
   second.squared_distance.sub(shortlist.entries[0].squared_distance)
 }

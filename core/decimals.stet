@@ -55,16 +55,23 @@ pub fn unshifted(number: Integer, places: Size) -> F64? {
 // can be a shade over the limit's own value, since many numbers round to the same float.
 pub fn shifted_limit(limit: F64, places: Size) -> Integer {
   require limit.is_finite()
+  claim is_cutoff(result, limit, places)
 
   if limit < 0.0 { return Integer.from_int(-1) }
 
   var within = exact.zero(), beyond = exact.one()
   while rounds_within(beyond, limit, places) {
+    invariant 0 <= within.value() < beyond.value()
+    invariant within.value() == 0 or is_given_within(within, limit, places)
+
     within = beyond
     beyond = beyond.shl(1)
   }
 
   while within.add_int(1).compare(beyond) < 0 {
+    invariant 0 <= within.value() < beyond.value() and is_given_beyond(beyond, limit, places)
+    invariant within.value() == 0 or is_given_within(within, limit, places)
+
     middle = within.add(beyond).shr(1)
     if rounds_within(middle, limit, places) { within = middle } else { beyond = middle }
   }
@@ -73,6 +80,12 @@ pub fn shifted_limit(limit: F64, places: Size) -> Integer {
 }
 
 fn rounds_within(number: Integer, limit: F64, places: Size) -> Bool {
+  claim if result {
+    is_given_within(number, limit, places)
+  } else {
+    is_given_beyond(number, limit, places)
+  }
+
   unshifted(number, places) is some(float) and float <= limit
 }
 
@@ -114,6 +127,30 @@ pub spec fn scaled_number(number: F64, places: Int) -> Int {
 
   whole = Integer.from_float(number) else return 0
   whole.value() * big.power(10, places)
+}
+
+// The limit as a whole number. Over 10^places, that's 0 or rounds to no more than the limit, and
+// the next whole number rounds to more.
+pub spec fn is_cutoff(cutoff: Integer, limit: F64, places: Int) -> Bool {
+  if limit < 0.0 { return cutoff.value() < 0 }
+
+  cutoff.value() >= 0
+    and (cutoff.value() == 0 or is_given_within(cutoff, limit, places))
+    and any next: Integer {
+      next.value() == cutoff.value() + 1 and is_given_beyond(next, limit, places)
+    }
+}
+
+pub spec fn is_given_within(number: Integer, limit: F64, places: Int) -> Bool {
+  any float: F64? {
+    is_nearest_float(float, number, places) and float is some(x) and x <= limit
+  }
+}
+
+pub spec fn is_given_beyond(number: Integer, limit: F64, places: Int) -> Bool {
+  any float: F64? {
+    is_nearest_float(float, number, places) and not (float is some(x) and x <= limit)
+  }
 }
 
 // This is the number over 10^places, as the big package rounds it, or none if that's too large.

@@ -191,6 +191,11 @@ pub spec fn Shortlist.is_complete(self) -> Bool {
   every rival: Combination { @settles(rival.counts) }
 }
 
+pub spec fn Shortlist.last_counts(self) -> List<Int> {
+  last = @entries.last() else return []
+  values(last.counts)
+}
+
 pub spec fn Entry.is_ahead_of(self, other: Entry) -> Bool {
   if @distance() != other.distance() { return @distance() < other.distance() }
   if @cost.value() != other.cost.value() { return @cost.value() < other.cost.value() }

@@ -17,12 +17,8 @@ spec fn has_keys(asked: Question, counts: [Int], keys: [Int]) -> Bool {
   every key, value in keys { key_of(asked, counts, key) == value }
 }
 
-spec fn last_counts(shortlist: Shortlist) -> List<Int> {
-  values(shortlist.entries[shortlist.entries.size - 1].counts)
-}
-
 spec fn last_has_keys(shortlist: Shortlist, keys: [Int]) -> Bool {
-  has_keys(shortlist.problem.question(), last_counts(shortlist), keys)
+  has_keys(shortlist.problem.question(), shortlist.last_counts(), keys)
 }
 
 // The list is full, and every rival is in the region and has these first keys.
@@ -53,7 +49,7 @@ spec fn is_above(region: Region, key: Int, value: Int) -> Bool {
 
 proof fn no_rival_is_behind(shortlist: Shortlist, tied: [Int], rival: [Int]) {
   spec asked = shortlist.problem.question()
-  spec last = last_counts(shortlist)
+  spec last = shortlist.last_counts()
   spec key = tied.size
 
   require shortlist.entries.size == shortlist.capacity, last_has_keys(shortlist, tied)
@@ -81,7 +77,7 @@ proof fn no_rival_is_behind(shortlist: Shortlist, tied: [Int], rival: [Int]) {
 
 proof fn only_last_has_all_keys(shortlist: Shortlist, region: Region, tied: [Int]) {
   spec asked = shortlist.problem.question()
-  spec last = last_counts(shortlist)
+  spec last = shortlist.last_counts()
 
   require tied.size == asked.vectors.size + 2
   require holds_rivals(region, tied, shortlist), last_has_keys(shortlist, tied)

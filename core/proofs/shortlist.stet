@@ -16,7 +16,8 @@ proof fn insertion_settles(
 
   require 0 <= at <= before.entries.size,
     after.problem == before.problem,
-    after.capacity == before.capacity
+    after.capacity == before.capacity,
+    after.limit == before.limit
   require offered.is_true_of(before.problem)
   require every i, entry in before.entries {
     if i < at { entry.is_ahead_of(offered) } else { offered.is_ahead_of(entry) }

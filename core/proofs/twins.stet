@@ -63,17 +63,19 @@ proof fn twins_break_no_tie(a: [Int], b: [Int], at: Int) {
   claim if wins_tie(with_twin(a, at), with_twin(b, at)) { wins_tie(a, b) }
 }
 
-// A rival with its twin is either on the finished list, and so was offered, or behind both lists.
+// A rival with its twin is on the finished list, and so was offered, or beyond the limit, or behind
+// both lists.
 proof fn rival_is_settled(twinned: Shortlist, at: Int, shortlist: Shortlist, rival: [Int]) {
   spec asked = shortlist.problem.question()
   spec size = asked.vectors.size
-  spec last = values(shortlist.entries[shortlist.entries.size - 1].counts)
 
   require 0 <= at < size, twinned.problem.vectors.size == size + 1
   require twinned.is_complete(), is_twinned(twinned.problem.question(), asked, at)
   require every entry in twinned.entries { shortlist.settles(values(entry.counts)[..size]) }
-  require shortlist.entries.size == shortlist.capacity
-  require values(twinned.entries[twinned.entries.size - 1].counts) == with_twin(last, at)
+  require twinned.limit == shortlist.limit
+  require if twinned.is_full() {
+    shortlist.is_full() and twinned.last_counts() == with_twin(shortlist.last_counts(), at)
+  }
 
   claim shortlist.settles(rival)
 
@@ -81,6 +83,6 @@ proof fn rival_is_settled(twinned: Shortlist, at: Int, shortlist: Shortlist, riv
     spec both = Combination { counts: with_twin(rival, at) }
     prove twinned.settles(both.counts)
     prove both.counts[..size] == rival
-    twins_break_no_tie(last, rival, at)
+    if twinned.is_full() { twins_break_no_tie(shortlist.last_counts(), rival, at) }
   }
 }
