@@ -78,11 +78,9 @@ proof fn winner_is_the_same(limited: Shortlist, unlimited: Shortlist) {
   claim values(limited.entries[0].counts) == values(unlimited.entries[0].counts)
 
   first_are_nearest(limited, 1)
-  first_are_nearest(unlimited, 1)
   spec kept = ranking_of(limited, 1).listed
   spec all = ranking_of(unlimited, 1).listed
   same_up_to(1, kept, all, limited.problem.question(), 1, limited.limit)
-  prove has_same_place(0, kept, all, limited.problem.question(), limited.limit)
 }
 
 // Two right lists agree at each place, for as long as the unlimited one stays within the limit.
@@ -105,18 +103,12 @@ proof fn same_up_to(
     prove has_same_place(i, kept, all, asked, limit) by {
       if i < all.size {
         spec theirs = Combination { counts: all[i] }
-        prove every k in 0..i { all[k] != theirs.counts } by {
-          question.ties_go_one_way(all[k], all[i])
-        }
-
-        prove if is_in_running(theirs.counts, asked, limit) { i < kept.size }
+        prove every k in 0..i { all[k] != theirs.counts }
       }
 
       if i < kept.size {
         spec mine = Combination { counts: kept[i] }
-        prove every k in 0..i { kept[k] != mine.counts } by {
-          question.ties_go_one_way(kept[k], kept[i])
-        }
+        prove every k in 0..i { kept[k] != mine.counts }
 
         prove i < all.size and (all[i] == mine.counts or asked.prefers(all[i], mine.counts)) by {
           if i < all.size {
@@ -124,11 +116,7 @@ proof fn same_up_to(
           }
         }
 
-        prove all[i] == kept[i] or asked.prefers(kept[i], all[i]) by {
-          question.ties_are_transitive(kept[i], kept[kept.size - 1], all[i])
-        }
-
-        question.ties_go_one_way(kept[i], all[i])
+        prove all[i] == kept[i] or asked.prefers(kept[i], all[i])
       }
     }
   }

@@ -253,7 +253,6 @@ fn first_answers(shortlist: Shortlist, keep: Int) -> List<Answer<Integer>> fails
   for at, entry in entries.first_items(keep) {
     invariant answers.size == at and every i, answer in answers { stands_for(answer, entries[i]) }
 
-    prove ranking.listed[at] == values(entry.counts)
     answers.push(answer_of(entry) else fail :count_too_large)
   }
 

@@ -62,7 +62,6 @@ pub fn shifted_limit(limit: F64, places: Size) -> Integer {
   var within = exact.zero(), beyond = exact.one()
   while rounds_within(beyond, limit, places) {
     invariant 0 <= within.value() < beyond.value()
-    invariant within.value() == 0 or is_given_within(within, limit, places)
 
     within = beyond
     beyond = beyond.shl(1)

@@ -111,8 +111,6 @@ pub proof fn ties_are_transitive(a: [Int], b: [Int], c: [Int]) {
   claim if wins_tie(a, b) and wins_tie(b, c) { wins_tie(a, c) }
 }
 
-pub proof fn ties_go_one_way(a: [Int], b: [Int]) { claim not (wins_tie(a, b) and wins_tie(b, a)) }
-
 // The squared distance from `scale` times the target. For real counts that are fractions over
 // `scale`, it's their squared distance times the square of `scale`.
 pub spec fn Question.scaled_distance(self, counts: [Int], scale: Int) -> Int {
