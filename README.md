@@ -57,6 +57,33 @@ add 3 of the first and take away 5 of the second as often as you liked. Both bou
 always rule that out. So do lows of 0, if the vectors have no negative number and each adds
 something that has weight.
 
+## Every mix within a tolerance
+Give the square of your tolerance as `max_squared_distance`, and keep a huge number, which costs
+nothing in itself. Here's every mix of five scoops that's off by no more than 1.7 g:
+
+```stet
+mixes = wholefit.solve_real(
+  [[5.0, 4.5, 5.0], [3.5, 6.0, 4.5], [4.0, 4.0, 7.5], [9.2, 0.0, 0.0], [0.0, 0.0, 10.4]],
+  [47.0, 41.0, 66.0],
+  bounds: List.filled(5, Bounds { low: 0 }),
+  keep: 1_000_000_000,
+  max_squared_distance: 2.89,  // 1.7 squared
+) catch :nothing_within_limit {
+  Console.print("No mix is close enough.")
+  return
+}
+
+// [2, 2, 5, 1, 1] at 1.45, [0, 5, 3, 2, 2] at 1.85 and [3, 2, 4, 1, 1] at 2.85.
+for mix in mixes.answers { Console.print("{mix.counts} at {mix.squared_distance}") }
+```
+
+A mix that's exactly at the limit stays in. `solve_real` compares the limit with each distance as it
+would return it, so any distance that you got back works as a limit, and keeps its answer. For
+`solve`, the limit is a `big.Integer`, such as `big.Integer.from_int(10)`.
+
+The limit changes neither `rounded` nor the margin. If only the winner is within it, the margin
+still says how much farther the runner-up is.
+
 ## The calls
 `solve` takes Ints, and gives each distance as a `big.Integer`. `solve_real` takes floats, and reads
 one with a fraction as the decimal that it prints as. A whole one has its exact value, which above
@@ -69,14 +96,15 @@ search is exact too, and it rounds only the distances and the margin that it ret
 | `target` | The point to get close to | |
 | `weights` | For each coordinate, what its squared miss is multiplied by. It may be 0 | All 1 |
 | `bounds` | For each vector, its count's `low` and `high`. Both are included, and optional | None |
-| `keep` | How many answers to return, if the bounds allow that many | 2 |
+| `keep` | How many answers to return, if the bounds and the limit allow that many | 2 |
 | `max_steps` | How many counts the search may try before it fails with `:out_of_steps` | No limit |
 | `costs` | For each vector, a whole number that's 0 or more. A combination's cost is the sum of each times the size of its count. It only settles ties | All 0 |
+| `max_squared_distance` | The *limit*, which is 0 or more. Anything farther is left out, and if that's everything, the call fails with `:nothing_within_limit` | No limit |
 
 | Field of the result | What it is |
 |-|-|
 | `answers` | Each one's `counts` and `squared_distance`, nearest first, and then cheapest. `best()` is the first |
-| `margin` | The runner-up's squared distance minus the winner's. None if there's no runner-up |
+| `margin` | The runner-up's squared distance minus the winner's, even if it isn't among the answers. None if there's no runner-up |
 | `rounded` | The real answer, rounded and clamped to the bounds. None if the vectors are dependent, or it's too large to hold |
 
 A call fails with a `wholefit.Error` that says what's wrong, such as `:dependent(2)` or
@@ -107,34 +135,43 @@ as long. These are what's slow:
 - Each step. It takes about 0.1 ms on eight scoops and 15 ms on a hundred, so choose a lower
   `max_steps` than for independent vectors. An everyday mix needs fewer than 10,000.
 
+With a limit, the search drops what's beyond it. A huge `keep` then costs nothing, but each answer
+does. On eight scoops, listing 4 takes 15 ms, 1,000 takes half a second, and 12,000 takes 6 seconds.
+On two independent vectors, 10,000 takes 40 ms, and 100,000 takes 4 seconds. Set `max_steps` if a
+limit might take in millions. If only the winner is within the limit, its margin takes a second
+search, which is the same as a call with no limit, and `max_steps` counts the steps of both.
+
 ## What's proved
 The proofs cover any number of vectors and numbers of any size, for every call that returns or
 fails. promises.stet and core/question.stet have the exact terms.
 
 When `solve` returns:
-- The answers are the `keep` nearest combinations that the bounds allow, or all of them if that's
-  fewer. No closer one is missed.
+- The answers are the `keep` nearest combinations that the bounds and the limit allow, or all of
+  them if that's fewer. No closer one is missed.
+- They're the answers of the same call with no limit, if that returns, in the same order, less just
+  those that are beyond the limit.
 - Every count is within its bounds, and each squared distance is exactly that of its counts.
 - The answers are distinct and come nearest first. Ties go by the lower exact cost, and then by the
   first count that differs, the lower first. That also decides which of them are kept.
 - Nothing that's closer than an answer, or as close and cheaper, is left out or comes after it.
-- The margin is the gap to the nearest other allowed combination, even if `keep` is 1. It's none
-  only if there's no other.
+- The margin is the gap to the nearest other combination that the bounds allow, even if `keep` is 1
+  or that one is beyond the limit. It's none only if there's no other.
 - For independent vectors, `rounded` is the real answer, rounded and clamped to the bounds, with its
   exact distance. It's none only if a count doesn't fit in an Int. Either way, the winner is no
   farther away. For dependent vectors, it's none.
-- The problem was well formed, and no count could run on without end.
+- The problem was well formed, the limit wasn't negative, and no count could run on without end.
 
 When it fails, the reason is true:
-- A size, weight, bound or cost that it names really is at fault, and so is a `keep` that it
-  refuses.
+- A size, weight, bound or cost that it names really is at fault, and so is a `keep` or a limit
+  that it refuses.
 - The count that `:dependent` names can run on without end, so it lacks at least one bound. That
   refusal is never given if every count has a low bound, and the vectors have no negative number and
-  each adds something that has weight.
-- `:count_too_large` means that one of the `keep` nearest has a count that doesn't fit in an Int.
+  each adds something that has weight, or if the limit is negative.
+- `:nothing_within_limit` means that every combination that the bounds allow is beyond the limit.
+- `:count_too_large` means that one of the answers has a count that doesn't fit in an Int.
 - `:out_of_steps` is only given if you set `max_steps`.
-- A malformed problem never gets one of those last three, and one whose counts can run on never gets
-  one of the last two.
+- A malformed problem never gets one of those last four. One whose counts can run on, or whose limit
+  is negative, never gets one of the last three.
 
 `solve_real` keeps all of that for the same problem with its decimal points moved, and then divides
 each distance and the margin by the right power of ten. It also leaves out a `rounded` whose
@@ -142,6 +179,10 @@ distance is too large for a float. It fails with `:not_finite` just when a numbe
 digits, and with `:distance_too_large` only if an answer's distance or the margin doesn't fit. The
 proof stops at three library calls, which it takes on trust: `F64.decimal_digits` and
 `Integer.from_float` to read a float, and `Integer.divide_to_float` to make one.
+
+Its limit becomes a whole-number distance that's 0 or rounds to a float within the limit, while the
+next one up doesn't. That all the smaller distances round to within it, and none of the larger, is
+only tested.
 
 ## What's checked as it runs
 The proofs rest on these checks, which are made on every call that needs them. If one failed, the
@@ -164,7 +205,8 @@ call would panic and not give a wrong answer.
 - That `max_steps` stops a search, and that a large enough one doesn't.
 - That `solve_real` reads and rounds floats rightly, so that the rounded distances are still in order
   and no worse than `rounded`'s. It's compared with trying every combination, on decimals of mixed
-  lengths.
+  lengths, with and without a limit.
+- That a negative limit is refused after any other mistake.
 
-Speed isn't proved. It's measured by bench/main.stet, and tests/effort.tests limits the steps for
-a few vectors with large counts and weights, and for everyday mixes.
+Speed isn't proved. It's measured by bench/main.stet, and tests limit the steps for a few vectors
+with large counts and weights, for everyday mixes, and for a huge `keep` with a limit.
