@@ -143,46 +143,54 @@ search, which is the same as a call with no limit, and `max_steps` counts the st
 
 ## What's proved
 The proofs cover any number of vectors and numbers of any size, for every call that returns or
-fails. promises.stet and core/question.stet have the exact terms.
+fails. They don't say that a call ends, or how many steps it needs. Adding a limit can take more
+steps, so a `max_steps` that was enough may no longer be. promises.stet and core/question.stet have
+the exact terms.
 
 When `solve` returns:
 - The answers are the `keep` nearest combinations that the bounds and the limit allow, or all of
   them if that's fewer. No closer one is missed.
-- They're the answers of the same call with no limit, if that returns, in the same order, less just
-  those that are beyond the limit.
+- A limit only cuts the list. If the same call returns with no limit, you get its answers in the
+  same order, less those that are beyond the limit.
 - Every count is within its bounds, and each squared distance is exactly that of its counts.
-- The answers are distinct and come nearest first. Ties go by the lower exact cost, and then by the
-  first count that differs, the lower first. That also decides which of them are kept.
+- The answers are distinct and come nearest first. Ties go by the lower cost, and then by the first
+  count that differs, the lower first. That also decides which of them are kept.
 - Nothing that's closer than an answer, or as close and cheaper, is left out or comes after it.
 - The margin is the gap to the nearest other combination that the bounds allow, even if `keep` is 1
   or that one is beyond the limit. It's none only if there's no other.
 - For independent vectors, `rounded` is the real answer, rounded and clamped to the bounds, with its
   exact distance. It's none only if a count doesn't fit in an Int. Either way, the winner is no
   farther away. For dependent vectors, it's none.
-- The problem was well formed, the limit wasn't negative, and no count could run on without end.
+- The problem had none of the mistakes below, and no count could run on without end.
 
 When it fails, the reason is true:
-- A size, weight, bound or cost that it names really is at fault, and so is a `keep` or a limit
-  that it refuses.
-- The count that `:dependent` names can run on without end, so it lacks at least one bound. That
-  refusal is never given if every count has a low bound, and the vectors have no negative number and
-  each adds something that has weight, or if the limit is negative.
+- A mistake that it names is really there: a list of the wrong size, a negative weight, cost or
+  limit, a low bound above its high one, or a `keep` below 1.
+- The count that `:dependent` names can run on without end, so it lacks at least one bound. Scoops
+  that only add are never refused this way. That means that every count has a low bound, no vector
+  has a negative number, and each adds something that has weight.
 - `:nothing_within_limit` means that every combination that the bounds allow is beyond the limit.
 - `:count_too_large` means that one of the answers has a count that doesn't fit in an Int.
 - `:out_of_steps` is only given if you set `max_steps`.
-- A malformed problem never gets one of those last four. One whose counts can run on, or whose limit
-  is negative, never gets one of the last three.
+- None of those four hides a mistake, except that `:dependent` isn't proved to come after a `keep`
+  below 1. If a count can run on, you get `:dependent` or a mistake, and no other reason.
 
-`solve_real` keeps all of that for the same problem with its decimal points moved, and then divides
-each distance and the margin by the right power of ten. It also leaves out a `rounded` whose
-distance is too large for a float. It fails with `:not_finite` just when a number has no decimal
-digits, and with `:distance_too_large` only if an answer's distance or the margin doesn't fit. The
-proof stops at three library calls, which it takes on trust: `F64.decimal_digits` and
-`Integer.from_float` to read a float, and `Integer.divide_to_float` to make one.
+`solve_real` moves the decimal points to make a whole-number problem, and all of the above is proved
+for that problem. Each distance and the margin is then scaled back and rounded once. So the order,
+the ties and the costs go by the exact distances, and two answers that show the same float needn't
+be a tie. It has three more rules:
+- It fails with `:not_finite` just when a number is infinite or NaN.
+- It fails with `:distance_too_large` only if an answer's distance or the margin is too large for a
+  float.
+- It leaves out a `rounded` whose distance is too large for a float.
 
-Its limit becomes a whole-number distance that's 0 or rounds to a float within the limit, while the
-next one up doesn't. That all the smaller distances round to within it, and none of the larger, is
-only tested.
+Two things about `solve_real` are only tested:
+- That floats, including infinities and NaN, are read rightly, and that distances are rounded
+  rightly. The proofs trust `F64.decimal_digits`, `Integer.from_float` and
+  `Integer.divide_to_float` for that.
+- That your limit keeps just the answers whose returned distance is within it. The limit is turned
+  into an exact cutoff, and the rules about the limit, `:nothing_within_limit` among them, are
+  proved for that cutoff.
 
 ## What's checked as it runs
 The proofs rest on these checks, which are made on every call that needs them. If one failed, the
@@ -203,9 +211,9 @@ call would panic and not give a wrong answer.
   decoder for 8 to 24 independent ones. They also try Ints and floats from their whole range on up
   to three vectors, but cut most of those searches short.
 - That `max_steps` stops a search, and that a large enough one doesn't.
-- That `solve_real` reads and rounds floats rightly, so that the rounded distances are still in order
-  and no worse than `rounded`'s. It's compared with trying every combination, on decimals of mixed
-  lengths, with and without a limit.
+- The two things above about `solve_real`, and so that its distances are still in order once they're
+  rounded, with the winner's no worse than `rounded`'s. It's compared with trying every combination,
+  on decimals of mixed lengths, with and without a limit.
 - That a negative limit is refused after any other mistake.
 
 Speed isn't proved. It's measured by bench/main.stet, and tests limit the steps for a few vectors
