@@ -2,11 +2,13 @@
 // point, so a great many combinations are almost as close as the winner.
 
 import big { Integer }
+import random
 import wholefit { Answer, Bounds, Fit }
-import ./helpers { listed }
+import ./helpers { listed, small }
+import ./model { Case }
 
 // This many take well under a second. Trying every combination would take billions.
-const enough_steps = 60_000
+const enough_steps = 70_000
 
 // Scoop i is 101 on coordinate i and 100 on the rest, and there are at most 15 of each.
 fn solve_eight(target: [Int], limit: Integer? = none) -> Fit<Integer> {
@@ -31,4 +33,30 @@ test "eight similar scoops are quick with at most 15 of each, and no tie" {
   fit = solve_eight(List.filled_by(8, axis => 5243 + axis))
   expect listed(fit) == [([3, 4, 5, 6, 7, 8, 9, 10], 12_800), ([2, 4, 5, 6, 7, 8, 9, 11], 12_802)]
   expect fit.margin?.to_int() == 2
+}
+
+const highs_to_draw_from: List<List<Int>> = [[1, 2, 3], [7], [15], [16], [1000], [3, 15, 16, 1000]]
+
+// The target is where some real counts land, so it's seldom near a whole total of scoops.
+test "up to eight similar scoops are quick, whatever their highs are" {
+  set_time_limit(120s)
+  highs = each(highs_to_draw_from)
+  (common, spread) = each((100, 3), (1000, 10), (1000, 100), (1_000_000, 100))
+  size = each(6, 8)
+
+  var rng = random.new(highs.sum() + common + spread + size)
+  scoops = List.filled_by(size, _ => List.filled_by(size, _ => common + rng.below(spread)))
+  most = scoops.map(_ => highs[rng.below(highs.size)])
+  tenths = most.map(high => rng.below(10 * high))
+  case = Case {
+    target: List.filled_by(size, axis => {
+      List.filled_by(size, i => tenths[i] * scoops[i][axis]).sum() / 10
+    }),
+    vectors: scoops,
+    weights: List.filled(size, 1),
+    bounds: most.map(high => Bounds { low: 0, high }),
+  }
+
+  fit = wholefit.solve(case.vectors, case.target, [], case.bounds, 2, enough_steps)
+  expect small(fit.best().squared_distance) <= case.squared_distance(tenths.map(n => n / 10))
 }
