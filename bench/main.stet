@@ -21,6 +21,7 @@ table Kind                   | sizes: List<Int> {
   dosing_out_of_reach        | [3, 5, 8, 12]
   dosing_with_uneven_scoops  | [3, 5, 8]
   dosing_with_similar_scoops | [3, 5, 8]
+  dosing_with_few_of_each    | [5, 8, 12]
   mix_of_three               | [5, 8, 10, 12]
   mix_of_three_with_fewest   | [5, 8, 10]
   mix_of_one                 | [3, 6, 10]
@@ -45,6 +46,12 @@ fn case_of(kind: Kind, size: Size, edit rng: Rng) -> Case {
       case
     }
     :dosing_with_similar_scoops => dosing(scoops(size, 10_000, edit rng), -100.0, edit rng)
+    :dosing_with_few_of_each => {
+      vectors = scoops(size, 1000, edit rng)
+      wanted = vectors.map(_ => rng.float() * 15.0)
+      target = landing(vectors, wanted).map(amount => amount.round())
+      Case { target, vectors, bounds: List.filled(size, Bounds { low: 0, high: 15 }) }
+    }
     :mix_of_three => mix(size, 3, 0, edit rng)
     :mix_of_three_with_fewest => mix(size, 3, 1, edit rng)
     :mix_of_one => mix(size, 1, 0, edit rng)

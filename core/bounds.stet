@@ -26,8 +26,8 @@ pub fn Bounds.is_empty(self) -> Bool { @low is some(low) and @high is some(high)
 
 pub fn Bounds.is_open(self) -> Bool { @low is none and @high is none }
 
-// Narrow bounds allow few enough counts to try them all. Where the line is drawn only affects
-// speed.
+// Narrow bounds allow too few counts for a twin to be worth its cost. Where the line is drawn only
+// affects speed.
 internal fn Bounds.width(self) -> Width {
   if @is_open() { return :open }
   if @low is some(low) and @high is some(high) and i128(high) - low < 16 { :narrow } else { :wide }

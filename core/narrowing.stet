@@ -1,5 +1,5 @@
-// Finds the nearest combinations of dependent vectors. Millions of them can tie, so it doesn't
-// visit ties one by one.
+// Finds the nearest combinations of dependent vectors, and of independent ones that stall the
+// sphere decoder. Millions of them can tie, so it doesn't visit ties one by one.
 //
 // Combinations are ordered by their *keys*: the distance, the cost, and then each count. A *rival*
 // is one that could still earn a place on the shortlist. For each key in turn, this sweeps the
@@ -51,16 +51,29 @@ pub fn nearest(
 
   if endless.running_count(problem, dependent) is some(at) { fail :dependent(at) }
 
-  var counts = problem.clamp(problem.vectors.map(_ => exact.zero()))
-  var shortlist = Shortlist.new(problem, capacity, counts, limit)
-  if not fill(edit counts, counts.size, edit shortlist, edit steps) { return shortlist }
+  start = problem.clamp(problem.vectors.map(_ => exact.zero()))
+  var shortlist = Shortlist.new(problem, capacity, start, limit)
+  finish(edit shortlist, edit steps)
+  shortlist
+}
+
+// Offers the shortlist every combination that could earn a place on it. The counts mustn't be able
+// to run on.
+pub fn finish(edit shortlist: Shortlist, edit steps: Steps) fails Error {
+  claim shortlist.follows(old shortlist) and steps.limit == old steps.limit
+  claim if succeeds { shortlist.is_complete() }
+  claim succeeds or (fails :out_of_steps and steps.limit is not none)
+
+  problem = copy shortlist.problem
+  var counts = copy shortlist.baseline.counts
+  if not fill(edit counts, counts.size, edit shortlist, edit steps) { return }
 
   // If the limit stopped that, sweep all that's within it, until there's enough to fill the list.
-  if limit is some(radius) and not shortlist.is_full() {
+  if shortlist.limit is some(radius) and not shortlist.is_full() {
     near = Region.new(problem, radius)
-    var room = capacity
+    var room = shortlist.capacity
     while not shortlist.is_full() {
-      if sweep.run(near, room, edit shortlist, edit steps) { return shortlist }
+      if sweep.run(near, room, edit shortlist, edit steps) { return }
       room *= 2
     }
   }
@@ -73,13 +86,12 @@ pub fn nearest(
     invariant holds_rivals(region, values(tied), shortlist)
       and last_has_keys(shortlist, values(tied))
 
-    value = narrow(region, tied, edit shortlist, edit steps) else return shortlist
+    value = narrow(region, tied, edit shortlist, edit steps) else return
     region = limited(region, key, :exactly, value)
     tied.push(value)
   }
 
   proof only_last_has_all_keys(shortlist, region, values(tied))
-  shortlist
 }
 
 // Offers any choices of the first `open` counts, so as to have a last entry to beat. Returns true

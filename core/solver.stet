@@ -8,12 +8,16 @@
 // every bound. One chooses the bounded counts first, which is quick if few of them are in play, and
 // otherwise still shrinks the radius. The other reduces the vectors in spite of their bounds, by
 // giving them twins.
+//
+// If none of those gets anywhere, the search for dependent vectors has turns too. Its steps are
+// costly, but it needs few, since it fits itself to the bounds however narrow they are.
 
 import big { Integer }
 import ./basis { Basis, Dependent }
 import ./bounds { Bounds }
 import ./exact { values }
 import ./gram { Gram }
+import ./narrowing
 import ./problem { Problem }
 import ./relaxation { Relaxation }
 import ./search
@@ -28,6 +32,12 @@ const least_room = 8
 // afresh on each turn, so the turns grow fast enough for the wasted ones to cost little in all.
 const first_turn = 256
 const turn_growth = 4
+
+// Narrowing's first turn has this many of its own steps for each vector.
+const narrowing_turn = 512
+
+// Narrowing takes at least as long for each entry as this many steps of the other searches.
+const narrowing_cost_per_entry = 256
 
 // How much longer a list gets each time that it turns out to be too short. Any value over 1 is
 // correct.
@@ -106,13 +116,19 @@ fn take_turns(
   claim succeeds or (fails :out_of_steps and steps.limit is not none)
 
   Start { gram, basis, rounded } = start
-  var turn = first_turn * gram.size() * gram.size()
+  (size, taken_before) = (gram.size(), steps.taken)
+  var turn = first_turn * size * size
+
+  // With only narrow bounds, narrowing is the one other way to search.
+  if bounds.all(range => range.width() is :narrow) { turn = narrowing_cost(size) }
   loop {
     invariant are_looser(bounds, problem.bounds) and steps.limit == old steps.limit
 
     looser = problem.with_bounds(bounds)
     var found = Shortlist.new(looser, capacity, looser.clamp(rounded), limit)
-    steps.start_turn(if can_run_on(bounds) { turn } else { none })
+
+    // With no bounds, the reduction has a free hand, so no other search would do better.
+    steps.start_turn(if bounds.all(range => range.is_open()) { none } else { turn })
     if search.run(gram, basis, :shortest_lowest, edit found, edit steps) {
       if broken_bound(problem, found) is some(i) {
         bounds[i] = problem.bounds[i]
@@ -137,14 +153,35 @@ fn take_turns(
       if twins.run(gram, edit strict, edit steps) { return strict }
     }
 
+    if try_narrowing(steps.taken - taken_before, edit strict, edit steps) { return strict }
     turn *= turn_growth
   }
 }
 
-// Otherwise there's no need for turns. With no bounds, the reduction has a free hand, and with only
-// narrow ones, all the searches are the same.
-fn can_run_on(bounds: [Bounds]) -> Bool {
-  not bounds.all(range => range.is_open()) and not bounds.all(range => range.width() is :narrow)
+// Narrowing this many vectors takes at least as long as about this many steps of the other
+// searches. It waits for that many, so it doesn't hold up a problem that they're quick on.
+fn narrowing_cost(size: Size) -> Int { max(size, 8).pow(5) / 2 }
+
+// Gives narrowing a turn, if it's due one after the other searches have wasted this many steps.
+// Returns true if it finished the list.
+fn try_narrowing(wasted: Int, edit shortlist: Shortlist, edit steps: Steps) -> Bool {
+  claim shortlist.follows(old shortlist) and steps.limit == old steps.limit
+  claim if result { shortlist.is_complete() }
+
+  size = shortlist.problem.vectors.size
+  cost = narrowing_cost(size)
+  if wasted < max(cost, narrowing_cost_per_entry * shortlist.entries.size) { return false }
+
+  var loan = steps.loan(narrowing_turn * size * (wasted / cost))
+  finished = {
+    narrowing.finish(edit shortlist, edit loan)
+    true
+  } catch _ {
+    false
+  }
+
+  steps.repay(loan)
+  finished
 }
 
 fn has_wide(bounds: [Bounds]) -> Bool { bounds.any(range => range.width() is :wide) }

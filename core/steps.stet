@@ -17,6 +17,14 @@ pub fn Steps.advance(edit self) fails Error | TurnEnded {
   @spend()
 }
 
+// A count of its own for a search that has no turns, which runs out after this many steps, or
+// sooner if the caller's do.
+pub fn Steps.loan(self, length: Int) -> Steps {
+  Steps.new(if @limit is some(most) { min(length, most - @taken) } else { length })
+}
+
+pub fn Steps.repay(edit self, loan: Steps) { @taken += loan.taken }
+
 // Takes a step for a search that has no turns.
 pub fn Steps.spend(edit self) fails Error {
   if @limit is some(most) and @taken >= most { fail Error.out_of_steps }

@@ -11,12 +11,16 @@ import ./model { Case }
 const enough_steps = 70_000
 
 // Scoop i is 101 on coordinate i and 100 on the rest, and there are at most 15 of each.
-fn solve_eight(target: [Int], limit: Integer? = none) -> Fit<Integer> {
+fn solve_eight(
+  target: [Int],
+  limit: Integer? = none,
+  max_steps: Int = enough_steps,
+) -> Fit<Integer> {
   wholefit.solve(
     List.filled_by(8, i => List.filled_by(8, axis => 100 + Int(axis == i))),
     target,
     bounds: List.filled(8, Bounds { low: 0, high: 15 }),
-    max_steps: enough_steps,
+    max_steps: max_steps,
     max_squared_distance: limit,
   )
 }
@@ -59,4 +63,17 @@ test "up to eight similar scoops are quick, whatever their highs are" {
 
   fit = wholefit.solve(case.vectors, case.target, [], case.bounds, 2, enough_steps)
   expect small(fit.best().squared_distance) <= case.squared_distance(tenths.map(n => n / 10))
+}
+
+test "max_steps counts the steps of every search that has a turn" {
+  target = List.filled(8, 6050)
+  expect solve_eight(target, max_steps: each(16_000, 17_000)) fails :out_of_steps
+}
+
+// The 2^14 corners tie. It takes 97,000 steps to visit them, and far more if it has to start again.
+test "many counts with narrow bounds, as in a signal, are searched in one go" {
+  cube = List.filled_by(14, i => List.filled_by(14, axis => 2 * Int(axis == i)))
+  bounds = List.filled(14, Bounds { low: 0, high: 1 })
+  fit = wholefit.solve(cube, List.filled(14, 1), [], bounds, 1, 100_000)
+  expect listed(fit) == [(List.filled(14, 0), 14)]
 }
