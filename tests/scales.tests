@@ -2,8 +2,10 @@
 // nearly all of the radius, and leaves the fine ones almost none.
 
 import big { Integer }
+import random
 import wholefit { Bounds, Fit }
-import ./helpers { listed }
+import ./helpers { listed, small }
+import ./model { Case }
 
 // As many as an everyday mix may take.
 const enough_steps = 10_000
@@ -88,4 +90,31 @@ test "a hundred of their mixes take only a few times as long" {
   mixes = listed(solve_blends(100, 3 * enough_steps))
   expect mixes.size == 100 and mixes.all(mix => mix.1 == blend_distance)
   expect mixes[99].0 == [66, 68, 50, 116, 110, 233, 51, 173]
+}
+
+// Each ingredient comes in whole units of its own size, and the target needn't.
+test "eight scoops are quick, whatever their ingredients' scales and the target's misses are" {
+  set_time_limit(120s)
+  var rng = random.new(each(0..30))
+  units = List.filled_by(rng.between(2, 4), _ => 5 * 10.pow(rng.below(6)))
+  blending = [0.0, 0.4, 1.0][rng.below(3)]
+  scoops = List.filled_by(8, i => List.filled_by(units.size, axis => {
+    is_held = axis == i % units.size or rng.chance(blending)
+    if is_held { units[axis] * rng.between(1, 10) } else { 0 }
+  }))
+
+  most = [5, 50, 400][rng.below(3)]
+  planted = scoops.map(_ => rng.below(most))
+  case = Case {
+    target: List.filled_by(units.size, axis => {
+      List.filled_by(8, i => planted[i] * scoops[i][axis]).sum() + rng.below(units[axis])
+    }),
+    vectors: scoops,
+    weights: units.map(_ => 1),
+    bounds: List.filled(8, Bounds { low: 0 }),
+    costs: List.filled(8, rng.below(2)),
+  }
+
+  fit = wholefit.solve(case.vectors, case.target, [], case.bounds, 2, enough_steps, case.costs)
+  expect small(fit.best().squared_distance) <= case.squared_distance(planted)
 }
