@@ -24,6 +24,7 @@ table Kind                   | sizes: List<Int> {
   dosing_with_few_of_each    | [5, 8, 12]
   mix_of_three               | [5, 8, 10, 12]
   mix_of_three_with_fewest   | [5, 8, 10]
+  mix_on_different_scales    | [5, 8, 10]
   mix_of_one                 | [3, 6, 10]
   mix_of_one_with_fewest     | [3, 6, 10]
 }
@@ -54,6 +55,13 @@ fn case_of(kind: Kind, size: Size, edit rng: Rng) -> Case {
     }
     :mix_of_three => mix(size, 3, 0, edit rng)
     :mix_of_three_with_fewest => mix(size, 3, 1, edit rng)
+    :mix_on_different_scales => {
+      // The first ingredient is a thousand times as plentiful, and its target can't be met.
+      var case = mix(size, 3, 1, edit rng)
+      for edit vector in case.vectors { vector[0] = (vector[0] * 10.0).round() * 100.0 }
+      case.target[0] = case.target[0] * 1000.0 + 40.0
+      case
+    }
     :mix_of_one => mix(size, 1, 0, edit rng)
     :mix_of_one_with_fewest => mix(size, 1, 1, edit rng)
   }

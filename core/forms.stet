@@ -14,11 +14,17 @@ import ./problem { Problem }
 import ./question { Combination, coordinate, item }
 import ./region { Region }
 
+// Forms are too coarse for this many times less slack than they were fitted to. Any value over 1 is
+// correct.
+const grazing = 64
+
 pub type Forms {
   moves: List<List<Integer>>,
   pub readonly rows: List<List<Integer>>,
   // This many of the lowest levels were last fitted together.
   pub readonly fitted_levels: Size,
+  // What they were fitted to, if they have been.
+  pub readonly leeway: Leeway?,
   // A probe needs this weight to hold a form to its value.
   pub readonly weight: Integer,
 }
@@ -29,6 +35,7 @@ fn Forms.new(
   take moves: List<List<Integer>>,
   take rows: List<List<Integer>>,
   fitted_levels: Size,
+  take leeway: Leeway?,
   region: Region,
 ) -> Forms {
   require moves.size == rows.size, moves.all(move => move.size == rows.size)
@@ -40,7 +47,7 @@ fn Forms.new(
     if made != exact.unit(rows.size, i) { panic("the forms don't undo the moves") }
   }
 
-  Forms { weight: region.heavy_weight(moves), moves, rows, fitted_levels }
+  Forms { weight: region.heavy_weight(moves), moves, rows, fitted_levels, leeway }
 }
 
 // The counts themselves.
@@ -48,7 +55,7 @@ pub fn Forms.plain(region: Region) -> Forms {
   claim result.size() == region.problem.vectors.size
 
   units = exact.units(region.gram.size())
-  Forms.new(units, units, 0, region)
+  Forms.new(units, units, 0, none, region)
 }
 
 pub fn Forms.size(self) -> Size { @rows.size }
@@ -71,7 +78,19 @@ pub fn Forms.fitted(self, open: Size, region: Region, leeway: Leeway) -> Forms {
 
   shares = exact.units(@size()).map(unit => moves_in(unit, moves))
   rows = List.filled_by(open, level => shares.map(share => share[level])) + @rows[open..]
-  Forms.new(moves, rows, open, region)
+  Forms.new(moves, rows, open, leeway, region)
+}
+
+// Whether the lowest `open` moves were fitted to far more slack than this. That doesn't matter if
+// they all leave the landing point as it is.
+pub fn Forms.are_too_coarse(self, open: Size, region: Region, slack: Integer) -> Bool {
+  require region.problem.vectors.size == @size()
+
+  fitted = @leeway else return false
+  if slack.mul_int(grazing).compare(fitted.slack) >= 0 { return false }
+
+  products = region.gram.recombined(@moves[..open]).products
+  List.filled_by(open, i => i).any(i => not products[i][i].is_zero())
 }
 
 // How many of each move make these counts.

@@ -6,14 +6,14 @@ import big { Integer }
 import ./exact
 import ./gram { Gram }
 import ./problem { Problem }
-import ./region { Probe, Region, Side }
+import ./region { Probe, Region }
 import ./relaxation { Relaxation }
 import ./shortlist { Shortlist }
 import ./steps { Steps }
 
 pub type Leeway {
   // How much farther the radius is than the best real counts, in squared distance.
-  slack: Integer,
+  pub readonly slack: Integer,
   // For each count that's measured, it can move by less than 2 to this power.
   bits: List<Size?>,
 }
@@ -55,28 +55,63 @@ fn can_move(
   })
 }
 
-// Measures every count, within a region and from a probe that's in it and has this weight.
-pub fn Leeway.within(region: Region, probe: Probe, weight: Integer, edit steps: Steps) -> Leeway {
+// Measures every count, within a region and from a probe that's in it and has this weight. `outer`
+// is the leeway in a region that holds this one, if that has been measured.
+pub fn Leeway.within(
+  region: Region,
+  probe: Probe,
+  weight: Integer,
+  outer: Leeway?,
+  edit steps: Steps,
+) -> Leeway {
   claim steps.limit == old steps.limit
   claim succeeds or (fails :out_of_steps and steps.limit is not none)
 
   var bits = List<Size?>()
-  for at, center in probe.counts.rounded() {
-    row = exact.unit(region.gram.size(), at)
+  for at in 0..region.gram.size() {
+    // A count that can still move a quarter as far isn't worth measuring again.
+    if outer is some(leeway)
+        and leeway.bits[at] is some(power)
+        and power >= 2
+        and (has_room(region, probe, weight, at, 1, power - 2, edit steps)
+          or has_room(region, probe, weight, at, -1, power - 2, edit steps)) {
+      bits.push(power)
+      continue
+    }
+
     var power = 0
-    for (side, sign) in [(Side.at_least, 1), (Side.at_most, -1)] {
-      loop {
-        steps.spend()
-        far = region.limited(row, side, center.add(Integer.from_int(sign).shl(power)))
-        if far.is_emptied_by(far.probe(weight, probe.pins)) { break }
-        power += 1
-      }
+    for sign in [1, -1] {
+      while has_room(region, probe, weight, at, sign, power, edit steps) { power += 1 }
     }
 
     bits.push(power)
   }
 
-  Leeway { slack: region.radius.sub(probe.floor).add_int(1), bits }
+  Leeway { slack: region.slack(probe), bits }
+}
+
+// Whether real counts in the region can have this one 2^power from the probe's, on this side.
+fn has_room(
+  region: Region,
+  probe: Probe,
+  weight: Integer,
+  at: Int,
+  sign: Int,
+  power: Size,
+  edit steps: Steps,
+) -> Bool {
+  claim steps.limit == old steps.limit
+  claim succeeds or (fails :out_of_steps and steps.limit is not none)
+
+  steps.spend()
+  center = exact.nearest(probe.counts.numerators[at], probe.counts.denominator)
+  far = region.limited(
+    exact.unit(region.gram.size(), at),
+    if sign > 0 { :at_least } else { :at_most },
+    center.add(Integer.from_int(sign).shl(power)),
+  )
+
+  not far.is_emptied_by(far.probe(weight, probe.pins))
 }
 
 // Gives each measured count a coordinate of its own, in which using up its leeway costs as much as

@@ -24,3 +24,16 @@ test "the radius is the limit until the list is full, even one that nothing can 
   unmet = Leeway.of(Gram.of(problem), Shortlist.new(problem, 2, whole([0]), Integer.from_int(24)))
   expect unmet.bits == [some(0)] and unmet.slack.is_zero()
 }
+
+test "within a smaller region, a count is only measured again if it has lost most of its leeway" {
+  problem = problem_of([[1, 0], [0, 1]], [0, 0])
+  var region = Region.new(problem, Integer.from_int(10_000)), steps = Steps.new(none)
+  weight = region.heavy_weight(exact.units(2))
+  outer = Leeway.within(region, region.probe(weight), weight, none, edit steps)
+  expect outer.bits == [some(7), some(7)]
+
+  region.radius = Integer.from_int(2500)
+  slice = region.limited(whole([0, 1]), :exactly, exact.zero())
+  inner = Leeway.within(slice, slice.probe(weight), weight, outer, edit steps)
+  expect inner.bits == [some(7), some(0)] and inner.slack.to_int() == 2501
+}

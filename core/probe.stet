@@ -70,6 +70,9 @@ pub fn Region.probe(self, weight: Integer, start: [Integer?] = []) -> Probe {
   }
 }
 
+// How much farther the radius is than a probe that's in the region, in squared distance.
+pub fn Region.slack(self, probe: Probe) -> Integer { @radius.sub(probe.floor).add_int(1) }
+
 // The coordinates are the problem's, then the budget's, and then the limits'.
 fn Region.columns(self) -> List<Column> {
   var columns = List<Column>()

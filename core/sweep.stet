@@ -59,7 +59,7 @@ fn explore_afresh(
   claim if succeeds and result { is_swept(slice.region, shortlist) }
   claim succeeds or (fails :out_of_steps and steps.limit is not none)
 
-  leeway = Leeway.within(slice.region, slice.probe, forms.weight, edit steps)
+  leeway = Leeway.within(slice.region, slice.probe, forms.weight, forms.leeway, edit steps)
   fitted = forms.fitted(slice.open, slice.region, leeway)
   probe = slice.region.probe(fitted.weight, slice.probe.pins)
   slice.region.is_emptied_by(probe)
@@ -85,6 +85,13 @@ fn explore(
     return room >= 0
   }
 
+  // The cuts so far may have used up nearly all of the radius, as when one ingredient can't be met.
+  can_refit = 1 < slice.open < forms.fitted_levels
+  if can_refit and forms.are_too_coarse(slice.open, slice.region, slice.region.slack(slice.probe)) {
+    // allow(may-not-terminate): Forms that have just been fitted aren't fitted again.
+    return explore_afresh(slice, forms, edit room, edit shortlist, edit steps)
+  }
+
   level = slice.open - 1
   row = forms.rows[level]
   real = slice.probe.counts
@@ -97,8 +104,8 @@ fn explore(
       }
     }
 
-    // A slice that only grazes the region can have quite another shape.
-    if tried == patience and 1 < slice.open < forms.fitted_levels {
+    // A slice that only grazes the bounds or a limit can have quite another shape too.
+    if can_refit and tried == patience {
       room = room_at_first
 
       // allow(may-not-terminate): Forms that have just been fitted aren't fitted again.
