@@ -59,7 +59,7 @@ pub fn dot(a: [Integer], b: [Integer]) -> Integer {
   for i, x in a {
     invariant total.value() == linear.dot(values(a), values(b), i)
 
-    if not x.is_zero() { total = total.add(x.mul(b[i])) }
+    if not x.is_zero() and not b[i].is_zero() { total = total.add(x.mul(b[i])) }
   }
 
   total
@@ -88,5 +88,7 @@ pub fn add_multiple(edit total: [Integer], row: [Integer], times: Integer) {
     x.value() == (old total)[i].value() + times.value() * row[i].value()
   }
 
-  for i, x in row { total[i] = total[i].add(x.mul(times)) }
+  for i, x in row {
+    if not x.is_zero() { total[i] = total[i].add(x.mul(times)) }
+  }
 }
