@@ -1,7 +1,10 @@
 // Vectors whose low and high are equal, as when a scoop is out of stock.
 
-import wholefit { Bounds }
+import big { Integer }
+import random
+import wholefit { Bounds, Fit }
 import ./helpers { listed }
+import ./model { Case }
 
 fn power_mod_1009(base: Int, exponent: Int) -> Int {
   var power = 1
@@ -33,4 +36,52 @@ test "24 independent vectors are as quick with one more that's fixed" {
   ]
 
   expect fit.margin?.to_int() == 166_747 and fit.rounded is none
+}
+
+fn solve_case(case: Case, keep: Int, max_steps: Int) -> Fit<Integer> {
+  wholefit.solve(case.vectors, case.target, [], case.bounds, keep, max_steps, case.costs)
+}
+
+// Returns the fit, and fewer than twice the steps that it needs.
+fn fit_and_steps(case: Case, keep: Int) -> (Fit<Integer>, Int) {
+  var steps = 1
+  loop {
+    fit = solve_case(case, keep, steps) catch :out_of_steps {
+      steps *= 2
+      continue
+    }
+
+    return (fit, steps)
+  }
+}
+
+test "fixed vectors, anywhere and at any count, add no steps and only add their counts" (
+  seed: u32,
+) {
+  var rng = random.new(seed)
+  (size, axes, keep) = (rng.between(1, 4), rng.between(1, 7), rng.between(1, 5))
+  kinds = [Bounds {}, Bounds { low: 0 }, Bounds { low: -2, high: 3 }]
+  var case = Case {
+    vectors: List.filled_by(size, _ => List.filled_by(axes, _ => rng.between(-9, 9))),
+    target: List.filled_by(axes, _ => rng.between(-30, 30)),
+    weights: [],
+    bounds: List.filled_by(size, _ => kinds[rng.below(kinds.size)]),
+    costs: List.filled_by(size, _ => rng.below(3)),
+  }
+
+  (without, steps) = fit_and_steps(case, keep) catch :dependent(_) { return }
+
+  var expected = listed(without)
+  for _ in 0..[1, 2, 3, 40][rng.below(4)] {
+    (at, count) = (rng.between(0, case.vectors.size), rng.between(-3, 3))
+    vector = List.filled_by(axes, _ => rng.between(-9, 9))
+    for axis, x in vector { case.target[axis] += count * x }
+    case.vectors.insert(at, vector)
+    case.bounds.insert(at, Bounds { low: count, high: count })
+    case.costs.insert(at, rng.below(3))
+    for edit answer in expected { answer.0.insert(at, count) }
+  }
+
+  fit = solve_case(case, keep, steps)
+  expect listed(fit) == expected and fit.margin == without.margin
 }
