@@ -28,7 +28,8 @@
 
 ## Other rules
 - The simply rounded answer takes a half away from zero, and costs don't change it.
-- Independence is judged on the coordinates whose weight isn't 0.
+- Independence is judged on the coordinates whose weight isn't 0, and on all the vectors, even those
+  whose low and high are equal.
 - Different counts that land on the same point are different combinations, with a margin of 0.
 - An empty list of costs is the same as leaving them out.
 - The wrong number of costs, or a negative one, is refused after any fault in the vectors, weights

@@ -16,6 +16,7 @@ import ./core/bounds
 import ./core/decimals { are_finite, is_cutoff, is_nearest_float, most_places, scaled }
 import ./core/error
 import ./core/exact { rows_of, values }
+import ./core/fixed
 import ./core/narrowing
 import ./core/problem { Problem }
 import ./core/question { Combination, is_near }
@@ -209,6 +210,38 @@ fn fit_of(problem: Problem, keep: Int, max_steps: Int?, limit: Integer?) -> Fit<
 data Found { shortlist: Shortlist, rounded: Answer<Integer>? }
 
 fn search(problem: Problem, capacity: Int, limit: Integer?, edit steps: Steps) -> Found
+    fails Error {
+  proved require capacity >= 1
+  claim if succeeds {
+    result.shortlist.problem == problem
+      and result.shortlist.capacity == capacity
+      and result.shortlist.limit == limit
+      and result.shortlist.is_complete()
+      and result.has_right_rounded()
+  }
+
+  claim steps.limit == old steps.limit
+  claim fails :dependent(_) or problem.question().is_confined()
+  claim succeeds or fails :dependent(_) or (fails :out_of_steps and steps.limit is not none)
+  claim if fails :dependent(at) { problem.question().runs_on(at) }
+
+  if not fixed.has_any(problem) { return search_all(problem, capacity, limit, edit steps) }
+
+  // A refusal takes no steps, but the vector that it names depends on them all.
+  free = search_all(fixed.free_part(problem), capacity, limit, edit steps) catch :dependent(_) {
+    return search_all(problem, capacity, limit, edit steps)
+  }
+
+  // The fixed vectors have their part in the real answer, and in whether there is one.
+  simple = solver.simply_rounded(problem)
+  start = simple else problem.clamp(problem.vectors.map(_ => exact.zero()))
+  var shortlist = Shortlist.new(problem, capacity, start, limit)
+  fixed.put_back(free.shortlist, edit shortlist)
+  Found { rounded: if simple is none { none } else { answer_of(shortlist.baseline) }, shortlist }
+}
+
+// Does the same without taking out the fixed vectors.
+fn search_all(problem: Problem, capacity: Int, limit: Integer?, edit steps: Steps) -> Found
     fails Error {
   proved require capacity >= 1
   claim if succeeds {

@@ -26,6 +26,11 @@ pub fn Bounds.is_empty(self) -> Bool { @low is some(low) and @high is some(high)
 
 pub fn Bounds.is_open(self) -> Bool { @low is none and @high is none }
 
+// The one count that's allowed, if there's just one.
+internal fn Bounds.fixed_count(self) -> Int? {
+  if @low == @high { @low } else { none }
+}
+
 // Narrow bounds allow too few counts for a twin to be worth its cost. Where the line is drawn only
 // affects speed.
 internal fn Bounds.width(self) -> Width {

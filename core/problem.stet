@@ -75,6 +75,13 @@ pub fn Problem.with_bounds(self, take bounds: List<Bounds>) -> Problem {
   Problem { ..self, bounds }
 }
 
+// The same problem with only its first few vectors.
+pub fn Problem.with_first(self, size: Size) -> Problem {
+  require size <= @vectors.size
+
+  Problem { ..self, vectors: @vectors[..size], bounds: @bounds[..size], costs: @costs[..size] }
+}
+
 // Whether there's one count for each vector, and each is within its bounds.
 pub fn Problem.allows(self, counts: [Integer]) -> Bool {
   claim result == @question().allows(values(counts))

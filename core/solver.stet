@@ -19,6 +19,7 @@ import ./exact { values }
 import ./gram { Gram }
 import ./narrowing
 import ./problem { Problem }
+import ./real_counts { RealCounts }
 import ./relaxation { Relaxation }
 import ./search
 import ./shortlist { Shortlist }
@@ -65,8 +66,7 @@ pub fn nearest(problem: Problem, capacity: Int, limit: Integer?, edit steps: Ste
 
   gram = Gram.of(problem)
   basis = Basis.new(gram)
-  real = basis.real_answer()
-  if not gram.is_lowest_at(real) { panic("the real answer isn't the closest") }
+  real = real_answer(gram, basis)
   rounded = real.rounded()
 
   // How wide bounds are searched depends on the length of the list. With a limit, a huge capacity
@@ -85,6 +85,25 @@ pub fn nearest(problem: Problem, capacity: Int, limit: Integer?, edit steps: Ste
     if not found.is_full() { return found.lengthened(capacity) }
     length = min(length * list_growth, capacity)
   }
+}
+
+// The real answer, rounded and clamped to the bounds, or none if the vectors are dependent.
+pub fn simply_rounded(problem: Problem) -> List<Integer>? {
+  // One more vector than there are coordinates is enough to show that, however many follow.
+  enough = problem.target.size + 1
+  if problem.vectors.size > enough and simply_rounded(problem.with_first(enough)) is none {
+    return none
+  }
+
+  gram = Gram.of(problem)
+  basis = Basis.new(gram) catch _ { return none }
+  problem.clamp(real_answer(gram, basis).rounded())
+}
+
+fn real_answer(gram: Gram, basis: Basis) -> RealCounts {
+  real = basis.real_answer()
+  if not gram.is_lowest_at(real) { panic("the real answer isn't the closest") }
+  real
 }
 
 // What every search of a problem starts from. `rounded` is the real answer, not yet clamped.

@@ -26,7 +26,7 @@ test "24 independent vectors are as quick with one more that's fixed" {
 
   expect listed(fit) == [
     (
-      [-1, 0, 0, -1, 4, 3, 3, -1, 1, -2, 1, 0, 0, -1, -1, 3, 2, 0, 2, 2, -1, 1, 0, 1, 0, count],
+      [-1, 0, 0, -1, 4, 3, 3, -1, 1, -2, 1, 0, 0, -1, -1, 3, 2, 0, 2, 2, -1, 1, 0, 1, count],
       966_769,
     ),
     (
@@ -84,4 +84,27 @@ test "fixed vectors, anywhere and at any count, add no steps and only add their 
 
   fit = solve_case(case, keep, steps)
   expect listed(fit) == expected and fit.margin == without.margin
+}
+
+test "a fixed vector still counts in judging independence, and in the real answer" {
+  bounds = [Bounds {}, Bounds { low: 0, high: 0 }]
+
+  // The real answer is (2.57, -0.29), though the first vector alone would take 2.44.
+  fit = wholefit.solve([[5, 4], [3, 1]], [12, 10], bounds: bounds)
+  expect fit.best().counts == [2, 0] and fit.rounded?.counts == [3, 0]
+  expect wholefit.solve([[5, 4], [10, 8]], [12, 10], bounds: bounds).rounded is none
+}
+
+test "a refusal names a count that runs on by its place among all the vectors" {
+  bounds = [Bounds { low: 2, high: 2 }, Bounds {}, Bounds {}]
+  expect wholefit.solve([[1, 1], [0, 1], [0, 0]], [3, 4], bounds: bounds) fails :dependent(2)
+}
+
+// The products of so many vectors with each other would be too large to work out.
+test "a catalog of 20,000 scoops is quick if all but two are out of stock" {
+  scoops = List.filled_by(20_000, i => List.filled(1, i + 1))
+  bounds = List.filled_by(scoops.size, i => Bounds { low: 0, high: if i is 2 | 4 { 9 } else { 0 } })
+  fit = wholefit.solve(scoops, [11], bounds: bounds)
+  expect fit.best().counts == [0, 0, 2, 0, 1] + List.filled(scoops.size - 5, 0)
+  expect fit.margin?.to_int() == 1 and fit.rounded is none
 }
