@@ -228,7 +228,9 @@ fn search(problem: Problem, capacity: Int, limit: Integer?, edit steps: Steps) -
   if not fixed.has_any(problem) { return search_all(problem, capacity, limit, edit steps) }
 
   // A refusal takes no steps, but the vector that it names depends on them all.
-  free = search_all(fixed.free_part(problem), capacity, limit, edit steps) catch :dependent(_) {
+  free = fixed.free_part(problem)
+  proof fixed.stays_confined(free.question(), problem.question())
+  found = search_all(free, capacity, limit, edit steps) catch :dependent(_) {
     return search_all(problem, capacity, limit, edit steps)
   }
 
@@ -236,7 +238,7 @@ fn search(problem: Problem, capacity: Int, limit: Integer?, edit steps: Steps) -
   simple = solver.simply_rounded(problem)
   start = simple else problem.clamp(problem.vectors.map(_ => exact.zero()))
   var shortlist = Shortlist.new(problem, capacity, start, limit)
-  fixed.put_back(free.shortlist, edit shortlist)
+  fixed.put_back(found.shortlist, edit shortlist)
   Found { rounded: if simple is none { none } else { answer_of(shortlist.baseline) }, shortlist }
 }
 

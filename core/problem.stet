@@ -4,7 +4,7 @@ import big { Integer }
 import ./bounds { Bounds }
 import ./error { Error }
 import ./exact { rows_of, values }
-import ./question { Question, coordinate, item }
+import ./question { Combination, Question, coordinate, item }
 
 pub type Problem {
   pub readonly vectors: List<List<Integer>>,
@@ -78,8 +78,27 @@ pub fn Problem.with_bounds(self, take bounds: List<Bounds>) -> Problem {
 // The same problem with only its first few vectors.
 pub fn Problem.with_first(self, size: Size) -> Problem {
   require size <= @vectors.size
+  claim result.vectors.size == size
+  claim if @question().is_independent() { result.question().is_independent() }
 
-  Problem { ..self, vectors: @vectors[..size], bounds: @bounds[..size], costs: @costs[..size] }
+  first = Problem {
+    ..self,
+    vectors: @vectors[..size],
+    bounds: @bounds[..size],
+    costs: @costs[..size],
+  }
+
+  prove every idle: Combination {
+    if @question().is_independent() and first.question().is_idle(idle.counts) {
+      every at in 0..size { item(idle.counts, at) == 0 }
+    }
+  } by {
+    if @question().is_independent() and first.question().is_idle(idle.counts) {
+      first_stay_independent(@question(), first.question(), idle.counts)
+    }
+  }
+
+  first
 }
 
 // Whether there's one count for each vector, and each is within its bounds.
@@ -151,4 +170,24 @@ fn Problem.reached(self, counts: [Integer], axis: Int) -> Integer {
   }
 
   total
+}
+
+// Counts that are idle for the first few vectors are idle for them all, with 0 of the rest.
+proof fn first_stay_independent(asked: Question, first: Question, idle: [Int]) {
+  require asked.is_independent(), first.is_idle(idle), idle.size <= asked.vectors.size
+  require first.vectors == asked.vectors[..idle.size]
+  require first.target == asked.target, first.weights == asked.weights
+  claim every at in 0..idle.size { item(idle, at) == 0 }
+
+  spec all = Combination { counts: range_list(0, asked.vectors.size).map(i => item(idle, i)) }
+  prove every axis in 0..asked.target.size {
+    asked.weighted_miss(all.counts, 0, axis) == first.weighted_miss(idle, 0, axis)
+  } by {
+    prove every size in idle.size..=asked.vectors.size {
+      coordinate(asked.vectors[..size], all.counts, axis) == coordinate(first.vectors, idle, axis)
+    }
+  }
+
+  prove asked.is_idle(all.counts)
+  prove every at in 0..idle.size { not asked.is_dependent(at) and item(all.counts, at) == 0 }
 }

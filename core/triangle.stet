@@ -10,7 +10,7 @@ import big { Integer }
 import ./exact { rows_of, values }
 import ./gram { Gram, lifted }
 import ./linear { applied, form }
-import ./question { Combination, item }
+import ./question { Combination, Question, item }
 
 pub type Triangle {
   pub readonly gram: Gram,
@@ -60,6 +60,24 @@ pub fn Triangle.of(take gram: Gram) -> Triangle {
   }
 
   Triangle { gram, volumes, columns, leftover: half[size][size], stages: proof_only(stages) }
+}
+
+// Panics unless the vectors are independent.
+pub fn check_independent(gram: Gram) {
+  claim every asked: Question {
+    if gram.measures(asked) { asked.is_independent() }
+  }
+
+  _triangle = Triangle.of(gram)
+  prove every idle: Combination {
+    if idle.counts.size == gram.size() and gram.scaled_distance(idle.counts, 0) == 0 {
+      linear.is_zero(idle.counts)
+    }
+  } by {
+    if idle.counts.size == gram.size() and gram.scaled_distance(idle.counts, 0) == 0 {
+      _triangle.only_zeros_are_idle(idle.counts)
+    }
+  }
 }
 
 // Takes a level's orthogonal part out of every product, which leaves zeros in its own column.
