@@ -190,11 +190,11 @@ fn fit_of(problem: Problem, keep: Int, max_steps: Int?, limit: Integer?) -> Fit<
   // The margin needs a runner-up, even if the caller doesn't.
   var steps = Steps.new(max_steps)
   Found { shortlist, rounded } = search(problem, max(keep, 2), limit, edit steps)
-  if shortlist.entries.is_empty() { fail :nothing_within_limit }
+  if shortlist.size() == 0 { fail :nothing_within_limit }
   answers = first_answers(shortlist, keep)
 
   // So if the limit left the winner alone, this has to look past it.
-  if limit is not none and shortlist.entries.size == 1 {
+  if limit is not none and shortlist.size() == 1 {
     unlimited = search(problem, 2, none, edit steps).shortlist
     fit = Fit { answers, margin: margin_of(unlimited), rounded }
     proof winner_is_the_same(shortlist, unlimited)
@@ -280,12 +280,12 @@ fn first_answers(shortlist: Shortlist, keep: Int) -> List<Answer<Integer>> fails
     fails :count_too_large and needs_large_count(asked, keep, shortlist.limit)
   }
 
-  entries = shortlist.entries
+  entries = shortlist.listed(keep)
   spec ranking = ranking_of(shortlist, keep)
   proof first_are_nearest(shortlist, keep)
 
   var answers = List<Answer<Integer>>()
-  for at, entry in entries.first_items(keep) {
+  for at, entry in entries {
     invariant answers.size == at and every i, answer in answers { stands_for(answer, entries[i]) }
 
     answers.push(answer_of(entry) else fail :count_too_large)
@@ -299,8 +299,8 @@ fn first_answers(shortlist: Shortlist, keep: Int) -> List<Answer<Integer>> fails
 fn margin_of(shortlist: Shortlist) -> Integer? {
   claim is_gap_of(result, shortlist)
 
-  second = try shortlist.entries.get(1)
-  second.squared_distance.sub(shortlist.entries[0].squared_distance)
+  [first, second] = shortlist.listed(2) else return none
+  second.squared_distance.sub(first.squared_distance)
 }
 
 // Returns none if a count doesn't fit in an Int.

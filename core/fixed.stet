@@ -39,7 +39,7 @@ pub fn put_back(found: Shortlist, edit shortlist: Shortlist) {
   claim shortlist.follows(old shortlist) and shortlist.is_complete()
 
   bounds = copy shortlist.problem.bounds
-  for i, entry in found.entries {
+  for i, entry in found.listed() {
     invariant shortlist.follows(old shortlist)
     invariant every done in found.entries[..i] { has_offered(values(done.counts), shortlist) }
 
@@ -51,8 +51,8 @@ pub fn put_back(found: Shortlist, edit shortlist: Shortlist) {
   }
 
   if found.is_full() {
-    last = with_fixed(found.entries[found.capacity - 1].counts, bounds)
-    if not shortlist.is_full() or shortlist.entries[shortlist.capacity - 1].counts != last {
+    last = with_fixed(found.last().counts, bounds)
+    if not shortlist.is_full() or shortlist.last().counts != last {
       panic("the fixed counts don't change the order")
     }
   }

@@ -20,7 +20,7 @@ pub type Leeway {
 
 pub fn Leeway.of(gram: Gram, shortlist: Shortlist) -> Leeway {
   problem = shortlist.problem
-  radius = shortlist.radius() else shortlist.entries[shortlist.entries.size - 1].squared_distance
+  radius = shortlist.radius() else shortlist.last().squared_distance
   best = Relaxation.new(gram, problem.bounds)
   centers = best.counts.rounded()
   bits = List<Size?>.filled_by(gram.size(), at => {

@@ -163,7 +163,7 @@ fn narrow(
     invariant are_rivals_from(shortlist, key, low.value(), high.value())
 
     cut = next_cut(start, low, high, edit round)
-    room = shortlist.entries.size + spare_finds
+    room = shortlist.size() + spare_finds
     if sweep.run(limited(region, key, :at_most, cut), room, edit shortlist, edit steps) {
       low = cut.add_int(1)
     }
@@ -242,7 +242,7 @@ fn last_key(shortlist: Shortlist, tied: [Integer]) -> Integer {
     no_rival_is_behind(shortlist, values(tied), rival.counts)
   }
 
-  last = shortlist.entries[shortlist.capacity - 1]
+  last = shortlist.last()
   keys = [last.squared_distance, last.cost] + last.counts
   if keys[..tied.size] != tied { panic("only a rival can change the last entry") }
   keys[tied.size]

@@ -10,7 +10,7 @@ fn mixes(scoops: [Int], dose: Int, capacity: Int, limit: Int) -> List<List<Int>>
   _ = Basis.new(Gram.of(problem)) catch dependent {
     var steps = Steps.new(1000)
     found = nearest(problem, dependent, capacity, Integer.from_int(limit), edit steps)
-    return found.entries.map(entry => entry.counts.filter_map(count => count.to_int()))
+    return found.listed().map(entry => entry.counts.filter_map(count => count.to_int()))
   }
 
   panic("two scoops of one ingredient are dependent")

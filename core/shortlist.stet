@@ -5,6 +5,7 @@
 part proofs/shortlist
 
 import big { Integer }
+import ./blocks { Blocks }
 import ./exact { values }
 import ./problem { Problem }
 import ./question { Combination, is_near, item, ties_are_transitive, wins_tie }
@@ -22,7 +23,9 @@ pub type Shortlist {
   pub readonly limit: Integer?,
   // The combination that was offered first. It may be beyond the limit, or have been pushed off.
   pub readonly baseline: Entry,
-  pub readonly entries: List<Entry>,
+  blocks: Blocks<Entry>,
+  // What the blocks hold, for claims.
+  pub readonly entries: ProofOnly<List<Entry>>,
 }
   claim @capacity >= 1 and @entries.size <= @capacity
   claim @baseline.is_true_of(@problem) and every entry in @entries { entry.is_true_of(@problem) }
@@ -43,11 +46,24 @@ pub fn Shortlist.new(
   proved require capacity >= 1 and problem.question().allows(values(counts))
 
   baseline = Entry.of(problem, counts)
-  entries: List<Entry> = if is_beyond(baseline.squared_distance, limit) { [] } else { [baseline] }
-  Shortlist { problem, capacity, limit, baseline, entries }
+  var blocks = Blocks<Entry>.new()
+  if not is_beyond(baseline.squared_distance, limit) {
+    blocks.insert(blocks.find(_ => true), baseline)
+  }
+
+  Shortlist { problem, capacity, limit, baseline, entries: proof_only(blocks.items()), blocks }
 }
 
-pub fn Shortlist.is_full(self) -> Bool { @entries.size == @capacity }
+pub fn Shortlist.size(self) -> Size { @blocks.size }
+
+pub fn Shortlist.is_full(self) -> Bool { @size() == @capacity }
+
+pub fn Shortlist.last(self) -> read Entry { @blocks.last() else panic("the list has an entry") }
+
+// A copy of the first few entries, or of them all.
+pub fn Shortlist.listed(self, most: Int = Int.max_value()) -> List<Entry> {
+  @blocks.first(min(most, @size()))
+}
 
 fn is_beyond(squared_distance: Integer, limit: Integer?) -> Bool {
   claim result == not is_near(squared_distance.value(), limit)
@@ -64,8 +80,9 @@ pub fn Shortlist.offer(edit self, take counts: List<Integer>) {
   offered = Entry.of(@problem, counts)
   if is_beyond(offered.squared_distance, @limit) { return }
 
-  at = @entries.partition_point(entry => entry.compare(offered) < 0)
-  if @entries.get(at) is some(entry) and entry.compare(offered) == 0 { return }
+  place = @blocks.find(entry => entry.compare(offered) < 0)
+  spec at = @blocks.index(place)
+  if @blocks.get(place) is some(entry) and entry.compare(offered) == 0 { return }
 
   prove every i in 0..at { @entries[i].is_ahead_of(offered) } by {
     ahead_is_transitive(@entries[i], @entries[at - 1], offered)
@@ -76,8 +93,9 @@ pub fn Shortlist.offer(edit self, take counts: List<Integer>) {
   }
 
   spec inserted = offered
-  @entries.insert(at, offered)
-  @entries.truncate(@capacity)
+  @blocks.insert(place, offered)
+  if @blocks.size > @capacity { @blocks.remove_last() }
+  @entries = proof_only(@blocks.items())
   prove every rival: Combination {
     if (old self).settles(rival.counts) or rival.counts == values(inserted.counts) {
       @settles(rival.counts)
@@ -108,7 +126,7 @@ pub fn Shortlist.tightened(
   spec simple = Combination { counts: values(baseline_counts) }
   prove before.settles(simple.counts)
   baseline = Entry.of(problem, baseline_counts)
-  Shortlist { problem, capacity: @capacity, limit: @limit, baseline, entries: @entries }
+  Shortlist { ..self, problem, baseline }
 }
 
 // A finished list with room to spare would be the same if it had more.
@@ -121,7 +139,7 @@ pub fn Shortlist.lengthened(take self, capacity: Int) -> Shortlist {
 
 // The largest squared distance that may still earn a place, or none if any may.
 pub fn Shortlist.radius(self) -> read Integer? {
-  if @is_full() { return @entries[@capacity - 1].squared_distance }
+  if @is_full() { return @last().squared_distance }
   if @limit is some(most) { most } else { none }
 }
 

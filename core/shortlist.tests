@@ -18,7 +18,7 @@ test "it holds the nearest of the allowed offers, each once" (
 
   nearest_first = [0, 1, -1, 2, -2, 3, -3, 4, -4]
   expected = nearest_first.filter(count => count == 3 or offers.has(count))
-  held = shortlist.entries.map(entry => entry.counts)
+  held = shortlist.listed().map(entry => entry.counts)
   expect held == expected.first_items(capacity).map(count => whole([count]))
 }
 
@@ -41,10 +41,10 @@ fn limited_to(limit: Int, capacity: Capacity) -> Shortlist {
 
 test "nothing beyond the limit gets on the list, even as its first entry" {
   var shortlist = limited_to(9, 5)
-  expect shortlist.entries.is_empty() and shortlist.baseline.counts == whole([3])
+  expect shortlist.listed().is_empty() and shortlist.baseline.counts == whole([3])
   for count in -3..=3 { shortlist.offer(whole([count])) }
-  expect shortlist.entries.map(entry => entry.counts) == [0, 1, -1, 2].map(count => whole([count]))
-  expect limited_to(25, 5).entries.size == 1
+  expect shortlist.listed().map(entry => entry.counts) == [0, 1, -1, 2].map(count => whole([count]))
+  expect limited_to(25, 5).size() == 1
 }
 
 test "the radius is the limit until the list is full" {

@@ -179,7 +179,7 @@ fn take_turns(
 
     // What's been found so far tells the strict searches about how large the radius is.
     var strict = Shortlist.new(problem, capacity, problem.clamp(rounded), limit)
-    for entry in found.entries { strict.offer(entry.counts) }
+    for entry in found.listed() { strict.offer(entry.counts) }
 
     // With no open count, this would only repeat the search that has just had its turn.
     if bounds.any(range => range.is_open()) {
@@ -209,7 +209,7 @@ fn try_narrowing(wasted: Int, edit shortlist: Shortlist, edit steps: Steps) -> B
 
   size = shortlist.problem.vectors.size
   cost = narrowing_cost(size)
-  if wasted < max(cost, narrowing_cost_per_entry * shortlist.entries.size) { return false }
+  if wasted < max(cost, narrowing_cost_per_entry * shortlist.size()) { return false }
 
   var loan = steps.loan(narrowing_turn * size * (wasted / cost))
   finished = {
@@ -242,7 +242,7 @@ fn broken_bound(problem: Problem, found: Shortlist) -> Int? {
     every entry in found.entries { problem.question().allows(values(entry.counts)) }
   }
 
-  for entry in found.entries {
+  for entry in found.listed() {
     for i, count in entry.counts {
       if not problem.bounds[i].has(count) { return i }
     }

@@ -11,7 +11,7 @@ fn solved(
 }
 
 fn counts_of(shortlist: Shortlist) -> List<List<Int>> {
-  shortlist.entries.map(entry => entry.counts.filter_map(count => count.to_int()))
+  shortlist.listed().map(entry => entry.counts.filter_map(count => count.to_int()))
 }
 
 test "it finds the nearest combination where rounding misses it" {
@@ -56,7 +56,7 @@ test "a bound that was left out is put back when an answer breaks it" {
 
 test "a capacity beyond what wide bounds allow gets all that they do" {
   problem = problem_of([[3]], [100], bounds: [Bounds { low: 0, high: 99 }])
-  expect solved(problem, Int.max_value()).entries.size == 100
+  expect solved(problem, Int.max_value()).size() == 100
 }
 
 test "one vector without bounds is enough to shorten the similar ones that have them" {
@@ -67,7 +67,7 @@ test "one vector without bounds is enough to shorten the similar ones that have 
   ]
   bounds = [Bounds { low: 0 }, Bounds { low: 0 }, Bounds {}]
   shortlist = solved(problem_of(vectors, [5000, 5000, 5000], bounds: bounds), 2, max_steps: 200)
-  expect shortlist.entries.size == 2
+  expect shortlist.size() == 2
 }
 
 test "it finds just what's within the limit, which may be nothing" {
@@ -76,11 +76,11 @@ test "it finds just what's within the limit, which may be nothing" {
   expect counts_of(solved(problem, 2, limit: 8)) == [[3, -1], [2, 1]]
 
   empty = solved(problem, 2, limit: 0)
-  expect empty.entries.is_empty() and empty.baseline.counts == whole([3, 0])
+  expect empty.listed().is_empty() and empty.baseline.counts == whole([3, 0])
 }
 
 test "it doesn't visit ties that are far beyond the limit" {
   cube = List.filled_by(40, i => List.filled_by(40, axis => Int(axis == i) * 2))
   problem = problem_of(cube, List.filled(40, 1))
-  expect solved(problem, 2, max_steps: 1000, limit: 5).entries.is_empty()
+  expect solved(problem, 2, max_steps: 1000, limit: 5).listed().is_empty()
 }

@@ -8,7 +8,7 @@ fn swept(region: Region, most: Int) -> List<List<Int>>? {
   var shortlist = Shortlist.new(region.problem, 100, zeros), steps = Steps.new(1000)
   if not run(region, most, edit shortlist, edit steps) { return none }
 
-  offered = shortlist.entries.filter(entry => entry.counts != zeros)
+  offered = shortlist.listed().filter(entry => entry.counts != zeros)
   offered.map(entry => entry.counts.filter_map(count => count.to_int()))
 }
 

@@ -121,7 +121,7 @@ fn carry_over(twinned: Shortlist, at: Int, edit shortlist: Shortlist) -> Bool {
   claim if result { shortlist.is_complete() }
 
   size = shortlist.problem.vectors.size
-  for i, entry in twinned.entries {
+  for i, entry in twinned.listed() {
     invariant every done in twinned.entries[..i] { shortlist.settles(values(done.counts)[..size]) }
 
     prove values(entry.counts[..size]) == values(entry.counts)[..size]
@@ -132,8 +132,8 @@ fn carry_over(twinned: Shortlist, at: Int, edit shortlist: Shortlist) -> Bool {
   if twinned.is_full() {
     if not shortlist.is_full() { return false }
 
-    last = shortlist.entries[shortlist.capacity - 1].counts
-    if twinned.entries[twinned.entries.size - 1].counts != last + [last[at]] { return false }
+    last = shortlist.last().counts
+    if twinned.last().counts != last + [last[at]] { return false }
   }
 
   prove every rival: Combination { shortlist.settles(rival.counts) } by {

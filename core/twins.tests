@@ -25,15 +25,15 @@ test "a search with twins finds what the solver does" (
   var found = shortlist_of(problem, capacity)
   steps.start_turn(none)
   finished = run(Gram.of(problem), edit found, edit steps)
-  expect found.entries == expected.entries
-  expect finished or expected.entries.size < capacity
+  expect found.listed() == expected.listed()
+  expect finished or expected.size() < capacity
 
   // A limit just short of the last entry leaves the list with room to spare, or empty.
-  limit = expected.entries[expected.entries.size - 1].squared_distance.sub_int(1)
+  limit = expected.last().squared_distance.sub_int(1)
   var limited = shortlist_of(problem, capacity, limit)
   expect run(Gram.of(problem), edit limited, edit steps)
-  expect limited.entries
-    == expected.entries.filter(entry => entry.squared_distance.compare(limit) <= 0)
+  expect limited.listed()
+    == expected.listed().filter(entry => entry.squared_distance.compare(limit) <= 0)
 }
 
 test "a weight that's too light isn't trusted" {
@@ -43,12 +43,12 @@ test "a weight that's too light isn't trusted" {
   leeway = Leeway.of(Gram.of(problem), found)
   expect not run_with_twins(1, exact.one(), leeway, edit found, edit steps)
   expect run(Gram.of(problem), edit found, edit steps)
-  expect found.entries.map(entry => entry.counts) == [whole([20]), whole([19])]
+  expect found.listed().map(entry => entry.counts) == [whole([20]), whole([19])]
 }
 
 test "a search with twins keeps the cheaper of those that tie" {
   problem = problem_of([[2, 0], [0, 2]], [-1, 1], [], List.filled(2, Bounds { low: -99 }), [3, 1])
   var found = shortlist_of(problem, 2), steps = Steps.new(none)
   expect run(Gram.of(problem), edit found, edit steps)
-  expect found.entries.map(entry => entry.counts) == [whole([0, 0]), whole([0, 1])]
+  expect found.listed().map(entry => entry.counts) == [whole([0, 0]), whole([0, 1])]
 }
