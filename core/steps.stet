@@ -2,6 +2,9 @@
 
 import ./error { Error }
 
+// About how many steps it takes to put one count on a list. Any value is correct.
+const steps_per_count = 8
+
 pub type Steps { pub readonly taken: Int, pub readonly limit: Int?, turn_end: Int? = none }
 
 // One search has used up its turn. Unlike :out_of_steps, this never reaches the caller.
@@ -12,8 +15,13 @@ pub fn Steps.new(limit: Int?) -> Steps { Steps { taken: 0, limit } }
 // Gives the next search this many steps, or all that are left if it's none.
 pub fn Steps.start_turn(edit self, length: Int?) { @turn_end = length.map(steps => @taken + steps) }
 
-pub fn Steps.advance(edit self) fails Error | TurnEnded {
-  if @turn_end is some(end) and @taken >= end { fail TurnEnded {} }
+// Takes a step for a search whose list has this many counts on it. A long list takes many steps
+// without having stalled, so it makes the turn longer.
+pub fn Steps.advance(edit self, listed_counts: Int) fails Error | TurnEnded {
+  if @turn_end is some(end) and @taken >= end + steps_per_count * listed_counts {
+    fail TurnEnded {}
+  }
+
   @spend()
 }
 
