@@ -137,6 +137,15 @@ pub fn Shortlist.lengthened(take self, capacity: Int) -> Shortlist {
   Shortlist { ..self, capacity }
 }
 
+// A finished list that's full would be the same if its limit were farther out.
+pub fn Shortlist.widened(take self, take limit: Integer?) -> Shortlist {
+  proved require @is_complete() and @is_full()
+  proved require @limit is some(most) and is_near(most.value(), limit)
+  claim result.is_complete()
+
+  Shortlist { ..self, limit }
+}
+
 // The largest squared distance that may still earn a place, or none if any may.
 pub fn Shortlist.radius(self) -> read Integer? {
   if @is_full() { return @last().squared_distance }

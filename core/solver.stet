@@ -46,6 +46,9 @@ const narrowing_cost_per_entry = 256
 // correct.
 const list_growth = 8
 
+// A longer list than this is grown from a shorter one. Any value is correct.
+const long_list = 16_384
+
 // Returns the nearest `capacity` combinations, or all of them if the bounds and the limit allow
 // fewer.
 pub fn nearest(problem: Problem, capacity: Int, limit: Integer?, edit steps: Steps) -> Shortlist {
@@ -72,8 +75,8 @@ pub fn nearest(problem: Problem, capacity: Int, limit: Integer?, edit steps: Ste
   rounded = real.rounded()
 
   // How wide bounds are searched depends on the length of the list. With a limit, a huge capacity
-  // says nothing about that, so the list starts short, and grows until it has room to spare.
-  var length = capacity
+  // says nothing about that, so the list starts very short, and grows until it has room to spare.
+  var length = min(capacity, long_list)
   if limit is not none and has_wide(problem.bounds) { length = min(capacity, least_room) }
 
   // With less room than that length, leaving out a bound could turn a few combinations into a great
@@ -81,12 +84,39 @@ pub fn nearest(problem: Problem, capacity: Int, limit: Integer?, edit steps: Ste
   best = Relaxation { counts: real, leftover: basis.leftover }.within(gram, problem.bounds)
   var bounds = tight_bounds(best.counts.rounded(), problem.bounds, max(least_room, length))
   start = Start { gram, basis, rounded }
-  loop {
-    found = take_turns(problem, start, length, limit, edit bounds, edit steps)
-    if length == capacity { return found }
+  var found = take_turns(problem, start, length, limit, edit bounds, edit steps)
+  while length < capacity {
     if not found.is_full() { return found.lengthened(capacity) }
     length = min(length * list_growth, capacity)
+
+    // A long list that starts with far too large a radius is filled again many times over.
+    if likely_radius(found, length) is some(radius) {
+      found = take_turns(problem, start, length, radius, edit bounds, edit steps)
+      if found.is_full() {
+        found = found.widened(limit)
+        continue
+      }
+    }
+
+    found = take_turns(problem, start, length, limit, edit bounds, edit steps)
   }
+
+  found
+}
+
+// Guesses a radius within the limit that holds this many entries and half as many again, from a
+// long list that's finished. It supposes that their number goes by some power of how far behind the
+// winner they are.
+fn likely_radius(found: Shortlist, length: Int) -> Integer? {
+  if found.size() < long_list { return none }
+
+  // These are as many times fewer than the list has as that is fewer than are wanted.
+  fewer = found.listed(2 * found.size() * found.size() / (3 * length))
+  best = fewer[0].squared_distance
+  near = fewer[fewer.size - 1].squared_distance.sub(best)
+  far = found.last().squared_distance.sub(best)
+  radius = best.add(try far.mul(far).div_rounded(near, :ceiling))
+  if found.limit is some(most) and radius.compare(most) >= 0 { none } else { radius }
 }
 
 // The real answer, rounded and clamped to the bounds, or none if the vectors are dependent.

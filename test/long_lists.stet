@@ -40,4 +40,10 @@ fn main() {
   kept = around_origin(100_000, none)
   if kept.answers != within.answers[..100_000] { panic("the limit changes the list") }
   check_answer(kept, 99_999, [168, -60], 31_824)
+
+  million = around_origin(1_000_000_000, 320_000)
+  if million.answers.size != 1_005_277 { panic("the million are wrong") }
+  if around_origin(1_000_000, none).answers != million.answers[..1_000_000] {
+    panic("the limit changes the million")
+  }
 }

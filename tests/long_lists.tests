@@ -32,3 +32,24 @@ test "a long list with bounds isn't taken for a search that has stalled" {
   from_0 = Bounds { low: 0 }
   expect_list(plane(from_0, from_0), 10_000, none, 7)
 }
+
+test "a long list isn't filled many times over, with no limit or with one that's far out" {
+  expect_list(plane(Bounds {}, Bounds {}), 50_000, each(none, some(10.pow(12))), 4)
+}
+
+// The first 16,384 fill a circle. The bounds cut a larger one to a strip, or to a square of 19,881.
+test "a long list misses nothing, if its bounds let it grow more slowly than it began" {
+  cut = Bounds { low: -70, high: 70 }
+  expect_list(plane(each(Bounds {}, cut), cut), 60_000, none, 9)
+}
+
+// Each of the 2^15 corners is as far away as the others.
+test "a long list may be all ties" {
+  cube = List.filled_by(15, i => List.filled_by(15, axis => 2 * Int(axis == i)))
+  bounds = List.filled(15, Bounds { low: 0, high: 1 })
+  corners = listed(wholefit.solve(cube, List.filled(15, 1), bounds: bounds, keep: 17_000))
+  expect corners.size == 17_000
+  for at, (counts, distance) in corners {
+    expect distance == 15 and counts == List.filled_by(15, i => (at >> (14 - i)) % 2)
+  }
+}
