@@ -5,29 +5,67 @@
 const block_size = 128
 
 pub type Blocks<Item: Owned> { blocks: List<List<Item>>, pub readonly size: Size }
+  claim @size == @items().size and every items in @blocks { items.size >= 1 }
 
 // A position in the list, or its end.
 pub type Place { block: Size, at: Size }
 
-pub fn Blocks.new() -> Blocks<Item> { Blocks { blocks: [], size: 0 } }
+pub fn Blocks.new() -> Blocks<Item> {
+  claim result.size == 0
+
+  Blocks { blocks: [], size: 0 }
+}
 
 // The place of the first item that isn't before the one that's wanted.
 pub fn Blocks.find(self, is_before: pure fn(Item) -> Bool) -> Place {
+  claim @has_place(result) and 0 <= @index(result) <= @size
+  claim @index(result) == 0 or is_before(@items()[@index(result) - 1])
+  claim @index(result) == @size or not is_before(@items()[@index(result)])
+
   if @blocks.is_empty() { return Place { block: 0, at: 0 } }
 
   block = @blocks[..@blocks.size - 1].partition_point(items => is_before(items[items.size - 1]))
-  Place { block, at: @blocks[block].partition_point(item => is_before(item)) }
+  at = @blocks[block].partition_point(item => is_before(item))
+  proof splits_around(@blocks, block)
+  proof one_more(@blocks, block - 1)
+  if at < @blocks[block].size {
+    prove identical(@items()[joined(@blocks[..block]).size + at], @blocks[block][at])
+    prove not is_before(@blocks[block][at])
+  } else {
+    prove block == @blocks.size - 1
+    prove joined(@blocks[..block]).size + at == @size
+  }
+
+  Place { block, at }
 }
 
 // Returns none at the end.
-pub fn Blocks.get(self, place: Place) -> read Item? { (try @blocks.get(place.block)).get(place.at) }
+pub fn Blocks.get(self, place: Place) -> read Item? {
+  proved require @has_place(place)
+  claim identical(result, @items().get(@index(place)))
 
-pub fn Blocks.last(self) -> read Item? { (try @blocks.last()).last() }
+  proof splits_around(@blocks, place.block)
+  (try @blocks.get(place.block)).get(place.at)
+}
+
+pub fn Blocks.last(self) -> read Item? {
+  claim identical(result, @items().last())
+
+  proof splits_around(@blocks, @blocks.size - 1)
+  (try @blocks.last()).last()
+}
 
 // The first few items, or all of them if that's fewer.
 pub fn Blocks.first<Item: Owned + Copy>(self, most: Size) -> List<Item> {
+  claim identical(result, @items()[..min(most, @size)])
+
   var first = List<Item>()
-  for items in @blocks {
+  for block, items in @blocks {
+    invariant first.size == min(most, joined(@blocks[..block]).size)
+    invariant first.size <= @size and identical(first, @items()[..first.size])
+
+    proof splits_around(@blocks, block)
+    proof one_more(@blocks, block)
     if first.size == most { break }
     first.extend(items.first_items(most - first.size))
   }
@@ -36,27 +74,94 @@ pub fn Blocks.first<Item: Owned + Copy>(self, most: Size) -> List<Item> {
 }
 
 pub fn Blocks.insert(edit self, place: Place, take item: Item) {
+  spec before = (old self).items()
+  spec at = (old self).index(place)
+
+  proved require @has_place(place)
+  claim identical(@items(), before[..at] + [old item] + before[at..])
+
   if @blocks.is_empty() { @blocks.push([]) }
+  proof splits_around(@blocks, place.block)
+  spec earlier = @blocks
   @blocks[place.block].insert(place.at, item)
+  proof replaced(earlier, @blocks, place.block, [@blocks[place.block]])
   @size += 1
 
   if @blocks[place.block].size == block_size {
+    spec unsplit = @blocks
     later = @blocks[place.block].split_off(block_size / 2)
     @blocks.insert(place.block + 1, later)
+    proof splits_around(unsplit, place.block)
+    proof replaced(unsplit, @blocks, place.block, [@blocks[place.block], @blocks[place.block + 1]])
   }
 }
 
 pub fn Blocks.remove_last(edit self) {
+  proved require @size >= 1
+  claim identical(@items(), (old self).items()[..old @size - 1])
+
   last = @blocks.size - 1
+  proof splits_around(@blocks, last)
   _ = @blocks[last].pop()
   if @blocks[last].is_empty() { _ = @blocks.pop() }
+  proof replaced(old @blocks, @blocks, last, @blocks[last..])
   @size -= 1
 }
 
 // The claims above are written in terms of these definitions.
 
-pub spec fn Blocks.items(self) -> List<Item> { @blocks.flat_map(items => items) }
+pub spec fn Blocks.items(self) -> List<Item> { joined(@blocks) }
 
 pub spec fn Blocks.index(self, place: Place) -> Int {
-  @blocks[..min(place.block, @blocks.size)].flat_map(items => items).size + place.at
+  joined(@blocks[..min(place.block, @blocks.size)]).size + place.at
+}
+
+// A place is only at the end of a block if that's the end of the list.
+pub spec fn Blocks.has_place(self, place: Place) -> Bool {
+  items =
+    @blocks.get(place.block) else return @blocks.size == 0 and place.block == 0 and place.at == 0
+  place.at < items.size or (place.at == items.size and place.block == @blocks.size - 1)
+}
+
+spec fn joined<Item: Exact>(blocks: [List<Item>]) -> List<Item> {
+  last = blocks.last() else return []
+  joined(blocks[..blocks.size - 1]) + last
+}
+
+proof fn joins<Item: Exact>(a: [List<Item>], b: [List<Item>]) {
+  decreases b.size
+  claim identical(joined(a + b), joined(a) + joined(b))
+
+  if b.size > 0 { joins(a, b[..b.size - 1]) }
+}
+
+proof fn one_more<Item: Exact>(blocks: [List<Item>], at: Int) {
+  claim if 0 <= at < blocks.size {
+    identical(joined(blocks[..at + 1]), joined(blocks[..at]) + blocks[at])
+  }
+}
+
+proof fn splits_around<Item: Exact>(blocks: [List<Item>], at: Int) {
+  claim if 0 <= at < blocks.size {
+    identical(joined(blocks), joined(blocks[..at]) + blocks[at] + joined(blocks[at + 1..]))
+  }
+
+  if 0 <= at < blocks.size {
+    joins(blocks[..at + 1], blocks[at + 1..])
+    one_more(blocks, at)
+  }
+}
+
+// One block has given way to these.
+proof fn replaced<Item: Exact>(
+  before: [List<Item>],
+  after: [List<Item>],
+  at: Int,
+  new: [List<Item>],
+) {
+  require 0 <= at < before.size, identical(after, before[..at] + new + before[at + 1..])
+  claim identical(joined(after), joined(before[..at]) + joined(new) + joined(before[at + 1..]))
+
+  joins(before[..at], new)
+  joins(before[..at] + new, before[at + 1..])
 }

@@ -27,6 +27,7 @@ pub type Shortlist {
   // What the blocks hold, for claims.
   pub readonly entries: ProofOnly<List<Entry>>,
 }
+  claim @entries == @blocks.items()
   claim @capacity >= 1 and @entries.size <= @capacity
   claim @baseline.is_true_of(@problem) and every entry in @entries { entry.is_true_of(@problem) }
   claim every entry in @entries { is_near(entry.distance(), @limit) }
@@ -54,14 +55,24 @@ pub fn Shortlist.new(
   Shortlist { problem, capacity, limit, baseline, entries: proof_only(blocks.items()), blocks }
 }
 
-pub fn Shortlist.size(self) -> Size { @blocks.size }
+pub fn Shortlist.size(self) -> Size {
+  claim result == @entries.size
+
+  @blocks.size
+}
 
 pub fn Shortlist.is_full(self) -> Bool { @size() == @capacity }
 
-pub fn Shortlist.last(self) -> read Entry { @blocks.last() else panic("the list has an entry") }
+pub fn Shortlist.last(self) -> read Entry {
+  claim @entries.size >= 1 and result == @entries[@entries.size - 1]
+
+  @blocks.last() else panic("the list has an entry")
+}
 
 // A copy of the first few entries, or of them all.
 pub fn Shortlist.listed(self, most: Int = Int.max_value()) -> List<Entry> {
+  claim result == @entries[..min(most, @entries.size)]
+
   @blocks.first(min(most, @size()))
 }
 
@@ -168,7 +179,7 @@ pub fn Shortlist.rules_out(self, numerator: Integer, denominator: Integer) -> Bo
 // Ties go by cost, and then by the first count that differs, so that the answers don't depend on
 // the search's order.
 fn Entry.compare(self, other: Entry) -> Int {
-  proved require @counts.size == other.counts.size
+  require @counts.size == other.counts.size
   claim if result < 0 { @is_ahead_of(other) }
   claim if result > 0 { other.is_ahead_of(self) }
   claim if result == 0 { values(@counts) == values(other.counts) }
