@@ -67,7 +67,7 @@ mixes = wholefit.solve_real(
   [47.0, 41.0, 66.0],
   bounds: List.filled(5, Bounds { low: 0 }),
   keep: 1_000_000_000,
-  max_squared_distance: 2.89,  // 1.7 squared
+  max_squared_distance: 2.89,  // 1.7 squared. Don't write 1.7 * 1.7, as is explained below.
 ) catch :nothing_within_limit {
   Console.print("No mix is close enough.")
   return
@@ -80,6 +80,14 @@ for mix in mixes.answers { Console.print("{mix.counts} at {mix.squared_distance}
 A mix that's exactly at the limit stays in. `solve_real` compares the limit with each distance as it
 would return it, so any distance that you got back works as a limit, and keeps its answer. For
 `solve`, the limit is a `big.Integer`, such as `big.Integer.from_int(10)`.
+
+**Don't square a decimal tolerance by multiplying floats.** `0.7 * 0.7` is 0.48999999999999994, which
+loses a mix that's off by just 0.7. Type the square as a decimal, such as `0.49`. If the tolerance
+is in a variable, have `solve_real` square it, as the distance to it from nothing:
+
+```stet
+limit = wholefit.solve_real([], [tolerance]).best().squared_distance  // 0.49, for 0.7
+```
 
 The limit changes neither `rounded` nor the margin. If only the winner is within it, the margin
 still says how much farther the runner-up is.

@@ -97,7 +97,8 @@ pub fn solve(
 // decimal that it prints as, so 0.1 is exactly a tenth. A whole one has its exact value, which
 // above 2^53 may not be the one that was typed. The search is still exact, and each distance and
 // the margin is rounded once, at the end. The limit is compared with the rounded distance, so any
-// that was returned works as a limit, and keeps its answer.
+// that was returned works as a limit, and keeps its answer. A tolerance that's squared in floats
+// may not: give 0.49, since 0.7 * 0.7 is a shade less.
 pub fn solve_real(
   vectors: [List<F64>],
   target: [F64],

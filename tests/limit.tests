@@ -198,6 +198,39 @@ test "a distance that was returned keeps its answer, though the exact one is a s
   expect fit.answers.map(answer => answer.squared_distance) == [0.01, 0.05444444444444443, limit]
 }
 
+fn near_0_7(limit: F64) -> Fit<F64> {
+  wholefit.solve_real([[1.0]], [0.7], max_squared_distance: limit)
+}
+
+test "a tolerance that's squared in floats can fall short of the answer that's just at it" {
+  both: List<Answer<F64>> = [
+    Answer { counts: [1], squared_distance: 0.09 },
+    Answer { counts: [0], squared_distance: 0.49 },
+  ]
+  expect near_0_7(0.49).answers == both and near_0_7(0.49).margin == 0.4
+
+  product = 0.7 * 0.7
+  expect product == 0.48999999999999994
+  expect near_0_7(product).answers == both[..1] and near_0_7(product).margin == 0.4
+}
+
+// The target is that far from 3 scoops of 100, and far from any other number of them.
+test "the README's way to square a tolerance keeps what's just at it, and nothing beyond" {
+  thousandths = each(1..=2000)
+  tolerance = F64(thousandths) / 1000.0
+  limit = wholefit.solve_real([], [tolerance]).best().squared_distance
+
+  at = F64(300_000 + thousandths) / 1000.0
+  expect wholefit.solve_real([[100.0]], [at], max_squared_distance: limit).best().counts == [3]
+
+  beyond = F64((300_000 + thousandths) * 1_000_000 + 1) / 1e9
+  expect wholefit.solve_real(
+    [[100.0]],
+    [beyond],
+    max_squared_distance: limit,
+  ) fails :nothing_within_limit
+}
+
 test "a distance that's too large for a float is beyond any limit" {
   most = F64.max_value()
   expect wholefit.solve_real([[1e154]], [0.0], keep: all, max_squared_distance: most).answers.size
