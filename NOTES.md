@@ -1,11 +1,7 @@
 # Notes
 
 ## Open questions about the spec
-- **What's the margin if only the winner is within the limit?** The ticket puts what's beyond the
-  limit out of the running, but doesn't change the margin, and none of its cases has a lone answer.
-  Rule 6 is kept, so it's the gap to the true runner-up, as it is when only one answer is kept. With
-  no margin, a winner just inside the limit would seem to have no rival when one is just outside.
-  The price is that such a call also does the search that it would do with no limit.
+None.
 
 ## Rules that must always hold
 1. Every count that I get back is a whole number within the bounds that I set for it.
@@ -14,7 +10,8 @@
 4. If my vectors are independent, the winner is never farther away than the real answer, rounded and
    clamped to my bounds. If they're dependent, I get no simply rounded answer.
 5. No combination within my bounds is left out in favor of one that's farther away.
-6. The margin is how much farther the runner-up is than the winner.
+6. The margin is how much farther the runner-up is than the winner, even if only the winner is within
+   the limit. That can take as long as a call with no limit, or be too large for a float.
 7. A problem that makes no sense is refused with the reason, and never gets a made-up answer.
 8. I'm refused for dependent vectors just when my bounds let the counts run on without end. That
    means that some change to the counts leaves the landing point as it is, on every coordinate with

@@ -90,7 +90,7 @@ limit = wholefit.solve_real([], [tolerance]).best().squared_distance  // 0.49, f
 ```
 
 The limit changes neither `rounded` nor the margin. If only the winner is within it, the margin
-still says how much farther the runner-up is.
+still says how much farther the runner-up is, so `solve_real` fails if that's too large for a float.
 
 ## The calls
 `solve` takes Ints, and gives each distance as a `big.Integer`. `solve_real` takes floats, and reads

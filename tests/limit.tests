@@ -242,7 +242,12 @@ test "a distance that's too large for a float is beyond any limit" {
   ) fails :nothing_within_limit
 
   // The margin still has to fit.
-  expect wholefit.solve_real([[1e200]], [0.0], max_squared_distance: most) fails :distance_too_large
+  limit = each(1.0, most)
+  expect wholefit.solve_real(
+    [[1e200]],
+    [0.0],
+    max_squared_distance: limit,
+  ) fails :distance_too_large
 }
 
 // The vectors are nearly parallel, so a search that kept their generous bounds would get nowhere.
