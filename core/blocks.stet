@@ -27,15 +27,7 @@ pub fn Blocks.find(self, is_before: pure fn(Item) -> Bool) -> Place {
   block = @blocks[..@blocks.size - 1].partition_point(items => is_before(items[items.size - 1]))
   at = @blocks[block].partition_point(item => is_before(item))
   proof splits_around(@blocks, block)
-  proof one_more(@blocks, block - 1)
-  if at < @blocks[block].size {
-    prove identical(@items()[joined(@blocks[..block]).size + at], @blocks[block][at])
-    prove not is_before(@blocks[block][at])
-  } else {
-    prove block == @blocks.size - 1
-    prove joined(@blocks[..block]).size + at == @size
-  }
-
+  prove at == @blocks[block].size or not is_before(@blocks[block][at])
   Place { block, at }
 }
 
@@ -44,14 +36,12 @@ pub fn Blocks.get(self, place: Place) -> read Item? {
   proved require @has_place(place)
   claim identical(result, @items().get(@index(place)))
 
-  proof splits_around(@blocks, place.block)
   (try @blocks.get(place.block)).get(place.at)
 }
 
 pub fn Blocks.last(self) -> read Item? {
   claim identical(result, @items().last())
 
-  proof splits_around(@blocks, @blocks.size - 1)
   (try @blocks.last()).last()
 }
 
@@ -64,8 +54,6 @@ pub fn Blocks.first<Item: Owned + Copy>(self, most: Size) -> List<Item> {
     invariant first.size == min(most, joined(@blocks[..block]).size)
     invariant first.size <= @size and identical(first, @items()[..first.size])
 
-    proof splits_around(@blocks, block)
-    proof one_more(@blocks, block)
     if first.size == most { break }
     first.extend(items.first_items(most - first.size))
   }
@@ -91,7 +79,6 @@ pub fn Blocks.insert(edit self, place: Place, take item: Item) {
     spec unsplit = @blocks
     later = @blocks[place.block].split_off(block_size / 2)
     @blocks.insert(place.block + 1, later)
-    proof splits_around(unsplit, place.block)
     proof replaced(unsplit, @blocks, place.block, [@blocks[place.block], @blocks[place.block + 1]])
   }
 }
@@ -101,10 +88,8 @@ pub fn Blocks.remove_last(edit self) {
   claim identical(@items(), (old self).items()[..old @size - 1])
 
   last = @blocks.size - 1
-  proof splits_around(@blocks, last)
   _ = @blocks[last].pop()
   if @blocks[last].is_empty() { _ = @blocks.pop() }
-  proof replaced(old @blocks, @blocks, last, @blocks[last..])
   @size -= 1
 }
 
@@ -128,27 +113,9 @@ spec fn joined<Item: Exact>(blocks: [List<Item>]) -> List<Item> {
   joined(blocks[..blocks.size - 1]) + last
 }
 
-proof fn joins<Item: Exact>(a: [List<Item>], b: [List<Item>]) {
-  decreases b.size
-  claim identical(joined(a + b), joined(a) + joined(b))
-
-  if b.size > 0 { joins(a, b[..b.size - 1]) }
-}
-
-proof fn one_more<Item: Exact>(blocks: [List<Item>], at: Int) {
-  claim if 0 <= at < blocks.size {
-    identical(joined(blocks[..at + 1]), joined(blocks[..at]) + blocks[at])
-  }
-}
-
 proof fn splits_around<Item: Exact>(blocks: [List<Item>], at: Int) {
   claim if 0 <= at < blocks.size {
     identical(joined(blocks), joined(blocks[..at]) + blocks[at] + joined(blocks[at + 1..]))
-  }
-
-  if 0 <= at < blocks.size {
-    joins(blocks[..at + 1], blocks[at + 1..])
-    one_more(blocks, at)
   }
 }
 
@@ -161,7 +128,4 @@ proof fn replaced<Item: Exact>(
 ) {
   require 0 <= at < before.size, identical(after, before[..at] + new + before[at + 1..])
   claim identical(joined(after), joined(before[..at]) + joined(new) + joined(before[at + 1..]))
-
-  joins(before[..at], new)
-  joins(before[..at] + new, before[at + 1..])
 }

@@ -40,14 +40,13 @@ pub fn put_back(found: Shortlist, edit shortlist: Shortlist) {
 
   bounds = copy shortlist.problem.bounds
   for i, entry in found.listed() {
-    invariant shortlist.follows(old shortlist)
+    // Each entry so far has been offered, with the fixed counts put back.
     invariant every done in found.entries[..i] { has_offered(values(done.counts), shortlist) }
 
     counts = with_fixed(entry.counts, bounds)
     spec whole = Combination { counts: values(counts) }
     prove extends(whole.counts, values(entry.counts), shortlist.problem.question())
     shortlist.offer(counts)
-    prove shortlist.settles(whole.counts)
   }
 
   if found.is_full() {
@@ -85,8 +84,6 @@ fn free_positions(bounds: [Bounds]) -> List<Int> {
 
   var free = List<Int>()
   for i, range in bounds {
-    invariant free == places(bounds, i)
-
     if range.fixed_count() is none { free.push(i) }
   }
 

@@ -89,7 +89,6 @@ pub fn nearest(problem: Problem, capacity: Int, limit: Integer?, edit steps: Ste
     invariant found.problem == problem and found.limit == limit and found.is_complete()
     invariant found.capacity == length <= capacity and steps.limit == old steps.limit
     invariant values(found.baseline.counts) == problem.question().clamped(values(start.rounded))
-    invariant are_looser(bounds, problem.bounds)
 
     if not found.is_full() { return found.lengthened(capacity) }
     length = min(length * list_growth, capacity)

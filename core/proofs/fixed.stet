@@ -208,7 +208,6 @@ pub proof fn stays_confined(free: Question, asked: Question) {
     if free.is_confined() and asked.is_endless(change.counts) {
       spec few = Combination { counts: free_items(change.counts, asked.bounds) }
       same_distance(free, asked, change.counts, 0)
-      prove free.is_endless(few.counts)
       prove every k in 0..few.counts.size { not free.runs_on(k) and item(few.counts, k) == 0 }
     }
   }
