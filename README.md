@@ -67,7 +67,7 @@ mixes = wholefit.solve_real(
   [47.0, 41.0, 66.0],
   bounds: List.filled(5, Bounds { low: 0 }),
   keep: 1_000_000_000,
-  max_squared_distance: 2.89,  // 1.7 squared. Don't write 1.7 * 1.7, as is explained below.
+  max_squared_distance: 2.89,  // 1.7 squared, and not 1.7 * 1.7. See below.
 ) catch :nothing_within_limit {
   Console.print("No mix is close enough.")
   return
@@ -119,35 +119,52 @@ A call fails with a `wholefit.Error` that says what's wrong, such as `:dependent
 `:empty_bounds(0)`. core/error.stet lists them.
 
 ## Speed
-On the signal, positioning and dosing problems in bench/main.stet, 8 independent vectors take from
-0.2 to 20 ms, and 24 take about a tenth of a second. Up to five seldom need more than 200,000 steps,
-even if they're nearly parallel or their counts and weights are huge. A search that makes no headway
-starts again in another way, and `max_steps` counts the steps of every attempt.
+These times are from one core, and most are from bench/main.stet. Set `max_steps` for problems that
+you don't control. It limits the search, and not the work of setting it up, so limit their size too.
+A search that makes no headway starts again in another way, and `max_steps` counts every attempt.
 
-The worst case grows exponentially with the number of vectors. If they're independent, every tie is
-visited, so a target that's halfway along each of 20 vectors at right angles takes about 15 seconds.
-Set `max_steps` for problems that you don't control. It limits the search, and not the work of
-setting it up, so limit their size too. Time also grows with the square of a large `keep`: on two
-vectors, 10,000 takes a fifth of a second, and 100,000 takes most of a minute.
+| Problem | Time |
+|-|-|
+| Signals, positions and doses, with 8 independent vectors | 0.2 to 20 ms |
+| Signals and positions, with 24 | About 0.1 s |
+| 8 independent scoops of nearly the same makeup, whatever their highs | Up to about 0.1 s, and seldom over 0.3 |
+| 8 scoops of three ingredients, or 6 of one, with about twenty in the mix | About 30 ms, and seldom over 0.1 s |
+| 8 scoops whose ingredients are on different scales, and can't be met exactly | About 0.1 s, and seldom over 0.5 |
+| 100,000 answers on two independent vectors, with or without a limit | About 0.4 s |
+| A million of those | About 5 s, and 600 MB |
 
-Dependent vectors have a search of their own, which doesn't visit every tie. With about twenty
-scoops in the mix, eight scoops of three ingredients or six of one take about 30 ms, and seldom over
-a tenth of a second. Floats with all 17 digits, or mixes of 100,000 scoops, take three or four times
-as long. These are what's slow:
-- Many scoops. For three ingredients, 12 take a quarter of a second, and 16 to 20 take 2 to 4
-  seconds. Forty copies of one scoop take 25 seconds.
-- A large `keep`. On eight scoops, 100 takes half a second, 1,000 takes a few seconds, and 5,000
-  takes most of a minute.
-- Weights, costs and bounds as far apart as 1 and 10^18. On up to six vectors, about one such
-  problem in 300 takes more than a second, and the slowest that was seen took 14.
-- Each step. It takes about 0.1 ms on eight scoops and 15 ms on a hundred, so choose a lower
-  `max_steps` than for independent vectors. An everyday mix needs fewer than 10,000.
+Up to five independent vectors seldom need more than 200,000 steps, even if they're nearly parallel
+or their counts and weights are huge. Dependent vectors have a search of their own, which doesn't
+visit every tie. For those, floats with all 17 digits, or mixes of 100,000 scoops, take three or
+four times as long.
 
-With a limit, the search drops what's beyond it. A huge `keep` then costs nothing, but each answer
-does. On eight scoops, listing 4 takes 15 ms, 1,000 takes half a second, and 12,000 takes 6 seconds.
-On two independent vectors, 10,000 takes 40 ms, and 100,000 takes 4 seconds. Set `max_steps` if a
-limit might take in millions. If only the winner is within the limit, its margin takes a second
-search, which is the same as a call with no limit, and `max_steps` counts the steps of both.
+A vector whose low and high are equal is taken out before the search, and adds no steps. The rest
+are searched as independent if they are. It only adds to the work of judging independence, and of
+finding `rounded`. For 80 vectors of 80 coordinates, that's a tenth of a second.
+
+Time grows about in step with the number of answers. With a limit, a huge `keep` costs nothing, but
+each answer does, so set `max_steps` if a limit might take in millions.
+
+The worst case grows exponentially with the number of vectors. These are what's still slow:
+- Many similar independent scoops with bounds. Twelve take up to a second or two, and 16 take
+  several seconds, or sometimes over 20. With 24, some had no answer after 30.
+- Many independent vectors with a great many ties or near ties. A target that's halfway along each
+  of 20 vectors at right angles takes about 15 seconds. On 60 of them, a random target can take a
+  minute. A very noisy signal of 16 or more can take seconds.
+- Many dependent scoops. For three ingredients, 12 take a quarter of a second, and 16 to 20 take 2
+  to 4 seconds. Forty copies of one scoop take 25 seconds.
+- A long list of dependent vectors, or of similar scoops with bounds. On eight scoops, each answer
+  takes about 5 ms, so 100 take half a second and 5,000 take half a minute. If the ingredients are
+  on different scales, 100 can take several seconds. Listing all of a mix's answers within a limit
+  takes a tenth as long. Other independent vectors are far quicker: 100,000 on eight take 4 seconds.
+- Weights, costs and bounds as far apart as 1 and 10^18, for dependent vectors. On up to six vectors,
+  about one such problem in 100 takes more than a second, and a few take many seconds.
+- A lone answer within the limit. Its margin takes a second search, which is the same as a call with
+  no limit, and `max_steps` counts the steps of both. For an exact sum of 28 vectors with counts of
+  0 or 1, that's over two minutes.
+- Each step for dependent vectors. It takes about 0.1 ms on eight scoops and 15 ms on a hundred, so
+  choose a lower `max_steps` for them. An everyday mix needs fewer than 10,000. Independent vectors
+  that stall their own searches take some such steps too.
 
 ## What's proved
 The proofs cover any number of vectors and numbers of any size, for every call that returns or
@@ -208,10 +225,11 @@ call would panic and not give a wrong answer.
   be refused moves in a change that can be repeated for ever.
 - The search for dependent vectors can turn its own coordinates back into counts, and never changes
   a part of the last answer's rank that it has already settled.
+- Putting the fixed counts back leaves the last answer last.
 - The divisions that split a distance into squares leave no remainder, and no volume is 0.
 - The helper problems that the search builds are well formed, and their vectors are independent
   where they need to be.
-- Indexes are in range.
+- Indexes are in range, and combinations that are compared have as many counts as each other.
 
 ## What's only tested
 - That a call ends, and that those checks never fail. The tests in tests/ compare the answers with
@@ -222,7 +240,9 @@ call would panic and not give a wrong answer.
 - The two things above about `solve_real`, and so that its distances are still in order once they're
   rounded, with the winner's no worse than `rounded`'s. It's compared with trying every combination,
   on decimals of mixed lengths, with and without a limit.
+- That the way given above to square a tolerance keeps an answer that's just at it.
 - That a negative limit is refused after any other mistake.
 
-Speed isn't proved. It's measured by bench/main.stet, and tests limit the steps for a few vectors
-with large counts and weights, for everyday mixes, and for a huge `keep` with a limit.
+Speed isn't proved. It's measured by bench/main.stet. Tests limit the steps for a few vectors with
+large counts and weights, similar scoops, everyday mixes, ingredients on different scales, fixed
+counts and long lists. The scripts in test/ time lists of up to a million.
