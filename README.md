@@ -229,7 +229,7 @@ call would panic and not give a wrong answer.
 - The divisions that split a distance into squares leave no remainder, and no volume is 0.
 - The helper problems that the search builds are well formed, and their vectors are independent
   where they need to be.
-- Indexes are in range, and combinations that are compared have as many counts as each other.
+- Indexes are in range.
 
 ## What's only tested
 - That a call ends, and that those checks never fail. The tests in tests/ compare the answers with

@@ -228,9 +228,10 @@ fn search(problem: Problem, capacity: Int, limit: Integer?, edit steps: Steps) -
 
   if not fixed.has_any(problem) { return search_all(problem, capacity, limit, edit steps) }
 
-  // A refusal takes no steps, but the vector that it names depends on them all.
   free = fixed.free_part(problem)
   proof fixed.stays_confined(free.question(), problem.question())
+
+  // A refusal takes no steps, so it can be made again. Which vector it names depends on them all.
   found = search_all(free, capacity, limit, edit steps) catch :dependent(_) {
     return search_all(problem, capacity, limit, edit steps)
   }

@@ -1,55 +1,65 @@
-// A sorted list that's kept in blocks, so that putting an item in its place moves only a few
-// others, however long the list is.
+// A shortlist's entries, kept in blocks so that putting one in its place moves only a few others,
+// however long the list is.
+
+import ./shortlist { Entry }
 
 // A block that gets this long is split in two. Any value over 1 is correct.
 const block_size = 128
 
-pub type Blocks<Item: Owned> { blocks: List<List<Item>>, pub readonly size: Size }
+pub type Blocks { blocks: List<List<Entry>>, pub readonly size: Size }
   claim @size == @items().size and every items in @blocks { items.size >= 1 }
 
 // A position in the list, or its end.
 pub type Place { block: Size, at: Size }
 
-pub fn Blocks.new() -> Blocks<Item> {
+pub fn Blocks.new() -> Blocks {
   claim result.size == 0
 
   Blocks { blocks: [], size: 0 }
 }
 
-// The place of the first item that isn't before the one that's wanted.
-pub fn Blocks.find(self, is_before: pure fn(Item) -> Bool) -> Place {
+// The place of the first item that isn't ahead of this one.
+pub fn Blocks.find(self, wanted: Entry) -> Place {
+  proved require every item in @items() { item.counts.size == wanted.counts.size }
   claim @has_place(result) and 0 <= @index(result) <= @size
-  claim @index(result) == 0 or is_before(@items()[@index(result) - 1])
-  claim @index(result) == @size or not is_before(@items()[@index(result)])
+  claim @index(result) == 0 or @items()[@index(result) - 1].compare(wanted) < 0
+  claim @index(result) == @size or @items()[@index(result)].compare(wanted) >= 0
 
   if @blocks.is_empty() { return Place { block: 0, at: 0 } }
 
-  block = @blocks[..@blocks.size - 1].partition_point(items => is_before(items[items.size - 1]))
-  at = @blocks[block].partition_point(item => is_before(item))
+  prove every k, items in @blocks {
+    every item in items { item.counts.size == wanted.counts.size }
+  } by {
+    splits_around(@blocks, k)
+  }
+
+  block =
+    @blocks[..@blocks.size - 1].partition_point(items => items[items.size - 1].compare(wanted) < 0)
+  at = @blocks[block].partition_point(item => item.compare(wanted) < 0)
   proof splits_around(@blocks, block)
-  prove at == @blocks[block].size or not is_before(@blocks[block][at])
+  prove at == @blocks[block].size or @blocks[block][at].compare(wanted) >= 0
   Place { block, at }
 }
 
 // Returns none at the end.
-pub fn Blocks.get(self, place: Place) -> read Item? {
+pub fn Blocks.get(self, place: Place) -> read Entry? {
   proved require @has_place(place)
   claim identical(result, @items().get(@index(place)))
 
   (try @blocks.get(place.block)).get(place.at)
 }
 
-pub fn Blocks.last(self) -> read Item? {
+pub fn Blocks.last(self) -> read Entry? {
   claim identical(result, @items().last())
 
   (try @blocks.last()).last()
 }
 
 // The first few items, or all of them if that's fewer.
-pub fn Blocks.first<Item: Owned + Copy>(self, most: Size) -> List<Item> {
+pub fn Blocks.first(self, most: Size) -> List<Entry> {
   claim identical(result, @items()[..min(most, @size)])
 
-  var first = List<Item>()
+  var first = List<Entry>()
   for block, items in @blocks {
     invariant first.size == min(most, joined(@blocks[..block]).size)
     invariant first.size <= @size and identical(first, @items()[..first.size])
@@ -61,7 +71,7 @@ pub fn Blocks.first<Item: Owned + Copy>(self, most: Size) -> List<Item> {
   first
 }
 
-pub fn Blocks.insert(edit self, place: Place, take item: Item) {
+pub fn Blocks.insert(edit self, place: Place, take item: Entry) {
   spec before = (old self).items()
   spec at = (old self).index(place)
 
@@ -95,7 +105,7 @@ pub fn Blocks.remove_last(edit self) {
 
 // The claims above are written in terms of these definitions.
 
-pub spec fn Blocks.items(self) -> List<Item> { joined(@blocks) }
+pub spec fn Blocks.items(self) -> List<Entry> { joined(@blocks) }
 
 pub spec fn Blocks.index(self, place: Place) -> Int {
   joined(@blocks[..min(place.block, @blocks.size)]).size + place.at
@@ -108,24 +118,19 @@ pub spec fn Blocks.has_place(self, place: Place) -> Bool {
   place.at < items.size or (place.at == items.size and place.block == @blocks.size - 1)
 }
 
-spec fn joined<Item: Exact>(blocks: [List<Item>]) -> List<Item> {
+spec fn joined(blocks: [List<Entry>]) -> List<Entry> {
   last = blocks.last() else return []
   joined(blocks[..blocks.size - 1]) + last
 }
 
-proof fn splits_around<Item: Exact>(blocks: [List<Item>], at: Int) {
+proof fn splits_around(blocks: [List<Entry>], at: Int) {
   claim if 0 <= at < blocks.size {
     identical(joined(blocks), joined(blocks[..at]) + blocks[at] + joined(blocks[at + 1..]))
   }
 }
 
 // One block has given way to these.
-proof fn replaced<Item: Exact>(
-  before: [List<Item>],
-  after: [List<Item>],
-  at: Int,
-  new: [List<Item>],
-) {
+proof fn replaced(before: [List<Entry>], after: [List<Entry>], at: Int, new: [List<Entry>]) {
   require 0 <= at < before.size, identical(after, before[..at] + new + before[at + 1..])
   claim identical(joined(after), joined(before[..at]) + joined(new) + joined(before[at + 1..]))
 }

@@ -23,7 +23,7 @@ pub type Shortlist {
   pub readonly limit: Integer?,
   // The combination that was offered first. It may be beyond the limit, or have been pushed off.
   pub readonly baseline: Entry,
-  blocks: Blocks<Entry>,
+  blocks: Blocks,
   // What the blocks hold, for claims.
   pub readonly entries: ProofOnly<List<Entry>>,
 }
@@ -47,9 +47,9 @@ pub fn Shortlist.new(
   proved require capacity >= 1 and problem.question().allows(values(counts))
 
   baseline = Entry.of(problem, counts)
-  var blocks = Blocks<Entry>.new()
+  var blocks = Blocks.new()
   if not is_beyond(baseline.squared_distance, limit) {
-    blocks.insert(blocks.find(_ => true), baseline)
+    blocks.insert(blocks.find(baseline), baseline)
   }
 
   Shortlist { problem, capacity, limit, baseline, entries: proof_only(blocks.items()), blocks }
@@ -91,7 +91,7 @@ pub fn Shortlist.offer(edit self, take counts: List<Integer>) {
   offered = Entry.of(@problem, counts)
   if is_beyond(offered.squared_distance, @limit) { return }
 
-  place = @blocks.find(entry => entry.compare(offered) < 0)
+  place = @blocks.find(offered)
   spec at = @blocks.index(place)
   if @blocks.get(place) is some(entry) and entry.compare(offered) == 0 { return }
 
@@ -178,8 +178,8 @@ pub fn Shortlist.rules_out(self, numerator: Integer, denominator: Integer) -> Bo
 
 // Ties go by cost, and then by the first count that differs, so that the answers don't depend on
 // the search's order.
-fn Entry.compare(self, other: Entry) -> Int {
-  require @counts.size == other.counts.size
+pub fn Entry.compare(self, other: Entry) -> Int {
+  proved require @counts.size == other.counts.size
   claim if result < 0 { @is_ahead_of(other) }
   claim if result > 0 { other.is_ahead_of(self) }
   claim if result == 0 { values(@counts) == values(other.counts) }
