@@ -10,8 +10,8 @@ None.
 4. If my vectors are independent, the winner is never farther away than the real answer, rounded and
    clamped to my bounds. If they're dependent, I get no simply rounded answer.
 5. No combination within my bounds is left out in favor of one that's farther away.
-6. The margin is how much farther the runner-up is than the winner, even if only the winner is within
-   the limit. That can take as long as a call with no limit, or be too large for a float.
+6. The margin is how much farther the runner-up is than the winner, even if only the winner is
+   within the limit. That can take as long as a call with no limit, or be too large for a float.
 7. A problem that makes no sense is refused with the reason, and never gets a made-up answer.
 8. I'm refused for dependent vectors just when my bounds let the counts run on without end. That
    means that some change to the counts leaves the landing point as it is, on every coordinate with

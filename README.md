@@ -140,7 +140,8 @@ four times as long.
 
 A vector whose low and high are equal is taken out before the search, and adds no steps. The rest
 are searched as independent if they are. It only adds to the work of judging independence, and of
-finding `rounded`. For 80 vectors of 80 coordinates, that's a tenth of a second.
+finding `rounded`. For 80 vectors of 80 coordinates, that's a tenth of a second. A refusal as
+dependent still looks at every vector, which can take a few tenths of a second for 25.
 
 Time grows about in step with the number of answers. With a limit, a huge `keep` costs nothing, but
 each answer does, so set `max_steps` if a limit might take in millions.
