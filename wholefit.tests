@@ -160,3 +160,26 @@ test "the wrong costs are refused, even if the vectors are dependent" {
   expect solve_real([[0.5], [1.0]], [1.0], costs: [1, 1, 1]) fails :wrong_number_of_costs
   expect solve_real([[0.5], [1.0]], [1.0], costs: [-1, 1]) fails :negative_cost(0)
 }
+
+// Has the first few of its six mistakes mended.
+fn solve_mended(mended: Int) -> Fit<Integer> {
+  solve(
+    [[1, 0], if mended >= 1 { [1, 0] } else { [1] }],
+    [0, 0],
+    weights: [1, if mended >= 2 { 1 } else { -1 }],
+    bounds: [Bounds {}, if mended >= 3 { Bounds {} } else { Bounds { low: 1, high: 0 } }],
+    keep: if mended >= 5 { 1 } else { 0 },
+    costs: [1, if mended >= 4 { 1 } else { -1 }],
+    max_squared_distance: Integer.from_int(if mended >= 6 { 0 } else { -1 }),
+  )
+}
+
+test "several mistakes are refused one at a time, and dependent vectors after them all" {
+  expect solve_mended(0) fails :wrong_vector_size(1)
+  expect solve_mended(1) fails :negative_weight(1)
+  expect solve_mended(2) fails :empty_bounds(1)
+  expect solve_mended(3) fails :negative_cost(1)
+  expect solve_mended(4) fails :nothing_to_keep
+  expect solve_mended(5) fails :negative_limit
+  expect solve_mended(6) fails :dependent(1)
+}

@@ -113,6 +113,14 @@ test "weights that are left out are all 1, however many places the rest has" (se
   expect wholefit.solve_real(vectors, target) == weighted
 }
 
+test "a float that's computed can make parallel vectors independent" {
+  (x, y) = (0.1 * 3.0, 0.2 * 3.0)
+  expect x == 0.30000000000000004 and y == 0.6000000000000001
+  expect wholefit.solve_real([[0.1, 0.2], [x, y]], [1.0, 2.5]).best()
+    == Answer { counts: [-75_000_000_000_000_000, 25_000_000_000_000_000], squared_distance: 0.0 }
+  expect wholefit.solve_real([[0.1, 0.2], [0.3, 0.6]], [1.0, 2.5]) fails :dependent(_)
+}
+
 test "the smallest float can decide the winner beside a huge one" {
   fit = wholefit.solve_real([[2.0, 1.0, 0.0]], [1.0, 0.5, 1e150], [1.0, 5e-324, 1.0])
   expect fit.answers.map(answer => answer.counts) == [[0], [1]] and fit.margin == 0.0

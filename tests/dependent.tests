@@ -109,6 +109,13 @@ test "repeated and zero vectors give all that the bounds allow, if that's fewer 
   expect lone.answers.map(answer => answer.counts) == [[7]] and lone.margin is none
 }
 
+test "vectors of no coordinates all land on the target, so they need both bounds" {
+  bounds = [Bounds { low: -1, high: 0 }, Bounds { low: 0, high: 1 }]
+  fit = wholefit.solve([[], []], [], bounds: bounds, keep: 9, costs: [2, 1])
+  expect_fit(fit, [([0, 0], 0), ([0, 1], 0), ([-1, 0], 0), ([-1, 1], 0)], 0)
+  expect wholefit.solve([[]], []) fails :dependent(0)
+}
+
 test "the other refusals work as they do for independent vectors" {
   expect wholefit.solve([[5], [3]], [11], keep: 0) fails :nothing_to_keep
   expect wholefit.solve([[5], [3]], [11], max_steps: 0) fails :dependent(_)

@@ -108,3 +108,42 @@ test "a catalog of 20,000 scoops is quick if all but two are out of stock" {
   expect fit.best().counts == [0, 0, 2, 0, 1] + List.filled(scoops.size - 5, 0)
   expect fit.margin?.to_int() == 1 and fit.rounded is none
 }
+
+fn all_fixed(limit: Integer?, max_steps: Int? = none) -> Fit<Integer> {
+  wholefit.solve(
+    [[5, 4], [3, 1]],
+    [12, 10],
+    bounds: [Bounds { low: 2, high: 2 }, Bounds { low: -1, high: -1 }],
+    max_steps: max_steps,
+    max_squared_distance: limit,
+  )
+}
+
+test "if every count is fixed, the one answer takes no steps, and has to be within the limit" {
+  fit = all_fixed(each(none, some(Integer.from_int(34))), max_steps: each(none, some(0)))
+  expect listed(fit) == [([2, -1], 34)] and fit.margin is none and fit.rounded == fit.best()
+  expect all_fixed(Integer.from_int(33)) fails :nothing_within_limit
+}
+
+test "decimal scoops with one fixed list all that's within the limit, and keep their margin" {
+  (limit, size) = each((0.0, 1), (0.02, 3))
+  fit = wholefit.solve_real(
+    [[0.5], [0.4], [0.3]],
+    [1.9],
+    weights: [2.0],
+    bounds: [Bounds { low: 0 }, Bounds { low: 2, high: 2 }, Bounds { low: 0 }],
+    keep: 1_000_000_000,
+    costs: [1, 1, 1],
+    max_squared_distance: limit,
+  )
+
+  mixes: List<(List<Int>, F64)> = [([1, 2, 2], 0.0), ([2, 2, 0], 0.02), ([0, 2, 4], 0.02)]
+  expect fit.answers.map(answer => (answer.counts, answer.squared_distance)) == mixes[..size]
+  expect fit.margin == 0.02 and fit.rounded is none
+}
+
+test "a fixed vector can change which of the others a refusal names" {
+  bounds = [Bounds {}, Bounds { low: 0, high: 0 }, Bounds {}]
+  expect wholefit.solve([[5], [3], [6]], [11], bounds: bounds) fails :dependent(0)
+  expect wholefit.solve([[5], [6]], [11]) fails :dependent(1)
+}

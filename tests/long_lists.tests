@@ -53,3 +53,18 @@ test "a long list may be all ties" {
     expect distance == 15 and counts == List.filled_by(15, i => (at >> (14 - i)) % 2)
   }
 }
+
+test "a long list keeps its fixed count, and its costs settle its ties" {
+  fit = wholefit.solve(
+    [[5, 4], [1, 1], [3, 1]],
+    [1202, 1002],
+    bounds: [Bounds { low: 0 }, Bounds { low: 2, high: 2 }, Bounds { low: 0 }],
+    keep: 20_000,
+    costs: [3, 1, 1],
+  )
+
+  found = listed(fit)
+  expect found.size == 20_000 and found[..2] == [([244, 2, 0], 976), ([243, 2, 0], 1009)]
+  expect found[19_998..] == [([226, 2, 129], 101_578), ([151, 2, 105], 101_581)]
+  expect fit.margin?.to_int() == 33 and fit.rounded is none
+}

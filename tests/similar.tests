@@ -15,12 +15,16 @@ fn solve_eight(
   target: [Int],
   limit: Integer? = none,
   max_steps: Int = enough_steps,
+  keep: Int = 2,
+  costs: [Int] = [],
 ) -> Fit<Integer> {
   wholefit.solve(
     List.filled_by(8, i => List.filled_by(8, axis => 100 + Int(axis == i))),
     target,
     bounds: List.filled(8, Bounds { low: 0, high: 15 }),
+    keep: keep,
     max_steps: max_steps,
+    costs: costs,
     max_squared_distance: limit,
   )
 }
@@ -31,6 +35,20 @@ test "eight similar scoops are quick with at most 15 of each, though 70 mixes ti
   expect fit.margin?.to_int() == 0
   expect fit.rounded
     == Answer { counts: List.filled(8, 8), squared_distance: Integer.from_int(1_025_312) }
+}
+
+test "costs put those 70 mixes in order, and a limit takes in all of them or none" {
+  target = List.filled(8, 6050)
+  costs = [1, 2, 3, 4, 5, 6, 7, 8]
+  fit = solve_eight(target, costs: costs)
+  expect listed(fit) == [([8, 8, 8, 8, 7, 7, 7, 7], 14_452), ([8, 8, 8, 7, 8, 7, 7, 7], 14_452)]
+  expect fit.margin?.to_int() == 0
+
+  at = Integer.from_int(14_452)
+  ties = listed(solve_eight(target, limit: at, keep: 1_000_000_000, costs: costs))
+  expect ties.size == 70 and ties[..2] == listed(fit)
+  expect ties[69] == ([7, 7, 7, 7, 8, 8, 8, 8], 14_452)
+  expect solve_eight(target, limit: at.sub_int(1), costs: costs) fails :nothing_within_limit
 }
 
 test "eight similar scoops are quick with at most 15 of each, and no tie" {
