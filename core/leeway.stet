@@ -9,7 +9,7 @@ import ./problem { Problem }
 import ./region { Probe, Region }
 import ./relaxation { Relaxation }
 import ./shortlist { Shortlist }
-import ./steps { Steps }
+import ./steps { Steps, TurnEnded }
 
 pub type Leeway {
   // How much farther the radius is than the best real counts, in squared distance.
@@ -65,7 +65,9 @@ pub fn Leeway.within(
   edit steps: Steps,
 ) -> Leeway {
   claim steps.limit == old steps.limit
-  claim succeeds or (fails :out_of_steps and steps.limit is not none)
+  claim succeeds
+    or (fails TurnEnded and steps.turn_end is not none)
+    or (fails :out_of_steps and steps.limit is not none)
 
   var bits = List<Size?>()
   for at in 0..region.gram.size() {
@@ -101,7 +103,9 @@ fn has_room(
   edit steps: Steps,
 ) -> Bool {
   claim steps.limit == old steps.limit
-  claim succeeds or (fails :out_of_steps and steps.limit is not none)
+  claim succeeds
+    or (fails TurnEnded and steps.turn_end is not none)
+    or (fails :out_of_steps and steps.limit is not none)
 
   steps.spend()
   center = exact.nearest(probe.counts.numerators[at], probe.counts.denominator)

@@ -20,7 +20,7 @@ import ./problem { Problem }
 import ./question { Combination, Question, item, wins_tie }
 import ./region { Region, Side }
 import ./shortlist { Shortlist }
-import ./steps { Steps }
+import ./steps { Steps, TurnEnded }
 import ./sweep
 import ./triangle { agree_from }
 
@@ -53,16 +53,30 @@ pub fn nearest(
 
   start = problem.clamp(problem.vectors.map(_ => exact.zero()))
   var shortlist = Shortlist.new(problem, capacity, start, limit)
-  finish(edit shortlist, edit steps)
+
+  // No other search can take over, so this turn has no end, and the list always gets finished.
+  steps.start_turn(none)
+  _ = run(edit shortlist, edit steps)
   shortlist
 }
 
-// Offers the shortlist every combination that could earn a place on it. The counts mustn't be able
-// to run on.
-pub fn finish(edit shortlist: Shortlist, edit steps: Steps) fails Error {
+// Offers the shortlist every combination that could earn a place on it, or returns false if its
+// turn ends first. The counts mustn't be able to run on.
+pub fn run(edit shortlist: Shortlist, edit steps: Steps) -> Bool {
+  claim shortlist.follows(old shortlist) and steps.limit == old steps.limit
+  claim if succeeds and (result or old steps.turn_end is none) { shortlist.is_complete() }
+  claim succeeds or (fails :out_of_steps and steps.limit is not none)
+
+  finish(edit shortlist, edit steps) catch TurnEnded {} { return false }
+  true
+}
+
+fn finish(edit shortlist: Shortlist, edit steps: Steps) {
   claim shortlist.follows(old shortlist) and steps.limit == old steps.limit
   claim if succeeds { shortlist.is_complete() }
-  claim succeeds or (fails :out_of_steps and steps.limit is not none)
+  claim succeeds
+    or (fails TurnEnded and steps.turn_end is not none)
+    or (fails :out_of_steps and steps.limit is not none)
 
   problem = copy shortlist.problem
   var counts = copy shortlist.baseline.counts
@@ -101,7 +115,9 @@ fn fill(edit counts: [Integer], open: Size, edit shortlist: Shortlist, edit step
   proved require open <= counts.size and counts.size == shortlist.problem.bounds.size
   claim shortlist.follows(old shortlist) and steps.limit == old steps.limit
   claim agree_from(open, values(counts), values(old counts))
-  claim succeeds or (fails :out_of_steps and steps.limit is not none)
+  claim succeeds
+    or (fails TurnEnded and steps.turn_end is not none)
+    or (fails :out_of_steps and steps.limit is not none)
   claim if succeeds and result { shortlist.is_full() or shortlist.limit is not none }
   claim if succeeds and not result {
     every rival: Combination {
@@ -144,7 +160,9 @@ fn narrow(
 ) -> Integer? {
   proved require holds_rivals(region, values(tied), shortlist)
   claim shortlist.follows(old shortlist) and steps.limit == old steps.limit
-  claim succeeds or (fails :out_of_steps and steps.limit is not none)
+  claim succeeds
+    or (fails TurnEnded and steps.turn_end is not none)
+    or (fails :out_of_steps and steps.limit is not none)
   claim if succeeds {
     if result is some(value) {
       last_has_keys(shortlist, values(tied) + [value.value()])
@@ -195,7 +213,9 @@ fn next_cut(start: Integer, low: Integer, high: Integer, edit round: Int) -> Int
 // `high`.
 fn lowest(region: Region, key: Size, high: Integer, edit steps: Steps) -> Integer {
   claim steps.limit == old steps.limit
-  claim succeeds or (fails :out_of_steps and steps.limit is not none)
+  claim succeeds
+    or (fails TurnEnded and steps.turn_end is not none)
+    or (fails :out_of_steps and steps.limit is not none)
   claim if succeeds { is_above(region, key, result.value() - 1) }
 
   weight = region.heavy_weight(exact.units(region.gram.size()))
@@ -221,7 +241,9 @@ fn is_past_edge(
   edit steps: Steps,
 ) -> Bool {
   claim steps.limit == old steps.limit
-  claim succeeds or (fails :out_of_steps and steps.limit is not none)
+  claim succeeds
+    or (fails TurnEnded and steps.turn_end is not none)
+    or (fails :out_of_steps and steps.limit is not none)
   claim if succeeds and result { is_above(region, key, most.value()) }
 
   steps.spend()

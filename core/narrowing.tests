@@ -1,7 +1,7 @@
 import ./basis { Basis }
 import ./bounds { Bounds }
 import ./gram { Gram }
-import ./helpers { problem_of }
+import ./helpers { problem_of, whole }
 
 // The mixes of these scoops that are within the limit of a dose.
 fn mixes(scoops: [Int], dose: Int, capacity: Int, limit: Int) -> List<List<Int>> {
@@ -26,4 +26,14 @@ test "a huge list gets just what's within the limit, which may be nothing" {
 test "a short list gets the first of the many that are within the limit" {
   limit = each(0, 100, Int.max_value())
   expect mixes([5, 3], 3_000_000, 2, limit) == [[0, 1_000_000], [3, 999_995]]
+}
+
+test "a turn that ends returns false, but running out of the caller's steps fails" {
+  problem = problem_of([[5], [3]], [11], bounds: List.filled(2, Bounds { low: 0 }))
+  var shortlist = Shortlist.new(problem, 2, whole([0, 0])), steps = Steps.new(8)
+  steps.start_turn(5)
+  expect not run(edit shortlist, edit steps) and steps.taken == 5
+
+  steps.start_turn(5)
+  expect run(edit shortlist, edit steps) fails :out_of_steps
 }

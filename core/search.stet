@@ -96,7 +96,7 @@ fn Search.explore(
     invariant @stays_in(old self, open) and shortlist.follows(old shortlist)
     invariant levels.is_done_but(branch, walk, shortlist)
 
-    @steps.advance(shortlist.size() * @counts.size)
+    @steps.spend(shortlist.size() * @counts.size)
     @counts[level] = count
 
     // The floor is convex in this count, so it only rises from here on the side that it slopes up
@@ -150,7 +150,7 @@ fn Search.explore_quickly(
     invariant levels.is_done_but(branch, walk, shortlist)
 
     if deadline is some(last) and @steps.taken >= last { return false }
-    @steps.advance(shortlist.size() * @counts.size)
+    @steps.spend(shortlist.size() * @counts.size)
 
     // The remaining counts are at least as far from the center, so they're out of reach too.
     spent_below = levels.triangle.spent_with(level, count, center, spent)

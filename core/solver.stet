@@ -37,7 +37,7 @@ const first_turn = 256
 const turn_growth = 4
 
 // Narrowing's first turn has this many of its own steps for each vector.
-const narrowing_turn = 512
+const first_narrowing_turn = 512
 
 // Narrowing takes at least as long for each entry as this many steps of the other searches.
 const narrowing_cost_per_entry = 256
@@ -226,7 +226,11 @@ fn take_turns(
       if twins.run(gram, edit strict, edit steps) { return strict }
     }
 
-    if try_narrowing(steps.taken - taken_before, edit strict, edit steps) { return strict }
+    if narrowing_turn(steps.taken - taken_before, strict) is some(length) {
+      steps.start_turn(length)
+      if narrowing.run(edit strict, edit steps) { return strict }
+    }
+
     turn *= turn_growth
   }
 }
@@ -235,26 +239,12 @@ fn take_turns(
 // searches. It waits for that many, so it doesn't hold up a problem that they're quick on.
 fn narrowing_cost(size: Size) -> Int { max(size, 8).pow(5) / 2 }
 
-// Gives narrowing a turn, if it's due one after the other searches have wasted this many steps.
-// Returns true if it finished the list.
-fn try_narrowing(wasted: Int, edit shortlist: Shortlist, edit steps: Steps) -> Bool {
-  claim shortlist.follows(old shortlist) and steps.limit == old steps.limit
-  claim if result { shortlist.is_complete() }
-
+// How many steps narrowing gets, if it's due a turn after the searches have wasted this many.
+fn narrowing_turn(wasted: Int, shortlist: Shortlist) -> Int? {
   size = shortlist.problem.vectors.size
   cost = narrowing_cost(size)
-  if wasted < max(cost, narrowing_cost_per_entry * shortlist.size()) { return false }
-
-  var loan = steps.loan(narrowing_turn * size * (wasted / cost))
-  finished = {
-    narrowing.finish(edit shortlist, edit loan)
-    true
-  } catch _ {
-    false
-  }
-
-  steps.repay(loan)
-  finished
+  if wasted < max(cost, narrowing_cost_per_entry * shortlist.size()) { return none }
+  first_narrowing_turn * size * (wasted / cost)
 }
 
 fn has_wide(bounds: [Bounds]) -> Bool { bounds.any(range => range.width() is :wide) }

@@ -14,7 +14,7 @@ import ./outward { Outward }
 import ./question { Combination }
 import ./region { Probe, Region }
 import ./shortlist { Shortlist }
-import ./steps { Steps }
+import ./steps { Steps, TurnEnded }
 
 // A slice gets forms of its own once it has been cut this many times. Any value is correct.
 const patience = 12
@@ -24,7 +24,9 @@ const patience = 12
 pub fn run(region: Region, most: Int, edit shortlist: Shortlist, edit steps: Steps) -> Bool {
   claim shortlist.follows(old shortlist) and steps.limit == old steps.limit
   claim if succeeds and result { is_swept(region, shortlist) }
-  claim succeeds or (fails :out_of_steps and steps.limit is not none)
+  claim succeeds
+    or (fails TurnEnded and steps.turn_end is not none)
+    or (fails :out_of_steps and steps.limit is not none)
 
   forms = Forms.plain(region)
   steps.spend()
@@ -57,7 +59,9 @@ fn explore_afresh(
   proved require slice.is_cut_by(forms)
   claim shortlist.follows(old shortlist) and steps.limit == old steps.limit
   claim if succeeds and result { is_swept(slice.region, shortlist) }
-  claim succeeds or (fails :out_of_steps and steps.limit is not none)
+  claim succeeds
+    or (fails TurnEnded and steps.turn_end is not none)
+    or (fails :out_of_steps and steps.limit is not none)
 
   leeway = Leeway.within(slice.region, slice.probe, forms.weight, forms.leeway, edit steps)
   fitted = forms.fitted(slice.open, slice.region, leeway)
@@ -77,7 +81,9 @@ fn explore(
   proved require slice.is_cut_by(forms)
   claim shortlist.follows(old shortlist) and steps.limit == old steps.limit
   claim if succeeds and result { is_swept(slice.region, shortlist) }
-  claim succeeds or (fails :out_of_steps and steps.limit is not none)
+  claim succeeds
+    or (fails TurnEnded and steps.turn_end is not none)
+    or (fails :out_of_steps and steps.limit is not none)
 
   if slice.open == 0 {
     shortlist.offer(forms.counts_for(slice.chosen))
