@@ -20,6 +20,7 @@ import ./core/fixed
 import ./core/narrowing
 import ./core/problem { Problem }
 import ./core/question { Combination, is_near }
+import ./core/rounding
 import ./core/shortlist { Entry, Shortlist }
 import ./core/solver
 import ./core/steps { Steps }
@@ -237,7 +238,7 @@ fn search(problem: Problem, capacity: Int, limit: Integer?, edit steps: Steps) -
   }
 
   // The fixed vectors have their part in the real answer, and in whether there is one.
-  simple = solver.simply_rounded(problem)
+  simple = rounding.simply_rounded(problem)
   start = simple else problem.clamp(problem.vectors.map(_ => exact.zero()))
   var shortlist = Shortlist.new(problem, capacity, start, limit)
   fixed.put_back(found.shortlist, edit shortlist)

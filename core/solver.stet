@@ -1,7 +1,4 @@
-// Decides what to search. Vectors with bounds can't be reduced, so a generous bound that changes no
-// answer could still make the search a million times slower. Such bounds are left out at first, and
-// put back if an answer breaks them. The nearest combinations under looser bounds are also the
-// nearest under the real ones, so long as they all keep to the real ones.
+// Decides what to search. The first search leaves out generous bounds, as loosening.stet explains.
 //
 // But the counts can still run on and on along a valley, where real counts do well and whole ones
 // don't. There's no telling beforehand, so that search takes turns with two strict ones, which keep
@@ -17,19 +14,18 @@ import ./basis { Basis, Dependent }
 import ./bounds { Bounds }
 import ./exact { values }
 import ./gram { Gram }
+import ./loosening { are_looser }
 import ./narrowing
 import ./problem { Problem }
-import ./question { Question }
-import ./real_counts { RealCounts }
 import ./relaxation { Relaxation }
+import ./rounding
 import ./search
 import ./shortlist { Shortlist }
 import ./steps { Steps }
-import ./triangle
 import ./twins
 
-// A bound that's nearer than this to the best real count is likely to matter. Any value is correct.
-const least_room = 8
+// A list that may stay short starts at this length. Any value over 0 is correct.
+const short_list = 8
 
 // The first turn has this many steps, times the square of the number of vectors. A search starts
 // afresh on each turn, so the turns grow fast enough for the wasted ones to cost little in all.
@@ -71,18 +67,16 @@ pub fn nearest(problem: Problem, capacity: Int, limit: Integer?, edit steps: Ste
 
   gram = Gram.of(problem)
   basis = Basis.new(gram)
-  real = real_answer(gram, basis)
+  real = rounding.real_answer(gram, basis)
   rounded = real.rounded()
 
   // How wide bounds are searched depends on the length of the list. With a limit, a huge capacity
   // says nothing about that, so the list starts very short, and grows until it has room to spare.
   var length = min(capacity, long_list)
-  if limit is not none and has_wide(problem.bounds) { length = min(capacity, least_room) }
+  if limit is not none and has_wide(problem.bounds) { length = min(capacity, short_list) }
 
-  // With less room than that length, leaving out a bound could turn a few combinations into a great
-  // many.
   best = Relaxation { counts: real, leftover: basis.leftover }.within(gram, problem.bounds)
-  var bounds = tight_bounds(best.counts.rounded(), problem.bounds, max(least_room, length))
+  var bounds = loosening.open_roomy(problem.bounds, best.counts.rounded(), length)
   start = Start { gram, basis, rounded }
   var found = take_turns(problem, start, length, limit, edit bounds, edit steps)
   while length < capacity {
@@ -121,43 +115,6 @@ fn likely_radius(found: Shortlist, length: Int) -> Integer? {
   far = found.last().squared_distance.sub(best)
   radius = best.add(try far.mul(far).div_rounded(near, :ceiling))
   if found.limit is some(most) and radius.compare(most) >= 0 { none } else { radius }
-}
-
-// The real answer, rounded and clamped to the bounds, or none if the vectors are dependent.
-pub fn simply_rounded(problem: Problem) -> List<Integer>? {
-  spec asked = problem.question()
-
-  decreases problem.vectors.size
-  claim if result is some(counts) {
-    asked.is_independent()
-      and asked.allows(values(counts))
-      and asked.is_simply_rounded(values(counts))
-  } else {
-    not asked.is_independent()
-  }
-
-  // One more vector than there are coordinates is enough to show that, however many follow.
-  enough = problem.target.size + 1
-
-  // allow(deep-input): It goes one call deeper at most.
-  if problem.vectors.size > enough and simply_rounded(problem.with_first(enough)) is none {
-    return none
-  }
-
-  gram = Gram.of(problem)
-  basis = Basis.new(gram) catch _ { return none }
-  triangle.check_independent(gram)
-  problem.clamp(real_answer(gram, basis).rounded())
-}
-
-fn real_answer(gram: Gram, basis: Basis) -> RealCounts {
-  claim result.denominator.value() > 0 and every asked: Question {
-    if gram.measures(asked) { asked.is_real_answer(result.fractions()) }
-  }
-
-  real = basis.real_answer()
-  if not gram.is_lowest_at(real) { panic("the real answer isn't the closest") }
-  real
 }
 
 // What every search of a problem starts from. `rounded` is the real answer, not yet clamped.
@@ -203,7 +160,7 @@ fn take_turns(
     // With no bounds, the reduction has a free hand, so no other search would do better.
     steps.start_turn(if bounds.all(range => range.is_open()) { none } else { turn })
     if search.run(gram, basis, :shortest_lowest, edit found, edit steps) {
-      if broken_bound(problem, found) is some(i) {
+      if loosening.broken_bound(problem, found) is some(i) {
         bounds[i] = problem.bounds[i]
         continue
       }
@@ -248,34 +205,3 @@ fn narrowing_turn(wasted: Int, shortlist: Shortlist) -> Int? {
 }
 
 fn has_wide(bounds: [Bounds]) -> Bool { bounds.any(range => range.width() is :wide) }
-
-// Opens the bounds that leave this much room on both sides of the best real count.
-fn tight_bounds(best: [Integer], bounds: [Bounds], room: Int) -> List<Bounds> {
-  claim are_looser(result, bounds)
-
-  List.filled_by(bounds.size, i => {
-    is_roomy = bounds[i].has(best[i].sub_int(room)) and bounds[i].has(best[i].add_int(room))
-    if is_roomy { Bounds {} } else { bounds[i] }
-  })
-}
-
-// The first count that's out of bounds in the nearest entry that has one.
-fn broken_bound(problem: Problem, found: Shortlist) -> Int? {
-  proved require found.problem.bounds.size == problem.bounds.size
-  claim if result is none {
-    every entry in found.entries { problem.question().allows(values(entry.counts)) }
-  }
-
-  for entry in found.listed() {
-    for i, count in entry.counts {
-      if not problem.bounds[i].has(count) { return i }
-    }
-  }
-
-  none
-}
-
-// Bounds are only ever left out, so no allowed combination is hidden from the search.
-spec fn are_looser(bounds: [Bounds], real: [Bounds]) -> Bool {
-  bounds.size == real.size and every i, range in bounds { range == real[i] or range == Bounds {} }
-}
