@@ -75,6 +75,8 @@ pub fn Problem.with_bounds(self, take bounds: List<Bounds>) -> Problem {
   Problem { ..self, bounds }
 }
 
+pub fn Problem.has_wide_bounds(self) -> Bool { @bounds.any(range => range.width() is :wide) }
+
 // The same problem with only its first few vectors.
 pub fn Problem.with_first(self, size: Size) -> Problem {
   require size <= @vectors.size

@@ -229,6 +229,15 @@ pub spec fn Shortlist.is_complete(self) -> Bool {
   every rival: Combination { @settles(rival.counts) }
 }
 
+// It's the finished list that was asked for.
+pub spec fn Shortlist.is_finished(self, problem: Problem, capacity: Int, limit: Integer?) -> Bool {
+  @problem == problem and @capacity == capacity and @limit == limit and @is_complete()
+}
+
+pub spec fn Shortlist.starts_simply_rounded(self) -> Bool {
+  @problem.question().is_simply_rounded(values(@baseline.counts))
+}
+
 pub spec fn Shortlist.last_counts(self) -> List<Int> {
   last = @entries.last() else return []
   values(last.counts)

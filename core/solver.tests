@@ -1,3 +1,4 @@
+import ./bounds { Bounds }
 import ./helpers { problem_of, whole }
 
 fn solved(
