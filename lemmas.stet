@@ -6,19 +6,6 @@ spec fn stands_for(answer: Answer<Integer>, entry: Entry) -> Bool {
   answer.squared_distance == entry.squared_distance and answer.counts == values(entry.counts)
 }
 
-spec fn Found.has_right_rounded(self) -> Bool {
-  asked = @shortlist.problem.question()
-  simple = values(@shortlist.baseline.counts)
-  if not asked.is_independent() { return @rounded is none }
-
-  asked.is_simply_rounded(simple)
-    and if @rounded is some(answer) {
-      stands_for(answer, @shortlist.baseline)
-    } else {
-      not fits_in_ints(simple)
-    }
-}
-
 spec fn is_gap_of(margin: Integer?, shortlist: Shortlist) -> Bool {
   entries = shortlist.entries
   gap = margin else return entries.size < 2

@@ -11,18 +11,14 @@ pub module
 part promises, lemmas
 
 import big { Integer }
-import ./core/basis { Dependent }
 import ./core/bounds
 import ./core/decimals { are_finite, is_cutoff, is_nearest_float, most_places, scaled }
+import ./core/dispatch { Found }
 import ./core/error
 import ./core/exact { rows_of, values }
-import ./core/fixed
-import ./core/narrowing
 import ./core/problem { Problem }
 import ./core/question { Combination, is_near }
-import ./core/rounding
 import ./core/shortlist { Entry, Shortlist }
-import ./core/solver
 import ./core/steps { Steps }
 
 pub type Bounds = bounds.Bounds
@@ -191,13 +187,14 @@ fn fit_of(problem: Problem, keep: Int, max_steps: Int?, limit: Integer?) -> Fit<
 
   // The margin needs a runner-up, even if the caller doesn't.
   var steps = Steps.new(max_steps)
-  Found { shortlist, rounded } = search(problem, max(keep, 2), limit, edit steps)
+  Found { shortlist, is_independent } = dispatch.nearest(problem, max(keep, 2), limit, edit steps)
   if shortlist.size() == 0 { fail :nothing_within_limit }
   answers = first_answers(shortlist, keep)
+  rounded = if is_independent { answer_of(shortlist.baseline) } else { none }
 
-  // So if the limit left the winner alone, this has to look past it.
+  // If the limit left the winner alone, this has to look past it for the runner-up.
   if limit is not none and shortlist.size() == 1 {
-    unlimited = search(problem, 2, none, edit steps).shortlist
+    unlimited = dispatch.nearest(problem, 2, none, edit steps).shortlist
     fit = Fit { answers, margin: margin_of(unlimited), rounded }
     proof winner_is_the_same(shortlist, unlimited)
     proof second_sets_margin(unlimited, fit)
@@ -207,69 +204,6 @@ fn fit_of(problem: Problem, keep: Int, max_steps: Int?, limit: Integer?) -> Fit<
   fit = Fit { answers, margin: margin_of(shortlist), rounded }
   proof second_sets_margin(shortlist, fit)
   fit
-}
-
-data Found { shortlist: Shortlist, rounded: Answer<Integer>? }
-
-fn search(problem: Problem, capacity: Int, limit: Integer?, edit steps: Steps) -> Found
-    fails Error {
-  proved require capacity >= 1
-  claim if succeeds {
-    result.shortlist.problem == problem
-      and result.shortlist.capacity == capacity
-      and result.shortlist.limit == limit
-      and result.shortlist.is_complete()
-      and result.has_right_rounded()
-  }
-
-  claim steps.limit == old steps.limit
-  claim fails :dependent(_) or problem.question().is_confined()
-  claim succeeds or fails :dependent(_) or (fails :out_of_steps and steps.limit is not none)
-  claim if fails :dependent(at) { problem.question().runs_on(at) }
-
-  if not fixed.has_any(problem) { return search_all(problem, capacity, limit, edit steps) }
-
-  free = fixed.free_part(problem)
-  proof fixed.stays_confined(free.question(), problem.question())
-
-  // A refusal takes no steps, so it can be made again. Which vector it names depends on them all.
-  found = search_all(free, capacity, limit, edit steps) catch :dependent(_) {
-    return search_all(problem, capacity, limit, edit steps)
-  }
-
-  // The fixed vectors have their part in the real answer, and in whether there is one.
-  simple = rounding.simply_rounded(problem)
-  start = simple else problem.clamp(problem.vectors.map(_ => exact.zero()))
-  var shortlist = Shortlist.new(problem, capacity, start, limit)
-  fixed.put_back(found.shortlist, edit shortlist)
-  Found { rounded: if simple is none { none } else { answer_of(shortlist.baseline) }, shortlist }
-}
-
-// Does the same without taking out the fixed vectors.
-fn search_all(problem: Problem, capacity: Int, limit: Integer?, edit steps: Steps) -> Found
-    fails Error {
-  proved require capacity >= 1
-  claim if succeeds {
-    result.shortlist.problem == problem
-      and result.shortlist.capacity == capacity
-      and result.shortlist.limit == limit
-      and result.shortlist.is_complete()
-      and result.has_right_rounded()
-  }
-
-  claim steps.limit == old steps.limit
-  claim fails :dependent(_) or problem.question().is_confined()
-  claim succeeds or fails :dependent(_) or (fails :out_of_steps and steps.limit is not none)
-  claim if fails :dependent(at) { problem.question().runs_on(at) }
-
-  shortlist = solver.nearest(problem, capacity, limit, edit steps) catch Dependent(dependent) {
-    return Found {
-      shortlist: narrowing.nearest(problem, dependent, capacity, limit, edit steps),
-      rounded: none,
-    }
-  }
-
-  Found { rounded: answer_of(shortlist.baseline), shortlist }
 }
 
 fn first_answers(shortlist: Shortlist, keep: Int) -> List<Answer<Integer>> fails Error {

@@ -37,13 +37,7 @@ pub fn nearest(
   edit steps: Steps,
 ) -> Shortlist fails Error {
   proved require capacity >= 1
-  claim if succeeds {
-    result.problem == problem
-      and result.capacity == capacity
-      and result.limit == limit
-      and result.is_complete()
-  }
-
+  claim if succeeds { result.is_finished(problem, capacity, limit) }
   claim steps.limit == old steps.limit
   claim fails :dependent(_) or problem.question().is_confined()
   claim succeeds or fails :dependent(_) or (fails :out_of_steps and steps.limit is not none)
