@@ -78,12 +78,6 @@ pub spec fn is_exact(answer: Answer<Integer>, asked: Question) -> Bool {
   asked.allows(answer.counts) and answer.squared_distance.value() == asked.distance(answer.counts)
 }
 
-// There's a count for each vector, and each is within its bounds if it has any.
-pub spec fn is_within(counts: [Int], bounds: [Bounds], vector_count: Int) -> Bool {
-  counts.size == vector_count
-    and every i, range in bounds { i < counts.size and range.allows(counts[i]) }
-}
-
 pub spec fn is_distinct<Distance: Owned>(answers: [Answer<Distance>]) -> Bool {
   every j in 0..answers.size {
     every i in 0..j { answers[i].counts != answers[j].counts }

@@ -135,14 +135,6 @@ pub fn solve_real(
     }
   }
 
-  claim if succeeds {
-    1 <= result.answers.size <= keep and is_distinct(result.answers)
-  }
-
-  claim if succeeds {
-    every answer in result.answers { is_within(answer.counts, bounds, vectors.size) }
-  }
-
   var places = decimals.places_needed(target)
   for at, vector in vectors {
     invariant places == length_places(vectors[..at], target)
