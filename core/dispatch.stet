@@ -27,9 +27,9 @@ pub fn nearest(problem: Problem, capacity: Int, limit: Integer?, edit steps: Ste
       and if result.is_independent { result.shortlist.starts_simply_rounded() }
   }
 
-  claim steps.limit == old steps.limit
+  claim steps.max_steps == old steps.max_steps
   claim fails :dependent(_) or problem.question().is_confined()
-  claim succeeds or fails :dependent(_) or (fails :out_of_steps and steps.limit is not none)
+  claim succeeds or fails :dependent(_) or (fails :out_of_steps and steps.max_steps is not none)
   claim if fails :dependent(at) { problem.question().runs_on(at) }
 
   if not fixed.has_any(problem) { return search_as_given(problem, capacity, limit, edit steps) }

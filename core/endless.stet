@@ -26,7 +26,7 @@ pub fn running_count(problem: Problem, dependent: Dependent) -> Int? {
   size = problem.bounds.size
   idle = Region.new(changes, exact.zero())
   away = problem.bounds.map(range => Integer.from_int(way_out(range)))
-  if moving_count(idle.limited(away, :at_least, exact.one())) is some(at) { return at }
+  if moving_count(idle.constrained(away, :at_least, exact.one())) is some(at) { return at }
 
   spec asked = problem.question()
   prove every change: Combination {
@@ -47,8 +47,8 @@ pub fn running_count(problem: Problem, dependent: Dependent) -> Int? {
     if not range.is_open() { continue }
 
     row = exact.unit(size, i)
-    if moving_count(idle.limited(row, :at_least, exact.one())) is some(at) { return at }
-    if moving_count(idle.limited(row, :at_most, exact.one().neg())) is some(at) { return at }
+    if moving_count(idle.constrained(row, :at_least, exact.one())) is some(at) { return at }
+    if moving_count(idle.constrained(row, :at_most, exact.one().neg())) is some(at) { return at }
 
     prove every change: Combination {
       if asked.is_endless(change.counts) { item(change.counts, i) == 0 }
@@ -103,7 +103,8 @@ fn moving_count(idle: Region) -> Int? {
   if idle.is_emptied_by(probe) { return none }
 
   change = probe.counts.numerators
-  at = change.find_where(move => not move.is_zero()) else panic("the limit makes some count move")
+  at = change.find_where(move => not move.is_zero())
+    else panic("the constraint makes some count move")
   if not moves_endlessly(idle.problem, change, at) { panic("the change can't be repeated") }
   at
 }

@@ -65,12 +65,12 @@ pub fn put_back(found: Shortlist, edit shortlist: Shortlist) {
 fn with_fixed(counts: [Integer], bounds: [Bounds]) -> List<Integer> {
   proved require counts.size == places(bounds, bounds.size).size
   claim result.size == bounds.size and free_items(values(result), bounds) == values(counts)
-  claim holds(values(result), held(bounds), 1, bounds)
+  claim has_fixed(values(result), fixed_items(bounds), 1, bounds)
 
   var all = fixed_counts(bounds)
   free = free_positions(bounds)
   for k, at in free {
-    invariant all.size == bounds.size and holds(values(all), held(bounds), 1, bounds)
+    invariant all.size == bounds.size and has_fixed(values(all), fixed_items(bounds), 1, bounds)
     invariant every done in 0..k { all[free[done]] == counts[done] }
 
     all[at] = counts[k]
@@ -92,7 +92,7 @@ fn free_positions(bounds: [Bounds]) -> List<Int> {
 
 // The free vectors get 0.
 fn fixed_counts(bounds: [Bounds]) -> List<Integer> {
-  claim values(result) == held(bounds)
+  claim values(result) == fixed_items(bounds)
 
   bounds.map(range => Integer.from_int(range.fixed_count() else 0))
 }

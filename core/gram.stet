@@ -48,8 +48,8 @@ pub fn Gram.of(problem: Problem) -> Gram {
 // The number of vectors, which is also the target's row.
 pub fn Gram.size(self) -> Size { @products.size - 1 }
 
-// Fixes the counts that are given, by dropping their vectors and moving the target to make up.
-pub fn Gram.fixing(self, counts: [Integer?]) -> Gram {
+// Holds the given counts still, by dropping their vectors and moving the target to make up.
+pub fn Gram.holding(self, counts: [Integer?]) -> Gram {
   require counts.size == @size()
 
   var rows = List<List<Integer>>()

@@ -49,8 +49,8 @@ fn can_move(
   [center.sub(move), center.add(move)].any(count => {
     if not problem.bounds[at].has(count) { return false }
 
-    fixed = List<Integer?>.filled_by(gram.size(), i => if i == at { count } else { none })
-    best = Relaxation.new(gram.fixing(fixed), problem.bounds[..at] + problem.bounds[at + 1..])
+    held = List<Integer?>.filled_by(gram.size(), i => if i == at { count } else { none })
+    best = Relaxation.new(gram.holding(held), problem.bounds[..at] + problem.bounds[at + 1..])
     best.leftover.compare(radius.mul(best.counts.denominator)) <= 0
   })
 }
@@ -64,10 +64,10 @@ pub fn Leeway.within(
   outer: Leeway?,
   edit steps: Steps,
 ) -> Leeway {
-  claim steps.limit == old steps.limit
+  claim steps.max_steps == old steps.max_steps
   claim succeeds
     or (fails TurnEnded and steps.turn_end is not none)
-    or (fails :out_of_steps and steps.limit is not none)
+    or (fails :out_of_steps and steps.max_steps is not none)
 
   var bits = List<Size?>()
   for at in 0..region.gram.size() {
@@ -102,14 +102,14 @@ fn has_room(
   power: Size,
   edit steps: Steps,
 ) -> Bool {
-  claim steps.limit == old steps.limit
+  claim steps.max_steps == old steps.max_steps
   claim succeeds
     or (fails TurnEnded and steps.turn_end is not none)
-    or (fails :out_of_steps and steps.limit is not none)
+    or (fails :out_of_steps and steps.max_steps is not none)
 
   steps.spend()
   center = exact.nearest(probe.counts.numerators[at], probe.counts.denominator)
-  far = region.limited(
+  far = region.constrained(
     exact.unit(region.gram.size(), at),
     if sign > 0 { :at_least } else { :at_most },
     center.add(Integer.from_int(sign).shl(power)),

@@ -33,7 +33,7 @@ test "within a smaller region, a count is only measured again if it has lost mos
   expect outer.bits == [some(7), some(7)]
 
   region.radius = Integer.from_int(2500)
-  slice = region.limited(whole([0, 1]), :exactly, exact.zero())
+  slice = region.constrained(whole([0, 1]), :exactly, exact.zero())
   inner = Leeway.within(slice, slice.probe(weight), weight, outer, edit steps)
   expect inner.bits == [some(7), some(0)] and inner.slack.to_int() == 2501
 }

@@ -38,9 +38,9 @@ pub fn nearest(
 ) -> Shortlist fails Error {
   proved require capacity >= 1
   claim if succeeds { result.is_finished(problem, capacity, limit) }
-  claim steps.limit == old steps.limit
+  claim steps.max_steps == old steps.max_steps
   claim fails :dependent(_) or problem.question().is_confined()
-  claim succeeds or fails :dependent(_) or (fails :out_of_steps and steps.limit is not none)
+  claim succeeds or fails :dependent(_) or (fails :out_of_steps and steps.max_steps is not none)
   claim if fails :dependent(at) { problem.question().runs_on(at) }
 
   if endless.running_count(problem, dependent) is some(at) { fail :dependent(at) }
@@ -57,20 +57,20 @@ pub fn nearest(
 // Offers the shortlist every combination that could earn a place on it, or returns false if its
 // turn ends first. The counts mustn't be able to run on.
 pub fn run(edit shortlist: Shortlist, edit steps: Steps) -> Bool {
-  claim shortlist.follows(old shortlist) and steps.limit == old steps.limit
+  claim shortlist.follows(old shortlist) and steps.max_steps == old steps.max_steps
   claim if succeeds and (result or old steps.turn_end is none) { shortlist.is_complete() }
-  claim succeeds or (fails :out_of_steps and steps.limit is not none)
+  claim succeeds or (fails :out_of_steps and steps.max_steps is not none)
 
   finish(edit shortlist, edit steps) catch TurnEnded {} { return false }
   true
 }
 
 fn finish(edit shortlist: Shortlist, edit steps: Steps) {
-  claim shortlist.follows(old shortlist) and steps.limit == old steps.limit
+  claim shortlist.follows(old shortlist) and steps.max_steps == old steps.max_steps
   claim if succeeds { shortlist.is_complete() }
   claim succeeds
     or (fails TurnEnded and steps.turn_end is not none)
-    or (fails :out_of_steps and steps.limit is not none)
+    or (fails :out_of_steps and steps.max_steps is not none)
 
   problem = copy shortlist.problem
   var counts = copy shortlist.baseline.counts
@@ -90,12 +90,14 @@ fn finish(edit shortlist: Shortlist, edit steps: Steps) {
   var region = Region.new(problem, last_key(shortlist, tied))
   spec filled = shortlist
   for key in 0..problem.vectors.size + 2 {
-    invariant shortlist.follows(filled) and steps.limit == old steps.limit and tied.size == key
+    invariant shortlist.follows(filled)
+      and steps.max_steps == old steps.max_steps
+      and tied.size == key
     invariant holds_rivals(region, values(tied), shortlist)
       and last_has_keys(shortlist, values(tied))
 
     value = narrow(region, tied, edit shortlist, edit steps) else return
-    region = limited(region, key, :exactly, value)
+    region = constrained(region, key, :exactly, value)
     tied.push(value)
   }
 
@@ -107,11 +109,11 @@ fn finish(edit shortlist: Shortlist, edit steps: Steps) {
 fn fill(edit counts: [Integer], open: Size, edit shortlist: Shortlist, edit steps: Steps) -> Bool {
   decreases open
   proved require open <= counts.size and counts.size == shortlist.problem.bounds.size
-  claim shortlist.follows(old shortlist) and steps.limit == old steps.limit
+  claim shortlist.follows(old shortlist) and steps.max_steps == old steps.max_steps
   claim agree_from(open, values(counts), values(old counts))
   claim succeeds
     or (fails TurnEnded and steps.turn_end is not none)
-    or (fails :out_of_steps and steps.limit is not none)
+    or (fails :out_of_steps and steps.max_steps is not none)
   claim if succeeds and result { shortlist.is_full() or shortlist.limit is not none }
   claim if succeeds and not result {
     every rival: Combination {
@@ -153,10 +155,10 @@ fn narrow(
   edit steps: Steps,
 ) -> Integer? {
   proved require holds_rivals(region, values(tied), shortlist)
-  claim shortlist.follows(old shortlist) and steps.limit == old steps.limit
+  claim shortlist.follows(old shortlist) and steps.max_steps == old steps.max_steps
   claim succeeds
     or (fails TurnEnded and steps.turn_end is not none)
-    or (fails :out_of_steps and steps.limit is not none)
+    or (fails :out_of_steps and steps.max_steps is not none)
   claim if succeeds {
     if result is some(value) {
       last_has_keys(shortlist, values(tied) + [value.value()])
@@ -171,12 +173,12 @@ fn narrow(
   start = lowest(region, key, high, edit steps)
   var low = copy start, round = 0
   while low.compare(high) < 0 {
-    invariant shortlist.follows(old shortlist) and steps.limit == old steps.limit
+    invariant shortlist.follows(old shortlist) and steps.max_steps == old steps.max_steps
     invariant are_rivals_from(shortlist, key, low.value(), high.value())
 
     cut = next_cut(start, low, high, edit round)
     room = shortlist.size() + spare_finds
-    if sweep.run(limited(region, key, :at_most, cut), room, edit shortlist, edit steps) {
+    if sweep.run(constrained(region, key, :at_most, cut), room, edit shortlist, edit steps) {
       low = cut.add_int(1)
     }
 
@@ -206,10 +208,10 @@ fn next_cut(start: Integer, low: Integer, high: Integer, edit round: Int) -> Int
 // The least value of this key that real counts in the region can have, or a little less. Some have
 // `high`.
 fn lowest(region: Region, key: Size, high: Integer, edit steps: Steps) -> Integer {
-  claim steps.limit == old steps.limit
+  claim steps.max_steps == old steps.max_steps
   claim succeeds
     or (fails TurnEnded and steps.turn_end is not none)
-    or (fails :out_of_steps and steps.limit is not none)
+    or (fails :out_of_steps and steps.max_steps is not none)
   claim if succeeds { is_above(region, key, result.value() - 1) }
 
   weight = region.heavy_weight(exact.units(region.gram.size()))
@@ -234,14 +236,14 @@ fn is_past_edge(
   weight: Integer,
   edit steps: Steps,
 ) -> Bool {
-  claim steps.limit == old steps.limit
+  claim steps.max_steps == old steps.max_steps
   claim succeeds
     or (fails TurnEnded and steps.turn_end is not none)
-    or (fails :out_of_steps and steps.limit is not none)
+    or (fails :out_of_steps and steps.max_steps is not none)
   claim if succeeds and result { is_above(region, key, most.value()) }
 
   steps.spend()
-  part = limited(region, key, :at_most, most)
+  part = constrained(region, key, :at_most, most)
   part.is_emptied_by(part.probe(weight))
 }
 
@@ -264,8 +266,8 @@ fn last_key(shortlist: Shortlist, tied: [Integer]) -> Integer {
   keys[tied.size]
 }
 
-// A region has to be convex, so the distance and the cost only ever get an upper limit.
-fn limited(region: Region, key: Size, side: Side, value: Integer) -> Region {
+// A region has to be convex, so the distance and the cost are only ever constrained from above.
+fn constrained(region: Region, key: Size, side: Side, value: Integer) -> Region {
   proved require side is not :at_least
   claim result.problem == region.problem and every rival: Combination {
     if region.has(rival.counts)
@@ -284,7 +286,7 @@ fn limited(region: Region, key: Size, side: Side, value: Integer) -> Region {
       linear.dot_with_one_term(values(row), rival.counts, rival.counts.size, key - 2)
     }
 
-    return region.limited(row, side, value)
+    return region.constrained(row, side, value)
   }
 
   var part = copy region

@@ -1,4 +1,4 @@
-// Looks for real counts in a region. The budget and each limit get a coordinate with a heavy
+// Looks for real counts in a region. The budget and each constraint get a coordinate with a heavy
 // weight, which measures how far they're broken, and what's left is a relaxation. All of this only
 // proposes, for `is_emptied_by` to check.
 
@@ -6,21 +6,21 @@ part of region
 
 pub data Probe {
   counts: RealCounts,
-  // Their squared distance, with what they pay for breaking limits, rounded down.
+  // Their squared distance, with what they pay for breaking constraints, rounded down.
   floor: Integer,
-  // How hard each limit holds the counts back, and how hard the budget does.
+  // How hard each constraint holds the counts back, and how hard the budget does.
   pulls: List<Integer>,
   price: Integer,
-  // Where the relaxation ended, which is a good start for the same region with one more limit.
+  // Where the relaxation ended, which is a good start for the same region with one more constraint.
   pins: List<Integer?>,
 }
 
 // One vector of the relaxation. It's all or part of the count at `origin`, or else it takes up what
-// the budget or a limit has to spare.
+// the budget or a constraint has to spare.
 data Column { origin: Int?, vector: List<Integer>, bounds: Bounds }
 
-// `moves` are the changes to the counts that the search makes. Breaking a limit by enough to gain
-// from one of those has to cost more than the radius.
+// `moves` are the changes to the counts that the search makes. Breaking a constraint by enough to
+// gain from one of those has to cost more than the radius.
 pub fn Region.heavy_weight(self, moves: [List<Integer>]) -> Integer {
   require moves.all(move => move.size == @gram.size())
 
@@ -36,7 +36,7 @@ pub fn Region.heavy_weight(self, moves: [List<Integer>]) -> Integer {
 
 pub fn Region.probe(self, weight: Integer, start: [Integer?] = []) -> Probe {
   columns = @columns()
-  goals = [@budget else exact.zero()] + @limits.map(limit => limit.value)
+  goals = [@budget else exact.zero()] + @constraints.map(constraint => constraint.value)
   relaxed = Problem.new(
     columns.map(column => column.vector),
     @problem.target + goals,
@@ -73,19 +73,19 @@ pub fn Region.probe(self, weight: Integer, start: [Integer?] = []) -> Probe {
 // How much farther the radius is than a probe that's in the region, in squared distance.
 pub fn Region.slack(self, probe: Probe) -> Integer { @radius.sub(probe.floor).add_int(1) }
 
-// The coordinates are the problem's, then the budget's, and then the limits'.
+// The coordinates are the problem's, then the budget's, and then the constraints'.
 fn Region.columns(self) -> List<Column> {
   var columns = List<Column>()
   for i, range in @problem.bounds {
     cost = if @budget is none { 0 } else { @problem.costs[i] }
     for (signed_cost, bounds) in linear_parts(cost, range) {
-      extra = [Integer.from_int(signed_cost)] + @limits.map(limit => limit.row[i])
+      extra = [Integer.from_int(signed_cost)] + @constraints.map(constraint => constraint.row[i])
       columns.push(Column { origin: i, vector: @problem.vectors[i] + extra, bounds })
     }
   }
 
   axes = @problem.target.size
-  for k, side in [Side.at_most] + @limits.map(limit => limit.side) {
+  for k, side in [Side.at_most] + @constraints.map(constraint => constraint.side) {
     bounds = match side {
       :at_most => Bounds { low: 0 }
       :exactly => continue
@@ -94,7 +94,7 @@ fn Region.columns(self) -> List<Column> {
 
     columns.push(Column {
       origin: none,
-      vector: exact.unit(axes + 1 + @limits.size, axes + k),
+      vector: exact.unit(axes + 1 + @constraints.size, axes + k),
       bounds,
     })
   }

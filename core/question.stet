@@ -1,4 +1,4 @@
-// What the caller asked, in numbers that have no limit. Every claim about an answer comes down to
+// What the caller asked, in numbers of any size. Every claim about an answer comes down to
 // these definitions. None of this is compiled, and none of it calls the code that it judges.
 
 import big { Integer }

@@ -18,24 +18,24 @@ import ./relaxation { Relaxation }
 pub type Side = at_most | exactly | at_least
 
 // A rule about the sum of the counts, each multiplied by its item of the row.
-pub data Limit { row: List<Integer>, side: Side, value: Integer }
+pub data Constraint { row: List<Integer>, side: Side, value: Integer }
 
 // The allowed combinations whose squared distance is at most `radius`, whose cost is at most
-// `budget`, and that keep to every limit.
+// `budget`, and that keep to every constraint.
 pub type Region {
   pub readonly problem: Problem,
   pub readonly gram: Gram,
   pub radius: Integer,
   pub budget: Integer?,
-  pub limits: List<Limit>,
+  pub constraints: List<Constraint>,
 }
   claim @gram.measures(@problem.question())
 
 pub fn Region.new(take problem: Problem, take radius: Integer) -> Region {
-  Region { gram: Gram.of(problem), problem, radius, budget: none, limits: [] }
+  Region { gram: Gram.of(problem), problem, radius, budget: none, constraints: [] }
 }
 
-pub fn Region.limited(self, row: [Integer], side: Side, value: Integer) -> Region {
+pub fn Region.constrained(self, row: [Integer], side: Side, value: Integer) -> Region {
   claim result.problem == @problem and every rival: Combination {
     result.has(rival.counts)
       == (@has(rival.counts)
@@ -43,15 +43,15 @@ pub fn Region.limited(self, row: [Integer], side: Side, value: Integer) -> Regio
   }
 
   var part = copy self
-  part.limits.push(Limit { row, side, value })
+  part.constraints.push(Constraint { row, side, value })
   part
 }
 
 // Whether the probe shows that there's nothing in the region. Any probe at all is safe to try.
 //
 // The distance lies above its tangent at the probe's counts, which gives one linear rule that all
-// the region keeps. So it also keeps the sum of that and the limits, each multiplied by its pull.
-// The region is empty if nothing within the bounds does.
+// the region keeps. So it also keeps the sum of that and the constraints, each multiplied by its
+// pull. The region is empty if nothing within the bounds does.
 pub fn Region.is_emptied_by(self, probe: Probe) -> Bool {
   claim if result {
     every rival: Combination { not @has(rival.counts) }
@@ -59,17 +59,17 @@ pub fn Region.is_emptied_by(self, probe: Probe) -> Bool {
 
   var (row, most) = @gram.tangent(probe.counts, @radius)
   spec size = @gram.size()
-  for k, limit in @limits {
+  for k, constraint in @constraints {
     invariant row.size == size and every rival: Combination {
       if @has(rival.counts) { linear.dot(values(row), rival.counts, size) <= most.value() }
     }
 
     pull = probe.pulls[k]
-    if not limit.side.takes(pull) { return false }
+    if not constraint.side.takes(pull) { return false }
 
     spec before = values(row)
-    exact.add_multiple(edit row, limit.row, pull)
-    most = most.add(pull.mul(limit.value))
+    exact.add_multiple(edit row, constraint.row, pull)
+    most = most.add(pull.mul(constraint.value))
     prove every rival: Combination {
       if @has(rival.counts) { linear.dot(values(row), rival.counts, size) <= most.value() }
     } by {
@@ -78,13 +78,13 @@ pub fn Region.is_emptied_by(self, probe: Probe) -> Bool {
         1,
         before,
         pull.value(),
-        values(limit.row),
+        values(constraint.row),
         rival.counts,
         size,
       )
-      prove limit.allows(rival.counts)
-      prove pull.value() * linear.dot(values(limit.row), rival.counts, size)
-        <= pull.value() * limit.value.value()
+      prove constraint.allows(rival.counts)
+      prove pull.value() * linear.dot(values(constraint.row), rival.counts, size)
+        <= pull.value() * constraint.value.value()
     }
   }
 
@@ -139,7 +139,7 @@ fn least_sum(problem: Problem, row: [Integer], price: Integer) -> Integer? {
   least
 }
 
-// Whether a limit on this side turns into an upper one when it's multiplied by this.
+// Whether a constraint on this side turns into :at_most when it's multiplied by this.
 fn Side.takes(self, pull: Integer) -> Bool {
   match self {
     :at_most => exact.sign(pull) >= 0
@@ -184,10 +184,10 @@ pub spec fn Region.has(self, counts: [Int]) -> Bool {
   asked.allows(counts)
     and asked.distance(counts) <= @radius.value()
     and (if @budget is some(budget) { asked.cost(counts) <= budget.value() })
-    and every limit in @limits { limit.allows(counts) }
+    and every constraint in @constraints { constraint.allows(counts) }
 }
 
-pub spec fn Limit.allows(self, counts: [Int]) -> Bool {
+pub spec fn Constraint.allows(self, counts: [Int]) -> Bool {
   @side.holds(linear.dot(values(@row), counts, counts.size), @value.value())
 }
 

@@ -13,13 +13,13 @@ fn exact_doses() -> Region {
   Region.new(problem_of([[5], [3]], [30], [], bounds, [1, 1]), exact.zero())
 }
 
-test "a limit empties a region just when real counts can't keep to it" {
+test "a constraint empties a region just when real counts can't keep to it" {
   (first, value) = (whole([1, 0]), each(-1, 0, 6, 7))
-  expect is_found_empty(exact_doses().limited(first, :at_most, Integer.from_int(value)))
+  expect is_found_empty(exact_doses().constrained(first, :at_most, Integer.from_int(value)))
     == (value < 0)
-  expect is_found_empty(exact_doses().limited(first, :at_least, Integer.from_int(value)))
+  expect is_found_empty(exact_doses().constrained(first, :at_least, Integer.from_int(value)))
     == (value > 6)
-  expect is_found_empty(exact_doses().limited(first, :exactly, Integer.from_int(value)))
+  expect is_found_empty(exact_doses().constrained(first, :exactly, Integer.from_int(value)))
     == (value < 0 or value > 6)
 }
 
@@ -30,12 +30,12 @@ test "a budget counts the size of a count, whatever its sign" {
   expect is_found_empty(region) == (budget == 5)
 }
 
-test "a probe for one side of a limit doesn't empty the other" {
-  beyond = exact_doses().limited(whole([1, 0]), :at_least, Integer.from_int(7))
+test "a probe for one side of a constraint doesn't empty the other" {
+  beyond = exact_doses().constrained(whole([1, 0]), :at_least, Integer.from_int(7))
   probe = beyond.probe(Integer.from_int(1000))
   expect beyond.is_emptied_by(probe)
   expect not exact_doses()
-    .limited(whole([1, 0]), :at_most, Integer.from_int(7))
+    .constrained(whole([1, 0]), :at_most, Integer.from_int(7))
     .is_emptied_by(probe)
 }
 
@@ -58,5 +58,5 @@ test "a region that just holds a combination is never found empty" (
   (held, factors) = (whole(counts.map(x => Int(x))), whole(row.map(x => Int(x))))
   var region = Region.new(problem, problem.squared_distance(held))
   region.budget = problem.cost(held)
-  expect not is_found_empty(region.limited(factors, side, exact.dot(factors, held)))
+  expect not is_found_empty(region.constrained(factors, side, exact.dot(factors, held)))
 }

@@ -54,7 +54,7 @@ pub fn Relaxation.from_pins(gram: Gram, bounds: [Bounds], edit pins: [Integer?])
 }
 
 fn solve_with(gram: Gram, pins: [Integer?]) -> Relaxation {
-  basis = Basis.new(gram.fixing(pins)) catch _ {
+  basis = Basis.new(gram.holding(pins)) catch _ {
     panic("the vectors without a pin are independent")
   }
 

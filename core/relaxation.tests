@@ -1,7 +1,7 @@
 import ./helpers { problem_of, whole }
 import ./problem { Problem }
 
-type Limit = Int where 0 <= it <= 3
+type Room = Int where 0 <= it <= 3
 
 test "a count that would be negative is pinned, and the other makes up for it" {
   bounds = [Bounds { low: 0 }, Bounds { low: 0 }]
@@ -14,9 +14,9 @@ test "a count that would be negative is pinned, and the other makes up for it" {
 test "the counts are within their bounds, and no allowed move gets closer" (
   columns: [[i8; 5]; 5],
   target: [i16; 5],
-  limits: [(Limit?, Limit?); 5],
+  room: [(Room?, Room?); 5],
 ) {
-  bounds = limits.map(((down, up)) => Bounds { low: down.map(n => -n), high: up.map(n => Int(n)) })
+  bounds = room.map(((down, up)) => Bounds { low: down.map(n => -n), high: up.map(n => Int(n)) })
   problem = problem_of(columns.map(column => column.map(x => Int(x))), target.map(x => Int(x)))
   _ = Basis.new(Gram.of(problem)) catch _ { return }
   expect_lowest(problem, bounds, Relaxation.new(Gram.of(problem), bounds))
@@ -25,9 +25,9 @@ test "the counts are within their bounds, and no allowed move gets closer" (
 test "that's so for dependent vectors too, if every count starts with a pin" (
   columns: [[i8; 2]; 6],
   target: [i16; 2],
-  limits: [(Limit?, Limit?); 6],
+  room: [(Room?, Room?); 6],
 ) {
-  bounds = limits.map(((down, up)) => Bounds { low: down.map(n => -n), high: up.map(n => Int(n)) })
+  bounds = room.map(((down, up)) => Bounds { low: down.map(n => -n), high: up.map(n => Int(n)) })
   problem = problem_of(columns.map(column => column.map(x => Int(x))), target.map(x => Int(x)))
   var pins = List<Integer?>.filled(6, exact.zero())
   expect_lowest(problem, bounds, Relaxation.from_pins(Gram.of(problem), bounds, edit pins))

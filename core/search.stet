@@ -34,10 +34,10 @@ pub fn run(
 ) -> Bool {
   proved require gram.measures(shortlist.problem.question())
   proved require basis.size() == gram.size() and basis.recipes.mixed.size == 0
-  claim shortlist.follows(old shortlist) and steps.limit == old steps.limit
+  claim shortlist.follows(old shortlist) and steps.max_steps == old steps.max_steps
   claim shortlist.problem.question().is_independent()
   claim if succeeds and result { shortlist.is_complete() }
-  claim succeeds or (fails :out_of_steps and steps.limit is not none)
+  claim succeeds or (fails :out_of_steps and steps.max_steps is not none)
 
   basis.reduce(shortlist.problem.bounds, order)
   levels = Levels {
@@ -83,7 +83,7 @@ fn Search.explore(
   proved require levels.has_spent(@branch(open), spent.value())
   claim @stays_in(old self, open) and shortlist.follows(old shortlist)
   claim if succeeds { levels.is_done((old self).branch(open), shortlist) }
-  claim succeeds or fails TurnEnded or (fails :out_of_steps and @steps.limit is not none)
+  claim succeeds or fails TurnEnded or (fails :out_of_steps and @steps.max_steps is not none)
 
   spec branch = @branch(open)
   if @explore_quickly(levels, open, spent, @deadline(levels, open), edit shortlist) { return }
@@ -133,7 +133,7 @@ fn Search.explore_quickly(
   proved require levels.has_spent(@branch(open), spent.value())
   claim @stays_in(old self, open) and shortlist.follows(old shortlist)
   claim if succeeds and result { levels.is_done((old self).branch(open), shortlist) }
-  claim succeeds or fails TurnEnded or (fails :out_of_steps and @steps.limit is not none)
+  claim succeeds or fails TurnEnded or (fails :out_of_steps and @steps.max_steps is not none)
 
   spec branch = @branch(open)
   if open == 0 {
@@ -231,11 +231,11 @@ fn Search.slope_if_ruled_out(self, levels: Levels, level: Size, shortlist: Short
 
 // The best that real counts can do at the open levels, within their bounds.
 fn Search.relaxation(self, levels: Levels, open: Size) -> Relaxation {
-  fixed = List<Integer?>.filled_by(@counts.size, level => if level < open {
+  held = List<Integer?>.filled_by(@counts.size, level => if level < open {
     none
   } else {
     @counts[level]
   })
 
-  Relaxation.new(levels.triangle.gram.fixing(fixed), levels.bounds[..open])
+  Relaxation.new(levels.triangle.gram.holding(held), levels.bounds[..open])
 }

@@ -33,9 +33,9 @@ pub fn nearest(problem: Problem, capacity: Int, limit: Integer?, edit steps: Ste
     result.is_finished(problem, capacity, limit) and result.starts_simply_rounded()
   }
 
-  claim steps.limit == old steps.limit
+  claim steps.max_steps == old steps.max_steps
   claim fails Dependent or problem.question().is_independent()
-  claim succeeds or fails Dependent or (fails :out_of_steps and steps.limit is not none)
+  claim succeeds or fails Dependent or (fails :out_of_steps and steps.max_steps is not none)
   claim if fails Dependent(dependent) { problem.question().is_dependent(dependent.at) }
 
   starts_short = limit is not none and problem.has_wide_bounds()

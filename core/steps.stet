@@ -9,11 +9,15 @@ import ./error { Error }
 // About how many steps it takes to put one count on a list. Any value is correct.
 const steps_per_count = 8
 
-pub type Steps { pub readonly taken: Int, pub readonly limit: Int?, pub readonly turn_end: Int? }
+pub type Steps {
+  pub readonly taken: Int,
+  pub readonly max_steps: Int?,
+  pub readonly turn_end: Int?,
+}
 
 pub data TurnEnded {}
 
-pub fn Steps.new(limit: Int?) -> Steps { Steps { taken: 0, limit, turn_end: none } }
+pub fn Steps.new(max_steps: Int?) -> Steps { Steps { taken: 0, max_steps, turn_end: none } }
 
 // Gives the next search this many steps, or all that are left if it's none.
 pub fn Steps.start_turn(edit self, length: Int?) { @turn_end = length.map(steps => @taken + steps) }
@@ -25,6 +29,6 @@ pub fn Steps.spend(edit self, listed_counts: Int = 0) fails Error | TurnEnded {
     fail TurnEnded {}
   }
 
-  if @limit is some(most) and @taken >= most { fail Error.out_of_steps }
+  if @max_steps is some(most) and @taken >= most { fail Error.out_of_steps }
   @taken += 1
 }

@@ -22,11 +22,11 @@ const patience = 12
 // Offers the shortlist every combination in the region, whose counts mustn't be able to run on.
 // Returns false if it stopped because there were more than `most`.
 pub fn run(region: Region, most: Int, edit shortlist: Shortlist, edit steps: Steps) -> Bool {
-  claim shortlist.follows(old shortlist) and steps.limit == old steps.limit
+  claim shortlist.follows(old shortlist) and steps.max_steps == old steps.max_steps
   claim if succeeds and result { is_swept(region, shortlist) }
   claim succeeds
     or (fails TurnEnded and steps.turn_end is not none)
-    or (fails :out_of_steps and steps.limit is not none)
+    or (fails :out_of_steps and steps.max_steps is not none)
 
   forms = Forms.plain(region)
   steps.spend()
@@ -57,11 +57,11 @@ fn explore_afresh(
   edit steps: Steps,
 ) -> Bool {
   proved require slice.is_cut_by(forms)
-  claim shortlist.follows(old shortlist) and steps.limit == old steps.limit
+  claim shortlist.follows(old shortlist) and steps.max_steps == old steps.max_steps
   claim if succeeds and result { is_swept(slice.region, shortlist) }
   claim succeeds
     or (fails TurnEnded and steps.turn_end is not none)
-    or (fails :out_of_steps and steps.limit is not none)
+    or (fails :out_of_steps and steps.max_steps is not none)
 
   leeway = Leeway.within(slice.region, slice.probe, forms.weight, forms.leeway, edit steps)
   fitted = forms.fitted(slice.open, slice.region, leeway)
@@ -79,11 +79,11 @@ fn explore(
   edit steps: Steps,
 ) -> Bool {
   proved require slice.is_cut_by(forms)
-  claim shortlist.follows(old shortlist) and steps.limit == old steps.limit
+  claim shortlist.follows(old shortlist) and steps.max_steps == old steps.max_steps
   claim if succeeds and result { is_swept(slice.region, shortlist) }
   claim succeeds
     or (fails TurnEnded and steps.turn_end is not none)
-    or (fails :out_of_steps and steps.limit is not none)
+    or (fails :out_of_steps and steps.max_steps is not none)
 
   if slice.open == 0 {
     shortlist.offer(forms.counts_for(slice.chosen))
@@ -110,7 +110,7 @@ fn explore(
       }
     }
 
-    // A slice that only grazes the bounds or a limit can have quite another shape too.
+    // A slice that only grazes the bounds or a constraint can have quite another shape too.
     if can_refit and tried == patience {
       room = room_at_first
 
@@ -120,12 +120,12 @@ fn explore(
 
     tried += 1
     steps.spend()
-    thinner = slice.region.limited(row, :exactly, value)
+    thinner = slice.region.constrained(row, :exactly, value)
     probe = thinner.probe(forms.weight, slice.probe.pins)
 
     // The slice is convex, so if this value is past its edge, so are all that lie beyond.
-    is_above = exact.sign(probe.pulls[slice.region.limits.size]) < 0
-    beyond = slice.region.limited(row, if is_above { :at_least } else { :at_most }, value)
+    is_above = exact.sign(probe.pulls[slice.region.constraints.size]) < 0
+    beyond = slice.region.constrained(row, if is_above { :at_least } else { :at_most }, value)
     if beyond.is_emptied_by(probe) {
       walk.skip_uphill(if is_above { 1 } else { -1 })
     } else {

@@ -27,7 +27,7 @@ test "it offers all that's in the region, and nothing else" {
   var cheap = doses(11, 1)
   cheap.budget = Integer.from_int(3)
   expect swept(cheap, 9) == [[1, 2], [2, 0]]
-  expect swept(cheap.limited(whole([1, 0]), :at_most, exact.one()), 9) == [[1, 2]]
+  expect swept(cheap.constrained(whole([1, 0]), :at_most, exact.one()), 9) == [[1, 2]]
 }
 
 test "it stops if there are too many" {

@@ -76,9 +76,9 @@ pub fn Searches.take_turns(
     result.is_finished(@problem, capacity, limit) and result.starts_simply_rounded()
   }
 
-  claim @problem == old @problem and steps.limit == old steps.limit
+  claim @problem == old @problem and steps.max_steps == old steps.max_steps
   claim @problem.question().is_independent()
-  claim succeeds or (fails :out_of_steps and steps.limit is not none)
+  claim succeeds or (fails :out_of_steps and steps.max_steps is not none)
 
   (size, taken_before) = (@gram.size(), steps.taken)
   var turn = first_turn * size * size
@@ -86,7 +86,7 @@ pub fn Searches.take_turns(
   // With only narrow bounds, narrowing is the one other way to search.
   if @loose_bounds.all(range => range.width() is :narrow) { turn = narrowing_cost(size) }
   loop {
-    invariant are_looser(@loose_bounds, @problem.bounds) and steps.limit == old steps.limit
+    invariant are_looser(@loose_bounds, @problem.bounds) and steps.max_steps == old steps.max_steps
 
     looser = @problem.with_bounds(@loose_bounds)
     var found = Shortlist.new(looser, capacity, looser.clamp(@rounded), limit)

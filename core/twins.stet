@@ -23,9 +23,9 @@ import ./steps { Steps }
 // ends first, or twins that differ crowd others out. The vectors have to be independent.
 pub fn run(gram: Gram, edit shortlist: Shortlist, edit steps: Steps) -> Bool {
   claim shortlist.follows(old shortlist)
-  claim steps.limit == old steps.limit
+  claim steps.max_steps == old steps.max_steps
   claim if succeeds and result { shortlist.is_complete() }
-  claim succeeds or (fails :out_of_steps and steps.limit is not none)
+  claim succeeds or (fails :out_of_steps and steps.max_steps is not none)
 
   leeway = Leeway.of(gram, shortlist)
   run_with_twins(gram.size(), twin_weight(gram, shortlist), leeway, edit shortlist, edit steps)
@@ -41,9 +41,9 @@ fn run_with_twins(
 ) -> Bool {
   decreases left
   claim shortlist.follows(old shortlist)
-  claim steps.limit == old steps.limit
+  claim steps.max_steps == old steps.max_steps
   claim if succeeds and result { shortlist.is_complete() }
-  claim succeeds or (fails :out_of_steps and steps.limit is not none)
+  claim succeeds or (fails :out_of_steps and steps.max_steps is not none)
 
   problem = copy shortlist.problem
   at = problem.bounds[..left].find_last_where(range => range.width() is :wide) else {

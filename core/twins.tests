@@ -11,12 +11,12 @@ fn shortlist_of(problem: Problem, capacity: Capacity, limit: Integer? = none) ->
 test "a search with twins finds what the solver does" (
   columns: [[i8; 3]; 3],
   target: [i16; 3],
-  limits: [(u8?, u8?); 3],
+  room: [(u8?, u8?); 3],
   costs: [u8; 3],
   capacity: Capacity,
 ) {
   bounds =
-    limits.map(((down, up)) => Bounds { low: down.map(n => -Int(n)), high: up.map(n => Int(n)) })
+    room.map(((down, up)) => Bounds { low: down.map(n => -Int(n)), high: up.map(n => Int(n)) })
   vectors = columns.map(column => column.map(x => Int(x)))
   problem = problem_of(vectors, target.map(x => Int(x)), [], bounds, costs.map(x => Int(x)))
   var steps = Steps.new(none)

@@ -65,7 +65,8 @@ fn expect_same_as_model(scaled: Scaled, keep: Int) {
   }
 }
 
-// Each list has its own limit on decimal places, so any one of them may be the one that needs most.
+// Each list draws its own number of decimal places, so any one of them may be the one that needs
+// most.
 fn thousandths(edit rng: Rng, size: Size, low: Int, high: Int) -> List<Int> {
   most_places = rng.between(0, 3)
   List.filled_by(size, _ => {

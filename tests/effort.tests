@@ -1,5 +1,5 @@
 // The proofs say nothing of how long a call takes. These tests give problems with few combinations
-// in play but large numbers, and a limit on the steps that doesn't grow with those numbers.
+// in play but large numbers, and a `max_steps` that doesn't grow with those numbers.
 
 import big { Integer }
 import random { Rng }

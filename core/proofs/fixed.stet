@@ -26,12 +26,12 @@ spec fn free_items(numbers: [Int], bounds: [Bounds]) -> List<Int> {
   places(bounds, bounds.size).map(at => item(numbers, at))
 }
 
-spec fn held(bounds: [Bounds]) -> List<Int> {
+spec fn fixed_items(bounds: [Bounds]) -> List<Int> {
   bounds.map(range => if is_fixed(range) { range.low else 0 } else { 0 })
 }
 
 // Each fixed vector's number is `scale` times its base.
-spec fn holds(numbers: [Int], base: [Int], scale: Int, bounds: [Bounds]) -> Bool {
+spec fn has_fixed(numbers: [Int], base: [Int], scale: Int, bounds: [Bounds]) -> Bool {
   every i, range in bounds {
     if is_fixed(range) { item(numbers, i) == scale * item(base, i) } else { item(base, i) == 0 }
   }
@@ -49,13 +49,13 @@ pub spec fn is_free_part(free: Question, asked: Question) -> Bool {
         and free.costs[k] == asked.costs[at]
     })
     and every axis, x in asked.target {
-      free.target[axis] == x - coordinate(asked.vectors, held(asked.bounds), axis)
+      free.target[axis] == x - coordinate(asked.vectors, fixed_items(asked.bounds), axis)
     }
 }
 
 proof fn dot_splits(a: [Int], b: [Int], base: [Int], scale: Int, bounds: [Bounds], size: Int) {
   decreases size
-  require holds(a, base, scale, bounds), 0 <= size <= bounds.size
+  require has_fixed(a, base, scale, bounds), 0 <= size <= bounds.size
   claim dot(a, b, size)
     == places(bounds, size).sum(at => item(a, at) * item(b, at)) + scale * dot(base, b, size)
 
@@ -65,7 +65,7 @@ proof fn dot_splits(a: [Int], b: [Int], base: [Int], scale: Int, bounds: [Bounds
 proof fn free_dot(a: [Int], b: [Int], base: [Int], scale: Int, bounds: [Bounds]) {
   spec kept = places(bounds, bounds.size)
 
-  require holds(a, base, scale, bounds)
+  require has_fixed(a, base, scale, bounds)
 
   claim dot(a, b, bounds.size)
     == dot(free_items(a, bounds), free_items(b, bounds), kept.size)
@@ -80,7 +80,8 @@ proof fn free_dot(a: [Int], b: [Int], base: [Int], scale: Int, bounds: [Bounds])
 proof fn same_distance(free: Question, asked: Question, counts: [Int], scale: Int) {
   spec few = free_items(counts, asked.bounds)
 
-  require is_free_part(free, asked), holds(counts, held(asked.bounds), scale, asked.bounds)
+  require is_free_part(free, asked),
+    has_fixed(counts, fixed_items(asked.bounds), scale, asked.bounds)
 
   claim free.scaled_distance(few, scale) == asked.scaled_distance(counts, scale)
 
@@ -94,16 +95,17 @@ proof fn same_distance(free: Question, asked: Question, counts: [Int], scale: In
 proof fn same_miss(free: Question, asked: Question, counts: [Int], scale: Int, axis: Int) {
   spec few = free_items(counts, asked.bounds)
 
-  require is_free_part(free, asked), holds(counts, held(asked.bounds), scale, asked.bounds)
+  require is_free_part(free, asked),
+    has_fixed(counts, fixed_items(asked.bounds), scale, asked.bounds)
   require 0 <= axis < asked.target.size
 
   claim coordinate(free.vectors, few, axis) - scale * item(free.target, axis)
     == coordinate(asked.vectors, counts, axis) - scale * item(asked.target, axis)
 
   spec column = asked.vectors.map(vector => item(vector, axis))
-  free_dot(counts, column, held(asked.bounds), scale, asked.bounds)
+  free_dot(counts, column, fixed_items(asked.bounds), scale, asked.bounds)
   coordinate_is_dot(asked.vectors, counts, column, axis)
-  coordinate_is_dot(asked.vectors, held(asked.bounds), column, axis)
+  coordinate_is_dot(asked.vectors, fixed_items(asked.bounds), column, axis)
   coordinate_is_dot(free.vectors, few, free_items(column, asked.bounds), axis)
 }
 
@@ -122,7 +124,7 @@ proof fn cost_is_dot(asked: Question, counts: [Int], their_sizes: [Int]) {
 // The fixed vectors add the same to the cost of every combination.
 proof fn same_keys(free: Question, asked: Question, counts: [Int]) {
   spec few = free_items(counts, asked.bounds)
-  spec base = sizes(held(asked.bounds))
+  spec base = sizes(fixed_items(asked.bounds))
 
   require is_free_part(free, asked), asked.allows(counts)
 

@@ -9,7 +9,8 @@ spec data Branch { open: Int, counts: List<Int> }
 spec fn Search.branch(self, open: Int) -> Branch { Branch { open, counts: values(@counts) } }
 
 spec fn Search.stays_in(self, earlier: Search, open: Int) -> Bool {
-  agree_from(open, values(@counts), values(earlier.counts)) and @steps.limit == earlier.steps.limit
+  agree_from(open, values(@counts), values(earlier.counts))
+    and @steps.max_steps == earlier.steps.max_steps
 }
 
 // Each way is as far from the target as the given counts that it makes.
