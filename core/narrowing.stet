@@ -27,6 +27,15 @@ import ./triangle { agree_from }
 // A sweep stops once it has found this many more than the shortlist holds. Any value is correct.
 const spare_finds = 8
 
+// A count's key holds the position of its vector.
+type SortKey = distance | cost | count(Size)
+
+fn keys_in_order(size: Size) -> List<SortKey> {
+  claim result.size == size + 2 and every place, key in result { key.place() == place }
+
+  [SortKey.distance, SortKey.cost] + List.filled_by(size, at => SortKey.count(at))
+}
+
 // Returns the nearest `capacity` combinations, or all of them if the bounds and the limit allow
 // fewer.
 pub fn nearest(
@@ -87,16 +96,16 @@ fn finish(edit shortlist: Shortlist, edit steps: Steps) {
   }
 
   var tied = List<Integer>()
-  var region = Region.new(problem, last_key(shortlist, tied))
+  var region = Region.new(problem, last_key(shortlist, :distance, tied))
   spec filled = shortlist
-  for key in 0..problem.vectors.size + 2 {
+  for place, key in keys_in_order(problem.vectors.size) {
     invariant shortlist.follows(filled)
       and steps.max_steps == old steps.max_steps
-      and tied.size == key
+      and tied.size == place
     invariant holds_rivals(region, values(tied), shortlist)
       and last_has_keys(shortlist, values(tied))
 
-    value = narrow(region, tied, edit shortlist, edit steps) else return
+    value = narrow(region, key, tied, edit shortlist, edit steps) else return
     region = constrained(region, key, :exactly, value)
     tied.push(value)
   }
@@ -123,9 +132,7 @@ fn fill(edit counts: [Integer], open: Size, edit shortlist: Shortlist, edit step
 
   if open == 0 {
     shortlist.offer(counts)
-    return shortlist.is_full()
-      or (shortlist.limit is some(most)
-        and shortlist.problem.squared_distance(counts).compare(most) > 0)
+    return shortlist.is_full() or shortlist.is_beyond_limit(counts)
   }
 
   var walk = Outward.new(exact.zero(), exact.one(), shortlist.problem.bounds[open - 1])
@@ -147,14 +154,16 @@ fn fill(edit counts: [Integer], open: Size, edit shortlist: Shortlist, edit step
   false
 }
 
-// Returns the value that every rival has for the next key, or none if there are no rivals left.
+// Returns the value that every rival has for this key, or none if there are no rivals left. `tied`
+// has their values for the keys before it.
 fn narrow(
   region: Region,
+  key: SortKey,
   tied: [Integer],
   edit shortlist: Shortlist,
   edit steps: Steps,
 ) -> Integer? {
-  proved require holds_rivals(region, values(tied), shortlist)
+  proved require holds_rivals(region, values(tied), shortlist) and key.place() == tied.size
   claim shortlist.follows(old shortlist) and steps.max_steps == old steps.max_steps
   claim succeeds
     or (fails TurnEnded and steps.turn_end is not none)
@@ -162,14 +171,13 @@ fn narrow(
   claim if succeeds {
     if result is some(value) {
       last_has_keys(shortlist, values(tied) + [value.value()])
-        and are_rivals_from(shortlist, tied.size, value.value(), value.value())
+        and are_rivals_from(shortlist, key, value.value(), value.value())
     } else {
       shortlist.is_complete()
     }
   }
 
-  key = tied.size
-  var high = last_key(shortlist, tied)
+  var high = last_key(shortlist, key, tied)
   start = lowest(region, key, high, edit steps)
   var low = copy start, round = 0
   while low.compare(high) < 0 {
@@ -182,7 +190,7 @@ fn narrow(
       low = cut.add_int(1)
     }
 
-    high = last_key(shortlist, tied)
+    high = last_key(shortlist, key, tied)
   }
 
   if low.compare(high) == 0 { low } else { none }
@@ -207,7 +215,7 @@ fn next_cut(start: Integer, low: Integer, high: Integer, edit round: Int) -> Int
 
 // The least value of this key that real counts in the region can have, or a little less. Some have
 // `high`.
-fn lowest(region: Region, key: Size, high: Integer, edit steps: Steps) -> Integer {
+fn lowest(region: Region, key: SortKey, high: Integer, edit steps: Steps) -> Integer {
   claim steps.max_steps == old steps.max_steps
   claim succeeds
     or (fails TurnEnded and steps.turn_end is not none)
@@ -231,7 +239,7 @@ fn lowest(region: Region, key: Size, high: Integer, edit steps: Steps) -> Intege
 
 fn is_past_edge(
   region: Region,
-  key: Size,
+  key: SortKey,
   most: Integer,
   weight: Integer,
   edit steps: Steps,
@@ -247,17 +255,17 @@ fn is_past_edge(
   part.is_emptied_by(part.probe(weight))
 }
 
-// The last entry's next key, after those that every rival ties with it on.
-fn last_key(shortlist: Shortlist, tied: [Integer]) -> Integer {
-  proved require shortlist.entries.size == shortlist.capacity
+// The last entry's value for this key. Every rival ties with it on the keys before.
+fn last_key(shortlist: Shortlist, key: SortKey, tied: [Integer]) -> Integer {
+  proved require shortlist.entries.size == shortlist.capacity and key.place() == tied.size
   claim last_has_keys(shortlist, values(tied) + [result.value()])
   claim every rival: Combination {
     asked = shortlist.problem.question()
     if not shortlist.settles(rival.counts) and has_keys(asked, rival.counts, values(tied)) {
-      key_of(asked, rival.counts, tied.size) <= result.value()
+      key_of(asked, rival.counts, key) <= result.value()
     }
   } by {
-    no_rival_is_behind(shortlist, values(tied), rival.counts)
+    no_rival_is_behind(shortlist, key, values(tied), rival.counts)
   }
 
   last = shortlist.last()
@@ -267,7 +275,7 @@ fn last_key(shortlist: Shortlist, tied: [Integer]) -> Integer {
 }
 
 // A region has to be convex, so the distance and the cost are only ever constrained from above.
-fn constrained(region: Region, key: Size, side: Side, value: Integer) -> Region {
+fn constrained(region: Region, key: SortKey, side: Side, value: Integer) -> Region {
   proved require side is not :at_least
   claim result.problem == region.problem and every rival: Combination {
     if region.has(rival.counts)
@@ -276,20 +284,20 @@ fn constrained(region: Region, key: Size, side: Side, value: Integer) -> Region 
     }
   }
 
-  if key >= 2 {
-    row = exact.unit(region.gram.size(), key - 2)
-    prove every rival: Combination {
-      if region.has(rival.counts) {
-        linear.dot(values(row), rival.counts, rival.counts.size) == item(rival.counts, key - 2)
+  match key {
+    :distance => region.with_radius(value)
+    :cost => region.with_budget(value)
+    :count(at) => {
+      row = exact.unit(region.gram.size(), at)
+      prove every rival: Combination {
+        if region.has(rival.counts) {
+          linear.dot(values(row), rival.counts, rival.counts.size) == item(rival.counts, at)
+        }
+      } by {
+        linear.dot_with_one_term(values(row), rival.counts, rival.counts.size, at)
       }
-    } by {
-      linear.dot_with_one_term(values(row), rival.counts, rival.counts.size, key - 2)
+
+      region.constrained(row, side, value)
     }
-
-    return region.constrained(row, side, value)
   }
-
-  var part = copy region
-  if key == 0 { part.radius = value } else { part.budget = value }
-  part
 }

@@ -1,6 +1,6 @@
 // A convex part of the allowed combinations, and a check that there's nothing in it. It's what
-// drops a branch when the vectors are dependent, since the distance alone then says little about
-// the counts.
+// drops a branch in narrowing, where the distance alone says little about the counts. That's so for
+// dependent vectors, and for independent ones that stall the other searches.
 
 part probe, proofs/region
 
@@ -34,6 +34,10 @@ pub type Region {
 pub fn Region.new(take problem: Problem, take radius: Integer) -> Region {
   Region { gram: Gram.of(problem), problem, radius, budget: none, constraints: [] }
 }
+
+pub fn Region.with_radius(self, take radius: Integer) -> Region { Region { ..copy self, radius } }
+
+pub fn Region.with_budget(self, take budget: Integer) -> Region { Region { ..copy self, budget } }
 
 pub fn Region.constrained(self, row: [Integer], side: Side, value: Integer) -> Region {
   claim result.problem == @problem and every rival: Combination {

@@ -76,6 +76,11 @@ pub fn Shortlist.listed(self, most: Int = Int.max_value()) -> List<Entry> {
   @blocks.first(min(most, @size()))
 }
 
+// With no limit, this doesn't take the time to measure them.
+pub fn Shortlist.is_beyond_limit(self, counts: [Integer]) -> Bool {
+  @limit is not none and is_beyond(@problem.squared_distance(counts), @limit)
+}
+
 fn is_beyond(squared_distance: Integer, limit: Integer?) -> Bool {
   claim result == not is_near(squared_distance.value(), limit)
 

@@ -2,19 +2,28 @@
 
 part of narrowing
 
-spec fn key_of(asked: Question, counts: [Int], key: Int) -> Int {
-  if key == 0 {
-    asked.distance(counts)
-  } else if key == 1 {
-    asked.cost(counts)
-  } else {
-    item(counts, key - 2)
+// How many keys come before this one.
+spec fn SortKey.place(self) -> Int {
+  match self {
+    :distance => 0
+    :cost => 1
+    :count(at) => at + 2
   }
 }
 
-// These are its first few keys.
+spec fn key_of(asked: Question, counts: [Int], key: SortKey) -> Int {
+  match key {
+    :distance => asked.distance(counts)
+    :cost => asked.cost(counts)
+    :count(at) => item(counts, at)
+  }
+}
+
+// These are the values of its first few keys.
 spec fn has_keys(asked: Question, counts: [Int], keys: [Int]) -> Bool {
-  every key, value in keys { key_of(asked, counts, key) == value }
+  every place, value in keys {
+    item([asked.distance(counts), asked.cost(counts)] + counts, place) == value
+  }
 }
 
 spec fn last_has_keys(shortlist: Shortlist, keys: [Int]) -> Bool {
@@ -32,7 +41,7 @@ spec fn holds_rivals(region: Region, tied: [Int], shortlist: Shortlist) -> Bool 
     }
 }
 
-spec fn are_rivals_from(shortlist: Shortlist, key: Int, low: Int, high: Int) -> Bool {
+spec fn are_rivals_from(shortlist: Shortlist, key: SortKey, low: Int, high: Int) -> Bool {
   every rival: Combination {
     if not shortlist.settles(rival.counts) {
       low <= key_of(shortlist.problem.question(), rival.counts, key) <= high
@@ -41,18 +50,18 @@ spec fn are_rivals_from(shortlist: Shortlist, key: Int, low: Int, high: Int) -> 
 }
 
 // All of the region has more than this for its key.
-spec fn is_above(region: Region, key: Int, value: Int) -> Bool {
+spec fn is_above(region: Region, key: SortKey, value: Int) -> Bool {
   every rival: Combination {
     if region.has(rival.counts) { key_of(region.problem.question(), rival.counts, key) > value }
   }
 }
 
-proof fn no_rival_is_behind(shortlist: Shortlist, tied: [Int], rival: [Int]) {
+proof fn no_rival_is_behind(shortlist: Shortlist, key: SortKey, tied: [Int], rival: [Int]) {
   spec asked = shortlist.problem.question()
   spec last = shortlist.last_counts()
-  spec key = tied.size
 
   require shortlist.entries.size == shortlist.capacity, last_has_keys(shortlist, tied)
+  require key.place() == tied.size
 
   claim if has_keys(asked, rival, tied) and key_of(asked, rival, key) > key_of(asked, last, key) {
     shortlist.settles(rival)
@@ -61,13 +70,13 @@ proof fn no_rival_is_behind(shortlist: Shortlist, tied: [Int], rival: [Int]) {
   if has_keys(asked, rival, tied)
       and key_of(asked, rival, key) > key_of(asked, last, key)
       and asked.allows(rival) {
-    if key >= 1 {
-      prove key_of(asked, rival, 0) == tied[0] == key_of(asked, last, 0)
+    if key is not :distance {
+      prove asked.distance(rival) == tied[0] == asked.distance(last)
     }
 
-    if key >= 2 {
-      prove key_of(asked, rival, 1) == tied[1] == key_of(asked, last, 1)
-      prove every i in 0..key - 2 { item(last, i) == item(rival, i) }
+    if key is :count(at) {
+      prove asked.cost(rival) == tied[1] == asked.cost(last)
+      prove every i in 0..at { item(last, i) == tied[i + 2] == item(rival, i) }
     }
 
     // They tie on all earlier keys, so this one decides, and the rival is behind a full list.
