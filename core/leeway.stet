@@ -1,6 +1,18 @@
 // Measures how far each count can move before its bounds or the radius stop it. A short vector is
 // no use to the search if it moves a count farther than that, so the reduction has to know. All of
 // this only affects speed.
+//
+// Two searches need it, and each measures it in its own way, by trying moves of 2 to some power:
+//
+// - `for_twins` has independent vectors and just a radius, so it can hold a count still and solve
+//   for the rest. It measures only the counts that get a twin, and takes no steps.
+// - `for_sweep` has a region, with constraints and perhaps dependent vectors, so it has to probe.
+//   It measures every count, and each probe is a step.
+//
+// The first raises the power by 2, since each try starts from nothing and the measure is used only
+// once. The second raises it by 1, since each try starts from the slice's own probe, and smaller
+// slices inherit the measure. Either stride is correct for both and about as quick, but a change
+// alters how many steps a call needs.
 
 import big { Integer }
 import ./exact
@@ -18,7 +30,8 @@ pub type Leeway {
   bits: List<Size?>,
 }
 
-pub fn Leeway.of(gram: Gram, shortlist: Shortlist) -> Leeway {
+// Measures each count that has wide bounds, within the shortlist's radius.
+pub fn Leeway.for_twins(gram: Gram, shortlist: Shortlist) -> Leeway {
   problem = shortlist.problem
   radius = shortlist.radius() else shortlist.last().squared_distance
   best = Relaxation.new(gram, problem.bounds)
@@ -27,7 +40,10 @@ pub fn Leeway.of(gram: Gram, shortlist: Shortlist) -> Leeway {
     if problem.bounds[at].width() is not :wide { return none }
 
     var power = 0
-    while can_move(gram, problem, radius, at, centers[at], exact.one().shl(power)) { power += 2 }
+    while can_move_in_radius(gram, problem, radius, at, centers[at], exact.one().shl(power)) {
+      power += 2
+    }
+
     power
   })
 
@@ -38,7 +54,7 @@ pub fn Leeway.of(gram: Gram, shortlist: Shortlist) -> Leeway {
 
 // Whether a count can move this far, one way or the other, and real counts for the rest can still
 // come within the radius.
-fn can_move(
+fn can_move_in_radius(
   gram: Gram,
   problem: Problem,
   radius: Integer,
@@ -57,7 +73,7 @@ fn can_move(
 
 // Measures every count, within a region and from a probe that's in it and has this weight. `outer`
 // is the leeway in a region that holds this one, if that has been measured.
-pub fn Leeway.within(
+pub fn Leeway.for_sweep(
   region: Region,
   probe: Probe,
   weight: Integer,
@@ -75,15 +91,15 @@ pub fn Leeway.within(
     if outer is some(leeway)
         and leeway.bits[at] is some(power)
         and power >= 2
-        and (has_room(region, probe, weight, at, 1, power - 2, edit steps)
-          or has_room(region, probe, weight, at, -1, power - 2, edit steps)) {
+        and (can_move_in_region(region, probe, weight, at, 1, power - 2, edit steps)
+          or can_move_in_region(region, probe, weight, at, -1, power - 2, edit steps)) {
       bits.push(power)
       continue
     }
 
     var power = 0
     for sign in [1, -1] {
-      while has_room(region, probe, weight, at, sign, power, edit steps) { power += 1 }
+      while can_move_in_region(region, probe, weight, at, sign, power, edit steps) { power += 1 }
     }
 
     bits.push(power)
@@ -93,7 +109,7 @@ pub fn Leeway.within(
 }
 
 // Whether real counts in the region can have this one 2^power from the probe's, on this side.
-fn has_room(
+fn can_move_in_region(
   region: Region,
   probe: Probe,
   weight: Integer,

@@ -63,7 +63,7 @@ fn explore_afresh(
     or (fails TurnEnded and steps.turn_end is not none)
     or (fails :out_of_steps and steps.max_steps is not none)
 
-  leeway = Leeway.within(slice.region, slice.probe, forms.weight, forms.leeway, edit steps)
+  leeway = Leeway.for_sweep(slice.region, slice.probe, forms.weight, forms.leeway, edit steps)
   fitted = forms.fitted(slice.open, slice.region, leeway)
   probe = slice.region.probe(fitted.weight, slice.probe.pins)
   slice.region.is_emptied_by(probe)

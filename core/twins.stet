@@ -27,7 +27,7 @@ pub fn run(gram: Gram, edit shortlist: Shortlist, edit steps: Steps) -> Bool {
   claim if succeeds and result { shortlist.is_complete() }
   claim succeeds or (fails :out_of_steps and steps.max_steps is not none)
 
-  leeway = Leeway.of(gram, shortlist)
+  leeway = Leeway.for_twins(gram, shortlist)
   run_with_twins(gram.size(), twin_weight(gram, shortlist), leeway, edit shortlist, edit steps)
 }
 

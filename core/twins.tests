@@ -40,7 +40,7 @@ test "a weight that's too light isn't trusted" {
   // With a light weight, it pays to use 50 of the vector and leave its twin at 20.
   problem = problem_of([[2]], [100], bounds: [Bounds { low: 0, high: 20 }])
   var found = shortlist_of(problem, 2), steps = Steps.new(none)
-  leeway = Leeway.of(Gram.of(problem), found)
+  leeway = Leeway.for_twins(Gram.of(problem), found)
   expect not run_with_twins(1, exact.one(), leeway, edit found, edit steps)
   expect run(Gram.of(problem), edit found, edit steps)
   expect found.listed().map(entry => entry.counts) == [whole([20]), whole([19])]
