@@ -1,9 +1,8 @@
 import big { Integer }
 import random { Rng }
 import wholefit { Bounds, Fit }
+import ./helpers { Measured, listed, measured, small }
 import ./model { Case }
-
-fn small(number: Integer) -> Int { number.to_int() else panic("the cases are small") }
 
 fn expect_same_as_model(case: Case, keep: Int) {
   fit = wholefit.solve(
@@ -21,14 +20,14 @@ fn expect_same_as_model(case: Case, keep: Int) {
   expect case.is_confined()
   expect fit.answers.size == min(keep, case.combination_count() else keep)
 
-  found = fit.answers.map(answer => (small(answer.squared_distance), answer.counts))
+  found = listed(fit)
   runner_up = found[0].0 + (fit.margin.map(margin => small(margin)) else 0)
   expected = case.all_within(max(found[found.size - 1].0, runner_up))
   expect found == expected.first_items(keep)
   expect (fit.margin is none) == (case.combination_count() == 1)
   if fit.margin is not none { expect expected[1].0 == runner_up }
 
-  expect fit.rounded.map(rounded => (small(rounded.squared_distance), rounded.counts))
+  expect fit.rounded.map(rounded => measured(rounded))
     == case.rounded().map(counts => (case.squared_distance(counts), counts))
 
   // The limit is at one of those distances or just short of it, and the list is short or huge.
@@ -38,13 +37,7 @@ fn expect_same_as_model(case: Case, keep: Int) {
 }
 
 // `nearest` has all that's within the limit, and `unlimited` is the fit without it.
-fn expect_limited(
-  case: Case,
-  keep: Int,
-  limit: Int,
-  nearest: [(Int, List<Int>)],
-  unlimited: Fit<Integer>,
-) {
+fn expect_limited(case: Case, keep: Int, limit: Int, nearest: [Measured], unlimited: Fit<Integer>) {
   within = nearest.filter(pair => pair.0 <= limit)
   fit = wholefit.solve(
     case.vectors,
@@ -64,8 +57,7 @@ fn expect_limited(
     return
   }
 
-  expect fit.answers.map(answer => (small(answer.squared_distance), answer.counts))
-    == within.first_items(keep)
+  expect listed(fit) == within.first_items(keep)
   expect fit.margin == unlimited.margin and fit.rounded == unlimited.rounded
 }
 

@@ -2,25 +2,16 @@
 
 import big { Integer }
 import wholefit { Bounds, Fit }
+import ./helpers { expect_fit, no_negatives }
 
 const from_0 = Bounds { low: 0 }
 
-fn no_negatives(size: Size) -> List<Bounds> { List.filled(size, from_0) }
-
-// Each answer's counts and squared distance. Dependent vectors have no simply rounded answer.
-fn expect_fit(fit: Fit<Integer>, answers: [(List<Int>, Int)], margin: Int) {
-  expect fit.answers.map(answer => answer.counts) == answers.map(answer => answer.0)
-  expect fit.answers.filter_map(answer => answer.squared_distance.to_int())
-    == answers.map(answer => answer.1)
-  expect fit.margin?.to_int() == margin and fit.rounded is none
-}
-
 test "scoops of 5 and 3 make a dose of 11" {
   plain = wholefit.solve([[5], [3]], [11], bounds: no_negatives(2), keep: 3)
-  expect_fit(plain, [([1, 2], 0), ([0, 4], 1), ([2, 0], 1)], 1)
+  expect_fit(plain, [(0, [1, 2]), (1, [0, 4]), (1, [2, 0])], margin: 1)
 
   fewest = wholefit.solve([[5], [3]], [11], bounds: no_negatives(2), keep: 3, costs: [1, 1])
-  expect_fit(fewest, [([1, 2], 0), ([2, 0], 1), ([0, 4], 1)], 1)
+  expect_fit(fewest, [(0, [1, 2]), (1, [2, 0]), (1, [0, 4])], margin: 1)
 }
 
 fn eleven(costs: [Int]) -> Fit<Integer> {
@@ -28,9 +19,9 @@ fn eleven(costs: [Int]) -> Fit<Integer> {
 }
 
 test "costs choose among the mixes that are exact" {
-  expect_fit(eleven([]), [([0, 0, 11], 0), ([0, 1, 8], 0)], 0)
-  expect_fit(eleven([1, 1, 1]), [([1, 2, 0], 0), ([2, 0, 1], 0)], 0)
-  expect_fit(eleven([9, 4, 2]), [([0, 3, 2], 0), ([1, 2, 0], 0)], 0)
+  expect_fit(eleven([]), [(0, [0, 0, 11]), (0, [0, 1, 8])], margin: 0)
+  expect_fit(eleven([1, 1, 1]), [(0, [1, 2, 0]), (0, [2, 0, 1])], margin: 0)
+  expect_fit(eleven([9, 4, 2]), [(0, [0, 3, 2]), (0, [1, 2, 0])], margin: 0)
 }
 
 fn opposed(first: Bounds, second: Bounds) -> Fit<Integer> {
@@ -40,13 +31,13 @@ fn opposed(first: Bounds, second: Bounds) -> Fit<Integer> {
 test "opposite vectors are refused just when their counts can grow together" {
   expect opposed(from_0, from_0) fails :dependent(0 | 1)
   expect opposed(Bounds {}, Bounds {}) fails :dependent(0 | 1)
-  expect_fit(opposed(from_0, Bounds { low: 0, high: 4 }), [([4, 3], 0), ([2, 0], 1)], 1)
-  expect_fit(opposed(from_0, Bounds { high: 0 }), [([1, -2], 0), ([0, -4], 1)], 1)
+  expect_fit(opposed(from_0, Bounds { low: 0, high: 4 }), [(0, [4, 3]), (1, [2, 0])], margin: 1)
+  expect_fit(opposed(from_0, Bounds { high: 0 }), [(0, [1, -2]), (1, [0, -4])], margin: 1)
 }
 
 test "a negative number is only refused if the vectors can cancel" {
   fit = wholefit.solve([[1, 0], [0, 1], [-1, 1]], [4, 3], bounds: no_negatives(3))
-  expect_fit(fit, [([4, 3, 0], 0), ([5, 2, 1], 0)], 0)
+  expect_fit(fit, [(0, [4, 3, 0]), (0, [5, 2, 1])], margin: 0)
   expect wholefit.solve(
     [[1, 0], [0, 1], [-1, -1]],
     [4, 3],
@@ -57,7 +48,7 @@ test "a negative number is only refused if the vectors can cancel" {
 test "a vector with no weight needs both bounds" {
   axes: List<List<Int>> = [[1, 0], [0, 1]]
   fit = wholefit.solve(axes, [2, 9], [1, 0], [Bounds {}, Bounds { low: 1, high: 3 }])
-  expect_fit(fit, [([2, 1], 0), ([2, 2], 0)], 0)
+  expect_fit(fit, [(0, [2, 1]), (0, [2, 2])], margin: 0)
   expect wholefit.solve(axes, [2, 9], [1, 0], [Bounds {}, Bounds { low: 1 }]) fails :dependent(1)
 }
 
@@ -96,14 +87,14 @@ fn eight_scoops(costs: [Int]) -> Fit<Integer> {
 test "eight scoops mix three ingredients" {
   fewer: List<Int> = [8, 0, 7, 0, 0, 1, 3, 0]
   more: List<Int> = [2, 7, 5, 1, 1, 0, 4, 0]
-  expect_fit(eight_scoops(List.filled(8, 1)), [(fewer, 6), (more, 6)], 0)
-  expect_fit(eight_scoops([]), [(more, 6), (fewer, 6)], 0)
+  expect_fit(eight_scoops(List.filled(8, 1)), [(6, fewer), (6, more)], margin: 0)
+  expect_fit(eight_scoops([]), [(6, more), (6, fewer)], margin: 0)
 }
 
 test "repeated and zero vectors give all that the bounds allow, if that's fewer than asked for" {
   bounds = [Bounds { low: 0, high: 1 }, Bounds { low: 0, high: 1 }, Bounds { low: 7, high: 7 }]
   all = wholefit.solve([[2], [2], [0]], [3], bounds: bounds, keep: each(4, Int.max_value()))
-  expect_fit(all, [([0, 1, 7], 1), ([1, 0, 7], 1), ([1, 1, 7], 1), ([0, 0, 7], 9)], 0)
+  expect_fit(all, [(1, [0, 1, 7]), (1, [1, 0, 7]), (1, [1, 1, 7]), (9, [0, 0, 7])], margin: 0)
 
   lone = wholefit.solve([[0]], [3], bounds: bounds[2..])
   expect lone.answers.map(answer => answer.counts) == [[7]] and lone.margin is none
@@ -112,7 +103,7 @@ test "repeated and zero vectors give all that the bounds allow, if that's fewer 
 test "vectors of no coordinates all land on the target, so they need both bounds" {
   bounds = [Bounds { low: -1, high: 0 }, Bounds { low: 0, high: 1 }]
   fit = wholefit.solve([[], []], [], bounds: bounds, keep: 9, costs: [2, 1])
-  expect_fit(fit, [([0, 0], 0), ([0, 1], 0), ([-1, 0], 0), ([-1, 1], 0)], 0)
+  expect_fit(fit, [(0, [0, 0]), (0, [0, 1]), (0, [-1, 0]), (0, [-1, 1])], margin: 0)
   expect wholefit.solve([[]], []) fails :dependent(0)
 }
 
@@ -133,5 +124,5 @@ test "a search that's cut short fails, and one that isn't gives the full answer"
     return
   }
 
-  expect_fit(fit, [([1, 2], 0), ([0, 4], 1)], 1)
+  expect_fit(fit, [(0, [1, 2]), (1, [0, 4])], margin: 1)
 }

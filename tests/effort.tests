@@ -4,6 +4,7 @@
 import big { Integer }
 import random { Rng }
 import wholefit { Answer, Bounds, Fit }
+import ./helpers { no_negatives }
 
 const enough_steps = 200_000
 
@@ -13,7 +14,7 @@ test "two scoops are quick, even if a weight is huge and its coordinate can't be
     [[19, 6], [3, 50]],
     [203, 1093],
     weights: [1, 10.pow(18)],
-    bounds: [Bounds { low: 0 }, Bounds { low: 0 }],
+    bounds: no_negatives(2),
     max_steps: enough_steps,
   )
 
@@ -38,7 +39,7 @@ test "counts that can't be negative need no upper bound to be quick" (seed: u32)
   capped = List.filled(size, Bounds { low: 0, high: 200 })
   expected = wholefit.solve(scoops, target, weights, capped, keep) catch :dependent(_) { return }
 
-  uncapped = List.filled(size, Bounds { low: 0 })
+  uncapped = no_negatives(size)
   fit = wholefit.solve(scoops, target, weights, uncapped, keep, enough_steps)
   expect fit.answers == expected.answers and fit.margin == expected.margin
 }
@@ -117,7 +118,7 @@ test "four similar scoops are quick, even if the target is halfway between two t
 
   // It's 200 of each, and half a scoop more.
   target = [80_051_200, 80_051_400, 80_051_600, 80_051_200]
-  fit = wholefit.solve(scoops, target, [], List.filled(4, Bounds { low: 0 }), 2, enough_steps)
+  fit = wholefit.solve(scoops, target, [], no_negatives(4), 2, enough_steps)
   expect fit.answers.map(answer => answer.counts) == [[801, 0, 0, 0], [800, 1, 0, 0]]
 }
 
@@ -186,7 +187,7 @@ test "similar scoops are quick, even if their shortest step leaps past the bound
   fit = wholefit.solve(
     [[10_000_030, 10_000_035], [10_000_040, 10_000_045]],
     [1_549_320_566_235, 1_549_321_340_892],
-    bounds: [Bounds { low: 0 }, Bounds { low: 0 }],
+    bounds: no_negatives(2),
     max_steps: enough_steps,
   )
 
@@ -200,7 +201,7 @@ test "dependent vectors are quick, even if the best mixes only graze the radius"
     [[0, 600, 2700], [0, 0, -8], [9000, 2000, 0], [0, 1000, 200], [0, 300, 0]],
     [8_227_656_008, 2_865_806_101, 1_052_228_637],
     weights: [10.pow(18), 1, 1],
-    bounds: List.filled(5, Bounds { low: 0 }),
+    bounds: no_negatives(5),
     max_steps: enough_steps,
   )
 
@@ -211,7 +212,7 @@ test "dependent vectors are quick, even if the best mixes only graze the radius"
 const steps_for_a_mix = 10_000
 
 test "scoops of 5 and 3 are quick, however large the dose or the bounds are" {
-  bounds = List.filled(2, Bounds { low: 0 })
+  bounds = no_negatives(2)
   fewest = wholefit.solve([[5], [3]], [10.pow(18) + 1], [], bounds, 2, steps_for_a_mix, [1, 1])
   expect fewest.best().counts == [2 * 10.pow(17) - 1, 2]
 
@@ -232,7 +233,7 @@ fn expect_quick_mix(edit rng: Rng, scoops: [List<Int>]) {
 
   // Costs that go by the amount leave the most ties.
   kinds = [scoops.map(_ => 0), scoops.map(_ => 1), scoops.map(scoop => scoop.sum())]
-  bounds = List.filled(scoops.size, Bounds { low: 0 })
+  bounds = no_negatives(scoops.size)
   fit = wholefit.solve(scoops, target, [], bounds, 2, steps_for_a_mix, kinds[rng.below(3)])
   expect fit.best().squared_distance.to_int() is some(found) and found <= misses.sum(x => x * x)
 }
@@ -253,7 +254,7 @@ test "six scoops of one ingredient are quick, though millions of mixes may tie" 
 
 test "the fewest coins are found among hundreds of millions of exact mixes" {
   coins: List<List<Int>> = [[1], [2], [5], [10], [25], [100]]
-  bounds = List.filled(6, Bounds { low: 0 })
+  bounds = no_negatives(6)
   fewest = wholefit.solve(coins, [1743], [], bounds, 1, steps_for_a_mix, List.filled(6, 1))
   expect fewest.best().counts == [1, 1, 1, 1, 1, 17]
 

@@ -26,12 +26,12 @@ test "24 independent vectors are as quick with one more that's fixed" {
 
   expect listed(fit) == [
     (
-      [-1, 0, 0, -1, 4, 3, 3, -1, 1, -2, 1, 0, 0, -1, -1, 3, 2, 0, 2, 2, -1, 1, 0, 1, count],
       966_769,
+      [-1, 0, 0, -1, 4, 3, 3, -1, 1, -2, 1, 0, 0, -1, -1, 3, 2, 0, 2, 2, -1, 1, 0, 1, count],
     ),
     (
-      [-2, 0, 0, -1, 5, 4, 4, -1, 2, -3, 1, 0, -1, -1, -1, 4, 3, 0, 3, 2, -2, 1, 0, 1, count],
       1_133_516,
+      [-2, 0, 0, -1, 5, 4, 4, -1, 2, -3, 1, 0, -1, -1, -1, 4, 3, 0, 3, 2, -2, 1, 0, 1, count],
     ),
   ]
 
@@ -79,7 +79,7 @@ test "fixed vectors, anywhere and at any count, add no steps and only add their 
     case.vectors.insert(at, vector)
     case.bounds.insert(at, Bounds { low: count, high: count })
     case.costs.insert(at, rng.below(3))
-    for edit answer in expected { answer.0.insert(at, count) }
+    for edit answer in expected { answer.1.insert(at, count) }
   }
 
   fit = solve_case(case, keep, steps)
@@ -121,7 +121,7 @@ fn all_fixed(limit: Integer?, max_steps: Int? = none) -> Fit<Integer> {
 
 test "if every count is fixed, the one answer takes no steps, and has to be within the limit" {
   fit = all_fixed(each(none, some(Integer.from_int(34))), max_steps: each(none, some(0)))
-  expect listed(fit) == [([2, -1], 34)] and fit.margin is none and fit.rounded == fit.best()
+  expect listed(fit) == [(34, [2, -1])] and fit.margin is none and fit.rounded == fit.best()
   expect all_fixed(Integer.from_int(33)) fails :nothing_within_limit
 }
 

@@ -2,18 +2,13 @@
 
 import big { Integer }
 import wholefit { Answer, Bounds, Error, Fit }
+import ./helpers { Measured, expect_fit, no_negatives }
 
 const all = 1_000_000_000
 
-fn no_negatives(size: Size) -> List<Bounds> { List.filled(size, Bounds { low: 0 }) }
-
 fn big_int(number: Int) -> Integer { Integer.from_int(number) }
 
-fn expect_fit(fit: Fit<Integer>, answers: [(List<Int>, Int)], margin: Int) {
-  expect fit.answers
-    == answers.map(((counts, distance)) => Answer { counts, squared_distance: big_int(distance) })
-  expect fit.margin == big_int(margin)
-}
+const skewed_rounded: Measured = (13, [3, 0])
 
 fn skewed(keep: Int, limit: Int, max_steps: Int? = none) -> Fit<Integer> {
   wholefit.solve(
@@ -26,9 +21,14 @@ fn skewed(keep: Int, limit: Int, max_steps: Int? = none) -> Fit<Integer> {
 }
 
 test "what's at the limit stays in, and the number to keep still caps the list" {
-  expect_fit(skewed(100, 8), [([3, -1], 1), ([2, 1], 2), ([2, 0], 8)], 1)
-  expect_fit(skewed(100, 7), [([3, -1], 1), ([2, 1], 2)], 1)
-  expect_fit(skewed(1, 8), [([3, -1], 1)], 1)
+  expect_fit(
+    skewed(100, 8),
+    [(1, [3, -1]), (2, [2, 1]), (8, [2, 0])],
+    margin: 1,
+    rounded: skewed_rounded,
+  )
+  expect_fit(skewed(100, 7), [(1, [3, -1]), (2, [2, 1])], margin: 1, rounded: skewed_rounded)
+  expect_fit(skewed(1, 8), [(1, [3, -1])], margin: 1, rounded: skewed_rounded)
 }
 
 test "the rounded answer is given, though it's beyond the limit" {
@@ -38,11 +38,11 @@ test "the rounded answer is given, though it's beyond the limit" {
 
 test "a lone answer's margin is the gap to a runner-up that's beyond the limit" {
   keep = each(1, all)
-  expect_fit(skewed(keep, 1), [([3, -1], 1)], 1)
+  expect_fit(skewed(keep, 1), [(1, [3, -1])], margin: 1, rounded: skewed_rounded)
 
   dose =
     wholefit.solve([[5], [3]], [11], [], no_negatives(2), keep, max_squared_distance: big_int(0))
-  expect_fit(dose, [([1, 2], 0)], 1)
+  expect_fit(dose, [(0, [1, 2])], margin: 1)
 
   fixed = [Bounds { low: 1, high: 1 }]
   expect wholefit.solve([[2]], [1], [], fixed, keep, max_squared_distance: big_int(1)).margin
@@ -69,7 +69,7 @@ test "every exact mix is listed, the cheapest first" {
     [0, 1, 8],
     [0, 0, 11],
   ]
-  expect_fit(fit, mixes.map(counts => (counts, 0)), 0)
+  expect_fit(fit, mixes.map(counts => (0, counts)), margin: 0)
 }
 
 fn odd_dose(bounds: [Bounds], limit: Int, keep: Int = 2) -> Fit<Integer> {
@@ -100,7 +100,8 @@ test "a limit that doesn't fit in an Int is exact" {
 
 test "a count that doesn't fit in an Int does no harm beyond the limit" {
   least = Int.min_value()
-  expect_fit(wholefit.solve([[1]], [least], max_squared_distance: big_int(0)), [([least], 0)], 1)
+  lone = wholefit.solve([[1]], [least], max_squared_distance: big_int(0))
+  expect_fit(lone, [(0, [least])], margin: 1, rounded: (0, [least]))
   expect wholefit.solve([[1]], [least], max_squared_distance: big_int(1)) fails :count_too_large
 }
 
@@ -124,14 +125,14 @@ test "eight scoops have four mixes within the limit" {
     max_squared_distance: big_int(10),
   )
 
-  mixes: List<(List<Int>, Int)> = [
-    ([8, 0, 7, 0, 0, 1, 3, 0], 6),
-    ([2, 7, 5, 1, 1, 0, 4, 0], 6),
-    ([3, 6, 4, 1, 0, 0, 4, 2], 10),
-    ([5, 6, 2, 3, 3, 1, 1, 0], 10),
+  mixes: List<Measured> = [
+    (6, [8, 0, 7, 0, 0, 1, 3, 0]),
+    (6, [2, 7, 5, 1, 1, 0, 4, 0]),
+    (10, [3, 6, 4, 1, 0, 0, 4, 2]),
+    (10, [5, 6, 2, 3, 3, 1, 1, 0]),
   ]
 
-  expect_fit(fit, mixes, 0)
+  expect_fit(fit, mixes, margin: 0)
 }
 
 test "a search that's cut short fails as such, and never gives a part of the answer" {

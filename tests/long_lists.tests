@@ -24,8 +24,7 @@ fn expect_list(case: Case, keep: Int, limit: Int?, steps_for_each: Int) {
   )
 
   expect found.size == min(keep, case.combination_count() else keep)
-  nearest = case.all_within(found[found.size - 1].1).first_items(keep)
-  expect found == nearest.map(((distance, counts)) => (counts, distance))
+  expect found == case.all_within(found[found.size - 1].0).first_items(keep)
 }
 
 test "a long list with bounds isn't taken for a search that has stalled" {
@@ -49,7 +48,7 @@ test "a long list may be all ties" {
   bounds = List.filled(15, Bounds { low: 0, high: 1 })
   corners = listed(wholefit.solve(cube, List.filled(15, 1), bounds: bounds, keep: 17_000))
   expect corners.size == 17_000
-  for at, (counts, distance) in corners {
+  for at, (distance, counts) in corners {
     expect distance == 15 and counts == List.filled_by(15, i => (at >> (14 - i)) % 2)
   }
 }
@@ -64,7 +63,7 @@ test "a long list keeps its fixed count, and its costs settle its ties" {
   )
 
   found = listed(fit)
-  expect found.size == 20_000 and found[..2] == [([244, 2, 0], 976), ([243, 2, 0], 1009)]
-  expect found[19_998..] == [([226, 2, 129], 101_578), ([151, 2, 105], 101_581)]
+  expect found.size == 20_000 and found[..2] == [(976, [244, 2, 0]), (1009, [243, 2, 0])]
+  expect found[19_998..] == [(101_578, [226, 2, 129]), (101_581, [151, 2, 105])]
   expect fit.margin?.to_int() == 33 and fit.rounded is none
 }

@@ -1,19 +1,15 @@
 // Looks for a missed combination at the sizes that the README times, from 8 to 24 vectors.
 
-import big { Integer }
 import random { Rng }
 import wholefit { Bounds }
+import ./helpers { Measured, listed }
 import ./model { Case }
 import ./plain_decoder { decode }
 
-type Ranking = List<(Int, List<Int>)>
-
-fn small(number: Integer) -> Int { number.to_int() else panic("the distances are small") }
-
-fn ranking_of(case: Case, keep: Int) -> Ranking {
+fn ranking_of(case: Case, keep: Int) -> List<Measured> {
   fit = wholefit.solve(case.vectors, case.target, case.weights, case.bounds, keep)
   expect fit.answers.size == keep
-  fit.answers.map(answer => (small(answer.squared_distance), answer.counts))
+  listed(fit)
 }
 
 fn expect_same_as_decoder(case: Case, keep: Int) {
@@ -102,7 +98,7 @@ test "small cases out of reach, side by side, give the best of each" (seed: u32)
   var rng = random.new(seed)
   keep = rng.between(1, 6)
   var whole = Case { vectors: [], target: [], weights: [], bounds: [] }
-  var expected: Ranking = [(0, [])]
+  var expected: List<Measured> = [(0, [])]
   for _ in 0..rng.between(3, 8) {
     bounds = List.filled_by(3, _ => Bounds { low: -rng.below(3), high: rng.between(1, 3) })
     part = noisy_case(edit rng, bounds, -6, 6)

@@ -4,7 +4,7 @@
 import big { Integer }
 import random
 import wholefit { Bounds, Fit }
-import ./helpers { listed, small }
+import ./helpers { listed, no_negatives, small }
 import ./model { Case }
 
 // As many as an everyday mix may take.
@@ -31,7 +31,7 @@ fn solve_sacks(high: Int?, limit: Integer? = none) -> Fit<Integer> {
 test "sacks and spoons are quick, though neither ingredient can be met" {
   fit = solve_sacks(each(none, some(60)))
   expect listed(fit)
-    == [([10, 1, 1, 9, 3, 0, 0, 0], 100_000_001), ([10, 1, 1, 10, 0, 2, 0, 0], 100_000_001)]
+    == [(100_000_001, [10, 1, 1, 9, 3, 0, 0, 0]), (100_000_001, [10, 1, 1, 10, 0, 2, 0, 0])]
   expect fit.margin?.to_int() == 0
 }
 
@@ -43,7 +43,7 @@ test "they're as quick in kilograms" {
   fit = wholefit.solve_real(
     sacks_and_spoons.map(scoop => scoop.map(grams => F64(grams) / 1000.0)),
     [1085.0, 0.541],
-    bounds: List.filled(8, Bounds { low: 0 }),
+    bounds: no_negatives(8),
     max_steps: enough_steps,
     costs: fewest,
   )
@@ -66,7 +66,7 @@ fn solve_blends(keep: Int, max_steps: Int) -> Fit<Integer> {
     ],
     [21_016_500, 2_830_950_000, 25_928_000, 18_209],
     [1_000_000, 100, 10_000, 100],
-    List.filled(8, Bounds { low: 0 }),
+    no_negatives(8),
     keep,
     max_steps,
     fewest,
@@ -78,8 +78,8 @@ const blend_distance = 500_000_000_000
 test "scoops that hold several ingredients on different scales are quick" {
   fit = solve_blends(2, enough_steps)
   expect listed(fit) == [
-    ([30, 6, 9, 151, 29, 348, 15, 219], blend_distance),
-    ([24, 11, 14, 149, 38, 338, 27, 209], blend_distance),
+    (blend_distance, [30, 6, 9, 151, 29, 348, 15, 219]),
+    (blend_distance, [24, 11, 14, 149, 38, 338, 27, 209]),
   ]
 
   expect fit.margin?.to_int() == 0
@@ -88,8 +88,8 @@ test "scoops that hold several ingredients on different scales are quick" {
 test "a hundred of their mixes take only a few times as long" {
   set_time_limit(120s)
   mixes = listed(solve_blends(100, 3 * enough_steps))
-  expect mixes.size == 100 and mixes.all(mix => mix.1 == blend_distance)
-  expect mixes[99].0 == [66, 68, 50, 116, 110, 233, 51, 173]
+  expect mixes.size == 100 and mixes.all(mix => mix.0 == blend_distance)
+  expect mixes[99].1 == [66, 68, 50, 116, 110, 233, 51, 173]
 }
 
 // Each ingredient comes in whole units of its own size, and the target needn't.
@@ -111,7 +111,7 @@ test "eight scoops are quick, whatever their ingredients' scales and the target'
     }),
     vectors: scoops,
     weights: units.map(_ => 1),
-    bounds: List.filled(8, Bounds { low: 0 }),
+    bounds: no_negatives(8),
     costs: List.filled(8, rng.below(2)),
   }
 

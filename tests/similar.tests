@@ -31,7 +31,7 @@ fn solve_eight(
 
 test "eight similar scoops are quick with at most 15 of each, though 70 mixes tie" {
   fit = solve_eight(List.filled(8, 6050), each(none, some(Integer.from_int(14_452))))
-  expect listed(fit) == [([7, 7, 7, 7, 8, 8, 8, 8], 14_452), ([7, 7, 7, 8, 7, 8, 8, 8], 14_452)]
+  expect listed(fit) == [(14_452, [7, 7, 7, 7, 8, 8, 8, 8]), (14_452, [7, 7, 7, 8, 7, 8, 8, 8])]
   expect fit.margin?.to_int() == 0
   expect fit.rounded
     == Answer { counts: List.filled(8, 8), squared_distance: Integer.from_int(1_025_312) }
@@ -41,19 +41,19 @@ test "costs put those 70 mixes in order, and a limit takes in all of them or non
   target = List.filled(8, 6050)
   costs = [1, 2, 3, 4, 5, 6, 7, 8]
   fit = solve_eight(target, costs: costs)
-  expect listed(fit) == [([8, 8, 8, 8, 7, 7, 7, 7], 14_452), ([8, 8, 8, 7, 8, 7, 7, 7], 14_452)]
+  expect listed(fit) == [(14_452, [8, 8, 8, 8, 7, 7, 7, 7]), (14_452, [8, 8, 8, 7, 8, 7, 7, 7])]
   expect fit.margin?.to_int() == 0
 
   at = Integer.from_int(14_452)
   ties = listed(solve_eight(target, limit: at, keep: 1_000_000_000, costs: costs))
   expect ties.size == 70 and ties[..2] == listed(fit)
-  expect ties[69] == ([7, 7, 7, 7, 8, 8, 8, 8], 14_452)
+  expect ties[69] == (14_452, [7, 7, 7, 7, 8, 8, 8, 8])
   expect solve_eight(target, limit: at.sub_int(1), costs: costs) fails :nothing_within_limit
 }
 
 test "eight similar scoops are quick with at most 15 of each, and no tie" {
   fit = solve_eight(List.filled_by(8, axis => 5243 + axis))
-  expect listed(fit) == [([3, 4, 5, 6, 7, 8, 9, 10], 12_800), ([2, 4, 5, 6, 7, 8, 9, 11], 12_802)]
+  expect listed(fit) == [(12_800, [3, 4, 5, 6, 7, 8, 9, 10]), (12_802, [2, 4, 5, 6, 7, 8, 9, 11])]
   expect fit.margin?.to_int() == 2
 }
 
@@ -93,5 +93,5 @@ test "many counts with narrow bounds, as in a signal, are searched in one go" {
   cube = List.filled_by(14, i => List.filled_by(14, axis => 2 * Int(axis == i)))
   bounds = List.filled(14, Bounds { low: 0, high: 1 })
   fit = wholefit.solve(cube, List.filled(14, 1), [], bounds, 1, 100_000)
-  expect listed(fit) == [(List.filled(14, 0), 14)]
+  expect listed(fit) == [(14, List.filled(14, 0))]
 }
