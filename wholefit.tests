@@ -1,3 +1,5 @@
+import ./tests/samples { cube, cube_middle }
+
 const skewed: List<List<Int>> = [[5, 4], [3, 1]]
 
 fn counts_of<Distance: Owned>(fit: Fit<Distance>) -> List<List<Int>> {
@@ -127,9 +129,7 @@ test "a search that's cut short fails, and one that isn't gives the full answer"
 }
 
 test "max_steps ends a search that would take hours" {
-  // All 2^40 corners of a cube are equally far from its middle.
-  cube = List.filled_by(40, i => List.filled_by(40, axis => Int(axis == i) * 2))
-  expect solve(cube, List.filled(40, 1), max_steps: 1000) fails :out_of_steps
+  expect solve(cube(40), cube_middle(40), max_steps: 1000) fails :out_of_steps
 }
 
 test "costs settle ties, and change neither the margin nor what rounding gives" {

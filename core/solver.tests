@@ -1,5 +1,6 @@
 import ./bounds { Bounds }
 import ./helpers { problem_of, whole }
+import /tests/samples { cube, cube_middle }
 
 fn solved(
   problem: Problem,
@@ -81,7 +82,6 @@ test "it finds just what's within the limit, which may be nothing" {
 }
 
 test "it doesn't visit ties that are far beyond the limit" {
-  cube = List.filled_by(40, i => List.filled_by(40, axis => Int(axis == i) * 2))
-  problem = problem_of(cube, List.filled(40, 1))
+  problem = problem_of(cube(40), cube_middle(40))
   expect solved(problem, 2, max_steps: 1000, limit: 5).listed().is_empty()
 }

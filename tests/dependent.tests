@@ -3,6 +3,7 @@
 import big { Integer }
 import wholefit { Bounds, Fit }
 import ./helpers { expect_fit, no_negatives }
+import ./samples
 
 const from_0 = Bounds { low: 0 }
 
@@ -54,8 +55,8 @@ test "a vector with no weight needs both bounds" {
 
 test "five decimal scoops mix three ingredients" {
   fit = wholefit.solve_real(
-    [[5.0, 4.5, 5.0], [3.5, 6.0, 4.5], [4.0, 4.0, 7.5], [9.2, 0.0, 0.0], [0.0, 0.0, 10.4]],
-    [47.0, 41.0, 66.0],
+    samples.five_scoops,
+    samples.five_scoops_target,
     bounds: no_negatives(5),
     keep: 3,
   )
@@ -66,19 +67,10 @@ test "five decimal scoops mix three ingredients" {
   expect fit.margin == 0.4 and fit.rounded is none
 }
 
-fn eight_scoops(costs: [Int]) -> Fit<Integer> {
+fn mix_of_eight(costs: [Int]) -> Fit<Integer> {
   wholefit.solve(
-    [
-      [50, 45, 50],
-      [35, 60, 45],
-      [40, 40, 75],
-      [92, 0, 0],
-      [0, 0, 104],
-      [21, 83, 0],
-      [67, 12, 29],
-      [13, 27, 88],
-    ],
-    [903, 757, 1011],
+    samples.eight_scoops,
+    samples.eight_scoops_target,
     bounds: List.filled(8, Bounds { low: 0, high: 30 }),
     costs: costs,
   )
@@ -87,8 +79,8 @@ fn eight_scoops(costs: [Int]) -> Fit<Integer> {
 test "eight scoops mix three ingredients" {
   fewer: List<Int> = [8, 0, 7, 0, 0, 1, 3, 0]
   more: List<Int> = [2, 7, 5, 1, 1, 0, 4, 0]
-  expect_fit(eight_scoops(List.filled(8, 1)), [(6, fewer), (6, more)], margin: 0)
-  expect_fit(eight_scoops([]), [(6, more), (6, fewer)], margin: 0)
+  expect_fit(mix_of_eight(List.filled(8, 1)), [(6, fewer), (6, more)], margin: 0)
+  expect_fit(mix_of_eight([]), [(6, more), (6, fewer)], margin: 0)
 }
 
 test "repeated and zero vectors give all that the bounds allow, if that's fewer than asked for" {

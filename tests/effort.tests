@@ -5,6 +5,7 @@ import big { Integer }
 import random { Rng }
 import wholefit { Answer, Bounds, Fit }
 import ./helpers { no_negatives }
+import ./samples { cube, cube_middle }
 
 const enough_steps = 200_000
 
@@ -47,12 +48,10 @@ test "counts that can't be negative need no upper bound to be quick" (seed: u32)
 // There are 2^size nearest corners for the first vectors. The last two are nearly parallel, so the
 // search that keeps their generous bounds gets nowhere, and the other needs more than one turn.
 fn solve_corners(size: Size, max_steps: Int) -> List<Int> {
-  axes = size + 2
-  cube = List.filled_by(size, i => List.filled_by(axes, axis => 2 * Int(axis == i)))
   zeros = List.filled(size, 0)
   fit = wholefit.solve(
-    cube + [zeros + [10.pow(9), 1], zeros + [10.pow(9) + 1, 1]],
-    List.filled(size, 1) + [3 * 10.pow(9) + 2, 3],
+    cube(size).map(edge => edge + [0, 0]) + [zeros + [10.pow(9), 1], zeros + [10.pow(9) + 1, 1]],
+    cube_middle(size) + [3 * 10.pow(9) + 2, 3],
     bounds: List.filled(size, Bounds { low: 0, high: 1 })
       + List.filled(2, Bounds { low: -(10.pow(12)), high: 10.pow(12) }),
     keep: 1,

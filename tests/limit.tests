@@ -3,6 +3,7 @@
 import big { Integer }
 import wholefit { Answer, Bounds, Error, Fit }
 import ./helpers { Measured, expect_fit, no_negatives }
+import ./samples
 
 const all = 1_000_000_000
 
@@ -107,17 +108,8 @@ test "a count that doesn't fit in an Int does no harm beyond the limit" {
 
 test "eight scoops have four mixes within the limit" {
   fit = wholefit.solve(
-    [
-      [50, 45, 50],
-      [35, 60, 45],
-      [40, 40, 75],
-      [92, 0, 0],
-      [0, 0, 104],
-      [21, 83, 0],
-      [67, 12, 29],
-      [13, 27, 88],
-    ],
-    [903, 757, 1011],
+    samples.eight_scoops,
+    samples.eight_scoops_target,
     bounds: List.filled(8, Bounds { low: 0, high: 30 }),
     keep: all,
     max_steps: 2000,
@@ -161,8 +153,8 @@ test "max_steps ends a list that would never end, and the search for a lone answ
 
 fn feed(limit: F64) -> Fit<F64> {
   wholefit.solve_real(
-    [[5.0, 4.5, 5.0], [3.5, 6.0, 4.5], [4.0, 4.0, 7.5], [9.2, 0.0, 0.0], [0.0, 0.0, 10.4]],
-    [47.0, 41.0, 66.0],
+    samples.five_scoops,
+    samples.five_scoops_target,
     bounds: no_negatives(5),
     keep: 1000,
     max_squared_distance: limit,

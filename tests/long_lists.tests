@@ -4,6 +4,7 @@ import big { Integer }
 import wholefit { Bounds }
 import ./helpers { listed }
 import ./model { Case }
+import ./samples { cube, cube_middle }
 
 // Two vectors at right angles, and a target of 0.
 fn plane(first: Bounds, second: Bounds) -> Case {
@@ -44,9 +45,8 @@ test "a long list misses nothing, if its bounds let it grow more slowly than it 
 
 // Each of the 2^15 corners is as far away as the others.
 test "a long list may be all ties" {
-  cube = List.filled_by(15, i => List.filled_by(15, axis => 2 * Int(axis == i)))
   bounds = List.filled(15, Bounds { low: 0, high: 1 })
-  corners = listed(wholefit.solve(cube, List.filled(15, 1), bounds: bounds, keep: 17_000))
+  corners = listed(wholefit.solve(cube(15), cube_middle(15), bounds: bounds, keep: 17_000))
   expect corners.size == 17_000
   for at, (distance, counts) in corners {
     expect distance == 15 and counts == List.filled_by(15, i => (at >> (14 - i)) % 2)

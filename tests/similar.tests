@@ -6,6 +6,7 @@ import random
 import wholefit { Answer, Bounds, Fit }
 import ./helpers { listed, small }
 import ./model { Case }
+import ./samples { cube, cube_middle }
 
 // This many take well under a second. Trying every combination would take billions.
 const enough_steps = 70_000
@@ -90,8 +91,7 @@ test "max_steps counts the steps of every search that has a turn" {
 
 // The 2^14 corners tie. It takes 97,000 steps to visit them, and far more if it has to start again.
 test "many counts with narrow bounds, as in a signal, are searched in one go" {
-  cube = List.filled_by(14, i => List.filled_by(14, axis => 2 * Int(axis == i)))
   bounds = List.filled(14, Bounds { low: 0, high: 1 })
-  fit = wholefit.solve(cube, List.filled(14, 1), [], bounds, 1, 100_000)
+  fit = wholefit.solve(cube(14), cube_middle(14), [], bounds, 1, 100_000)
   expect listed(fit) == [(14, List.filled(14, 0))]
 }
