@@ -3,11 +3,9 @@
 
 import big { Integer }
 import random { Rng }
-import wholefit { Answer, Bounds, Fit }
-import ./helpers { no_negatives }
+import wholefit { Answer, Bounds }
+import ./helpers { no_negatives, steps_for_a_few, steps_for_a_mix, uneven_weights }
 import ./samples { cube, cube_middle }
-
-const enough_steps = 200_000
 
 test "two scoops are quick, even if a weight is huge and its coordinate can't be met" {
   // The scoops hold even amounts of the second ingredient, and the target is odd.
@@ -16,15 +14,10 @@ test "two scoops are quick, even if a weight is huge and its coordinate can't be
     [203, 1093],
     weights: [1, 10.pow(18)],
     bounds: no_negatives(2),
-    max_steps: enough_steps,
+    max_steps: steps_for_a_few,
   )
 
   expect fit.answers.map(answer => answer.counts) == [[7, 21], [24, 19]]
-}
-
-// From 1 to 10^18, so that one coordinate often matters far more than the rest.
-fn uneven_weights(edit rng: Rng, axes: Size) -> List<Int> {
-  List.filled_by(axes, _ => 10.pow(6 * rng.below(4)))
 }
 
 // No scoop can be taken back out, so a count above 200 would overshoot every ingredient.
@@ -41,7 +34,7 @@ test "counts that can't be negative need no upper bound to be quick" (seed: u32)
   expected = wholefit.solve(scoops, target, weights, capped, keep) catch :dependent(_) { return }
 
   uncapped = no_negatives(size)
-  fit = wholefit.solve(scoops, target, weights, uncapped, keep, enough_steps)
+  fit = wholefit.solve(scoops, target, weights, uncapped, keep, steps_for_a_few)
   expect fit.answers == expected.answers and fit.margin == expected.margin
 }
 
@@ -67,18 +60,6 @@ test "a search that needs several turns still finishes, and max_steps still ends
   expect solve_corners(20, 300_000) fails :out_of_steps
 }
 
-test "a count that's fixed at 0 is about as quick as leaving its vector out" {
-  large = 10.pow(9)
-  fit = wholefit.solve(
-    [[1, 0, 0], [large, 2, 0], [large, 0, 2]],
-    [large / 2, 1, 1],
-    bounds: [Bounds { low: 0, high: 0 }, Bounds {}, Bounds {}],
-    max_steps: enough_steps,
-  )
-
-  expect fit.answers.map(answer => answer.counts) == [[0, 0, 0], [0, 0, 1]]
-}
-
 // The first vector is short and has one to three counts. The rest are long, nearly parallel to it,
 // and have no bounds. Each count of the first leaves a problem with no bounds, which is quick.
 test "a few choices of one count are as quick as solving for each of them" (seed: u32) {
@@ -92,7 +73,7 @@ test "a few choices of one count are as quick as solving for each of them" (seed
   (low, high) = (-rng.below(2), rng.below(2))
 
   bounds = [Bounds { low, high }] + long.map(_ => Bounds {})
-  fit = wholefit.solve([short] + long, target, [], bounds, 1, enough_steps) catch :dependent(_) {
+  fit = wholefit.solve([short] + long, target, [], bounds, 1, steps_for_a_few) catch :dependent(_) {
     return
   }
 
@@ -107,90 +88,16 @@ test "a few choices of one count are as quick as solving for each of them" (seed
   expect fit.best() == nearest[0]
 }
 
-test "four similar scoops are quick, even if the target is halfway between two totals" {
-  scoops: List<List<Int>> = [
-    [100_003, 100_001, 100_002, 100_000],
-    [100_000, 100_004, 100_001, 100_002],
-    [100_001, 100_000, 100_005, 100_001],
-    [100_002, 100_002, 100_000, 100_003],
-  ]
-
-  // It's 200 of each, and half a scoop more.
-  target = [80_051_200, 80_051_400, 80_051_600, 80_051_200]
-  fit = wholefit.solve(scoops, target, [], no_negatives(4), 2, enough_steps)
-  expect fit.answers.map(answer => answer.counts) == [[801, 0, 0, 0], [800, 1, 0, 0]]
-}
-
 test "a heavy weight is quick beside a bound that's close to the answer" {
   fit = wholefit.solve(
     [[19, 6], [3, 50]],
     [203, 1093],
     weights: [1, 10.pow(18)],
     bounds: [Bounds {}, Bounds { low: 20 }],
-    max_steps: enough_steps,
+    max_steps: steps_for_a_few,
   )
 
   expect fit.answers.map(answer => answer.counts) == [[7, 21], [-1, 22]]
-}
-
-fn wide_bounds(edit rng: Rng, most: Int) -> Bounds {
-  kinds = [Bounds { low: 0 }, Bounds { low: 0, high: most }, Bounds { high: most }, Bounds {}]
-  kinds[rng.below(kinds.size)]
-}
-
-// The target is partway between where two combinations land, so real counts do far better than
-// whole ones.
-test "a few similar vectors are quick, however large their counts and weights are" (seed: u32) {
-  var rng = random.new(seed)
-  size = rng.between(2, 4)
-  axes = size + rng.below(2)
-  common = if rng.chance(0.5) { 0 } else { 10.pow(rng.between(3, 9)) }
-  vectors = List.filled_by(size, _ => List.filled_by(axes, _ => common + 5 * rng.between(1, 10)))
-  weights = if common == 0 { uneven_weights(edit rng, axes) } else { List.filled(axes, 1) }
-  most = 10.pow(rng.between(2, 6))
-  planted = List.filled_by(size, _ => rng.below(most))
-  target = List.filled_by(axes, axis => {
-    List.filled_by(size, i => planted[i] * vectors[i][axis]).sum() + vectors[0][axis] / 2
-  })
-
-  bounds = List.filled_by(size, _ => wide_bounds(edit rng, most))
-  fit = wholefit.solve(vectors, target, weights, bounds, 2, enough_steps) catch :dependent(_) {
-    return
-  }
-
-  only_planted = planted.map(count => Bounds { low: count, high: count })
-  known = wholefit.solve(vectors, target, weights, only_planted).best()
-  expect fit.best().squared_distance.compare(known.squared_distance) <= 0
-
-  // Listing all that's nearer than the runner-up may take a second search, for the margin.
-  limit = fit.answers[1].squared_distance.sub_int(1)
-  all = wholefit.solve(
-    vectors,
-    target,
-    weights,
-    bounds,
-    10.pow(9),
-    2 * enough_steps,
-    [],
-    limit,
-  ) catch e {
-    expect e is :nothing_within_limit | :negative_limit and fit.margin?.to_int() == 0
-    return
-  }
-
-  expect all == Fit { ..fit, answers: fit.answers[..1] }
-}
-
-// Trading a million of one scoop for the other makes a shorter step than trading one does.
-test "similar scoops are quick, even if their shortest step leaps past the bounds" {
-  fit = wholefit.solve(
-    [[10_000_030, 10_000_035], [10_000_040, 10_000_045]],
-    [1_549_320_566_235, 1_549_321_340_892],
-    bounds: no_negatives(2),
-    max_steps: enough_steps,
-  )
-
-  expect fit.answers.map(answer => answer.counts) == [[154_932, 0], [154_931, 1]]
 }
 
 // The first coordinate can't be met, and its heavy weight leaves the others almost none of the
@@ -201,14 +108,11 @@ test "dependent vectors are quick, even if the best mixes only graze the radius"
     [8_227_656_008, 2_865_806_101, 1_052_228_637],
     weights: [10.pow(18), 1, 1],
     bounds: no_negatives(5),
-    max_steps: enough_steps,
+    max_steps: steps_for_a_few,
   )
 
   expect fit.best().squared_distance == Integer.from_int(10.pow(18)).mul_int(64).add_int(2)
 }
-
-// A step costs far more when the vectors are dependent. This many take about a second.
-const steps_for_a_mix = 10_000
 
 test "scoops of 5 and 3 are quick, however large the dose or the bounds are" {
   bounds = no_negatives(2)

@@ -3,7 +3,7 @@
 import big { Integer }
 import random
 import wholefit { Bounds, Fit }
-import ./helpers { listed }
+import ./helpers { listed, steps_for_a_few }
 import ./model { Case }
 
 fn power_mod_1009(base: Int, exponent: Int) -> Int {
@@ -36,6 +36,18 @@ test "24 independent vectors are as quick with one more that's fixed" {
   ]
 
   expect fit.margin?.to_int() == 166_747 and fit.rounded is none
+}
+
+test "a count that's fixed at 0 is about as quick as leaving its vector out" {
+  large = 10.pow(9)
+  fit = wholefit.solve(
+    [[1, 0, 0], [large, 2, 0], [large, 0, 2]],
+    [large / 2, 1, 1],
+    bounds: [Bounds { low: 0, high: 0 }, Bounds {}, Bounds {}],
+    max_steps: steps_for_a_few,
+  )
+
+  expect fit.answers.map(answer => answer.counts) == [[0, 0, 0], [0, 0, 1]]
 }
 
 fn solve_case(case: Case, keep: Int, max_steps: Int) -> Fit<Integer> {

@@ -1,7 +1,15 @@
 // Shorthand for the tests in this folder.
 
 import big { Integer }
+import random { Rng }
 import wholefit { Answer, Bounds, Fit }
+
+// Enough for a few vectors, however large their counts and weights are.
+pub const steps_for_a_few = 200_000
+
+// Enough for an everyday mix. A step costs far more for dependent vectors, and this many take about
+// a second.
+pub const steps_for_a_mix = 10_000
 
 // An answer's squared distance and then its counts, as the model and the plain decoder give them.
 pub type Measured = (Int, List<Int>)
@@ -22,3 +30,8 @@ pub fn expect_fit(fit: Fit<Integer>, answers: [Measured], margin: Int?, rounded:
 pub fn small(number: Integer) -> Int { number.to_int() else panic("the distances are small") }
 
 pub fn no_negatives(size: Size) -> List<Bounds> { List.filled(size, Bounds { low: 0 }) }
+
+// From 1 to 10^18, so that one coordinate often matters far more than the rest.
+pub fn uneven_weights(edit rng: Rng, axes: Size) -> List<Int> {
+  List.filled_by(axes, _ => 10.pow(6 * rng.below(4)))
+}

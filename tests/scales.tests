@@ -4,11 +4,8 @@
 import big { Integer }
 import random
 import wholefit { Bounds, Fit }
-import ./helpers { listed, no_negatives, small }
+import ./helpers { listed, no_negatives, small, steps_for_a_mix }
 import ./model { Case }
-
-// As many as an everyday mix may take.
-const enough_steps = 10_000
 
 const fewest: List<Int> = List.filled(8, 1)
 
@@ -25,7 +22,7 @@ const sacks_and_spoons: List<List<Int>> = [
 
 fn solve_sacks(high: Int?, limit: Integer? = none) -> Fit<Integer> {
   bounds = List.filled(8, Bounds { low: 0, high })
-  wholefit.solve(sacks_and_spoons, [1_085_000, 541], [], bounds, 2, enough_steps, fewest, limit)
+  wholefit.solve(sacks_and_spoons, [1_085_000, 541], [], bounds, 2, steps_for_a_mix, fewest, limit)
 }
 
 test "sacks and spoons are quick, though neither ingredient can be met" {
@@ -44,7 +41,7 @@ test "they're as quick in kilograms" {
     sacks_and_spoons.map(scoop => scoop.map(grams => F64(grams) / 1000.0)),
     [1085.0, 0.541],
     bounds: no_negatives(8),
-    max_steps: enough_steps,
+    max_steps: steps_for_a_mix,
     costs: fewest,
   )
 
@@ -76,7 +73,7 @@ fn solve_blends(keep: Int, max_steps: Int) -> Fit<Integer> {
 const blend_distance = 500_000_000_000
 
 test "scoops that hold several ingredients on different scales are quick" {
-  fit = solve_blends(2, enough_steps)
+  fit = solve_blends(2, steps_for_a_mix)
   expect listed(fit) == [
     (blend_distance, [30, 6, 9, 151, 29, 348, 15, 219]),
     (blend_distance, [24, 11, 14, 149, 38, 338, 27, 209]),
@@ -87,7 +84,7 @@ test "scoops that hold several ingredients on different scales are quick" {
 
 test "a hundred of their mixes take only a few times as long" {
   set_time_limit(120s)
-  mixes = listed(solve_blends(100, 3 * enough_steps))
+  mixes = listed(solve_blends(100, 3 * steps_for_a_mix))
   expect mixes.size == 100 and mixes.all(mix => mix.0 == blend_distance)
   expect mixes[99].1 == [66, 68, 50, 116, 110, 233, 51, 173]
 }
@@ -115,6 +112,6 @@ test "eight scoops are quick, whatever their ingredients' scales and the target'
     costs: List.filled(8, rng.below(2)),
   }
 
-  fit = wholefit.solve(case.vectors, case.target, [], case.bounds, 2, enough_steps, case.costs)
+  fit = wholefit.solve(case.vectors, case.target, [], case.bounds, 2, steps_for_a_mix, case.costs)
   expect small(fit.best().squared_distance) <= case.squared_distance(planted)
 }

@@ -2,20 +2,20 @@
 // point, so a great many combinations are almost as close as the winner.
 
 import big { Integer }
-import random
+import random { Rng }
 import wholefit { Answer, Bounds, Fit }
-import ./helpers { listed, small }
+import ./helpers { listed, no_negatives, small, steps_for_a_few, uneven_weights }
 import ./model { Case }
 import ./samples { cube, cube_middle }
 
 // This many take well under a second. Trying every combination would take billions.
-const enough_steps = 70_000
+const steps_for_eight = 70_000
 
 // Scoop i is 101 on coordinate i and 100 on the rest, and there are at most 15 of each.
 fn solve_eight(
   target: [Int],
   limit: Integer? = none,
-  max_steps: Int = enough_steps,
+  max_steps: Int = steps_for_eight,
   keep: Int = 2,
   costs: [Int] = [],
 ) -> Fit<Integer> {
@@ -80,7 +80,7 @@ test "up to eight similar scoops are quick, whatever their highs are" {
     bounds: most.map(high => Bounds { low: 0, high }),
   }
 
-  fit = wholefit.solve(case.vectors, case.target, [], case.bounds, 2, enough_steps)
+  fit = wholefit.solve(case.vectors, case.target, [], case.bounds, 2, steps_for_eight)
   expect small(fit.best().squared_distance) <= case.squared_distance(tenths.map(n => n / 10))
 }
 
@@ -94,4 +94,78 @@ test "many counts with narrow bounds, as in a signal, are searched in one go" {
   bounds = List.filled(14, Bounds { low: 0, high: 1 })
   fit = wholefit.solve(cube(14), cube_middle(14), [], bounds, 1, 100_000)
   expect listed(fit) == [(14, List.filled(14, 0))]
+}
+
+test "four similar scoops are quick, even if the target is halfway between two totals" {
+  scoops: List<List<Int>> = [
+    [100_003, 100_001, 100_002, 100_000],
+    [100_000, 100_004, 100_001, 100_002],
+    [100_001, 100_000, 100_005, 100_001],
+    [100_002, 100_002, 100_000, 100_003],
+  ]
+
+  // It's 200 of each, and half a scoop more.
+  target = [80_051_200, 80_051_400, 80_051_600, 80_051_200]
+  fit = wholefit.solve(scoops, target, [], no_negatives(4), 2, steps_for_a_few)
+  expect fit.answers.map(answer => answer.counts) == [[801, 0, 0, 0], [800, 1, 0, 0]]
+}
+
+fn wide_bounds(edit rng: Rng, most: Int) -> Bounds {
+  kinds = [Bounds { low: 0 }, Bounds { low: 0, high: most }, Bounds { high: most }, Bounds {}]
+  kinds[rng.below(kinds.size)]
+}
+
+// The target is partway between where two combinations land, so real counts do far better than
+// whole ones.
+test "a few similar vectors are quick, however large their counts and weights are" (seed: u32) {
+  var rng = random.new(seed)
+  size = rng.between(2, 4)
+  axes = size + rng.below(2)
+  common = if rng.chance(0.5) { 0 } else { 10.pow(rng.between(3, 9)) }
+  vectors = List.filled_by(size, _ => List.filled_by(axes, _ => common + 5 * rng.between(1, 10)))
+  weights = if common == 0 { uneven_weights(edit rng, axes) } else { List.filled(axes, 1) }
+  most = 10.pow(rng.between(2, 6))
+  planted = List.filled_by(size, _ => rng.below(most))
+  target = List.filled_by(axes, axis => {
+    List.filled_by(size, i => planted[i] * vectors[i][axis]).sum() + vectors[0][axis] / 2
+  })
+
+  bounds = List.filled_by(size, _ => wide_bounds(edit rng, most))
+  fit = wholefit.solve(vectors, target, weights, bounds, 2, steps_for_a_few) catch :dependent(_) {
+    return
+  }
+
+  only_planted = planted.map(count => Bounds { low: count, high: count })
+  known = wholefit.solve(vectors, target, weights, only_planted).best()
+  expect fit.best().squared_distance.compare(known.squared_distance) <= 0
+
+  // Listing all that's nearer than the runner-up may take a second search, for the margin.
+  limit = fit.answers[1].squared_distance.sub_int(1)
+  all = wholefit.solve(
+    vectors,
+    target,
+    weights,
+    bounds,
+    10.pow(9),
+    2 * steps_for_a_few,
+    [],
+    limit,
+  ) catch e {
+    expect e is :nothing_within_limit | :negative_limit and fit.margin?.to_int() == 0
+    return
+  }
+
+  expect all == Fit { ..fit, answers: fit.answers[..1] }
+}
+
+// Trading a million of one scoop for the other makes a shorter step than trading one does.
+test "similar scoops are quick, even if their shortest step leaps past the bounds" {
+  fit = wholefit.solve(
+    [[10_000_030, 10_000_035], [10_000_040, 10_000_045]],
+    [1_549_320_566_235, 1_549_321_340_892],
+    bounds: no_negatives(2),
+    max_steps: steps_for_a_few,
+  )
+
+  expect fit.answers.map(answer => answer.counts) == [[154_932, 0], [154_931, 1]]
 }
