@@ -20,6 +20,17 @@ test "weights and bounds change the winner" {
   expect solve(skewed, [12, 10], bounds: [Bounds {}, Bounds { low: 0 }]).best().counts == [2, 1]
 }
 
+// The other tests label them, and so wouldn't notice if two changed places.
+test "a caller may pass every argument by position" {
+  bounds = [Bounds {}, Bounds { high: 0 }]
+  fit = solve([[2, 0], [0, 2]], [-1, -1], [1, 2], bounds, 3, 1000, [3, 1], Integer.from_int(3))
+  expect counts_of(fit) == [[0, 0], [0, -1], [-1, 0]]
+
+  real =
+    solve_real([[2.0, 0.0], [0.0, 2.0]], [-1.0, -1.0], [1.0, 2.0], bounds, 3, 1000, [3, 1], 3.0)
+  expect counts_of(real) == counts_of(fit) and real.best().squared_distance == 3.0
+}
+
 test "there's a margin even if only the winner is kept" {
   fit = solve(skewed, [12, 10], keep: 1)
   expect counts_of(fit) == [[3, -1]] and fit.margin?.to_int() == 1
@@ -91,7 +102,7 @@ test "infinities and NaN are refused wherever they are" {
   bad = each(F64.nan(), F64.infinity(), -F64.infinity())
   expect solve_real([[bad]], [1.0]) fails :not_finite
   expect solve_real([[1.0]], [bad]) fails :not_finite
-  expect solve_real([[1.0]], [1.0], [bad]) fails :not_finite
+  expect solve_real([[1.0]], [1.0], weights: [bad]) fails :not_finite
 }
 
 test "results that don't fit their types are refused" {

@@ -1,7 +1,7 @@
 import ./helpers { problem_of, whole }
 
 fn basis_of(vectors: [List<Int>], target: [Int], weights: [Int] = []) -> Basis {
-  Basis.new(Gram.of(problem_of(vectors, target, weights)))
+  Basis.new(Gram.of(problem_of(vectors, target, weights: weights)))
 }
 
 test "the shortest orthogonal part gets the lowest level" {

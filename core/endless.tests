@@ -6,7 +6,7 @@ const open = Bounds {}
 const from_0 = Bounds { low: 0 }
 
 fn running_in(vectors: [List<Int>], bounds: [Bounds], weights: [Int] = []) -> Int? {
-  problem = problem_of(vectors, vectors[0].map(_ => 7), weights, bounds)
+  problem = problem_of(vectors, vectors[0].map(_ => 7), weights: weights, bounds: bounds)
   _ = Basis.new(Gram.of(problem)) catch Dependent(dependent) {
     return running_count(problem, dependent)
   }

@@ -6,7 +6,7 @@ import ./helpers { problem_of, whole }
 // The mixes of these scoops that are within the limit of a dose.
 fn mixes(scoops: [Int], dose: Int, capacity: Int, limit: Int) -> List<List<Int>> {
   vectors = scoops.map(scoop => List.filled(1, scoop))
-  problem = problem_of(vectors, [dose], [], scoops.map(_ => Bounds { low: 0 }))
+  problem = problem_of(vectors, [dose], bounds: scoops.map(_ => Bounds { low: 0 }))
   _ = Basis.new(Gram.of(problem)) catch dependent {
     var steps = Steps.new(1000)
     found = nearest(problem, dependent, capacity, Integer.from_int(limit), edit steps)

@@ -10,7 +10,7 @@ fn is_found_empty(region: Region) -> Bool {
 // Scoops of 5 and 3 that make exactly 30. The first count runs from 0 to 6.
 fn exact_doses() -> Region {
   bounds = List.filled(2, Bounds { low: 0 })
-  Region.new(problem_of([[5], [3]], [30], [], bounds, [1, 1]), exact.zero())
+  Region.new(problem_of([[5], [3]], [30], bounds: bounds, costs: [1, 1]), exact.zero())
 }
 
 test "a constraint empties a region just when real counts can't keep to it" {
@@ -54,7 +54,8 @@ test "a region that just holds a combination is never found empty" (
   })
 
   vectors = columns.map(column => column.map(x => Int(x)))
-  problem = problem_of(vectors, target.map(x => Int(x)), [], bounds, costs.map(x => Int(x)))
+  problem =
+    problem_of(vectors, target.map(x => Int(x)), bounds: bounds, costs: costs.map(x => Int(x)))
   (held, factors) = (whole(counts.map(x => Int(x))), whole(row.map(x => Int(x))))
   var region = Region.new(problem, problem.squared_distance(held))
   region.budget = problem.cost(held)

@@ -14,7 +14,7 @@ fn swept(region: Region, most: Int) -> List<List<Int>>? {
 
 fn doses(target: Int, radius: Int) -> Region {
   Region.new(
-    problem_of([[5], [3]], [target], [], [from_0, from_0], [1, 1]),
+    problem_of([[5], [3]], [target], bounds: [from_0, from_0], costs: [1, 1]),
     Integer.from_int(radius),
   )
 }
@@ -36,6 +36,6 @@ test "it stops if there are too many" {
 }
 
 test "a long region with nothing in it takes few steps" {
-  problem = problem_of([[10], [15], [35]], [10.pow(15) + 2], [], [from_0, from_0, from_0])
+  problem = problem_of([[10], [15], [35]], [10.pow(15) + 2], bounds: [from_0, from_0, from_0])
   expect swept(Region.new(problem, Integer.from_int(3)), 9) == []
 }

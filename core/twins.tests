@@ -18,7 +18,8 @@ test "a search with twins finds what the solver does" (
   bounds =
     room.map(((down, up)) => Bounds { low: down.map(n => -Int(n)), high: up.map(n => Int(n)) })
   vectors = columns.map(column => column.map(x => Int(x)))
-  problem = problem_of(vectors, target.map(x => Int(x)), [], bounds, costs.map(x => Int(x)))
+  problem =
+    problem_of(vectors, target.map(x => Int(x)), bounds: bounds, costs: costs.map(x => Int(x)))
   var steps = Steps.new(none)
   expected = solver.nearest(problem, capacity, none, edit steps) catch Dependent(_) { return }
 
@@ -47,7 +48,12 @@ test "a weight that's too light isn't trusted" {
 }
 
 test "a search with twins keeps the cheaper of those that tie" {
-  problem = problem_of([[2, 0], [0, 2]], [-1, 1], [], List.filled(2, Bounds { low: -99 }), [3, 1])
+  problem = problem_of(
+    [[2, 0], [0, 2]],
+    [-1, 1],
+    bounds: List.filled(2, Bounds { low: -99 }),
+    costs: [3, 1],
+  )
   var found = shortlist_of(problem, 2), steps = Steps.new(none)
   expect run(Gram.of(problem), edit found, edit steps)
   expect found.listed().map(entry => entry.counts) == [whole([0, 0]), whole([0, 1])]

@@ -1,18 +1,11 @@
 import big { Integer }
 import random { Rng }
 import wholefit { Bounds, Fit }
-import ./helpers { Measured, listed, measured, small }
+import ./helpers { Measured, listed, measured, small, solve_case }
 import ./model { Case }
 
 fn expect_same_as_model(case: Case, keep: Int) {
-  fit = wholefit.solve(
-    case.vectors,
-    case.target,
-    case.weights,
-    case.bounds,
-    keep,
-    costs: case.costs,
-  ) catch e {
+  fit = solve_case(case, keep: keep) catch e {
     expect e is :dependent(at) and case.runs_on(at)
     return
   }
@@ -39,15 +32,7 @@ fn expect_same_as_model(case: Case, keep: Int) {
 // `nearest` has all that's within the limit, and `unlimited` is the fit without it.
 fn expect_limited(case: Case, keep: Int, limit: Int, nearest: [Measured], unlimited: Fit<Integer>) {
   within = nearest.filter(pair => pair.0 <= limit)
-  fit = wholefit.solve(
-    case.vectors,
-    case.target,
-    case.weights,
-    case.bounds,
-    keep,
-    costs: case.costs,
-    max_squared_distance: Integer.from_int(limit),
-  ) catch e {
+  fit = solve_case(case, keep: keep, limit: limit) catch e {
     expect if limit < 0 {
       e is :negative_limit
     } else {
@@ -115,7 +100,7 @@ test "skewing the vectors, far past what the model can search, changes no distan
     for axis in 0..case.target.size { skewed[changed][axis] += times * skewed[added][axis] }
   }
 
-  fit = wholefit.solve(skewed, case.target, case.weights, keep: 6)
+  fit = wholefit.solve(skewed, case.target, weights: case.weights, keep: 6)
   distances = fit.answers.map(answer => small(answer.squared_distance))
   expect distances == case.all_within(distances[5]).first_items(6).map(pair => pair.0)
 }
@@ -162,7 +147,7 @@ test "up to six vectors are refused just when a count runs on" (seed: u32) {
   })
 
   case = case_on_axes(edit rng, rng.between(1, 4), 2, bounds)
-  _ = wholefit.solve(case.vectors, case.target, case.weights, bounds, max_steps: 0) catch e {
+  _ = solve_case(case, max_steps: 0) catch e {
     expect if e is :dependent(at) {
       case.runs_on(at)
     } else {

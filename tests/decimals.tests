@@ -24,9 +24,9 @@ fn Scaled.solve(self, keep: Int, limit: F64?) -> Fit<F64> {
   wholefit.solve_real(
     @case.vectors.map(vector => floats(vector, @exponent)),
     floats(@case.target, @exponent),
-    floats(@case.weights, @weight_exponent),
-    @case.bounds,
-    keep,
+    weights: floats(@case.weights, @weight_exponent),
+    bounds: @case.bounds,
+    keep: keep,
     costs: @case.costs,
     max_squared_distance: limit,
   )
@@ -110,7 +110,7 @@ test "weights that are left out are all 1, however many places the rest has" (se
   vectors = case.vectors.map(vector => floats(vector, -3))
   target = floats(case.target, -3)
   ones = target.map(_ => 1.0)
-  weighted = wholefit.solve_real(vectors, target, ones) catch :dependent(_) { return }
+  weighted = wholefit.solve_real(vectors, target, weights: ones) catch :dependent(_) { return }
   expect wholefit.solve_real(vectors, target) == weighted
 }
 
@@ -123,9 +123,9 @@ test "a float that's computed can make parallel vectors independent" {
 }
 
 test "the smallest float can decide the winner beside a huge one" {
-  fit = wholefit.solve_real([[2.0, 1.0, 0.0]], [1.0, 0.5, 1e150], [1.0, 5e-324, 1.0])
+  fit = wholefit.solve_real([[2.0, 1.0, 0.0]], [1.0, 0.5, 1e150], weights: [1.0, 5e-324, 1.0])
   expect fit.answers.map(answer => answer.counts) == [[0], [1]] and fit.margin == 0.0
 
-  nudged = wholefit.solve_real([[2.0, 1.0, 0.0]], [1.0, 0.6, 1e150], [1.0, 5e-324, 1.0])
+  nudged = wholefit.solve_real([[2.0, 1.0, 0.0]], [1.0, 0.6, 1e150], weights: [1.0, 5e-324, 1.0])
   expect nudged.answers.map(answer => answer.counts) == [[1], [0]]
 }

@@ -48,9 +48,12 @@ test "a negative number is only refused if the vectors can cancel" {
 
 test "a vector with no weight needs both bounds" {
   axes: List<List<Int>> = [[1, 0], [0, 1]]
-  fit = wholefit.solve(axes, [2, 9], [1, 0], [Bounds {}, Bounds { low: 1, high: 3 }])
+  closed = [Bounds {}, Bounds { low: 1, high: 3 }]
+  fit = wholefit.solve(axes, [2, 9], weights: [1, 0], bounds: closed)
   expect_fit(fit, [(0, [2, 1]), (0, [2, 2])], margin: 0)
-  expect wholefit.solve(axes, [2, 9], [1, 0], [Bounds {}, Bounds { low: 1 }]) fails :dependent(1)
+
+  open_above = [Bounds {}, Bounds { low: 1 }]
+  expect wholefit.solve(axes, [2, 9], weights: [1, 0], bounds: open_above) fails :dependent(1)
 }
 
 test "five decimal scoops mix three ingredients" {
@@ -102,16 +105,21 @@ test "vectors of no coordinates all land on the target, so they need both bounds
 test "the other refusals work as they do for independent vectors" {
   expect wholefit.solve([[5], [3]], [11], keep: 0) fails :nothing_to_keep
   expect wholefit.solve([[5], [3]], [11], max_steps: 0) fails :dependent(_)
-  expect wholefit.solve([[5], [3]], [11], [], no_negatives(2), max_steps: 0) fails :out_of_steps
-  expect wholefit.solve_real([[1.0], [1e-20]], [1.0], [], no_negatives(2)) fails :count_too_large
+  expect wholefit.solve([[5], [3]], [11], bounds: no_negatives(2), max_steps: 0) fails :out_of_steps
+  expect wholefit.solve_real(
+    [[1.0], [1e-20]],
+    [1.0],
+    bounds: no_negatives(2),
+  ) fails :count_too_large
 
   // The counts that don't fit are only in the dearer mixes.
-  cheap = wholefit.solve_real([[1.0], [1e-20]], [1.0], [], no_negatives(2), 1, costs: [1, 1])
+  cheap =
+    wholefit.solve_real([[1.0], [1e-20]], [1.0], bounds: no_negatives(2), keep: 1, costs: [1, 1])
   expect cheap.best().counts == [1, 0] and cheap.margin == 0.0
 }
 
 test "a search that's cut short fails, and one that isn't gives the full answer" (max_steps: u8) {
-  fit = wholefit.solve([[5], [3]], [11], [], no_negatives(2), max_steps: max_steps) catch e {
+  fit = wholefit.solve([[5], [3]], [11], bounds: no_negatives(2), max_steps: max_steps) catch e {
     expect e is :out_of_steps and max_steps < 200
     return
   }

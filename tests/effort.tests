@@ -31,10 +31,25 @@ test "counts that can't be negative need no upper bound to be quick" (seed: u32)
   keep = rng.between(1, 4)
 
   capped = List.filled(size, Bounds { low: 0, high: 200 })
-  expected = wholefit.solve(scoops, target, weights, capped, keep) catch :dependent(_) { return }
+  expected = wholefit.solve(
+    scoops,
+    target,
+    weights: weights,
+    bounds: capped,
+    keep: keep,
+  ) catch :dependent(_) {
+    return
+  }
 
   uncapped = no_negatives(size)
-  fit = wholefit.solve(scoops, target, weights, uncapped, keep, steps_for_a_few)
+  fit = wholefit.solve(
+    scoops,
+    target,
+    weights: weights,
+    bounds: uncapped,
+    keep: keep,
+    max_steps: steps_for_a_few,
+  )
   expect fit.answers == expected.answers and fit.margin == expected.margin
 }
 
@@ -73,7 +88,13 @@ test "a few choices of one count are as quick as solving for each of them" (seed
   (low, high) = (-rng.below(2), rng.below(2))
 
   bounds = [Bounds { low, high }] + long.map(_ => Bounds {})
-  fit = wholefit.solve([short] + long, target, [], bounds, 1, steps_for_a_few) catch :dependent(_) {
+  fit = wholefit.solve(
+    [short] + long,
+    target,
+    bounds: bounds,
+    keep: 1,
+    max_steps: steps_for_a_few,
+  ) catch :dependent(_) {
     return
   }
 
@@ -116,11 +137,18 @@ test "dependent vectors are quick, even if the best mixes only graze the radius"
 
 test "scoops of 5 and 3 are quick, however large the dose or the bounds are" {
   bounds = no_negatives(2)
-  fewest = wholefit.solve([[5], [3]], [10.pow(18) + 1], [], bounds, 2, steps_for_a_mix, [1, 1])
+  fewest = wholefit.solve(
+    [[5], [3]],
+    [10.pow(18) + 1],
+    bounds: bounds,
+    max_steps: steps_for_a_mix,
+    costs: [1, 1],
+  )
   expect fewest.best().counts == [2 * 10.pow(17) - 1, 2]
 
   widest = List.filled(2, Bounds { low: Int.min_value(), high: Int.max_value() })
-  either_way = wholefit.solve([[5], [3]], [11], [], widest, 2, steps_for_a_mix, [1, 1])
+  either_way =
+    wholefit.solve([[5], [3]], [11], bounds: widest, max_steps: steps_for_a_mix, costs: [1, 1])
   expect either_way.answers.map(answer => answer.counts) == [[1, 2], [4, -3]]
 }
 
@@ -137,7 +165,13 @@ fn expect_quick_mix(edit rng: Rng, scoops: [List<Int>]) {
   // Costs that go by the amount leave the most ties.
   kinds = [scoops.map(_ => 0), scoops.map(_ => 1), scoops.map(scoop => scoop.sum())]
   bounds = no_negatives(scoops.size)
-  fit = wholefit.solve(scoops, target, [], bounds, 2, steps_for_a_mix, kinds[rng.below(3)])
+  fit = wholefit.solve(
+    scoops,
+    target,
+    bounds: bounds,
+    max_steps: steps_for_a_mix,
+    costs: kinds[rng.below(3)],
+  )
   expect fit.best().squared_distance.to_int() is some(found) and found <= misses.sum(x => x * x)
 }
 
@@ -158,9 +192,16 @@ test "six scoops of one ingredient are quick, though millions of mixes may tie" 
 test "the fewest coins are found among hundreds of millions of exact mixes" {
   coins: List<List<Int>> = [[1], [2], [5], [10], [25], [100]]
   bounds = no_negatives(6)
-  fewest = wholefit.solve(coins, [1743], [], bounds, 1, steps_for_a_mix, List.filled(6, 1))
+  fewest = wholefit.solve(
+    coins,
+    [1743],
+    bounds: bounds,
+    keep: 1,
+    max_steps: steps_for_a_mix,
+    costs: List.filled(6, 1),
+  )
   expect fewest.best().counts == [1, 1, 1, 1, 1, 17]
 
-  first = wholefit.solve(coins, [1743], [], bounds, 2, steps_for_a_mix)
+  first = wholefit.solve(coins, [1743], bounds: bounds, max_steps: steps_for_a_mix)
   expect first.answers.map(answer => answer.counts) == [[0, 4, 0, 1, 1, 17], [0, 4, 0, 1, 5, 16]]
 }

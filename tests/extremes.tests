@@ -26,9 +26,9 @@ test "any Ints get an answer, or a reason that a sound problem can have" (
   fit = wholefit.solve(
     columns[..size].map(column => copy column[..]),
     target,
-    weights.map(weight => Int(weight)),
-    bounds_of(ends[..size]),
-    keep,
+    weights: weights.map(weight => Int(weight)),
+    bounds: bounds_of(ends[..size]),
+    keep: keep,
     max_steps: 500,
   ) catch e {
     expect e is :dependent(_) | :count_too_large | :out_of_steps
@@ -50,9 +50,9 @@ test "any floats get distances that are in order, and no worse than rounding's" 
   fit = wholefit.solve_real(
     columns[..size].map(column => column.map(x => finite(x))),
     target.map(x => finite(x)),
-    weights.map(weight => finite(weight).abs()),
-    bounds_of(ends[..size]),
-    keep,
+    weights: weights.map(weight => finite(weight).abs()),
+    bounds: bounds_of(ends[..size]),
+    keep: keep,
     max_steps: 100,
   ) catch e {
     expect e is :dependent(_) | :count_too_large | :distance_too_large | :out_of_steps

@@ -3,7 +3,7 @@
 import big { Integer }
 import random
 import wholefit { Bounds, Fit }
-import ./helpers { listed, steps_for_a_few }
+import ./helpers { listed, solve_case, steps_for_a_few }
 import ./model { Case }
 
 fn power_mod_1009(base: Int, exponent: Int) -> Int {
@@ -50,15 +50,11 @@ test "a count that's fixed at 0 is about as quick as leaving its vector out" {
   expect fit.answers.map(answer => answer.counts) == [[0, 0, 0], [0, 0, 1]]
 }
 
-fn solve_case(case: Case, keep: Int, max_steps: Int) -> Fit<Integer> {
-  wholefit.solve(case.vectors, case.target, [], case.bounds, keep, max_steps, case.costs)
-}
-
 // Returns the fit, and fewer than twice the steps that it needs.
 fn fit_and_steps(case: Case, keep: Int) -> (Fit<Integer>, Int) {
   var steps = 1
   loop {
-    fit = solve_case(case, keep, steps) catch :out_of_steps {
+    fit = solve_case(case, keep: keep, max_steps: steps) catch :out_of_steps {
       steps *= 2
       continue
     }
@@ -94,7 +90,7 @@ test "fixed vectors, anywhere and at any count, add no steps and only add their 
     for edit answer in expected { answer.1.insert(at, count) }
   }
 
-  fit = solve_case(case, keep, steps)
+  fit = solve_case(case, keep: keep, max_steps: steps)
   expect listed(fit) == expected and fit.margin == without.margin
 }
 

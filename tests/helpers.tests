@@ -3,6 +3,7 @@
 import big { Integer }
 import random { Rng }
 import wholefit { Answer, Bounds, Fit }
+import ./model { Case }
 
 // Enough for a few vectors, however large their counts and weights are.
 pub const steps_for_a_few = 200_000
@@ -13,6 +14,24 @@ pub const steps_for_a_mix = 10_000
 
 // An answer's squared distance and then its counts, as the model and the plain decoder give them.
 pub type Measured = (Int, List<Int>)
+
+pub fn solve_case(
+  case: Case,
+  keep: Int = 2,
+  max_steps: Int? = none,
+  limit: Int? = none,
+) -> Fit<Integer> {
+  wholefit.solve(
+    case.vectors,
+    case.target,
+    weights: case.weights,
+    bounds: case.bounds,
+    keep: keep,
+    max_steps: max_steps,
+    costs: case.costs,
+    max_squared_distance: limit.map(most => Integer.from_int(most)),
+  )
+}
 
 pub fn measured(answer: Answer<Integer>) -> Measured {
   (small(answer.squared_distance), answer.counts)

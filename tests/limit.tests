@@ -41,13 +41,23 @@ test "a lone answer's margin is the gap to a runner-up that's beyond the limit" 
   keep = each(1, all)
   expect_fit(skewed(keep, 1), [(1, [3, -1])], margin: 1, rounded: skewed_rounded)
 
-  dose =
-    wholefit.solve([[5], [3]], [11], [], no_negatives(2), keep, max_squared_distance: big_int(0))
+  dose = wholefit.solve(
+    [[5], [3]],
+    [11],
+    bounds: no_negatives(2),
+    keep: keep,
+    max_squared_distance: big_int(0),
+  )
   expect_fit(dose, [(0, [1, 2])], margin: 1)
 
   fixed = [Bounds { low: 1, high: 1 }]
-  expect wholefit.solve([[2]], [1], [], fixed, keep, max_squared_distance: big_int(1)).margin
-    is none
+  expect wholefit.solve(
+    [[2]],
+    [1],
+    bounds: fixed,
+    keep: keep,
+    max_squared_distance: big_int(1),
+  ).margin is none
 }
 
 test "a limit that nothing meets and one that's negative each have their reason" {
@@ -59,7 +69,14 @@ test "a limit that nothing meets and one that's negative each have their reason"
 }
 
 test "every exact mix is listed, the cheapest first" {
-  fit = wholefit.solve([[5], [3], [1]], [11], [], no_negatives(3), all, none, [1, 1, 1], big_int(0))
+  fit = wholefit.solve(
+    [[5], [3], [1]],
+    [11],
+    bounds: no_negatives(3),
+    keep: all,
+    costs: [1, 1, 1],
+    max_squared_distance: big_int(0),
+  )
   mixes: List<List<Int>> = [
     [1, 2, 0],
     [2, 0, 1],
@@ -74,7 +91,7 @@ test "every exact mix is listed, the cheapest first" {
 }
 
 fn odd_dose(bounds: [Bounds], limit: Int, keep: Int = 2) -> Fit<Integer> {
-  wholefit.solve([[4], [6]], [11], [], bounds, keep, max_squared_distance: big_int(limit))
+  wholefit.solve([[4], [6]], [11], bounds: bounds, keep: keep, max_squared_distance: big_int(limit))
 }
 
 test "a mistake is refused first, then dependent vectors, and then a limit that nothing meets" {
@@ -264,11 +281,11 @@ test "a huge number to keep gets all that the bounds allow, if the limit takes i
   fit = wholefit.solve(
     vectors,
     [100],
-    [],
-    bounds,
-    Int.max_value(),
-    2000,
+    bounds: bounds,
+    keep: Int.max_value(),
+    max_steps: 2000,
     max_squared_distance: most,
   )
-  expect fit.answers.size == 100 and fit == wholefit.solve(vectors, [100], [], bounds, 100)
+  expect fit.answers.size == 100
+    and fit == wholefit.solve(vectors, [100], bounds: bounds, keep: 100)
 }

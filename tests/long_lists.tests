@@ -1,8 +1,7 @@
 // The order and the steps of long lists. The scripts in test/ time them.
 
-import big { Integer }
 import wholefit { Bounds }
-import ./helpers { listed }
+import ./helpers { listed, solve_case }
 import ./model { Case }
 import ./samples { cube, cube_middle }
 
@@ -13,17 +12,7 @@ fn plane(first: Bounds, second: Bounds) -> Case {
 
 // The list has to be the model's, in this many steps for each answer.
 fn expect_list(case: Case, keep: Int, limit: Int?, steps_for_each: Int) {
-  found = listed(
-    wholefit.solve(
-      case.vectors,
-      case.target,
-      bounds: case.bounds,
-      keep: keep,
-      max_steps: keep * steps_for_each,
-      max_squared_distance: limit.map(most => Integer.from_int(most)),
-    )
-  )
-
+  found = listed(solve_case(case, keep: keep, max_steps: keep * steps_for_each, limit: limit))
   expect found.size == min(keep, case.combination_count() else keep)
   expect found == case.all_within(found[found.size - 1].0).first_items(keep)
 }

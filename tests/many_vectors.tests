@@ -2,12 +2,12 @@
 
 import random { Rng }
 import wholefit { Bounds }
-import ./helpers { Measured, listed }
+import ./helpers { Measured, listed, solve_case }
 import ./model { Case }
 import ./plain_decoder { decode }
 
 fn ranking_of(case: Case, keep: Int) -> List<Measured> {
-  fit = wholefit.solve(case.vectors, case.target, case.weights, case.bounds, keep)
+  fit = solve_case(case, keep: keep)
   expect fit.answers.size == keep
   listed(fit)
 }
@@ -137,7 +137,7 @@ test "the vector that's named as dependent is one of those that make each other 
     }
   }
 
-  _ = wholefit.solve(case.vectors, case.target, case.weights) catch :dependent(at) {
+  _ = solve_case(case) catch :dependent(at) {
     expect guilty.has(at)
     return
   }

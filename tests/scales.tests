@@ -4,7 +4,7 @@
 import big { Integer }
 import random
 import wholefit { Bounds, Fit }
-import ./helpers { listed, no_negatives, small, steps_for_a_mix }
+import ./helpers { listed, no_negatives, small, solve_case, steps_for_a_mix }
 import ./model { Case }
 
 const fewest: List<Int> = List.filled(8, 1)
@@ -22,7 +22,14 @@ const sacks_and_spoons: List<List<Int>> = [
 
 fn solve_sacks(high: Int?, limit: Integer? = none) -> Fit<Integer> {
   bounds = List.filled(8, Bounds { low: 0, high })
-  wholefit.solve(sacks_and_spoons, [1_085_000, 541], [], bounds, 2, steps_for_a_mix, fewest, limit)
+  wholefit.solve(
+    sacks_and_spoons,
+    [1_085_000, 541],
+    bounds: bounds,
+    max_steps: steps_for_a_mix,
+    costs: fewest,
+    max_squared_distance: limit,
+  )
 }
 
 test "sacks and spoons are quick, though neither ingredient can be met" {
@@ -62,11 +69,11 @@ fn solve_blends(keep: Int, max_steps: Int) -> Fit<Integer> {
       [75_000, 5_500_000, 0, 25],
     ],
     [21_016_500, 2_830_950_000, 25_928_000, 18_209],
-    [1_000_000, 100, 10_000, 100],
-    no_negatives(8),
-    keep,
-    max_steps,
-    fewest,
+    weights: [1_000_000, 100, 10_000, 100],
+    bounds: no_negatives(8),
+    keep: keep,
+    max_steps: max_steps,
+    costs: fewest,
   )
 }
 
@@ -112,6 +119,6 @@ test "eight scoops are quick, whatever their ingredients' scales and the target'
     costs: List.filled(8, rng.below(2)),
   }
 
-  fit = wholefit.solve(case.vectors, case.target, [], case.bounds, 2, steps_for_a_mix, case.costs)
+  fit = solve_case(case, max_steps: steps_for_a_mix)
   expect small(fit.best().squared_distance) <= case.squared_distance(planted)
 }

@@ -4,7 +4,7 @@
 import big { Integer }
 import random { Rng }
 import wholefit { Answer, Bounds, Fit }
-import ./helpers { listed, no_negatives, small, steps_for_a_few, uneven_weights }
+import ./helpers { listed, no_negatives, small, solve_case, steps_for_a_few, uneven_weights }
 import ./model { Case }
 import ./samples { cube, cube_middle }
 
@@ -80,7 +80,7 @@ test "up to eight similar scoops are quick, whatever their highs are" {
     bounds: most.map(high => Bounds { low: 0, high }),
   }
 
-  fit = wholefit.solve(case.vectors, case.target, [], case.bounds, 2, steps_for_eight)
+  fit = solve_case(case, max_steps: steps_for_eight)
   expect small(fit.best().squared_distance) <= case.squared_distance(tenths.map(n => n / 10))
 }
 
@@ -92,7 +92,7 @@ test "max_steps counts the steps of every search that has a turn" {
 // The 2^14 corners tie. It takes 97,000 steps to visit them, and far more if it has to start again.
 test "many counts with narrow bounds, as in a signal, are searched in one go" {
   bounds = List.filled(14, Bounds { low: 0, high: 1 })
-  fit = wholefit.solve(cube(14), cube_middle(14), [], bounds, 1, 100_000)
+  fit = wholefit.solve(cube(14), cube_middle(14), bounds: bounds, keep: 1, max_steps: 100_000)
   expect listed(fit) == [(14, List.filled(14, 0))]
 }
 
@@ -106,7 +106,7 @@ test "four similar scoops are quick, even if the target is halfway between two t
 
   // It's 200 of each, and half a scoop more.
   target = [80_051_200, 80_051_400, 80_051_600, 80_051_200]
-  fit = wholefit.solve(scoops, target, [], no_negatives(4), 2, steps_for_a_few)
+  fit = wholefit.solve(scoops, target, bounds: no_negatives(4), max_steps: steps_for_a_few)
   expect fit.answers.map(answer => answer.counts) == [[801, 0, 0, 0], [800, 1, 0, 0]]
 }
 
@@ -131,12 +131,18 @@ test "a few similar vectors are quick, however large their counts and weights ar
   })
 
   bounds = List.filled_by(size, _ => wide_bounds(edit rng, most))
-  fit = wholefit.solve(vectors, target, weights, bounds, 2, steps_for_a_few) catch :dependent(_) {
+  fit = wholefit.solve(
+    vectors,
+    target,
+    weights: weights,
+    bounds: bounds,
+    max_steps: steps_for_a_few,
+  ) catch :dependent(_) {
     return
   }
 
   only_planted = planted.map(count => Bounds { low: count, high: count })
-  known = wholefit.solve(vectors, target, weights, only_planted).best()
+  known = wholefit.solve(vectors, target, weights: weights, bounds: only_planted).best()
   expect fit.best().squared_distance.compare(known.squared_distance) <= 0
 
   // Listing all that's nearer than the runner-up may take a second search, for the margin.
@@ -144,12 +150,11 @@ test "a few similar vectors are quick, however large their counts and weights ar
   all = wholefit.solve(
     vectors,
     target,
-    weights,
-    bounds,
-    10.pow(9),
-    2 * steps_for_a_few,
-    [],
-    limit,
+    weights: weights,
+    bounds: bounds,
+    keep: 10.pow(9),
+    max_steps: 2 * steps_for_a_few,
+    max_squared_distance: limit,
   ) catch e {
     expect e is :nothing_within_limit | :negative_limit and fit.margin?.to_int() == 0
     return
