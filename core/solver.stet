@@ -25,6 +25,9 @@ const long_list = 16_384
 // correct.
 const list_growth = 8
 
+// A length of 0 would never grow.
+type Length = Int where it >= 1
+
 // Returns the nearest `capacity` combinations, or all of them if the bounds and the limit allow
 // fewer.
 pub fn nearest(problem: Problem, capacity: Int, limit: Integer?, edit steps: Steps) -> Shortlist {
@@ -52,10 +55,12 @@ fn grow_short(edit found: Shortlist, capacity: Int, edit searches: Searches, edi
   proved require is_on_the_way(found, searches.problem, capacity, found.limit)
 
   limit = copy found.limit
-  while found.is_full() and found.capacity < min(capacity, long_list) {
-    invariant is_on_the_way(found, searches.problem, capacity, limit)
+  var length: Length = found.capacity
+  while found.is_full() and length < min(capacity, long_list) {
+    invariant is_on_the_way(found, searches.problem, capacity, limit) and found.capacity == length
 
-    found = searches.take_turns(next_length(found, capacity), limit, edit steps)
+    length = min(length * list_growth, capacity)
+    found = searches.take_turns(length, limit, edit steps)
   }
 }
 
@@ -64,10 +69,11 @@ fn grow_long(edit found: Shortlist, capacity: Int, edit searches: Searches, edit
   proved require is_on_the_way(found, searches.problem, capacity, found.limit)
 
   limit = copy found.limit
-  while found.is_full() and found.capacity < capacity {
-    invariant is_on_the_way(found, searches.problem, capacity, limit)
+  var length: Length = found.capacity
+  while found.is_full() and length < capacity {
+    invariant is_on_the_way(found, searches.problem, capacity, limit) and found.capacity == length
 
-    length = next_length(found, capacity)
+    length = min(length * list_growth, capacity)
     if likely_radius(found, length) is some(radius) {
       found = searches.take_turns(length, radius, edit steps)
       if found.is_full() {
@@ -78,10 +84,6 @@ fn grow_long(edit found: Shortlist, capacity: Int, edit searches: Searches, edit
 
     found = searches.take_turns(length, limit, edit steps)
   }
-}
-
-fn next_length(found: Shortlist, capacity: Int) -> Int {
-  min(found.capacity * list_growth, capacity)
 }
 
 // Guesses a radius within the limit that holds this many entries and half as many again, from a

@@ -37,7 +37,7 @@ const narrowing_cost_per_entry = 256
 
 // What the searches of one problem start from, however many lists they're asked for.
 pub type Searches {
-  pub readonly problem: Problem,
+  pub readonly problem: read Problem,
   gram: Gram,
   basis: Basis,
   // The real answer, rounded but not yet clamped.
