@@ -102,6 +102,8 @@ fn finish(edit shortlist: Shortlist, edit steps: Steps) {
     invariant shortlist.follows(filled)
       and steps.max_steps == old steps.max_steps
       and tied.size == place
+
+    // Every rival is still in the region, and ties with the last entry on the keys so far.
     invariant holds_rivals(region, values(tied), shortlist)
       and last_has_keys(shortlist, values(tied))
 

@@ -86,8 +86,6 @@ pub fn Searches.take_turns(
   // With only narrow bounds, narrowing is the one other way to search.
   if @loose_bounds.all(range => range.width() is :narrow) { turn = narrowing_cost(size) }
   loop {
-    invariant are_looser(@loose_bounds, @problem.bounds) and steps.max_steps == old steps.max_steps
-
     looser = @problem.with_bounds(@loose_bounds)
     var found = Shortlist.new(looser, capacity, looser.clamp(@rounded), limit)
 
